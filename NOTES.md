@@ -1,0 +1,16 @@
+# Notes
+
+## Open questions about the spec
+- **What is "loss of detail"?** SPEC.md gives no measure. Here a coarsened value loses the share of its column's other distinct values that it can no longer be told from, and a withheld record loses all of every listed field. Fields count equally.
+- **May the levels differ from one record to the next?** "Combinations of levels" is read as one level for each field, for all the records.
+- **What is the unit of the work budget?** Here it's combinations of levels tried, and not time, so that a result can be repeated.
+- **Should the released records be shuffled?** They keep their order, since the spec doesn't ask for more. If the table was sorted by an identifying field, that order gives some of it away.
+
+## Rules that must always hold
+1. Nobody is released in a group smaller than I asked for.
+2. A released value is on the ladder that I gave for the original, and my other columns are untouched.
+3. No more records are withheld than I allowed, and only those whose group is too small.
+4. Each record is either released once or listed as withheld.
+5. If the result says that the search finished, no combination of levels within my rules loses less detail.
+6. The search tries no more combinations than my budget, and running out of it never weakens rules 1 to 4.
+7. I'm told that my rules can't be met only if no combination of levels meets them.
