@@ -1,0 +1,40 @@
+test "a value's ladder is found by the value, and not by a coarser one" {
+  places = Hierarchy.new([["Bend", "Deschutes", "Oregon"], ["Boise", "Ada", "Idaho"]])
+  expect places.level_count == 3
+  expect places.ladder("Boise") is some(ladder) and ladder == ["Boise", "Ada", "Idaho"]
+  expect places.ladder("Ada") is none and places.ladder("boise") is none
+}
+
+test "ladders that are made from a column may repeat, or be none at all" {
+  expect Hierarchy.new([["31", "30-39"], ["31", "30-39"]]).level_count == 2
+  expect Hierarchy.new([]).level_count == 1
+}
+
+test "a value may stay the same for a level, or be used at two levels" {
+  expect Hierarchy.new([["DC", "DC", "US"], ["Bend", "Oregon", "US"]]) succeeds
+  expect Hierarchy.new([["Washington", "DC", "East"], ["Yakima", "Washington", "West"]]) succeeds
+}
+
+test "an empty or uneven ladder is refused" {
+  expect Hierarchy.new([[]]) fails :empty_ladder(0)
+  expect Hierarchy.new([["a", "*"], []]) fails :empty_ladder(1)
+  expect Hierarchy.new([["a", "*"], ["b"]]) fails :uneven_ladder(1)
+  expect Hierarchy.new([["a", "*"], ["b", "x", "*"]]) fails :uneven_ladder(1)
+}
+
+test "a value inside two coarser ones is refused, at any level" {
+  expect Hierarchy.new([["Salem", "Oregon"], ["Salem", "Ohio"]]) fails :second_ladder(1)
+  expect Hierarchy.new([["Bend", "Lake", "Oregon"], ["Mentor", "Lake", "Ohio"]]) fails :two_parents(
+    1,
+    1,
+  )
+}
+
+test "an error says which ladder is wrong" {
+  expect "{HierarchyError.empty_ladder(2)}" == "ladder 2 is empty"
+  expect "{HierarchyError.uneven_ladder(2)}" == "ladder 2 isn't as long as the first"
+  expect "{HierarchyError.second_ladder(2)}"
+    == "ladder 2 starts as an earlier one does, but then differs"
+  expect "{HierarchyError.two_parents(2, 1)}"
+    == "ladder 2 and an earlier one share a value at level 1, but not at the next"
+}
