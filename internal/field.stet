@@ -1,0 +1,64 @@
+// The identifying fields of a table, and what it means to coarsen one record.
+
+import ./hierarchy { Hierarchy }
+
+// A column that could help to single someone out. Columns count from 0.
+pub data Field { column: Size, hierarchy: Hierarchy }
+
+// Returns a copy of the record in which each field has its value at the given level. The caller has
+// checked that each field's value has a ladder.
+pub fn coarsened(record: [Text], fields: [Field], levels: [Size]) -> List<Text> {
+  proved require has_distinct_columns(fields)
+  claim is_coarsened(record, result, fields, levels)
+
+  var coarse = copy record
+  for at, field in fields {
+    invariant is_coarsened(record, coarse, fields[..at], levels)
+
+    ladder = field.hierarchy.ladder(record[field.column]) else panic("the values were checked")
+    coarse[field.column] = ladder[levels[at]]
+  }
+
+  coarse
+}
+
+// Returns the position of a field whose column is also an earlier field's.
+pub fn find_repeated_column(fields: [Field]) -> Size? {
+  claim (result is none) == has_distinct_columns(fields)
+  claim if result is some(at) { at < fields.size }
+
+  for at, field in fields {
+    invariant has_distinct_columns(fields[..at])
+
+    if fields[..at].any(earlier => earlier.column == field.column) { return at }
+  }
+
+  none
+}
+
+pub spec fn has_distinct_columns(fields: [Field]) -> Bool {
+  every j in 0..fields.size {
+    every i in 0..j { fields[i].column != fields[j].column }
+  }
+}
+
+// Each field of `coarse` is on the ladder of the original value, at that field's level, and every
+// other column is as it was.
+pub spec fn is_coarsened(
+  original: [Text],
+  coarse: [Text],
+  fields: [Field],
+  levels: [Size],
+) -> Bool {
+  coarse.size == original.size
+    and (every at, field in fields {
+      field.column < original.size
+        and at < levels.size
+        and field.hierarchy.ladder(original[field.column]) is some(ladder)
+        and levels[at] < ladder.size
+        and coarse[field.column] == ladder[levels[at]]
+    })
+    and every column in 0..original.size {
+      coarse[column] == original[column] or any field in fields { field.column == column }
+    }
+}
