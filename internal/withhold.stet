@@ -1,0 +1,157 @@
+// Withholds the coarsened records whose group is too small.
+//
+// This counts the very text that's released, and shares nothing with the search, so a fault in the
+// search can't expose anyone.
+
+import ./field { Field }
+
+// `sources` and `withheld` are positions in the table, and `released[i]` was at `sources[i]`.
+pub data Split { released: List<List<Text>>, sources: List<Size>, withheld: List<Size> }
+
+pub fn withhold_outliers(
+  take records: List<List<Text>>,
+  fields: [Field],
+  min_group_size: Int,
+) -> Split {
+  spec all = old records
+
+  // Groups are large enough among the released records alone.
+  claim every record in result.released {
+    group_size(record, result.released, fields) >= min_group_size
+  }
+
+  claim is_partition(result.sources, result.withheld, all.size)
+  claim result.released.size == result.sources.size
+  claim every at, source in result.sources { result.released[at] == all[source] }
+  claim every at in result.withheld { group_size(all[at], all, fields) < min_group_size }
+
+  sizes = group_sizes(records, fields)
+  var released = List<List<Text>>(), sources = List<Size>(), withheld = List<Size>()
+  for at, record in take records {
+    invariant is_partition(sources, withheld, at) and released.size == sources.size
+    invariant every i, source in sources { released[i] == all[source] }
+    invariant every outlier in withheld { group_size(all[outlier], all, fields) < min_group_size }
+    invariant released == all[..at].filter(each => group_size(each, all, fields) >= min_group_size)
+
+    if sizes[at] >= min_group_size {
+      released.push(record)
+      sources.push(at)
+    } else {
+      withheld.push(at)
+    }
+  }
+
+  prove every record in released { group_size(record, released, fields) >= min_group_size } by {
+    groups_stay_whole(record, all, all, fields, min_group_size)
+  }
+
+  Split { released, sources, withheld }
+}
+
+// Returns the size of each record's group.
+fn group_sizes(records: [List<Text>], fields: [Field]) -> List<Int> {
+  claim result.size == records.size
+  claim every at, record in records { result[at] == group_size(record, records, fields) }
+
+  descriptions = records.map(record => description(record, fields))
+  var counts = Map<List<Str>, Int>()
+  for at, each in descriptions {
+    invariant every key: List<Str> {
+      (counts.get(key) else 0) == descriptions[..at].count(other => other == key)
+    }
+
+    counts.increment(each)
+  }
+
+  prove every at, record in records {
+    descriptions.count(other => other == descriptions[at]) == group_size(record, records, fields)
+  } by {
+    count_alike(record, descriptions[at], records, descriptions, fields)
+  }
+
+  descriptions.map(each => counts[each])
+}
+
+fn description(record: [Text], fields: [Field]) -> List<Str> {
+  claim describes(result, record, fields)
+
+  fields.map(field => record[field.column][..])
+}
+
+spec fn describes(values: [Str], record: [Text], fields: [Field]) -> Bool {
+  values.size == fields.size and every at, field in fields {
+    field.column < record.size and values[at] == record[field.column]
+  }
+}
+
+// How many of the records have the same value as this one in every listed field.
+pub spec fn group_size(record: [Text], records: [List<Text>], fields: [Field]) -> Int {
+  records.count(other => look_alike(record, other, fields))
+}
+
+spec fn look_alike(a: [Text], b: [Text], fields: [Field]) -> Bool {
+  every field in fields { a.get(field.column) == b.get(field.column) }
+}
+
+// Each position below `size` is in just one of two rising lists, and they hold nothing else.
+pub spec fn is_partition(a: [Size], b: [Size], size: Int) -> Bool {
+  a.size + b.size == size
+    and is_rising_below(a, size)
+    and is_rising_below(b, size)
+    and every at in 0..size { a.has(at) != b.has(at) }
+}
+
+spec fn is_rising_below(positions: [Size], end: Int) -> Bool {
+  every j, position in positions {
+    position < end and every i in 0..j { positions[i] < position }
+  }
+}
+
+// Withholding small groups takes nobody out of a large one.
+proof fn groups_stay_whole(
+  record: [Text],
+  some_of: [List<Text>],
+  all: [List<Text>],
+  fields: [Field],
+  min_group_size: Int,
+) {
+  require group_size(record, all, fields) >= min_group_size
+  claim group_size(
+    record,
+    some_of.filter(each => group_size(each, all, fields) >= min_group_size),
+    fields,
+  ) == group_size(record, some_of, fields)
+
+  prove every other in some_of {
+    if look_alike(record, other, fields) {
+      group_size(other, all, fields) == group_size(record, all, fields)
+    }
+  } by {
+    if look_alike(record, other, fields) {
+      count_same(
+        all,
+        each => look_alike(other, each, fields),
+        each => look_alike(record, each, fields),
+      )
+    }
+  }
+}
+
+// Counting equal descriptions is counting the records that look alike.
+proof fn count_alike(
+  record: [Text],
+  values: [Str],
+  records: [List<Text>],
+  descriptions: [List<Str>],
+  fields: [Field],
+) {
+  require describes(values, record, fields), descriptions.size == records.size
+  require every at, other in records { describes(descriptions[at], other, fields) }
+  claim descriptions.count(other => other == values) == group_size(record, records, fields)
+
+  if records.size > 0 {
+    last = records.size - 1
+    prove (descriptions[last] == values) == look_alike(record, records[last], fields)
+    count_alike(record, values, records[..last], descriptions[..last], fields)
+  }
+}
