@@ -1,0 +1,94 @@
+// Finds the combination of levels that loses least, by branch and bound.
+//
+// It starts from the coarsest combination, so it has an answer from its first try, and lowers one
+// field at a time. From each combination it tries every open field, and follows the best step
+// first. Once a step has been explored, its field is closed for the steps that remain, so no
+// combination is tried twice. A field is also closed when lowering it withholds too many records,
+// since finer levels elsewhere could only withhold more.
+
+import ./candidate { Candidate, Score, coarsest }
+import ./column { Column }
+import ./groups { Groups }
+
+pub type Count = Int where it >= 0
+pub type Positive = Int where it >= 1
+
+pub data Rules {
+  // Each released combination of the listed fields occurs at least this many times.
+  min_group_size: Positive,
+  // The most records that may be withheld.
+  max_withheld: Count,
+  // The most combinations of levels to try. Each takes at most two passes over one column.
+  budget: Positive,
+}
+
+// Even the coarsest levels would withhold `outliers` records, which is more than the rules allow.
+pub data TooManyOutliers { outliers: Int }
+
+// `levels` are numbered as in the fields' hierarchies.
+pub data Found { levels: List<Size>, loss: Int, tried: Int, is_finished: Bool }
+
+// A combination to go on from, and the fields that may still be lowered below it.
+data Node { candidate: Candidate, groups: Groups, open_fields: List<Size> }
+
+// A combination's groups, and the steps from it that haven't been explored, with the best one last.
+data Branch { groups: Groups, steps: List<Step> }
+data Step { field: Size, candidate: Candidate }
+
+pub fn search(columns: [Column], record_count: Size, rules: Rules) -> Found fails TooManyOutliers {
+  claim if succeeds { 1 <= result.tried <= rules.budget }
+  claim if succeeds { result.is_finished or result.tried == rules.budget }
+
+  (start, groups) = coarsest(columns, record_count, rules.min_group_size)
+  if start.withheld > rules.max_withheld { fail TooManyOutliers { outliers: start.withheld } }
+
+  var best = start.score(), tried = 1, path = List<Branch>()
+  open_fields = lowerable(start, List.filled_by(columns.size, field => Size(field)))
+  var node = Node { candidate: start, groups, open_fields }
+  loop {
+    var steps = List<Step>()
+    for field in node.open_fields {
+      if tried == rules.budget { return found(best, columns, tried, is_finished: false) }
+      tried += 1
+      candidate =
+        node.candidate.lowered(field, columns, node.groups, rules.max_withheld) else continue
+      score = candidate.score()
+      if score < best { best = score }
+      steps.push(Step { field, candidate })
+    }
+
+    steps.sort_by(step => step.candidate.score())
+    steps.reverse()
+    path.push(Branch { groups: take node.groups, steps })
+    node =
+      next_node(edit path, columns, best) else return found(best, columns, tried, is_finished: true)
+  }
+}
+
+// Takes the next step below which something could beat the best score, backing up as it needs to.
+fn next_node(edit path: List<Branch>, columns: [Column], best: Score) -> Node? {
+  while path.size > 0 {
+    edit branch = path[path.size - 1]
+    while branch.steps.pop() is some(step) {
+      candidate = step.candidate
+      open_fields =
+        lowerable(candidate, [step.field] + branch.steps.reversed().map(other => other.field))
+      if open_fields.is_empty() or candidate.bound(open_fields) >= best { continue }
+      groups = branch.groups.split(columns[step.field], candidate.levels[step.field])
+      return Node { candidate, groups, open_fields }
+    }
+
+    path.pop()
+  }
+
+  none
+}
+
+fn lowerable(candidate: Candidate, fields: [Size]) -> List<Size> {
+  fields.filter(field => candidate.levels[field] > 0)
+}
+
+fn found(best: Score, columns: [Column], tried: Int, is_finished: Bool) -> Found {
+  levels = List.filled_by(columns.size, at => columns[at].levels[best.levels[at]].number)
+  Found { levels, loss: best.loss, tried, is_finished }
+}
