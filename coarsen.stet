@@ -3,7 +3,120 @@
 
 pub module
 
+import ./internal/column { Column, whole_loss }
+import ./internal/field { coarsened, find_repeated_column, is_coarsened }
 import ./internal/hierarchy
+import ./internal/search
+import ./internal/withhold { group_size, is_partition, withhold_outliers }
 
 pub type Hierarchy = hierarchy.Hierarchy
 pub type HierarchyError = hierarchy.HierarchyError
+pub type Field = field.Field
+pub type Rules = search.Rules
+pub type Count = search.Count
+pub type Positive = search.Positive
+
+// Only `records` is meant to be published. The rest is for whoever holds the original table.
+pub data Release {
+  // The coarsened records, in their original order.
+  records: List<List<Text>>,
+  // Where each of those was in the table.
+  sources: List<Size>,
+  // Where each withheld record was in the table, in rising order.
+  withheld: List<Size>,
+  // The level that was chosen for each field, where 0 is the original value.
+  levels: List<Size>,
+  // The share of the listed fields' detail that was lost, from 0 to 1.
+  loss: F64,
+  // How many combinations of levels were tried.
+  tried: Int,
+  // If this is false, the budget ran out, and other levels might lose less. The release meets the
+  // rules either way.
+  is_finished: Bool,
+}
+
+// An error gives positions, from 0, and never a value, since errors end up in logs.
+pub type ReleaseError =
+  | repeated_column(column: Size)
+  | missing_column(record: Size, column: Size)
+  | unknown_value(record: Size, column: Size)
+  | too_many_outliers(outliers: Int)
+
+ReleaseError is Shown {
+  fn text(self) -> LogLine {
+    match self {
+      :repeated_column(column) => "column {column} is listed twice"
+      :missing_column(record, column) => "record {record} has no column {column}"
+      :unknown_value(record, column) =>
+        "record {record} has a value in column {column} that has no ladder"
+      :too_many_outliers(outliers) =>
+        "even at the coarsest levels, max_withheld would have to be {outliers}"
+    }
+  }
+}
+
+// Chooses a level for each field, so as to meet the rules with the least loss of detail that can be
+// found within the budget, and returns the records at those levels.
+pub fn release(records: [List<Text>], fields: [Field], rules: Rules) -> Release fails ReleaseError {
+  // Nobody is released in a group that's too small.
+  claim if succeeds {
+    every record in result.records {
+      group_size(record, result.records, fields) >= rules.min_group_size
+    }
+  }
+
+  // Each released record is a truthful coarsening of its source.
+  claim if succeeds {
+    result.levels.size == fields.size
+      and result.records.size == result.sources.size
+      and every at, source in result.sources {
+        source < records.size
+          and is_coarsened(records[source], result.records[at], fields, result.levels)
+      }
+  }
+
+  // Every record is accounted for, and few enough are withheld.
+  claim if succeeds { is_partition(result.sources, result.withheld, records.size) }
+  claim if succeeds { result.withheld.size <= rules.max_withheld }
+
+  // The search keeps to its budget, and doesn't give up before that's spent.
+  claim if succeeds { 1 <= result.tried <= rules.budget }
+  claim if succeeds { result.is_finished or result.tried == rules.budget }
+
+  if find_repeated_column(fields) is some(at) { fail :repeated_column(fields[at].column) }
+  check_values(records, fields)
+
+  columns = fields.map(each => Column.new(records, each))
+  found = search.search(columns, records.size, rules) catch e {
+    fail :too_many_outliers(e.outliers)
+  }
+
+  coarse = records.map(record => coarsened(record, fields, found.levels))
+  split = withhold_outliers(coarse, fields, rules.min_group_size)
+  if split.withheld.size > rules.max_withheld { panic("the search miscounted the outliers") }
+
+  Release {
+    records: split.released,
+    sources: split.sources,
+    withheld: split.withheld,
+    levels: found.levels,
+    loss: loss_share(found.loss, records.size * fields.size),
+    tried: found.tried,
+    is_finished: found.is_finished,
+  }
+}
+
+// A value without a ladder can't be coarsened truthfully. Withholding its record would hide the
+// gap in the hierarchy, and skew the release.
+fn check_values(records: [List<Text>], fields: [Field]) fails ReleaseError {
+  for at, record in records {
+    for each in fields {
+      value = record.get(each.column) else fail :missing_column(at, each.column)
+      if each.hierarchy.ladder(value) is none { fail :unknown_value(at, each.column) }
+    }
+  }
+}
+
+fn loss_share(loss: Int, value_count: Int) -> F64 {
+  if value_count == 0 { 0.0 } else { F64(loss) / F64(value_count * whole_loss) }
+}

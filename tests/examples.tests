@@ -1,0 +1,100 @@
+import coarsen { Field, Hierarchy, ReleaseError, Rules }
+
+fn ages() -> Field {
+  ladders: List<List<Text>> = List.filled_by(100, age => ["{age}", "{age / 10 * 10}s", "*"])
+  Field { column: 0, hierarchy: Hierarchy.new(ladders) }
+}
+
+// These ladders never meet, so Idaho and Oregon stay apart.
+fn towns() -> Field {
+  hierarchy = Hierarchy.new([
+    ["Bend", "Deschutes", "Oregon"],
+    ["Sisters", "Deschutes", "Oregon"],
+    ["Salem", "Marion", "Oregon"],
+    ["Boise", "Ada", "Idaho"],
+  ])
+
+  Field { column: 1, hierarchy }
+}
+
+const patients: List<List<Text>> = [
+  ["31", "Bend", "flu"],
+  ["52", "Salem", "gout"],
+  ["97", "Boise", "flu"],
+  ["34", "Sisters", "asthma"],
+  ["58", "Salem", "flu"],
+]
+
+const pairs = Rules { min_group_size: 2, max_withheld: 1, budget: 100 }
+
+test "it returns the coarsened records, and says what it withheld" {
+  release = coarsen.release(patients, [ages(), towns()], pairs)
+  expect release.records == [
+    ["30s", "Deschutes", "flu"],
+    ["50s", "Marion", "gout"],
+    ["30s", "Deschutes", "asthma"],
+    ["50s", "Marion", "flu"],
+  ]
+
+  expect release.sources == [0, 1, 3, 4] and release.withheld == [2]
+  expect release.levels == [1, 1] and release.is_finished
+
+  // Four ages lose a quarter, two towns lose a third, and the withheld record loses two values.
+  expect release.loss.to_fixed(4) == "0.3667"
+}
+
+test "a search that's cut short says so, and still meets the rules" {
+  release = coarsen.release(patients, [ages(), towns()], Rules { ..pairs, budget: 1 })
+  expect release.records.all(record => record[..2] == ["*", "Oregon"])
+  expect release.withheld == [2] and release.tried == 1 and not release.is_finished
+}
+
+test "it says what allowance it would need" {
+  expect coarsen.release(patients, [ages(), towns()], Rules {
+    ..pairs,
+    max_withheld: 0,
+  }) fails :too_many_outliers(1)
+}
+
+test "groups of one need no coarsening" {
+  release = coarsen.release(patients, [ages(), towns()], Rules { ..pairs, min_group_size: 1 })
+  expect release.records == patients and release.loss == 0.0
+}
+
+test "an empty table gives an empty release" {
+  release = coarsen.release([], [ages(), towns()], pairs)
+  expect release.records.is_empty() and release.withheld.is_empty()
+  expect release.levels == [0, 0] and release.loss == 0.0 and release.is_finished
+}
+
+test "with no fields, the table is one group" {
+  expect coarsen.release(patients, [], pairs).records == patients
+  expect coarsen.release(patients[..1], [], pairs).withheld == [0]
+  expect coarsen.release(patients, [], Rules {
+    ..pairs,
+    min_group_size: 6,
+  }) fails :too_many_outliers(5)
+}
+
+test "the rules can be as large as an Int" {
+  most = Int.max_value()
+  rules = Rules { min_group_size: most, max_withheld: most, budget: most }
+  release = coarsen.release(patients, [ages(), towns()], rules)
+  expect release.withheld == [0, 1, 2, 3, 4] and release.loss == 1.0 and release.is_finished
+}
+
+test "a table that doesn't fit its fields is refused" {
+  expect coarsen.release(patients, [towns(), ages(), towns()], pairs) fails :repeated_column(1)
+  expect coarsen.release(patients + [["31"]], [ages(), towns()], pairs) fails :missing_column(5, 1)
+  expect coarsen.release([["31", "bend"]], [ages(), towns()], pairs) fails :unknown_value(0, 1)
+  expect coarsen.release([["30s", "Bend"]], [ages(), towns()], pairs) fails :unknown_value(0, 0)
+}
+
+test "an error says where the trouble is" {
+  expect "{ReleaseError.repeated_column(1)}" == "column 1 is listed twice"
+  expect "{ReleaseError.missing_column(5, 1)}" == "record 5 has no column 1"
+  expect "{ReleaseError.unknown_value(5, 1)}"
+    == "record 5 has a value in column 1 that has no ladder"
+  expect "{ReleaseError.too_many_outliers(3)}"
+    == "even at the coarsest levels, max_withheld would have to be 3"
+}
