@@ -4,10 +4,10 @@
 pub module
 
 import ./internal/column { Column, whole_loss }
-import ./internal/field { coarsened, find_repeated_column, is_coarsened }
+import ./internal/field { coarsened, find_repeated_column, is_coarsened, ladders_meet }
 import ./internal/hierarchy
 import ./internal/search
-import ./internal/withhold { group_size, is_partition, withhold_outliers }
+import ./internal/withhold { count_meeting, group_size, is_partition, withhold_outliers }
 
 pub type Hierarchy = hierarchy.Hierarchy
 pub type HierarchyError = hierarchy.HierarchyError
@@ -79,9 +79,20 @@ pub fn release(records: [List<Text>], fields: [Field], rules: Rules) -> Release 
   claim if succeeds { is_partition(result.sources, result.withheld, records.size) }
   claim if succeeds { result.withheld.size <= rules.max_withheld }
 
+  // A record is withheld only if its group would be too small at the chosen levels.
+  claim if succeeds {
+    every at in result.withheld {
+      at < records.size
+        and records.count(other => ladders_meet(records[at], other, fields, result.levels))
+          < rules.min_group_size
+    }
+  }
+
   // The search keeps to its budget, and doesn't give up before that's spent.
   claim if succeeds { 1 <= result.tried <= rules.budget }
   claim if succeeds { result.is_finished or result.tried == rules.budget }
+
+  claim terminates
 
   if find_repeated_column(fields) is some(at) { fail :repeated_column(fields[at].column) }
   check_values(records, fields)
@@ -92,6 +103,13 @@ pub fn release(records: [List<Text>], fields: [Field], rules: Rules) -> Release 
   }
 
   coarse = records.map(record => coarsened(record, fields, found.levels))
+  prove every at, record in records {
+    records.count(other => ladders_meet(record, other, fields, found.levels))
+      == group_size(coarse[at], coarse, fields)
+  } by {
+    count_meeting(record, coarse[at], records, coarse, fields, found.levels)
+  }
+
   split = withhold_outliers(coarse, fields, rules.min_group_size)
   if split.withheld.size > rules.max_withheld { panic("the search miscounted the outliers") }
 

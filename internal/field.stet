@@ -62,3 +62,15 @@ pub spec fn is_coarsened(
       coarse[column] == original[column] or any field in fields { field.column == column }
     }
 }
+
+// Two original records have the same value in every field at that field's level.
+pub spec fn ladders_meet(a: [Text], b: [Text], fields: [Field], levels: [Size]) -> Bool {
+  every at, field in fields {
+    at < levels.size and value_at(a, field, levels[at]) == value_at(b, field, levels[at])
+  }
+}
+
+spec fn value_at(record: [Text], field: Field, level: Int) -> Text? {
+  ladder = try field.hierarchy.ladder(try record.get(field.column))
+  ladder.get(level)
+}

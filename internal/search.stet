@@ -46,8 +46,14 @@ pub fn search(columns: [Column], record_count: Size, rules: Rules) -> Found fail
   open_fields = lowerable(start, List.filled_by(columns.size, field => Size(field)))
   var node = Node { candidate: start, groups, open_fields }
   loop {
+    // Only the first node can have no open fields, so every later one uses up some budget.
+    decreases (rules.budget - tried, Int(node.open_fields.is_empty()))
+
+    spec tried_before = tried
     var steps = List<Step>()
-    for field in node.open_fields {
+    for at, field in node.open_fields {
+      invariant tried == tried_before + at
+
       if tried == rules.budget { return found(best, columns, tried, is_finished: false) }
       tried += 1
       candidate =
@@ -67,6 +73,8 @@ pub fn search(columns: [Column], record_count: Size, rules: Rules) -> Found fail
 
 // Takes the next step below which something could beat the best score, backing up as it needs to.
 fn next_node(edit path: List<Branch>, columns: [Column], best: Score) -> Node? {
+  claim if result is some(node) { not node.open_fields.is_empty() }
+
   while path.size > 0 {
     edit branch = path[path.size - 1]
     while branch.steps.pop() is some(step) {

@@ -3,7 +3,7 @@
 // This counts the very text that's released, and shares nothing with the search, so a fault in the
 // search can't expose anyone.
 
-import ./field { Field }
+import ./field { Field, is_coarsened, ladders_meet }
 
 // `sources` and `withheld` are positions in the table, and `released[i]` was at `sources[i]`.
 pub data Split { released: List<List<Text>>, sources: List<Size>, withheld: List<Size> }
@@ -153,5 +153,27 @@ proof fn count_alike(
     last = records.size - 1
     prove (descriptions[last] == values) == look_alike(record, records[last], fields)
     count_alike(record, values, records[..last], descriptions[..last], fields)
+  }
+}
+
+// A coarsened record's group is made of the records whose ladders meet its source's.
+pub proof fn count_meeting(
+  source: [Text],
+  record: [Text],
+  sources: [List<Text>],
+  records: [List<Text>],
+  fields: [Field],
+  levels: [Size],
+) {
+  require is_coarsened(source, record, fields, levels), sources.size == records.size
+  require every at, other in sources { is_coarsened(other, records[at], fields, levels) }
+  claim sources.count(other => ladders_meet(source, other, fields, levels))
+    == group_size(record, records, fields)
+
+  if records.size > 0 {
+    last = records.size - 1
+    prove ladders_meet(source, sources[last], fields, levels)
+      == look_alike(record, records[last], fields)
+    count_meeting(source, record, sources[..last], records[..last], fields, levels)
   }
 }
