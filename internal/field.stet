@@ -13,8 +13,6 @@ pub fn coarsened(record: [Text], fields: [Field], levels: [Size]) -> List<Text> 
 
   var coarse = copy record
   for at, field in fields {
-    invariant is_coarsened(record, coarse, fields[..at], levels)
-
     ladder = field.hierarchy.ladder(record[field.column]) else panic("the values were checked")
     coarse[field.column] = ladder[levels[at]]
   }

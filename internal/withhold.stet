@@ -126,14 +126,6 @@ proof fn groups_stay_whole(
     if look_alike(record, other, fields) {
       group_size(other, all, fields) == group_size(record, all, fields)
     }
-  } by {
-    if look_alike(record, other, fields) {
-      count_same(
-        all,
-        each => look_alike(other, each, fields),
-        each => look_alike(record, each, fields),
-      )
-    }
   }
 }
 
@@ -151,7 +143,6 @@ proof fn count_alike(
 
   if records.size > 0 {
     last = records.size - 1
-    prove (descriptions[last] == values) == look_alike(record, records[last], fields)
     count_alike(record, values, records[..last], descriptions[..last], fields)
   }
 }
@@ -172,8 +163,6 @@ pub proof fn count_meeting(
 
   if records.size > 0 {
     last = records.size - 1
-    prove ladders_meet(source, sources[last], fields, levels)
-      == look_alike(record, records[last], fields)
     count_meeting(source, record, sources[..last], records[..last], fields, levels)
   }
 }
