@@ -14,3 +14,14 @@
 5. If the result says that the search finished, no combination of levels within my rules loses less detail.
 6. The search tries no more combinations than my budget, and running out of it never weakens rules 1 to 4.
 7. I'm told that my rules can't be met only if no combination of levels meets them.
+
+## Other rules that a user would notice
+- Values are matched to ladders byte for byte, with no trimming or case folding. An empty cell needs a ladder like any other value.
+- A value without a ladder fails the whole call, even if its record could have been withheld.
+- The same ladder may be given twice, and a hierarchy may have no ladders.
+- Records may differ in length, as long as each has the listed columns.
+- An empty table gives an empty release. With no listed fields, the whole table is one group.
+- If the allowance covers the whole table, every record may be withheld, and the release is then empty.
+- A level that merges none of the table's values beyond the level below is never chosen, and uses no budget.
+- The first try is the coarsest levels, so a budget of 1 gives a release whenever there is one. A larger budget never loses more, and one try for each combination always finishes.
+- The budget doesn't cover numbering the values, forming the coarsest groups or writing the release, which take a few passes over the table.

@@ -18,7 +18,7 @@ pub data Rules {
   min_group_size: Positive,
   // The most records that may be withheld.
   max_withheld: Count,
-  // The most combinations of levels to try. Each takes at most two passes over one column.
+  // The most combinations of levels to try. Each takes about two passes over one column.
   budget: Positive,
 }
 
