@@ -4,6 +4,10 @@
 pub type Hierarchy { ladders: Map<Text, List<Text>>, pub readonly level_count: Size }
   claim @level_count >= 1
   claim every _, ladder in @ladders { ladder.size == @level_count }
+  // The search relies on this, since it means that a coarser level never splits a group.
+  claim every _, a in @ladders {
+    every _, b in @ladders { stay_together(a, b) }
+  }
 
 // A ladder is named by its position, from 0, and never by its values, which may be personal.
 pub type HierarchyError =
@@ -40,6 +44,16 @@ pub fn Hierarchy.new(ladders: [List<Text>]) -> Hierarchy fails HierarchyError {
     }
   }
 
+  // Ladders that meet and then part are never accepted.
+  claim if succeeds {
+    every a in ladders {
+      every b in ladders { a.size == b.size and stay_together(a, b) }
+    }
+  }
+
+  // Ladders are refused only for a fault that's really there, in the ladder that the error names.
+  claim if fails error { has_fault(ladders, error) }
+
   level_count = ladders.first()?.size else 1
   var by_value = Map<Text, List<Text>>()
   for at, ladder in ladders {
@@ -49,7 +63,7 @@ pub fn Hierarchy.new(ladders: [List<Text>]) -> Hierarchy fails HierarchyError {
     }
 
     invariant every value, found in by_value {
-      found.size == level_count and ladders.has(found) and found[0] == value
+      found.size == level_count and ladders[..at].has(found) and found[0] == value
     }
 
     if ladder.is_empty() { fail :empty_ladder(at) }
@@ -59,15 +73,39 @@ pub fn Hierarchy.new(ladders: [List<Text>]) -> Hierarchy fails HierarchyError {
     if by_value.get_or_insert(ladder[0], ladder) != ladder { fail :second_ladder(at) }
   }
 
-  for level in 1..level_count - 1 { check_parents(ladders, level) }
+  prove every ladder in ladders { ladder.size == level_count }
+  prove has_one_parent(ladders, 0)
+  for level in 1..level_count - 1 {
+    invariant every done in 0..level { has_one_parent(ladders, done) }
+
+    check_parents(ladders, level)
+  }
+
+  prove every a in ladders {
+    every b in ladders { stay_together(a, b) }
+  } by {
+    one_parent_is_enough(ladders, level_count)
+  }
+
   Hierarchy { ladders: by_value, level_count }
 }
 
 // Fails if a value at this level is inside two values at the next. It would then stand for two
 // things, and the search relies on a coarser level never splitting a group.
 fn check_parents(ladders: [List<Text>], level: Size) fails HierarchyError {
+  claim if succeeds { has_one_parent(ladders, level) }
+  claim if fails error { has_fault(ladders, error) }
+
   var parents = Map<Str, Str>()
   for at, ladder in ladders {
+    invariant every done in ladders[..at] {
+      level + 1 < done.size and parents.get(done[level]) is some(known) and known == done[level + 1]
+    }
+
+    invariant every value, known in parents {
+      any done in ladders[..at] { done[level] == value and done[level + 1] == known }
+    }
+
     parent = ladder[level + 1]
     if parents.get_or_insert(ladder[level], parent) != parent { fail :two_parents(at, level) }
   }
@@ -75,3 +113,56 @@ fn check_parents(ladders: [List<Text>], level: Size) fails HierarchyError {
 
 // Returns the ladder that starts with this value, if there is one.
 pub fn Hierarchy.ladder(self, value: Str) -> read List<Text>? { @ladders.get(value) }
+
+// Once two ladders share a value, they share every coarser one.
+pub spec fn stay_together(a: [Text], b: [Text]) -> Bool {
+  every high in 0..a.size {
+    every low in 0..high {
+      if a.get(low) == b.get(low) { a.get(high) == b.get(high) }
+    }
+  }
+}
+
+// What each error says about the ladders.
+pub spec fn has_fault(ladders: [List<Text>], error: HierarchyError) -> Bool {
+  match error {
+    :empty_ladder(at) => at < ladders.size and ladders[at].size == 0
+    :uneven_ladder(at) => at < ladders.size and ladders[at].size != ladders[0].size
+    :second_ladder(at) => at < ladders.size and any earlier in ladders[..at] {
+      earlier.get(0) == ladders[at].get(0) and earlier != ladders[at]
+    }
+    :two_parents(at, level) => at < ladders.size
+      and any earlier in ladders[..at] { part_above(earlier, ladders[at], level) }
+  }
+}
+
+spec fn part_above(a: [Text], b: [Text], level: Int) -> Bool {
+  0 <= level
+    and level + 1 < a.size
+    and level + 1 < b.size
+    and a[level] == b[level]
+    and a[level + 1] != b[level + 1]
+}
+
+spec fn has_one_parent(ladders: [List<Text>], level: Int) -> Bool {
+  every a in ladders {
+    every b in ladders { not part_above(a, b, level) }
+  }
+}
+
+// Ladders that never part from one level to the next stay together all the way up.
+proof fn one_parent_is_enough(ladders: [List<Text>], level_count: Int) {
+  require every ladder in ladders { ladder.size == level_count }
+  require every level in 0..level_count - 1 { has_one_parent(ladders, level) }
+  claim every a in ladders {
+    every b in ladders { stay_together(a, b) }
+  } by {
+    prove every high in 0..a.size {
+      every low in 0..high {
+        if a[low] == b[low] { a[high] == b[high] }
+      }
+    } by {
+      prove has_one_parent(ladders, high - 1)
+    }
+  }
+}

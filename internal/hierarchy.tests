@@ -30,6 +30,29 @@ test "a value inside two coarser ones is refused, at any level" {
   )
 }
 
+test "ladders that part higher up are refused, and the error says where" {
+  expect Hierarchy.new([["a", "x", "p", "1"], ["b", "y", "p", "2"]]) fails :two_parents(1, 2)
+
+  tall: List<List<Text>> = [
+    ["a", "x", "p", "1", "left"],
+    ["b", "y", "q", "2", "left"],
+    ["c", "z", "r", "1", "right"],
+  ]
+
+  expect Hierarchy.new(tall) fails :two_parents(2, 3)
+}
+
+test "two ladders are accepted just when they stay together once they've met" {
+  // The second ladder has the first one's value at the levels that are marked "=".
+  second: List<Text> = List.filled_by(6, _ => each("=", "x"))
+  ladders: List<List<Text>> = [List.filled(6, "="), second]
+  match second.join("").find_bytes("=x") {
+    none => expect Hierarchy.new(ladders) succeeds
+    some(_) if second[0] == "=" => expect Hierarchy.new(ladders) fails :second_ladder(1)
+    some(level) => expect Hierarchy.new(ladders) fails :two_parents(1, level)
+  }
+}
+
 test "an error says which ladder is wrong" {
   expect "{HierarchyError.empty_ladder(2)}" == "ladder 2 is empty"
   expect "{HierarchyError.uneven_ladder(2)}" == "ladder 2 isn't as long as the first"
