@@ -4,7 +4,7 @@
 pub module
 
 import ./internal/column { Column, whole_loss }
-import ./internal/field { coarsened, find_repeated_column, is_coarsened, ladders_meet }
+import ./internal/field { coarsened, find_repeated_column, has_ladders, is_coarsened, ladders_meet }
 import ./internal/hierarchy
 import ./internal/search
 import ./internal/withhold { count_meeting, group_size, is_partition, withhold_outliers }
@@ -92,6 +92,9 @@ pub fn release(records: [List<Text>], fields: [Field], rules: Rules) -> Release 
   claim if succeeds { 1 <= result.tried <= rules.budget }
   claim if succeeds { result.is_finished or result.tried == rules.budget }
 
+  // A table is refused only for the reason that the error gives.
+  claim if fails error { is_justified(error, records, fields) }
+
   claim terminates
 
   if find_repeated_column(fields) is some(at) { fail :repeated_column(fields[at].column) }
@@ -124,9 +127,33 @@ pub fn release(records: [List<Text>], fields: [Field], rules: Rules) -> Release 
   }
 }
 
+// What each error says about the table.
+spec fn is_justified(error: ReleaseError, records: [List<Text>], fields: [Field]) -> Bool {
+  match error {
+    :repeated_column(column) => fields.count(each => each.column == column) >= 2
+    :missing_column(at, column) => at < records.size
+      and column >= records[at].size
+      and any each in fields { each.column == column }
+    :unknown_value(at, column) => at < records.size
+      and column < records[at].size
+      and any each in fields {
+        each.column == column and each.hierarchy.ladder(records[at][column]) is none
+      }
+    :too_many_outliers(_) => true
+  }
+}
+
 // A value without a ladder can't be coarsened truthfully. Withholding its record would hide the
 // gap in the hierarchy, and skew the release.
 fn check_values(records: [List<Text>], fields: [Field]) fails ReleaseError {
+  claim if succeeds {
+    every each in fields { has_ladders(records, each) }
+  }
+
+  claim if fails error {
+    error is not :too_many_outliers(_) and is_justified(error, records, fields)
+  }
+
   for at, record in records {
     for each in fields {
       value = record.get(each.column) else fail :missing_column(at, each.column)

@@ -23,7 +23,9 @@ pub fn coarsened(record: [Text], fields: [Field], levels: [Size]) -> List<Text> 
 // Returns the position of a field whose column is also an earlier field's.
 pub fn find_repeated_column(fields: [Field]) -> Size? {
   claim (result is none) == has_distinct_columns(fields)
-  claim if result is some(at) { at < fields.size }
+  claim if result is some(at) {
+    at < fields.size and fields.count(each => each.column == fields[at].column) >= 2
+  }
 
   for at, field in fields {
     invariant has_distinct_columns(fields[..at])
@@ -37,6 +39,13 @@ pub fn find_repeated_column(fields: [Field]) -> Size? {
 pub spec fn has_distinct_columns(fields: [Field]) -> Bool {
   every j in 0..fields.size {
     every i in 0..j { fields[i].column != fields[j].column }
+  }
+}
+
+// Every record has this field, with a value that has a ladder.
+pub spec fn has_ladders(records: [List<Text>], field: Field) -> Bool {
+  every record in records {
+    field.column < record.size and field.hierarchy.ladder(record[field.column]) is not none
   }
 }
 

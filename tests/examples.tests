@@ -90,6 +90,18 @@ test "a table that doesn't fit its fields is refused" {
   expect coarsen.release([["30s", "Bend"]], [ages(), towns()], pairs) fails :unknown_value(0, 0)
 }
 
+test "a refusal names the record and the column, whichever they are" {
+  at = each(0..patients.size)
+  column = each(0, 1)
+  fields = [towns(), ages()]
+  var records = copy patients
+  records[at][column] = "?"
+  expect coarsen.release(records, fields, pairs) fails :unknown_value(at, column)
+
+  records[at] = ["31"]
+  expect coarsen.release(records, fields, pairs) fails :missing_column(at, 1)
+}
+
 test "an error says where the trouble is" {
   expect "{ReleaseError.repeated_column(1)}" == "column 1 is listed twice"
   expect "{ReleaseError.missing_column(5, 1)}" == "record 5 has no column 1"
