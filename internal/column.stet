@@ -1,6 +1,11 @@
 // One field's values as small numbers, with the detail that each loses at each level.
 
-import ./field { Field }
+part proofs/column
+
+import ./field { Field, has_ladders, value_at }
+import ./hierarchy { Hierarchy }
+import ./outcome { distinct_values, share_of_others, value_loss }
+import ./proofs/lists { count_in_step }
 
 // Loss is counted in millionths of one value, so that sums are exact and compare the same anywhere.
 pub const whole_loss = 1_000_000
@@ -9,36 +14,94 @@ pub const whole_loss = 1_000_000
 // coarsest, and leaves out any level that merges none of this table's values, since the one below
 // it forms the same groups and says more.
 pub type Column { values: List<u32>, pub readonly levels: List<Level> }
+  claim @levels.size >= 1
+  claim every high, coarser in @levels {
+    every finer in @levels[..high] { finer.number < coarser.number and finer.is_inside(coarser) }
+  }
 
 // A label is a number that stands for a coarsened value. `labels` has one for each of the column's
 // distinct values, and `losses` has what a record loses under each label.
 pub type Level { pub readonly number: Size, labels: List<u32>, pub readonly losses: List<Int> }
+  claim every loss in @losses { 0 <= loss <= whole_loss }
+  claim every label in 0..@losses.size {
+    any used in @labels { used == label }
+  }
+  claim every label in @labels {
+    label < @losses.size
+      and @losses[label] == share_of_others(@labels.count(other => other == label), @labels.size)
+  }
 
-// The caller has checked that each record's value has a ladder.
 pub fn Column.new(records: [List<Text>], field: Field) -> Column {
-  var distinct = Map<Text, Int>()
-  values = records.map(record => u32(distinct.position_or_insert(record[field.column], 0)))
+  proved require has_ladders(records, field)
+  claim result.stands_for(records, field)
+
+  var distinct = Map<Text, Int>(), values = List<u32>()
+  values.reserve(records.size)
+  for at, record in records {
+    invariant distinct.entry_list().map(entry => entry.key)
+      == distinct_values(records[..at], field.column)
+    invariant values.size == at
+    invariant every i, value in values {
+      value < distinct.size and distinct.key_at(value) == records[i][field.column]
+    }
+
+    values.push(u32(distinct.position_or_insert(record[field.column], 0)))
+  }
+
   ladders = distinct.map((value, _) => {
     field.hierarchy.ladder(value) else panic("the values were checked")
   })
 
+  spec originals = distinct_values(records, field.column)
+  prove ladders.size == originals.size
+  prove every i, ladder in ladders {
+    field.hierarchy.ladder(originals[i]) is some(found) and found == ladder
+  }
+
   var levels = List<Level>()
   for number in 0..field.hierarchy.level_count {
+    invariant are_levels_below(number, levels, originals, field.hierarchy)
+
     level = Level.new(number, ladders.map(ladder => ladder[number][..]))
+    prove level.merges_as(originals, field.hierarchy, number)
+    proof one_more_level(levels, level, originals, field.hierarchy)
     if levels.last()?.losses.size != level.losses.size { levels.push(level) }
   }
 
-  Column { values, levels }
+  prove every high, coarser in levels {
+    every finer in levels[..high] { finer.is_inside(coarser) }
+  } by {
+    levels_nest(finer, coarser, originals, field.hierarchy)
+  }
+
+  column = Column { values, levels }
+  proof column.stands_for_values(records, field)
+  column
 }
 
 // `names` has what each of the column's distinct values becomes at this level.
 fn Level.new(number: Size, names: [Str]) -> Level {
-  var covered = Map<Text, Int>()
-  labels = names.map(name => {
+  claim result.number == number and result.labels.size == names.size
+  claim every i, a in names {
+    every j, b in names { (result.labels[i] == result.labels[j]) == (a == b) }
+  }
+
+  var covered = Map<Text, Int>(), labels = List<u32>()
+  for at, name in names {
+    invariant labels.size == at
+    invariant every i, label in labels {
+      label < covered.size and covered.key_at(label) == names[i]
+    }
+
+    invariant every label in 0..covered.size {
+      1 <= covered.value_at(label)
+        and covered.value_at(label) == labels.count(other => other == label)
+    }
+
     label = covered.position_or_insert(name, 0)
     covered.value_at(label) += 1
-    u32(label)
-  })
+    labels.push(u32(label))
+  }
 
   Level { number, labels, losses: covered.map((_, count) => label_loss(count, names.size)) }
 }
@@ -49,15 +112,69 @@ fn label_loss(covered: Int, distinct: Int) -> Int {
   require 1 <= covered <= distinct
   claim 0 <= result <= whole_loss
   claim (result == 0) == (covered == 1)
+  claim result == share_of_others(covered, distinct)
 
   if covered == 1 { 0 } else { ((covered - 1) * whole_loss).ceil_div(distinct - 1) }
 }
 
 // Here and below, `level` is a position in `levels`.
 pub fn Column.label(self, record: Size, level: Size) -> u32 {
+  claim result == @label_of(record, level)
+
   @levels[level].labels[@values[record]]
 }
 
 pub fn Column.loss(self, records: [Size], level: Size) -> Int {
+  claim result == records.sum(record => @loss_of(record, level))
+
   records.sum(record => @levels[level].losses[@label(record, level)])
+}
+
+// These two are `label` and one record's `loss` for claims, which need a value for any position.
+pub spec fn Column.label_of(self, record: Int, level: Int) -> Int {
+  if @levels.get(level) is some(found)
+      and @values.get(record) is some(value)
+      and found.labels.get(value) is some(label) {
+    Int(label)
+  } else {
+    -1
+  }
+}
+
+pub spec fn Column.loss_of(self, record: Int, level: Int) -> Int {
+  claim 0 <= result <= whole_loss
+
+  found = @levels.get(level) else return 0
+  found.losses.get(@label_of(record, level)) else 0
+}
+
+// Each level that's kept acts as the hierarchy's level of that number does, and each that's left
+// out acts as a finer one that's kept.
+pub spec fn Column.stands_for(self, records: [List<Text>], field: Field) -> Bool {
+  (every at, level in @levels {
+    level.number < field.hierarchy.level_count and @acts_as(at, records, field, level.number)
+  })
+    and every number in 0..field.hierarchy.level_count {
+      any at, level in @levels {
+        level.number <= number and @acts_as(at, records, field, number)
+      }
+    }
+}
+
+// It merges the same records as the hierarchy's level `number`, and each loses as much.
+pub spec fn Column.acts_as(
+  self,
+  level: Int,
+  records: [List<Text>],
+  field: Field,
+  number: Int,
+) -> Bool {
+  opaque
+
+  every a, record in records {
+    @loss_of(a, level) == value_loss(record, records, field, number) and every b, other in records {
+      (@label_of(a, level) == @label_of(b, level))
+        == (value_at(record, field, number) == value_at(other, field, number))
+    }
+  }
 }

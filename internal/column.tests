@@ -1,5 +1,3 @@
-import ./hierarchy { Hierarchy }
-
 fn column_of(towns: [Str]) -> Column {
   hierarchy = Hierarchy.new([
     ["Bend", "Deschutes", "Oregon", "*"],

@@ -77,7 +77,6 @@ pub spec fn ladders_meet(a: [Text], b: [Text], fields: [Field], levels: [Size]) 
   }
 }
 
-spec fn value_at(record: [Text], field: Field, level: Int) -> Text? {
-  ladder = try field.hierarchy.ladder(try record.get(field.column))
-  ladder.get(level)
+pub spec fn value_at(record: [Text], field: Field, level: Int) -> Text? {
+  field.hierarchy.name_at(try record.get(field.column), level)
 }

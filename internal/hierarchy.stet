@@ -114,6 +114,18 @@ fn check_parents(ladders: [List<Text>], level: Size) fails HierarchyError {
 // Returns the ladder that starts with this value, if there is one.
 pub fn Hierarchy.ladder(self, value: Str) -> read List<Text>? { @ladders.get(value) }
 
+// What a value becomes at a level.
+pub spec fn Hierarchy.name_at(self, value: Str, level: Int) -> Text? {
+  ladder = try @ladders.get(value)
+  ladder.get(level)
+}
+
+// Values that have been merged stay merged at every coarser level.
+pub proof fn Hierarchy.stay_merged(self, a: Str, b: Str, low: Int, high: Int) {
+  require 0 <= low <= high < @level_count, @name_at(a, low) == @name_at(b, low)
+  claim @name_at(a, high) == @name_at(b, high)
+}
+
 // Once two ladders share a value, they share every coarser one.
 pub spec fn stay_together(a: [Text], b: [Text]) -> Bool {
   every high in 0..a.size {
