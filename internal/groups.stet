@@ -3,69 +3,166 @@
 // Making a field finer can only split groups, so the search gets each combination's groups from the
 // last one's, in a pass over a single column.
 
+part proofs/groups
+
 import ./column { Column }
+import ./proofs/lists {
+  count_in_step, count_of_filtered, each_position_once, place_in_filtered, positions,
+}
 
 // `records` has the members of one group after another, and `ends` has where each group ends.
 // Outliers are left out, since no finer level can bring one back.
-pub type Groups { pub readonly records: List<Size>, ends: List<Size>, min_size: Int }
+pub type Groups {
+  pub readonly records: List<Size>,
+  ends: List<Size>,
+  pub readonly min_size: Int,
+  // For each record in the table, the records that no split has parted it from.
+  pub readonly peers: ProofOnly<List<List<Size>>>,
+}
+  claim are_groups(@records, @ends, @peers)
+  claim has_each_kept_once(@records, @peers, @min_size)
 
 // What a split would do: who becomes an outlier, and what the others lose in that column.
 pub data Preview { outliers: List<Size>, loss: Int }
 
 // Starts with the whole table as one group.
 pub fn Groups.new(record_count: Size, min_size: Int) -> Groups {
-  if record_count < min_size { return Groups { records: [], ends: [], min_size } }
-  Groups { records: List.filled_by(record_count, at => Size(at)), ends: [record_count], min_size }
+  claim result.min_size == min_size and result.peers.size == record_count
+  claim every others in result.peers { others == positions(record_count) }
+
+  peers: ProofOnly<List<List<Size>>> =
+    proof_only(positions(record_count).map(_ => positions(record_count)))
+  if record_count < min_size { return Groups { records: [], ends: [], min_size, peers } }
+  records = List.filled_by(record_count, at => Size(at))
+  prove records == positions(record_count)
+  prove every record: Size { records.count_of(record) == Int(record < record_count) } by {
+    each_position_once(record_count, record)
+  }
+
+  Groups { records, ends: [record_count], min_size, peers }
 }
 
 // Splits each group by the column's labels at this level, and drops the parts that are too small.
 pub fn Groups.split(self, column: Column, level: Size) -> Groups {
+  spec peers = @peers_after(column, level)
+
+  claim result.min_size == @min_size and result.peers == peers
+
   var records = List<Size>(), ends = List<Size>(), tally = Tally.new(column, level)
   var next_slot = List.filled(tally.counts.size, 0)
   records.reserve(@records.size)
   for group in 0..@ends.size {
+    invariant next_slot.size == tally.counts.size
+    invariant are_groups(records, ends, peers)
+    invariant start_of(group, @ends) <= @records.size
+    invariant adds_kept(records, [], @records[..start_of(group, @ends)], peers, @min_size)
+
     members = @members(group)
     tally.count(members, column, level)
-    for label in tally.seen {
-      if tally.counts[label] < @min_size { continue }
-      next_slot[label] = records.size
-      records.grow_by(tally.counts[label], 0)
-      ends.push(records.size)
-    }
-
-    for at, label in tally.labels {
-      if tally.counts[label] < @min_size { continue }
-      records[next_slot[label]] = members[at]
-      next_slot[label] += 1
-    }
+    spec cut = Cut { members, column, level, min_size: @min_size }
+    spec before = records
+    proof @parts_are_peers(group, cut)
+    tally.place(
+      members,
+      @min_size,
+      edit next_slot,
+      edit records,
+      edit ends,
+      proof_only(cut),
+      proof_only(peers),
+    )
+    prove @records[..start_of(group + 1, @ends)] == @records[..start_of(group, @ends)] + members
+    proof adds_both(records, before, @records[..start_of(group, @ends)], members, peers, @min_size)
   }
 
-  Groups { records, ends, min_size: @min_size }
+  prove @records[..start_of(@ends.size, @ends)] == @records
+  proof @outliers_stay_out(records, column, level)
+  Groups { records, ends, min_size: @min_size, peers: proof_only(peers) }
 }
 
 // Says what `split` would do, without moving any record. Returns none as soon as it has found too
 // many outliers.
 pub fn Groups.preview(self, column: Column, level: Size, max_outliers: Int) -> Preview? {
+  spec dropped = @dropped(@records, column, level)
+
+  claim if max_outliers >= 0 { (result is none) == (dropped.size > max_outliers) }
+  claim if result is some(preview) {
+    preview.outliers == dropped and preview.loss == @loss_after(@records, column, level)
+  }
+
   var outliers = List<Size>(), loss = 0, tally = Tally.new(column, level)
   losses = column.levels[level].losses
   for group in 0..@ends.size {
+    invariant start_of(group, @ends) <= @records.size
+    invariant outliers == @dropped(@records[..start_of(group, @ends)], column, level)
+    invariant loss == @loss_after(@records[..start_of(group, @ends)], column, level)
+    invariant outliers.size <= max(max_outliers, 0)
+
     members = @members(group)
     tally.count(members, column, level)
+    spec cut = Cut { members, column, level, min_size: @min_size }
+    spec loss_before = loss
+    spec outliers_before = outliers
+    proof @preview_by_group(group, cut)
     var has_outliers = false
-    for label in tally.seen {
+    for at, label in tally.seen {
+      invariant loss == loss_before + cut.loss_under(tally.seen[..at], members)
+      invariant has_outliers or every done in tally.seen[..at] { cut.keeps(done) }
+
+      proof cut.one_more_loss(tally.seen, at, members)
       count = tally.counts[label]
       if count < @min_size { has_outliers = true } else { loss += count * losses[label] }
     }
 
+    proof cut.all_labels_seen(tally)
     if not has_outliers { continue }
     for at, label in tally.labels {
+      invariant outliers == outliers_before + cut.dropped(members[..at])
+
       if tally.counts[label] < @min_size { outliers.push(members[at]) }
     }
 
     if outliers.size > max_outliers { return none }
   }
 
+  prove @records[..start_of(@ends.size, @ends)] == @records
   Preview { outliers, loss }
+}
+
+// Each record's peers after a split.
+pub spec fn Groups.peers_after(self, column: Column, level: Int) -> List<List<Size>> {
+  opaque
+
+  claim result.size == @peers.size
+  claim every record, others in @peers {
+    result[record] == labeled(others, column, level, column.label_of(record, level))
+  }
+
+  range_list(0, @peers.size).map(
+    record => labeled(@peers.get(record) else [], column, level, column.label_of(record, level))
+  )
+}
+
+pub spec fn labeled(records: [Size], column: Column, level: Int, label: Int) -> List<Size> {
+  records.filter(record => column.label_of(record, level) == label)
+}
+
+pub spec fn has_enough_peers(record: Int, peers: [List<Size>], min_size: Int) -> Bool {
+  0 <= record < peers.size and peers[record].size >= min_size
+}
+
+// Those of the records that a split makes outliers.
+pub spec fn Groups.dropped(self, records: [Size], column: Column, level: Int) -> List<Size> {
+  records.filter(record => not has_enough_peers(record, @peers_after(column, level), @min_size))
+}
+
+// What the others then lose in that column.
+pub spec fn Groups.loss_after(self, records: [Size], column: Column, level: Int) -> Int {
+  records.sum(record => if has_enough_peers(record, @peers_after(column, level), @min_size) {
+    column.loss_of(record, level)
+  } else {
+    0
+  })
 }
 
 fn Groups.members(self, group: Size) -> [Size] {
@@ -75,6 +172,7 @@ fn Groups.members(self, group: Size) -> [Size] {
 
 // The labels of one group: each member's, the distinct ones, and how often each label occurs.
 type Tally { labels: List<u32>, seen: List<u32>, counts: List<Int> }
+  claim every label, count in @counts { count == 0 or is_among(label, @seen) }
 
 fn Tally.new(column: Column, level: Size) -> Tally {
   Tally { labels: [], seen: [], counts: List.filled(column.levels[level].losses.size, 0) }
@@ -82,12 +180,95 @@ fn Tally.new(column: Column, level: Size) -> Tally {
 
 // Clears only the counts that the last group used, so that a small group takes little time.
 fn Tally.count(edit self, members: [Size], column: Column, level: Size) {
-  for label in @seen { @counts[label] = 0 }
+  claim @counts.size == old @counts.size
+  claim @is_of(members, column, level)
+
+  for at, label in @seen {
+    invariant every other, count in @counts { count == 0 or is_among(other, @seen[at..]) }
+
+    @counts[label] = 0
+  }
+
   @seen.clear()
   @labels.clear()
-  for record in members { @labels.push(column.label(record, level)) }
-  for label in @labels {
+  for at, record in members {
+    invariant @labels.size == at
+      and every i, label in @labels { label == column.label_of(members[i], level) }
+
+    @labels.push(column.label(record, level))
+  }
+
+  for at, label in @labels {
+    invariant every other, count in @counts { count == @labels[..at].count(each => each == other) }
+    invariant every other, count in @counts { count == 0 or is_among(other, @seen) }
+    invariant every done in @labels[..at] { is_among(done, @seen) }
+    invariant every j, other in @seen {
+      other < @counts.size and @counts[other] > 0 and every i in 0..j { @seen[i] != other }
+    }
+
     if @counts[label] == 0 { @seen.push(label) }
     @counts[label] += 1
   }
+
+  prove every label, count in @counts { count == labeled(members, column, level, label).size } by {
+    count_in_step(
+      @labels,
+      each => each == label,
+      members,
+      record => column.label_of(record, level) == label,
+    )
+  }
+}
+
+// Adds each part of the counted group that's large enough to `records`, and its end to `ends`.
+// `next_slot` is scratch space, with an item for each label.
+fn Tally.place(
+  self,
+  members: [Size],
+  min_size: Int,
+  edit next_slot: List<Int>,
+  edit records: List<Size>,
+  edit ends: List<Size>,
+  cut: ProofOnly<Cut>,
+  peers: ProofOnly<List<List<Size>>>,
+) {
+  proved require cut.members == members and cut.min_size == min_size and cut.gives(peers)
+  proved require @is_of(members, cut.column, cut.level) and next_slot.size == @counts.size
+  proved require are_groups(records, ends, peers)
+  claim next_slot.size == @counts.size
+  claim are_groups(records, ends, peers)
+  claim adds_kept(records, old records, members, peers, min_size)
+
+  // This is what `records` will be once its new slots are filled.
+  spec var plan = records
+  for at, label in @seen {
+    invariant plan.size == records.size and (old records).is_prefix_of(records)
+    invariant are_groups(plan, ends, peers)
+    invariant cut.has_slots(@seen[..at], old records, plan, next_slot)
+    invariant cut.has_parts(@seen[..at], old records, plan)
+
+    proof cut.one_more_part(@seen, at, old records, plan)
+    proof cut.one_more_slot(@seen, at, old records, plan, next_slot)
+    if @counts[label] < min_size { continue }
+    next_slot[label] = records.size
+    records.grow_by(@counts[label], 0)
+    proof cut.one_more_group(label, plan, ends, peers, records.size)
+    spec plan = plan + cut.part(label)
+    ends.push(records.size)
+  }
+
+  spec first_slot = next_slot
+  prove cut.has_slots(@seen, old records, plan, first_slot)
+  proof cut.none_filled(self, old records, plan, first_slot, records)
+  for at, label in @labels {
+    invariant cut.is_filled(at, (old records).size, plan, first_slot, records, next_slot)
+
+    proof cut.one_more_filled(self, at, old records, plan, first_slot, records, next_slot)
+    if @counts[label] < min_size { continue }
+    records[next_slot[label]] = members[at]
+    next_slot[label] += 1
+  }
+
+  proof cut.all_filled(self, old records, plan, first_slot, records, next_slot)
+  proof cut.all_parts(self, old records, plan, peers)
 }
