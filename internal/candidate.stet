@@ -2,6 +2,8 @@
 
 import ./column { Column, whole_loss }
 import ./groups { Groups }
+import ./proofs/lists { sum_shifted }
+import ./proofs/table { Table }
 
 // `levels` has a position in each column's levels, and `losses` has what each column loses over the
 // records that aren't withheld.
@@ -15,13 +17,28 @@ Score is Ordered
 
 // Returns the combination that has every column at its coarsest level, and its groups.
 pub fn coarsest(columns: [Column], record_count: Size, min_group_size: Int) -> (Candidate, Groups) {
+  spec whole = Table { columns, record_count, min_size: min_group_size }
+
+  claim result.0.is_true_of(whole) and whole.has_groups(result.0.levels, result.1)
+  claim result.0.levels == whole.coarsest()
+
   var groups = Groups.new(record_count, min_group_size), levels = List<Size>()
   for at, column in columns {
+    invariant levels.size == at and whole.has_groups(levels, groups)
+    invariant every done, level in levels { level == columns[done].levels.size - 1 }
+
+    spec before = levels
     levels.push(column.levels.size - 1)
+    proof whole.step_splits(before, levels, at, groups)
     groups = groups.split(column, levels[at])
   }
 
   losses = List.filled_by(columns.size, at => columns[at].loss(groups.records, levels[at]))
+  proof whole.withheld_by_groups(levels, groups)
+  prove every at, loss in losses { loss == whole.kept_loss(levels, at) } by {
+    whole.loss_by_groups(levels, groups, at)
+  }
+
   (Candidate { levels, losses, withheld: record_count - groups.records.size }, groups)
 }
 
@@ -33,9 +50,22 @@ pub fn Candidate.lowered(
   columns: [Column],
   groups: Groups,
   max_withheld: Int,
+  whole: ProofOnly<Table>,
 ) -> Candidate? {
+  proved require whole.columns == columns
+    and @is_true_of(whole)
+    and whole.has_groups(@levels, groups)
+  proved require field < @levels.size and @levels[field] > 0 and @withheld <= max_withheld
+
+  spec next = @levels.with_item_at(field, Size(@levels[field] - 1))
+
+  claim (result is none) == (whole.withheld(next) > max_withheld)
+  claim if result is some(candidate) { candidate.levels == next and candidate.is_true_of(whole) }
+
   var levels = copy @levels
   levels[field] -= 1
+  prove levels == next
+  proof whole.step_by_preview(@levels, levels, field, groups)
   preview = try groups.preview(columns[field], levels[field], max_withheld - @withheld)
   losses = List.filled_by(columns.size, at => {
     if at == field {
@@ -50,6 +80,8 @@ pub fn Candidate.lowered(
 
 // A withheld record loses the whole of every field.
 pub fn Candidate.score(self) -> Score {
+  claim result.loss == @total_loss() and result.withheld == @withheld and result.levels == @levels
+
   loss = @losses.sum() + @withheld * @levels.size * whole_loss
   Score { loss, withheld: @withheld, levels: @levels }
 }
@@ -64,4 +96,30 @@ pub fn Candidate.bound(self, open_fields: [Size]) -> Score {
   }
 
   ideal.score()
+}
+
+// The figures that it carries are the ones that its levels really give.
+pub spec fn Candidate.is_true_of(self, whole: Table) -> Bool {
+  whole.has_levels(@levels)
+    and @withheld == whole.withheld(@levels)
+    and @losses.size == @levels.size
+    and every field, loss in @losses { loss == whole.kept_loss(@levels, field) }
+}
+
+pub spec fn Candidate.total_loss(self) -> Int {
+  @losses.sum() + @withheld * @levels.size * whole_loss
+}
+
+pub proof fn Candidate.has_true_loss(self, whole: Table) {
+  require @is_true_of(whole)
+  claim @total_loss() == whole.loss(@levels)
+
+  prove every field, loss in @losses {
+    whole.field_loss(@levels, field) == loss + @withheld * whole_loss
+  } by {
+    whole.field_loss_adds_up(@levels, field)
+  }
+
+  sum_shifted(@losses, @withheld * whole_loss, field => whole.field_loss(@levels, field))
+  unfold whole.loss(@levels)
 }

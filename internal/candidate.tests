@@ -23,6 +23,7 @@ test "no run of steps beats the bound of a combination that it passed" (
   min_size: Digit,
 ) {
   columns = columns_of(pairs)
+  whole: ProofOnly<Table> = proof_only(Table { columns, record_count: pairs.size, min_size })
   start = coarsest(columns, pairs.size, min_size)
   var candidate = start.0, groups = start.1, passed = List<Candidate>(), lowered = List<Size>()
   for pick in picks {
@@ -31,7 +32,7 @@ test "no run of steps beats the bound of a combination that it passed" (
     passed.push(candidate)
     lowered.push(field)
     candidate =
-      candidate.lowered(field, columns, groups, pairs.size) else panic("all may be withheld")
+      candidate.lowered(field, columns, groups, pairs.size, whole) else panic("all may be withheld")
     groups = groups.split(columns[field], candidate.levels[field])
     for at, earlier in passed { expect earlier.bound(lowered[at..]) <= candidate.score() }
   }

@@ -6,9 +6,12 @@
 // combination is tried twice. A field is also closed when lowering it withholds too many records,
 // since finer levels elsewhere could only withhold more.
 
+part proofs/search
+
 import ./candidate { Candidate, Score, coarsest }
 import ./column { Column }
 import ./groups { Groups }
+import ./proofs/table { Table }
 
 pub type Count = Int where it >= 0
 pub type Positive = Int where it >= 1
@@ -25,39 +28,63 @@ pub data Rules {
 // Even the coarsest levels would withhold `outliers` records, which is more than the rules allow.
 pub data TooManyOutliers { outliers: Int }
 
-// `levels` are numbered as in the fields' hierarchies.
-pub data Found { levels: List<Size>, loss: Int, tried: Int, is_finished: Bool }
+// `levels` are numbered as in the fields' hierarchies, and `positions` as in the columns' levels.
+pub data Found {
+  levels: List<Size>,
+  positions: ProofOnly<List<Size>>,
+  loss: Int,
+  tried: Int,
+  is_finished: Bool,
+}
 
 // A combination to go on from, and the fields that may still be lowered below it.
 data Node { candidate: Candidate, groups: Groups, open_fields: List<Size> }
 
 // A combination's groups, and the steps from it that haven't been explored, with the best one last.
-data Branch { groups: Groups, steps: List<Step> }
+data Branch { levels: ProofOnly<List<Size>>, groups: Groups, steps: List<Step> }
 data Step { field: Size, candidate: Candidate }
 
 pub fn search(columns: [Column], record_count: Size, rules: Rules) -> Found fails TooManyOutliers {
+  spec whole = Table { columns, record_count, min_size: rules.min_group_size }
+
+  claim if succeeds { result.is_allowed(whole, rules) }
+  claim if fails error {
+    error.outliers == whole.withheld(whole.coarsest()) and error.outliers > rules.max_withheld
+  }
+
   claim if succeeds { 1 <= result.tried <= rules.budget }
   claim if succeeds { result.is_finished or result.tried == rules.budget }
 
   (start, groups) = coarsest(columns, record_count, rules.min_group_size)
   if start.withheld > rules.max_withheld { fail TooManyOutliers { outliers: start.withheld } }
 
+  proof start.has_true_loss(whole)
   var best = start.score(), tried = 1, path = List<Branch>()
   open_fields = lowerable(start, List.filled_by(columns.size, field => Size(field)))
   var node = Node { candidate: start, groups, open_fields }
   loop {
     // Only the first node can have no open fields, so every later one uses up some budget.
     decreases (rules.budget - tried, Int(node.open_fields.is_empty()))
+    invariant is_allowed(best, whole, rules) and node.is_sound(whole, rules)
+    invariant every branch in path { branch.is_sound(whole, rules) }
 
     spec tried_before = tried
     var steps = List<Step>()
     for at, field in node.open_fields {
       invariant tried == tried_before + at
+      invariant is_allowed(best, whole, rules)
+      invariant every step in steps { step.is_sound(node.candidate.levels, whole, rules) }
 
       if tried == rules.budget { return found(best, columns, tried, is_finished: false) }
       tried += 1
-      candidate =
-        node.candidate.lowered(field, columns, node.groups, rules.max_withheld) else continue
+      candidate = node.candidate.lowered(
+        field,
+        columns,
+        node.groups,
+        rules.max_withheld,
+        proof_only(whole),
+      ) else continue
+      proof candidate.has_true_loss(whole)
       score = candidate.score()
       if score < best { best = score }
       steps.push(Step { field, candidate })
@@ -65,23 +92,37 @@ pub fn search(columns: [Column], record_count: Size, rules: Rules) -> Found fail
 
     steps.sort_by(step => step.candidate.score())
     steps.reverse()
-    path.push(Branch { groups: take node.groups, steps })
-    node =
-      next_node(edit path, columns, best) else return found(best, columns, tried, is_finished: true)
+    path.push(Branch { levels: proof_only(node.candidate.levels), groups: take node.groups, steps })
+    node = next_node(edit path, columns, best, proof_only(whole), proof_only(rules))
+      else return found(best, columns, tried, is_finished: true)
   }
 }
 
 // Takes the next step below which something could beat the best score, backing up as it needs to.
-fn next_node(edit path: List<Branch>, columns: [Column], best: Score) -> Node? {
+fn next_node(
+  edit path: List<Branch>,
+  columns: [Column],
+  best: Score,
+  whole: ProofOnly<Table>,
+  rules: ProofOnly<Rules>,
+) -> Node? {
+  proved require whole.columns == columns and every branch in path { branch.is_sound(whole, rules) }
+  claim every branch in path { branch.is_sound(whole, rules) }
+  claim if result is some(node) { node.is_sound(whole, rules) }
   claim if result is some(node) { not node.open_fields.is_empty() }
 
   while path.size > 0 {
+    invariant every each in path { each.is_sound(whole, rules) }
+
     edit branch = path[path.size - 1]
     while branch.steps.pop() is some(step) {
+      invariant branch.is_sound(whole, rules)
+
       candidate = step.candidate
       open_fields =
         lowerable(candidate, [step.field] + branch.steps.reversed().map(other => other.field))
       if open_fields.is_empty() or candidate.bound(open_fields) >= best { continue }
+      proof whole.step_splits(branch.levels, candidate.levels, step.field, branch.groups)
       groups = branch.groups.split(columns[step.field], candidate.levels[step.field])
       return Node { candidate, groups, open_fields }
     }
@@ -98,5 +139,5 @@ fn lowerable(candidate: Candidate, fields: [Size]) -> List<Size> {
 
 fn found(best: Score, columns: [Column], tried: Int, is_finished: Bool) -> Found {
   levels = List.filled_by(columns.size, at => columns[at].levels[best.levels[at]].number)
-  Found { levels, loss: best.loss, tried, is_finished }
+  Found { levels, positions: proof_only(best.levels), loss: best.loss, tried, is_finished }
 }

@@ -42,3 +42,35 @@ pub proof fn place_in_filtered(xs: [Size], passes: fn(Size) -> Bool, at: Int) {
 
   if at < xs.size - 1 { place_in_filtered(xs[..xs.size - 1], passes, at) }
 }
+
+pub proof fn filter_twice(
+  xs: [Size],
+  first: fn(Size) -> Bool,
+  second: fn(Size) -> Bool,
+  both: fn(Size) -> Bool,
+) {
+  require every x in xs { both(x) == (first(x) and second(x)) }
+  claim xs.filter(first).filter(second) == xs.filter(both)
+
+  if xs.size > 0 { filter_twice(xs[..xs.size - 1], first, second, both) }
+}
+
+// Compares a sum of terms with the sum of a list, when `shift` is added to each of its items.
+pub proof fn sum_shifted(xs: [Int], shift: Int, term: fn(Int) -> Int) {
+  spec total = range_list(0, xs.size).sum(term)
+  claim if every at, x in xs { term(at) == x + shift } { total == xs.sum() + xs.size * shift }
+
+  if xs.size > 0 { sum_shifted(xs[..xs.size - 1], shift, term) }
+}
+
+pub proof fn sum_of_two(
+  xs: [Size],
+  first: fn(Size) -> Int,
+  second: fn(Size) -> Int,
+  both: fn(Size) -> Int,
+) {
+  require every x in xs { both(x) == first(x) + second(x) }
+  claim xs.sum(both) == xs.sum(first) + xs.sum(second)
+
+  if xs.size > 0 { sum_of_two(xs[..xs.size - 1], first, second, both) }
+}
