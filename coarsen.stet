@@ -6,6 +6,10 @@ pub module
 import ./internal/column { Column, whole_loss }
 import ./internal/field { coarsened, find_repeated_column, has_ladders, is_coarsened, ladders_meet }
 import ./internal/hierarchy
+import ./internal/outcome { Problem, are_levels }
+import ./internal/proofs/lists { count_in_step }
+import ./internal/proofs/numbering
+import ./internal/proofs/table { Table }
 import ./internal/search
 import ./internal/withhold { count_meeting, group_size, is_partition, withhold_outliers }
 
@@ -58,6 +62,8 @@ ReleaseError is Shown {
 // Chooses a level for each field, so as to meet the rules with the least loss of detail that can be
 // found within the budget, and returns the records at those levels.
 pub fn release(records: [List<Text>], fields: [Field], rules: Rules) -> Release fails ReleaseError {
+  spec problem = Problem { records, fields, min_group_size: rules.min_group_size }
+
   // Nobody is released in a group that's too small.
   claim if succeeds {
     every record in result.records {
@@ -78,6 +84,9 @@ pub fn release(records: [List<Text>], fields: [Field], rules: Rules) -> Release 
   // Every record is accounted for, and few enough are withheld.
   claim if succeeds { is_partition(result.sources, result.withheld, records.size) }
   claim if succeeds { result.withheld.size <= rules.max_withheld }
+  claim if succeeds {
+    are_levels(result.levels, fields) and result.withheld.size == problem.outliers(result.levels)
+  }
 
   // A record is withheld only if its group would be too small at the chosen levels.
   claim if succeeds {
@@ -88,12 +97,27 @@ pub fn release(records: [List<Text>], fields: [Field], rules: Rules) -> Release 
     }
   }
 
+  // The loss that's reported is what the chosen levels lose, as a share of all that could be lost.
+  claim if succeeds {
+    most = records.size * fields.size * 1_000_000
+    identical(
+      result.loss,
+      if most == 0 { 0.0 } else { F64(problem.loss(result.levels)) / F64(most) },
+    )
+  }
+
   // The search keeps to its budget, and doesn't give up before that's spent.
   claim if succeeds { 1 <= result.tried <= rules.budget }
   claim if succeeds { result.is_finished or result.tried == rules.budget }
 
   // A table is refused only for the reason that the error gives.
-  claim if fails error { is_justified(error, records, fields) }
+  claim if fails error {
+    if error is :too_many_outliers(count) {
+      count > rules.max_withheld and problem.needs_allowance(count)
+    } else {
+      has_misfit(records, fields, error)
+    }
+  }
 
   claim terminates
 
@@ -101,6 +125,8 @@ pub fn release(records: [List<Text>], fields: [Field], rules: Rules) -> Release 
   check_values(records, fields)
 
   columns = fields.map(each => Column.new(records, each))
+  spec whole = Table { columns, record_count: records.size, min_size: rules.min_group_size }
+  proof numbering.coarsest_withholds_fewest(whole, problem)
   found = search.search(columns, records.size, rules) catch e {
     fail :too_many_outliers(e.outliers)
   }
@@ -113,9 +139,19 @@ pub fn release(records: [List<Text>], fields: [Field], rules: Rules) -> Release 
     count_meeting(record, coarse[at], records, coarse, fields, found.levels)
   }
 
-  split = withhold_outliers(coarse, fields, rules.min_group_size)
-  if split.withheld.size > rules.max_withheld { panic("the search miscounted the outliers") }
+  proof numbering.same_as_numbered(whole, found.positions, problem)
+  prove coarse.count(record => group_size(record, coarse, fields) < rules.min_group_size)
+      == problem.outliers(found.levels) by {
+    count_in_step(
+      coarse,
+      record => group_size(record, coarse, fields) < rules.min_group_size,
+      records,
+      record => problem.is_outlier(record, found.levels),
+    )
+    unfold problem.outliers(found.levels)
+  }
 
+  split = withhold_outliers(coarse, fields, rules.min_group_size)
   Release {
     records: split.released,
     sources: split.sources,
@@ -127,8 +163,8 @@ pub fn release(records: [List<Text>], fields: [Field], rules: Rules) -> Release 
   }
 }
 
-// What each error says about the table.
-spec fn is_justified(error: ReleaseError, records: [List<Text>], fields: [Field]) -> Bool {
+// The table doesn't fit its fields, in the way and at the place that the error says.
+spec fn has_misfit(records: [List<Text>], fields: [Field], error: ReleaseError) -> Bool {
   match error {
     :repeated_column(column) => fields.count(each => each.column == column) >= 2
     :missing_column(at, column) => at < records.size
@@ -139,7 +175,7 @@ spec fn is_justified(error: ReleaseError, records: [List<Text>], fields: [Field]
       and any each in fields {
         each.column == column and each.hierarchy.ladder(records[at][column]) is none
       }
-    :too_many_outliers(_) => true
+    :too_many_outliers(_) => false
   }
 }
 
@@ -150,9 +186,7 @@ fn check_values(records: [List<Text>], fields: [Field]) fails ReleaseError {
     every each in fields { has_ladders(records, each) }
   }
 
-  claim if fails error {
-    error is not :too_many_outliers(_) and is_justified(error, records, fields)
-  }
+  claim if fails error { has_misfit(records, fields, error) }
 
   for at, record in records {
     for each in fields {

@@ -3,7 +3,50 @@
 // These are the words of `release`'s claims. They follow README.md, and share no code or constant
 // with the search that they judge.
 
-import ./field { Field, value_at }
+import ./field { Field, ladders_meet, value_at }
+
+// There's a level for each field, which its hierarchy has.
+pub spec fn are_levels(levels: [Size], fields: [Field]) -> Bool {
+  levels.size == fields.size
+    and every at, field in fields { levels[at] < field.hierarchy.level_count }
+}
+
+pub spec data Problem { records: List<List<Text>>, fields: List<Field>, min_group_size: Int }
+
+pub spec fn Problem.is_outlier(self, record: [Text], levels: [Size]) -> Bool {
+  @records.count(other => ladders_meet(record, other, @fields, levels)) < @min_group_size
+}
+
+pub spec fn Problem.outliers(self, levels: [Size]) -> Int {
+  opaque
+
+  @records.count(record => @is_outlier(record, levels))
+}
+
+// Some levels have this many outliers, and none have fewer.
+pub spec fn Problem.needs_allowance(self, count: Int) -> Bool {
+  (any levels: List<Size> { are_levels(levels, @fields) and @outliers(levels) == count })
+    and every levels: List<Size> {
+      if are_levels(levels, @fields) { @outliers(levels) >= count }
+    }
+}
+
+// In millionths of a value. An outlier loses the whole of every field.
+pub spec fn Problem.loss(self, levels: [Size]) -> Int {
+  opaque
+
+  range_list(0, @fields.size).sum(at => @field_loss(at, levels))
+}
+
+pub spec fn Problem.field_loss(self, at: Int, levels: [Size]) -> Int {
+  field = @fields.get(at) else return 0
+  level = levels.get(at) else return 0
+  @records.sum(record => if @is_outlier(record, levels) {
+    1_000_000
+  } else {
+    value_loss(record, @records, field, level)
+  })
+}
 
 // In millionths, the share of its column's other distinct values that a value can't be told from.
 pub spec fn value_loss(record: [Text], records: [List<Text>], field: Field, level: Int) -> Int {

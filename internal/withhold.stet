@@ -24,6 +24,7 @@ pub fn withhold_outliers(
   claim result.released.size == result.sources.size
   claim every at, source in result.sources { result.released[at] == all[source] }
   claim every at in result.withheld { group_size(all[at], all, fields) < min_group_size }
+  claim result.withheld.size == all.count(each => group_size(each, all, fields) < min_group_size)
 
   sizes = group_sizes(records, fields)
   var released = List<List<Text>>(), sources = List<Size>(), withheld = List<Size>()
@@ -32,6 +33,8 @@ pub fn withhold_outliers(
     invariant every i, source in sources { released[i] == all[source] }
     invariant every outlier in withheld { group_size(all[outlier], all, fields) < min_group_size }
     invariant released == all[..at].filter(each => group_size(each, all, fields) >= min_group_size)
+    invariant withheld.size
+      == all[..at].count(each => group_size(each, all, fields) < min_group_size)
 
     if sizes[at] >= min_group_size {
       released.push(record)

@@ -15,6 +15,21 @@ pub proof fn count_in_step<A: Exact, B: Exact>(
   }
 }
 
+// The same, for sums.
+pub proof fn sum_in_step<A: Exact, B: Exact>(
+  a: [A],
+  a_term: fn(A) -> Int,
+  b: [B],
+  b_term: fn(B) -> Int,
+) {
+  require a.size == b.size, every at in 0..a.size { a_term(a[at]) == b_term(b[at]) }
+  claim a.sum(a_term) == b.sum(b_term)
+
+  if a.size > 0 {
+    sum_in_step(a[..a.size - 1], a_term, b[..b.size - 1], b_term)
+  }
+}
+
 // The positions in a list of this size.
 pub spec fn positions(size: Size) -> List<Size> {
   claim result.size == size

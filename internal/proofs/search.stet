@@ -7,10 +7,7 @@ pub spec fn Found.is_allowed(self, whole: Table, rules: Rules) -> Bool {
   whole.has_levels(@positions)
     and whole.withheld(@positions) <= rules.max_withheld
     and @loss == whole.loss(@positions)
-    and @levels.size == @positions.size
-    and every field, position in @positions {
-      @levels[field] == whole.columns[field].levels[position].number
-    }
+    and @levels == whole.numbered(@positions)
 }
 
 spec fn is_allowed(score: Score, whole: Table, rules: Rules) -> Bool {

@@ -1,5 +1,6 @@
 // What a combination of levels withholds and loses, in terms of the columns' numbers.
-// The search is proved against this.
+//
+// The search is proved against this, and numbering.stet shows that it agrees with outcome.stet.
 
 import ../column { Column, whole_loss }
 import ../groups { Groups, has_enough_peers, labeled }
@@ -15,6 +16,25 @@ pub spec fn Table.has_levels(self, levels: [Size]) -> Bool {
 
 pub spec fn Table.coarsest(self) -> List<Size> {
   @columns.map(column => Size(column.levels.size - 1))
+}
+
+// The same levels, as they're numbered in the hierarchies.
+pub spec fn Table.numbered(self, levels: [Size]) -> List<Size> {
+  opaque
+
+  claim result.size == levels.size
+  claim if @has_levels(levels) {
+    every field, level in levels { result[field] == @columns[field].levels[level].number }
+  }
+
+  range_list(0, levels.size).map(field => {
+    if @columns.get(field) is some(column)
+        and column.levels.get(levels.get(field) else 0) is some(level) {
+      level.number
+    } else {
+      Size(0)
+    }
+  })
 }
 
 // Columns beyond the end of `levels` are ignored.
