@@ -106,6 +106,15 @@ pub fn release(records: [List<Text>], fields: [Field], rules: Rules) -> Release 
     )
   }
 
+  // If the search finished, no levels that keep to the allowance are better.
+  claim if succeeds and result.is_finished {
+    every levels: List<Size> {
+      if are_levels(levels, fields) and problem.outliers(levels) <= rules.max_withheld {
+        problem.is_as_good(result.levels, levels)
+      }
+    }
+  }
+
   // The search keeps to its budget, and doesn't give up before that's spent.
   claim if succeeds { 1 <= result.tried <= rules.budget }
   claim if succeeds { result.is_finished or result.tried == rules.budget }
@@ -131,6 +140,7 @@ pub fn release(records: [List<Text>], fields: [Field], rules: Rules) -> Release 
     fail :too_many_outliers(e.outliers)
   }
 
+  proof numbering.best_in_text_too(whole, found.positions, problem, rules)
   coarse = records.map(record => coarsened(record, fields, found.levels))
   prove every at, record in records {
     records.count(other => ladders_meet(record, other, fields, found.levels))

@@ -3,7 +3,7 @@
 import ./column { Column, whole_loss }
 import ./groups { Groups }
 import ./proofs/lists { sum_shifted }
-import ./proofs/table { Table }
+import ./proofs/table { Table, is_as_fine }
 
 // `levels` has a position in each column's levels, and `losses` has what each column loses over the
 // records that aren't withheld.
@@ -89,12 +89,17 @@ pub fn Candidate.score(self) -> Score {
 // A score that can't be beaten by making the open fields finer. At best they come to lose nothing
 // and nobody more is withheld, since withholding a record never loses less than releasing it.
 pub fn Candidate.bound(self, open_fields: [Size]) -> Score {
+  claim @has_bound(open_fields, result)
+
   var ideal = copy self
-  for field in open_fields {
+  for at, field in open_fields {
+    invariant @has_ideal(open_fields[..at], ideal)
+
     ideal.levels[field] = 0
     ideal.losses[field] = 0
   }
 
+  proof sum_shifted(ideal.losses, @withheld * whole_loss, field => @least_loss(field, open_fields))
   ideal.score()
 }
 
@@ -122,4 +127,66 @@ pub proof fn Candidate.has_true_loss(self, whole: Table) {
 
   sum_shifted(@losses, @withheld * whole_loss, field => whole.field_loss(@levels, field))
   unfold whole.loss(@levels)
+}
+
+// `rival` can be reached from these levels by lowering only the open fields.
+pub spec fn is_below(rival: [Size], levels: [Size], open_fields: [Size]) -> Bool {
+  is_as_fine(rival, levels)
+    and every field, level in levels { rival[field] == level or open_fields.has(field) }
+}
+
+spec fn Candidate.has_ideal(self, open_fields: [Size], ideal: Candidate) -> Bool {
+  ideal.withheld == @withheld
+    and ideal.levels.size == @levels.size
+    and ideal.losses.size == @losses.size
+    and (every field, level in @levels {
+      ideal.levels[field] == if open_fields.has(field) { 0 } else { level }
+    })
+    and every field, loss in @losses {
+      ideal.losses[field] == if open_fields.has(field) { 0 } else { loss }
+    }
+}
+
+spec fn Candidate.least_loss(self, field: Int, open_fields: [Size]) -> Int {
+  @withheld * whole_loss
+    + if open_fields.any(open => open == field) { 0 } else { @losses.get(field) else 0 }
+}
+
+pub spec fn Candidate.has_bound(self, open_fields: [Size], bound: Score) -> Bool {
+  bound.withheld == @withheld
+    and bound.levels.size == @levels.size
+    and (every field, level in @levels {
+      bound.levels[field] == if open_fields.has(field) { 0 } else { level }
+    })
+    and (@losses.size != @levels.size
+      or bound.loss == range_list(0, @losses.size).sum(field => @least_loss(field, open_fields)))
+}
+
+// The bound is never too tight.
+pub proof fn Candidate.nothing_beats_bound(
+  self,
+  open_fields: [Size],
+  bound: Score,
+  whole: Table,
+  rival: List<Size>,
+) {
+  require @is_true_of(whole), @has_bound(open_fields, bound), is_below(rival, @levels, open_fields)
+  claim bound.loss <= whole.loss(rival) and bound.withheld <= whole.withheld(rival)
+  claim is_as_fine(bound.levels, rival)
+
+  whole.finer_withholds_more(rival, @levels)
+  prove every field in 0..@levels.size {
+    @least_loss(field, open_fields) <= whole.field_loss(rival, field)
+  } by {
+    whole.field_loss_adds_up(rival, field)
+    whole.field_loss_adds_up(@levels, field)
+    if rival[field] == @levels[field] { whole.closed_field_loses_more(rival, @levels, field) }
+  }
+
+  sum_le(
+    range_list(0, @levels.size),
+    field => @least_loss(field, open_fields),
+    field => whole.field_loss(rival, field),
+  )
+  unfold whole.loss(rival)
 }

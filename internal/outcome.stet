@@ -48,6 +48,11 @@ pub spec fn Problem.field_loss(self, at: Int, levels: [Size]) -> Int {
   })
 }
 
+// Less loss is better. A tie goes to fewer outliers, and then to finer levels in the first fields.
+pub spec fn Problem.is_as_good(self, a: List<Size>, b: List<Size>) -> Bool {
+  (@loss(a), @outliers(a), a) <= (@loss(b), @outliers(b), b)
+}
+
 // In millionths, the share of its column's other distinct values that a value can't be told from.
 pub spec fn value_loss(record: [Text], records: [List<Text>], field: Field, level: Int) -> Int {
   values = distinct_values(records, field.column)

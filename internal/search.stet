@@ -8,10 +8,10 @@
 
 part proofs/search
 
-import ./candidate { Candidate, Score, coarsest }
+import ./candidate { Candidate, Score, coarsest, is_below }
 import ./column { Column }
 import ./groups { Groups }
-import ./proofs/table { Table }
+import ./proofs/table { Table, finer_sorts_first, is_as_fine }
 
 pub type Count = Int where it >= 0
 pub type Positive = Int where it >= 1
@@ -48,6 +48,10 @@ pub fn search(columns: [Column], record_count: Size, rules: Rules) -> Found fail
   spec whole = Table { columns, record_count, min_size: rules.min_group_size }
 
   claim if succeeds { result.is_allowed(whole, rules) }
+  claim if succeeds and result.is_finished {
+    every rival: List<Size> { not beats(rival, result.positions, whole, rules) }
+  }
+
   claim if fails error {
     error.outliers == whole.withheld(whole.coarsest()) and error.outliers > rules.max_withheld
   }
@@ -67,13 +71,20 @@ pub fn search(columns: [Column], record_count: Size, rules: Rules) -> Found fail
     decreases (rules.budget - tried, Int(node.open_fields.is_empty()))
     invariant is_allowed(best, whole, rules) and node.is_sound(whole, rules)
     invariant every branch in path { branch.is_sound(whole, rules) }
+    invariant has_all_rivals(best.levels, node, path, whole, rules)
 
+    spec best_before = best.levels
     spec tried_before = tried
     var steps = List<Step>()
     for at, field in node.open_fields {
       invariant tried == tried_before + at
       invariant is_allowed(best, whole, rules)
       invariant every step in steps { step.is_sound(node.candidate.levels, whole, rules) }
+      invariant is_as_good(best.levels, best_before, whole)
+      invariant every step in steps { is_as_good(best.levels, step.candidate.levels, whole) }
+      invariant every done in node.open_fields[..at] {
+        has_tried(steps, node.candidate.levels, done, whole, rules)
+      }
 
       if tried == rules.budget { return found(best, columns, tried, is_finished: false) }
       tried += 1
@@ -90,8 +101,14 @@ pub fn search(columns: [Column], record_count: Size, rules: Rules) -> Found fail
       steps.push(Step { field, candidate })
     }
 
+    spec unsorted = steps
     steps.sort_by(step => step.candidate.score())
     steps.reverse()
+    prove every step in unsorted {
+      any moved in steps { moved.field == step.field }
+    }
+
+    proof node.steps_have_its_rivals(steps, best.levels, best_before, whole, rules)
     path.push(Branch { levels: proof_only(node.candidate.levels), groups: take node.groups, steps })
     node = next_node(edit path, columns, best, proof_only(whole), proof_only(rules))
       else return found(best, columns, tried, is_finished: true)
@@ -107,21 +124,36 @@ fn next_node(
   rules: ProofOnly<Rules>,
 ) -> Node? {
   proved require whole.columns == columns and every branch in path { branch.is_sound(whole, rules) }
+  proved require has_all_rivals(best.levels, none, path, whole, rules)
+    and is_allowed(best, whole, rules)
+  claim has_all_rivals(best.levels, result, path, whole, rules)
+  claim if result is none { path.is_empty() }
   claim every branch in path { branch.is_sound(whole, rules) }
   claim if result is some(node) { node.is_sound(whole, rules) }
   claim if result is some(node) { not node.open_fields.is_empty() }
 
   while path.size > 0 {
     invariant every each in path { each.is_sound(whole, rules) }
+    invariant has_all_rivals(best.levels, none, path, whole, rules)
 
+    spec above = path[..path.size - 1]
     edit branch = path[path.size - 1]
     while branch.steps.pop() is some(step) {
       invariant branch.is_sound(whole, rules)
+      invariant every rival: List<Size> {
+        if beats(rival, best.levels, whole, rules) {
+          path_has(above, rival) or steps_have(branch.steps, rival)
+        }
+      }
 
       candidate = step.candidate
       open_fields =
         lowerable(candidate, [step.field] + branch.steps.reversed().map(other => other.field))
-      if open_fields.is_empty() or candidate.bound(open_fields) >= best { continue }
+      proof last_step_has(branch.steps, step, open_fields)
+      if open_fields.is_empty() { continue }
+      bound = candidate.bound(open_fields)
+      proof bound_rules_out(candidate, open_fields, bound, best, whole, rules)
+      if bound >= best { continue }
       proof whole.step_splits(branch.levels, candidate.levels, step.field, branch.groups)
       groups = branch.groups.split(columns[step.field], candidate.levels[step.field])
       return Node { candidate, groups, open_fields }
@@ -138,6 +170,8 @@ fn lowerable(candidate: Candidate, fields: [Size]) -> List<Size> {
 }
 
 fn found(best: Score, columns: [Column], tried: Int, is_finished: Bool) -> Found {
+  claim result.positions == best.levels
+
   levels = List.filled_by(columns.size, at => columns[at].levels[best.levels[at]].number)
   Found { levels, positions: proof_only(best.levels), loss: best.loss, tried, is_finished }
 }

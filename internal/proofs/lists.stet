@@ -89,3 +89,15 @@ pub proof fn sum_of_two(
 
   if xs.size > 0 { sum_of_two(xs[..xs.size - 1], first, second, both) }
 }
+
+// Two pairs of lists are in the same order if their items are.
+pub proof fn sort_alike(a: List<Size>, b: List<Size>, c: List<Size>, d: List<Size>) {
+  require a.size == b.size, a.size == c.size, a.size == d.size
+  require every at in 0..a.size {
+    (a[at] < b[at]) == (c[at] < d[at]) and (a[at] == b[at]) == (c[at] == d[at])
+  }
+
+  claim (a <= b) == (c <= d)
+
+  if a.size > 0 { sort_alike(a[1..], b[1..], c[1..], d[1..]) }
+}

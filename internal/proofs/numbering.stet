@@ -3,8 +3,9 @@
 import ../column { Column }
 import ../field { Field, ladders_meet, value_at }
 import ../outcome { Problem, are_levels, value_loss }
-import ./lists { count_in_step, positions, sum_in_step }
-import ./table { Table }
+import ../search { Rules, beats }
+import ./lists { count_in_step, positions, sort_alike, sum_in_step }
+import ./table { Table, finer_sorts_first, is_as_fine }
 
 pub spec fn stands_for(whole: Table, problem: Problem) -> Bool {
   whole.record_count == problem.records.size
@@ -40,13 +41,12 @@ pub proof fn same_as_placed(whole: Table, problem: Problem, levels: [Size]) {
   require stands_for(whole, problem), are_levels(levels, problem.fields)
 
   spec places = placed(whole, problem, levels)
-  claim whole.has_levels(places)
+  claim whole.has_levels(places) and is_as_fine(whole.numbered(places), levels)
   claim problem.outliers(levels) == whole.withheld(places)
     and problem.loss(levels) == whole.loss(places)
 
   prove every at, column in whole.columns {
-    places[at] < column.levels.size
-      and column.acts_as(places[at], problem.records, problem.fields[at], levels[at])
+    can_replace(column, places[at], problem.records, problem.fields[at], levels[at])
   } by {
     has_place(column, problem.records, problem.fields[at], levels[at])
   }
@@ -203,5 +203,30 @@ pub proof fn coarsest_withholds_fewest(whole: Table, problem: Problem) {
   } by {
     same_as_placed(whole, problem, levels)
     whole.finer_withholds_more(placed(whole, problem, levels), whole.coarsest())
+  }
+}
+
+pub proof fn best_in_text_too(whole: Table, best: List<Size>, problem: Problem, rules: Rules) {
+  require stands_for(whole, problem), whole.has_levels(best)
+  claim if every rival: List<Size> { not beats(rival, best, whole, rules) } {
+    every levels: List<Size> {
+      if are_levels(levels, problem.fields) and problem.outliers(levels) <= rules.max_withheld {
+        problem.is_as_good(whole.numbered(best), levels)
+      }
+    }
+  }
+
+  same_as_numbered(whole, best, problem)
+  prove every levels: List<Size> {
+    if are_levels(levels, problem.fields) and problem.outliers(levels) <= rules.max_withheld {
+      problem.is_as_good(whole.numbered(best), levels)
+        or beats(placed(whole, problem, levels), best, whole, rules)
+    }
+  } by {
+    rival = placed(whole, problem, levels)
+    same_as_placed(whole, problem, levels)
+    finer_sorts_first(whole.numbered(rival), levels)
+    sort_alike(best, rival, whole.numbered(best), whole.numbered(rival))
+    unfold beats(rival, best, whole, rules)
   }
 }

@@ -30,9 +30,179 @@ spec fn Step.is_sound(self, from: [Size], whole: Table, rules: Rules) -> Bool {
   @candidate.is_true_of(whole)
     and @candidate.withheld <= rules.max_withheld
     and whole.is_step(from, @candidate.levels, @field)
+    and @field < from.size
+    and @candidate.levels == one_lower(from, @field)
 }
 
 spec fn Branch.is_sound(self, whole: Table, rules: Rules) -> Bool {
   whole.has_groups(@levels, @groups)
     and every step in @steps { step.is_sound(@levels, whole, rules) }
+}
+
+spec fn one_lower(levels: [Size], field: Int) -> List<Size> {
+  if levels.get(field) is some(level) and level > 0 {
+    levels.with_item_at(field, Size(level - 1))
+  } else {
+    levels
+  }
+}
+
+// This is the order of their scores.
+pub spec fn is_as_good(a: List<Size>, b: List<Size>, whole: Table) -> Bool {
+  (whole.loss(a), whole.withheld(a), a) <= (whole.loss(b), whole.withheld(b), b)
+}
+
+// A rival is a combination that the rules allow, and that's better than the best so far.
+pub spec fn beats(rival: List<Size>, best: List<Size>, whole: Table, rules: Rules) -> Bool {
+  opaque
+
+  whole.has_levels(rival)
+    and whole.withheld(rival) <= rules.max_withheld
+    and not is_as_good(best, rival, whole)
+}
+
+// Every rival is still ahead: below the node, or below a step on the path. So when there's no node
+// and no path, there's no rival.
+spec fn has_all_rivals(
+  best: List<Size>,
+  node: Node?,
+  path: [Branch],
+  whole: Table,
+  rules: Rules,
+) -> Bool {
+  every rival: List<Size> {
+    if beats(rival, best, whole, rules) {
+      path_has(path, rival)
+        or (node is some(next) and leads_to(next.candidate.levels, next.open_fields, rival))
+    }
+  }
+}
+
+spec fn leads_to(levels: [Size], open_fields: [Size], rival: [Size]) -> Bool {
+  opaque
+
+  rival != levels and is_below(rival, levels, open_fields)
+}
+
+spec fn path_has(path: [Branch], rival: [Size]) -> Bool {
+  any branch in path { steps_have(branch.steps, rival) }
+}
+
+// Below a step, the open fields are its own and those of the steps that are explored after it.
+spec fn steps_have(steps: [Step], rival: [Size]) -> Bool {
+  opaque
+
+  last = steps.last() else return false
+  leads_to(last.candidate.levels, steps.map(step => step.field), rival)
+    or steps_have(steps[..steps.size - 1], rival)
+}
+
+spec fn has_tried(steps: [Step], levels: [Size], field: Int, whole: Table, rules: Rules) -> Bool {
+  whole.withheld(one_lower(levels, field)) > rules.max_withheld
+    or any step in steps { step.field == field }
+}
+
+// A node can be replaced by its steps, once they've been scored.
+proof fn Node.steps_have_its_rivals(
+  self,
+  steps: [Step],
+  best: List<Size>,
+  best_before: List<Size>,
+  whole: Table,
+  rules: Rules,
+) {
+  spec levels = @candidate.levels
+
+  require @is_sound(whole, rules), is_as_good(best, best_before, whole)
+  require every step in steps {
+    step.is_sound(levels, whole, rules) and is_as_good(best, step.candidate.levels, whole)
+  }
+
+  require every field in @open_fields { has_tried(steps, levels, field, whole, rules) }
+
+  claim every rival: List<Size> {
+    if beats(rival, best, whole, rules) { beats(rival, best_before, whole, rules) }
+  }
+
+  claim every rival: List<Size> {
+    if beats(rival, best, whole, rules) and leads_to(levels, @open_fields, rival) {
+      steps_have(steps, rival)
+    }
+  } by {
+    unfold beats(rival, best, whole, rules)
+    unfold leads_to(levels, @open_fields, rival)
+    prove every field, level in levels {
+      rival[field] == level or any step in steps { step.field == field }
+    } by {
+      whole.finer_withholds_more(rival, one_lower(levels, field))
+    }
+
+    some_step_has(steps, levels, rival)
+  }
+}
+
+// It's below the first step to be explored whose field it lowers.
+proof fn some_step_has(steps: [Step], levels: [Size], rival: [Size]) {
+  require is_as_fine(rival, levels), rival != levels
+  require every step in steps {
+    step.field < levels.size
+      and step.candidate.levels == one_lower(levels, step.field)
+      and step.candidate.levels != rival
+  }
+
+  require every field, level in levels {
+    rival[field] == level or any step in steps { step.field == field }
+  }
+
+  claim steps_have(steps, rival)
+
+  unfold steps_have(steps, rival)
+  if steps.last() is some(last) {
+    if rival[last.field] == levels[last.field] {
+      some_step_has(steps[..steps.size - 1], levels, rival)
+    } else {
+      prove leads_to(last.candidate.levels, steps.map(step => step.field), rival)
+    }
+  }
+}
+
+proof fn last_step_has(rest: [Step], last: Step, open_fields: [Size]) {
+  spec levels = last.candidate.levels
+
+  require every step in rest + [last] {
+    (levels.get(step.field) else 0) == 0 or open_fields.has(step.field)
+  }
+
+  claim every rival: List<Size> {
+    if steps_have(rest + [last], rival) {
+      steps_have(rest, rival) or (leads_to(levels, open_fields, rival) and open_fields.size > 0)
+    }
+  } by {
+    unfold steps_have(rest + [last], rival)
+    prove (rest + [last])[..rest.size] == rest
+    unfold leads_to(levels, (rest + [last]).map(step => step.field), rival)
+    unfold leads_to(levels, open_fields, rival)
+  }
+}
+
+proof fn bound_rules_out(
+  candidate: Candidate,
+  open_fields: [Size],
+  bound: Score,
+  best: Score,
+  whole: Table,
+  rules: Rules,
+) {
+  require candidate.is_true_of(whole),
+    candidate.has_bound(open_fields, bound),
+    is_allowed(best, whole, rules)
+  claim every rival: List<Size> {
+    if bound >= best and leads_to(candidate.levels, open_fields, rival) {
+      not beats(rival, best.levels, whole, rules)
+    }
+  } by {
+    unfold leads_to(candidate.levels, open_fields, rival)
+    candidate.nothing_beats_bound(open_fields, bound, whole, rival)
+    finer_sorts_first(bound.levels, rival)
+  }
 }

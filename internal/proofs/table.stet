@@ -207,6 +207,16 @@ pub proof fn Table.field_loss_adds_up(self, levels: [Size], field: Int) {
   unfold @withheld(levels)
 }
 
+// Withholding a record never loses less than releasing it.
+pub proof fn Table.closed_field_loses_more(self, finer: [Size], levels: [Size], field: Int) {
+  require @has_levels(levels), is_as_fine(finer, levels), finer.get(field) == levels.get(field)
+  claim @field_loss(levels, field) <= @field_loss(finer, field)
+
+  @finer_withholds_more(finer, levels)
+  unfold @field_loss(levels, field)
+  unfold @field_loss(finer, field)
+}
+
 // A sum over the groups' records is a sum over the records that are kept.
 proof fn Table.sum_of_kept(self, levels: [Size], groups: Groups, term: fn(Size) -> Int) {
   require @has_groups(levels, groups)
@@ -333,4 +343,9 @@ proof fn Table.loses_the_dropped(self, levels: [Size], next: [Size], field: Int,
   )
   unfold @kept_loss(next, field)
   unfold @kept_loss(levels, field)
+}
+
+pub proof fn finer_sorts_first(finer: List<Size>, levels: List<Size>) {
+  require is_as_fine(finer, levels)
+  claim finer <= levels
 }
