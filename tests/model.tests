@@ -4,9 +4,10 @@
 import coarsen { Field, Hierarchy, Release, Rules }
 import random { Rng }
 
-// Field i is column i, and `ladders[i]` is its hierarchy.
+// Field i is in `columns[i]`, and `ladders[i]` is its hierarchy.
 data Problem {
   records: List<List<Text>>,
+  columns: List<Size>,
   ladders: List<List<List<Text>>>,
   min_group_size: Int,
   max_withheld: Int,
@@ -19,27 +20,39 @@ fn Problem.name_at(self, field: Int, value: Str, level: Int) -> Text {
   ladder[level]
 }
 
-// In millionths, rounded up.
-fn Problem.value_loss(self, field: Int, name: Str, level: Int) -> Int {
-  values = Set.of(@records.map(record => record[field]))
-  others = values.count(value => @name_at(field, value, level) == name) - 1
-  if others == 0 { 0 } else { (others * 1_000_000).ceil_div(values.size - 1) }
+// What each name at this level loses, in millionths, rounded up.
+fn Problem.losses(self, field: Int, level: Int) -> Map<Text, Int> {
+  values = Set.of(@records.map(record => record[@columns[field]]))
+  names = values.map(value => @name_at(field, value, level))
+  Map.of(names, name => {
+    others = names.count(other => other == name) - 1
+    (name, if others == 0 { 0 } else { (others * 1_000_000).ceil_div(values.size - 1) })
+  })
+}
+
+fn Problem.description(self, record: [Text]) -> List<Text> {
+  @columns.map(column => record[column])
 }
 
 fn Problem.outcome(self, levels: [Size]) -> Outcome {
-  var coarse = copy @records
+  var coarse = copy @records, sizes = Map<List<Text>, Int>()
   for edit record in coarse {
-    for field, level in levels { record[field] = @name_at(field, record[field], level) }
+    for field, column in @columns {
+      record[column] = @name_at(field, record[column], levels[field])
+    }
+
+    sizes.increment(@description(record))
   }
 
+  losses = List.filled_by(levels.size, field => @losses(field, levels[field]))
   var outcome = Outcome { levels, records: [], withheld: [], loss: 0 }
   for at, record in coarse {
-    if coarse.count(other => other[..levels.size] == record[..levels.size]) < @min_group_size {
+    if sizes[@description(record)] < @min_group_size {
       outcome.withheld.push(at)
       outcome.loss += levels.size * 1_000_000
     } else {
       outcome.records.push(record)
-      for field, level in levels { outcome.loss += @value_loss(field, record[field], level) }
+      for field, column in @columns { outcome.loss += losses[field][record[column]] }
     }
   }
 
@@ -63,8 +76,8 @@ fn Problem.best(self, outcomes: [Outcome]) -> Outcome? {
 }
 
 fn Problem.release(self, budget: Int) -> Release {
-  fields = List.filled_by(@ladders.size, column => {
-    Field { column, hierarchy: Hierarchy.new(@ladders[column]) }
+  fields = List.filled_by(@ladders.size, field => {
+    Field { column: @columns[field], hierarchy: Hierarchy.new(@ladders[field]) }
   })
 
   rules = Rules { min_group_size: @min_group_size, max_withheld: @max_withheld, budget }
@@ -93,17 +106,59 @@ fn random_ladders(edit rng: Rng) -> List<List<Text>> {
   paths.map(path => path.map(name => "{name}"))
 }
 
-// Low values are the commoner, so that there are outliers. The last column isn't a field.
+// The fields are in any order, among two columns that aren't listed.
+fn random_columns(edit rng: Rng, field_count: Size) -> List<Size> {
+  var columns = List.filled_by(field_count + 2, column => Size(column))
+  rng.shuffle(edit columns)
+  columns[..field_count]
+}
+
+// The other columns hold the id, and records differ in how many of those they end with.
+fn record_of(id: Int, values: [Int], columns: [Size]) -> List<Text> {
+  var record: List<Text> = List.filled((columns.max() else 0) + 1 + id % 3, "id {id}")
+  for field, column in columns { record[column] = "{values[field]}" }
+  record
+}
+
+// Low values are the commoner, so that there are outliers.
+fn skewed_value(edit rng: Rng, width: Int) -> Int { min(rng.below(width), rng.below(width)) }
+
 fn random_problem(seed: Int) -> Problem {
   var rng = random.new(seed), records = List<List<Text>>()
   ladders = List.filled_by(rng.below(5), _ => random_ladders(edit rng))
+  columns = random_columns(edit rng, ladders.size)
   for id in 0..rng.below(25) {
-    values = ladders.map(each => "{min(rng.below(each.size), rng.below(each.size))}")
-    records.push(values + ["id {id}"])
+    records.push(record_of(id, ladders.map(each => skewed_value(edit rng, each.size)), columns))
   }
 
   max_withheld = rng.below(1 + rng.below(records.size + 2))
-  Problem { records, ladders, min_group_size: 1 + rng.below(4), max_withheld }
+  Problem { records, columns, ladders, min_group_size: 1 + rng.below(4), max_withheld }
+}
+
+// Each level merges the values below it in pairs.
+fn halving_ladders(level_count: Int) -> List<List<Text>> {
+  List.filled_by(
+    1 << (level_count - 1),
+    value => List.filled_by(level_count, level => "{value >> level}"),
+  )
+}
+
+// Most records are close to one of a few kinds, so the fields depend on each other, and the best
+// levels are far from both the coarsest and the finest.
+fn larger_problem(seed: Int, level_counts: [Int]) -> Problem {
+  var rng = random.new(seed), records = List<List<Text>>()
+  ladders = level_counts.map(halving_ladders)
+  columns = random_columns(edit rng, ladders.size)
+  kinds = List.filled_by(3 + rng.below(8), _ => ladders.map(each => rng.below(each.size)))
+  for id in 0..60 + rng.below(140) {
+    var values = copy kinds[skewed_value(edit rng, kinds.size)]
+    field = skewed_value(edit rng, values.size)
+    values[field] = skewed_value(edit rng, ladders[field].size)
+    records.push(record_of(id, values, columns))
+  }
+
+  max_withheld = rng.below(records.size / 3)
+  Problem { records, columns, ladders, min_group_size: 2 + rng.below(5), max_withheld }
 }
 
 // Tries every budget, from 1 up to the one that lets the search finish.
@@ -140,4 +195,17 @@ test "it agrees with the model on any table" (seed: Int) {
 test "it agrees with the model on a fixed run of tables" {
   set_time_limit(120s)
   for seed in 0..1000 { check_against_model(random_problem(seed)) }
+}
+
+test "it finds the best levels for larger tables, with many fields or tall ladders" {
+  set_time_limit(120s)
+  shapes: List<List<Int>> = [[2, 2, 2, 2, 2, 2, 2, 2], [3, 2, 3, 2, 3, 3], [7, 5, 6]]
+  for seed in 0..24 {
+    problem = larger_problem(seed, shapes[seed % shapes.size])
+    outcomes = problem.every_outcome()
+    best = problem.best(outcomes) else panic("the coarsest levels make one group")
+    release = problem.release(outcomes.size)
+    expect release.is_finished
+    expect_agreement(problem, release, best)
+  }
 }
