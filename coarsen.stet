@@ -158,7 +158,6 @@ pub fn release(records: [List<Text>], fields: [Field], rules: Rules) -> Release 
       records,
       record => problem.is_outlier(record, found.levels),
     )
-    unfold problem.outliers(found.levels)
   }
 
   split = withhold_outliers(coarse, fields, rules.min_group_size)

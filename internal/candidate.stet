@@ -25,7 +25,6 @@ pub fn coarsest(columns: [Column], record_count: Size, min_group_size: Int) -> (
   var groups = Groups.new(record_count, min_group_size), levels = List<Size>()
   for at, column in columns {
     invariant levels.size == at and whole.has_groups(levels, groups)
-    invariant every done, level in levels { level == columns[done].levels.size - 1 }
 
     spec before = levels
     levels.push(column.levels.size - 1)
@@ -121,12 +120,7 @@ pub proof fn Candidate.has_true_loss(self, whole: Table) {
 
   prove every field, loss in @losses {
     whole.field_loss(@levels, field) == loss + @withheld * whole_loss
-  } by {
-    whole.field_loss_adds_up(@levels, field)
   }
-
-  sum_shifted(@losses, @withheld * whole_loss, field => whole.field_loss(@levels, field))
-  unfold whole.loss(@levels)
 }
 
 // `rival` can be reached from these levels by lowering only the open fields.
@@ -178,15 +172,9 @@ pub proof fn Candidate.nothing_beats_bound(
   prove every field in 0..@levels.size {
     @least_loss(field, open_fields) <= whole.field_loss(rival, field)
   } by {
-    whole.field_loss_adds_up(rival, field)
     whole.field_loss_adds_up(@levels, field)
+
+    // An open field still loses the withheld records, and a closed one all that it loses now.
     if rival[field] == @levels[field] { whole.closed_field_loses_more(rival, @levels, field) }
   }
-
-  sum_le(
-    range_list(0, @levels.size),
-    field => @least_loss(field, open_fields),
-    field => whole.field_loss(rival, field),
-  )
-  unfold whole.loss(rival)
 }

@@ -28,8 +28,6 @@ pub fn find_repeated_column(fields: [Field]) -> Size? {
   }
 
   for at, field in fields {
-    invariant has_distinct_columns(fields[..at])
-
     if fields[..at].any(earlier => earlier.column == field.column) { return at }
   }
 

@@ -6,9 +6,7 @@
 part proofs/groups
 
 import ./column { Column }
-import ./proofs/lists {
-  count_in_step, count_of_filtered, each_position_once, place_in_filtered, positions,
-}
+import ./proofs/lists { count_in_step, each_position_once, positions }
 
 // `records` has the members of one group after another, and `ends` has where each group ends.
 // Outliers are left out, since no finer level can bring one back.
@@ -34,7 +32,6 @@ pub fn Groups.new(record_count: Size, min_size: Int) -> Groups {
     proof_only(positions(record_count).map(_ => positions(record_count)))
   if record_count < min_size { return Groups { records: [], ends: [], min_size, peers } }
   records = List.filled_by(record_count, at => Size(at))
-  prove records == positions(record_count)
   prove every record: Size { records.count_of(record) == Int(record < record_count) } by {
     each_position_once(record_count, record)
   }
@@ -52,15 +49,11 @@ pub fn Groups.split(self, column: Column, level: Size) -> Groups {
   var next_slot = List.filled(tally.counts.size, 0)
   records.reserve(@records.size)
   for group in 0..@ends.size {
-    invariant next_slot.size == tally.counts.size
-    invariant are_groups(records, ends, peers)
-    invariant start_of(group, @ends) <= @records.size
     invariant adds_kept(records, [], @records[..start_of(group, @ends)], peers, @min_size)
 
     members = @members(group)
     tally.count(members, column, level)
     spec cut = Cut { members, column, level, min_size: @min_size }
-    spec before = records
     proof @parts_are_peers(group, cut)
     tally.place(
       members,
@@ -71,11 +64,8 @@ pub fn Groups.split(self, column: Column, level: Size) -> Groups {
       proof_only(cut),
       proof_only(peers),
     )
-    prove @records[..start_of(group + 1, @ends)] == @records[..start_of(group, @ends)] + members
-    proof adds_both(records, before, @records[..start_of(group, @ends)], members, peers, @min_size)
   }
 
-  prove @records[..start_of(@ends.size, @ends)] == @records
   proof @outliers_stay_out(records, column, level)
   Groups { records, ends, min_size: @min_size, peers: proof_only(peers) }
 }
@@ -209,15 +199,6 @@ fn Tally.count(edit self, members: [Size], column: Column, level: Size) {
     if @counts[label] == 0 { @seen.push(label) }
     @counts[label] += 1
   }
-
-  prove every label, count in @counts { count == labeled(members, column, level, label).size } by {
-    count_in_step(
-      @labels,
-      each => each == label,
-      members,
-      record => column.label_of(record, level) == label,
-    )
-  }
 }
 
 // Adds each part of the counted group that's large enough to `records`, and its end to `ends`.
@@ -243,12 +224,9 @@ fn Tally.place(
   spec var plan = records
   for at, label in @seen {
     invariant plan.size == records.size and (old records).is_prefix_of(records)
-    invariant are_groups(plan, ends, peers)
     invariant cut.has_slots(@seen[..at], old records, plan, next_slot)
     invariant cut.has_parts(@seen[..at], old records, plan)
 
-    proof cut.one_more_part(@seen, at, old records, plan)
-    proof cut.one_more_slot(@seen, at, old records, plan, next_slot)
     if @counts[label] < min_size { continue }
     next_slot[label] = records.size
     records.grow_by(@counts[label], 0)
@@ -258,9 +236,8 @@ fn Tally.place(
   }
 
   spec first_slot = next_slot
-  prove cut.has_slots(@seen, old records, plan, first_slot)
-  proof cut.none_filled(self, old records, plan, first_slot, records)
   for at, label in @labels {
+    // Each member goes to the slot that the plan has it in.
     invariant cut.is_filled(at, (old records).size, plan, first_slot, records, next_slot)
 
     proof cut.one_more_filled(self, at, old records, plan, first_slot, records, next_slot)

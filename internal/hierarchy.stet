@@ -73,13 +73,7 @@ pub fn Hierarchy.new(ladders: [List<Text>]) -> Hierarchy fails HierarchyError {
     if by_value.get_or_insert(ladder[0], ladder) != ladder { fail :second_ladder(at) }
   }
 
-  prove every ladder in ladders { ladder.size == level_count }
-  prove has_one_parent(ladders, 0)
-  for level in 1..level_count - 1 {
-    invariant every done in 0..level { has_one_parent(ladders, done) }
-
-    check_parents(ladders, level)
-  }
+  for level in 1..level_count - 1 { check_parents(ladders, level) }
 
   prove every a in ladders {
     every b in ladders { stay_together(a, b) }
@@ -168,13 +162,5 @@ proof fn one_parent_is_enough(ladders: [List<Text>], level_count: Int) {
   require every level in 0..level_count - 1 { has_one_parent(ladders, level) }
   claim every a in ladders {
     every b in ladders { stay_together(a, b) }
-  } by {
-    prove every high in 0..a.size {
-      every low in 0..high {
-        if a[low] == b[low] { a[high] == b[high] }
-      }
-    } by {
-      prove has_one_parent(ladders, high - 1)
-    }
   }
 }

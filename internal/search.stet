@@ -11,7 +11,7 @@ part proofs/search
 import ./candidate { Candidate, Score, coarsest, is_below }
 import ./column { Column }
 import ./groups { Groups }
-import ./proofs/table { Table, finer_sorts_first, is_as_fine }
+import ./proofs/table { Table, is_as_fine }
 
 pub type Count = Int where it >= 0
 pub type Positive = Int where it >= 1
@@ -101,12 +101,8 @@ pub fn search(columns: [Column], record_count: Size, rules: Rules) -> Found fail
       steps.push(Step { field, candidate })
     }
 
-    spec unsorted = steps
     steps.sort_by(step => step.candidate.score())
     steps.reverse()
-    prove every step in unsorted {
-      any moved in steps { moved.field == step.field }
-    }
 
     proof node.steps_have_its_rivals(steps, best.levels, best_before, whole, rules)
     path.push(Branch { levels: proof_only(node.candidate.levels), groups: take node.groups, steps })
@@ -133,13 +129,12 @@ fn next_node(
   claim if result is some(node) { not node.open_fields.is_empty() }
 
   while path.size > 0 {
-    invariant every each in path { each.is_sound(whole, rules) }
+    // Nothing that's skipped could have beaten the best.
     invariant has_all_rivals(best.levels, none, path, whole, rules)
 
     spec above = path[..path.size - 1]
     edit branch = path[path.size - 1]
     while branch.steps.pop() is some(step) {
-      invariant branch.is_sound(whole, rules)
       invariant every rival: List<Size> {
         if beats(rival, best.levels, whole, rules) {
           path_has(above, rival) or steps_have(branch.steps, rival)

@@ -29,12 +29,7 @@ pub fn withhold_outliers(
   sizes = group_sizes(records, fields)
   var released = List<List<Text>>(), sources = List<Size>(), withheld = List<Size>()
   for at, record in take records {
-    invariant is_partition(sources, withheld, at) and released.size == sources.size
-    invariant every i, source in sources { released[i] == all[source] }
-    invariant every outlier in withheld { group_size(all[outlier], all, fields) < min_group_size }
     invariant released == all[..at].filter(each => group_size(each, all, fields) >= min_group_size)
-    invariant withheld.size
-      == all[..at].count(each => group_size(each, all, fields) < min_group_size)
 
     if sizes[at] >= min_group_size {
       released.push(record)

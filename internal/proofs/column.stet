@@ -6,8 +6,6 @@ part of column
 pub proof fn Column.stay_merged(self, a: Int, b: Int, low: Int, high: Int) {
   require 0 <= low <= high < @levels.size
   claim if @label_of(a, low) == @label_of(b, low) { @label_of(a, high) == @label_of(b, high) }
-
-  prove low == high or @levels[low].is_inside(@levels[high])
 }
 
 // The coarser level merges all that this one does.
@@ -55,7 +53,6 @@ proof fn one_more_level(levels: [Level], next: Level, values: [Text], hierarchy:
   if levels.last() is some(last) and last.losses.size == next.losses.size {
     levels_nest(last, next, values, hierarchy)
     as_many_labels_merge_nothing(last, next)
-    prove last.merges_as(values, hierarchy, next.number)
   }
 }
 
@@ -80,7 +77,6 @@ proof fn as_many_labels_merge_nothing(finer: Level, coarser: Level) {
   claim coarser.is_inside(finer)
 
   count = coarser.losses.size
-  prove every label in 0..count { coarser.labels.find_where(each => each == label) is not none }
   pigeonhole_in_range(range_list(0, count), label => first_inside(label, finer, coarser), 0, count)
   prove every i, label in coarser.labels {
     first_inside(label, finer, coarser) == finer.labels[i]
@@ -142,19 +138,4 @@ proof fn Column.merging_decides_loss(
     @label_of(a, level) == labels[@values[a]]
       and value_at(record, field, number) == field.hierarchy.name_at(originals[@values[a]], number)
   }
-
-  prove every a, record in records {
-    @loss_of(a, level) == value_loss(record, records, field, number)
-  } by {
-    label = labels[@values[a]]
-    name = value_at(record, field, number)
-    count_in_step(
-      labels,
-      other => other == label,
-      originals,
-      value => field.hierarchy.name_at(value, number) == name,
-    )
-  }
-
-  unfold @acts_as(level, records, field, number)
 }

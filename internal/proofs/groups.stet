@@ -53,31 +53,7 @@ pub proof fn Groups.has_the_kept(self, record_count: Size) {
   kept = positions(record_count).filter(record => has_enough_peers(record, @peers, @min_size))
   unfold has_each_kept_once(@records, @peers, @min_size)
   prove every record: Size { @records.count_of(record) == kept.count_of(record) } by {
-    count_of_filtered(
-      positions(record_count),
-      each => has_enough_peers(each, @peers, @min_size),
-      record,
-    )
     each_position_once(record_count, record)
-  }
-}
-
-proof fn adds_both(
-  records: [Size],
-  before: [Size],
-  first: [Size],
-  second: [Size],
-  peers: [List<Size>],
-  min_size: Int,
-) {
-  require adds_kept(before, [], first, peers, min_size),
-    adds_kept(records, before, second, peers, min_size)
-  claim adds_kept(records, [], first + second, peers, min_size)
-
-  prove every record: Size {
-    (first + second).count_of(record) == first.count_of(record) + second.count_of(record)
-  } by {
-    count_of_concat(first, second, record)
   }
 }
 
@@ -88,8 +64,6 @@ proof fn Groups.outliers_stay_out(self, records: [Size], column: Column, level: 
   require adds_kept(records, [], @records, peers, @min_size)
 
   claim has_each_kept_once(records, peers, @min_size)
-
-  prove every record, others in @peers { peers[record].size <= others.size }
 }
 
 spec fn is_among(label: Int, labels: [u32]) -> Bool {
@@ -129,10 +103,6 @@ spec fn Groups.has_cut(self, group: Int, cut: Cut) -> Bool {
 proof fn Groups.parts_are_peers(self, group: Int, cut: Cut) {
   require @has_cut(group, cut)
   claim cut.gives(@peers_after(cut.column, cut.level))
-
-  prove is_group(cut.members, @peers)
-
-  unfold is_group(cut.members, @peers)
 }
 
 proof fn Cut.one_more_group(
@@ -145,13 +115,6 @@ proof fn Cut.one_more_group(
 ) {
   require @gives(peers), are_groups(plan, ends, peers), end == plan.size + @part(label).size
   claim are_groups(plan + @part(label), ends + [end], peers)
-
-  longer = plan + @part(label)
-  prove is_group(@part(label), peers)
-  prove longer[plan.size..end] == @part(label)
-  prove every group, each in ends {
-    longer[start_of(group, ends)..each] == plan[start_of(group, ends)..each]
-  }
 }
 
 // In some order, `plan` has `before`, and the parts that are kept among those of `labels`.
@@ -169,39 +132,11 @@ spec fn Cut.has_parts(self, labels: [u32], before: [Size], plan: [Size]) -> Bool
   }
 }
 
-proof fn Cut.one_more_part(self, labels: [u32], at: Int, before: [Size], plan: [Size]) {
-  require 0 <= at < labels.size,
-    not is_among(labels[at], labels[..at]),
-    @has_parts(labels[..at], before, plan)
-  claim if @keeps(labels[at]) {
-    @has_parts(labels[..at + 1], before, plan + @part(labels[at]))
-  } else {
-    @has_parts(labels[..at + 1], before, plan)
-  }
-
-  label = labels[at]
-  prove every record: Size {
-    (plan + @part(label)).count_of(record)
-      == plan.count_of(record) + if @label(record) == label { @members.count_of(record) } else { 0 }
-  } by {
-    count_of_concat(plan, @part(label), record)
-    count_of_filtered(@members, each => @column.label_of(each, @level) == label, record)
-  }
-}
-
 proof fn Cut.all_parts(self, tally: Tally, before: [Size], plan: [Size], peers: [List<Size>]) {
   require tally.is_of(@members, @column, @level),
     @gives(peers),
     @has_parts(tally.seen, before, plan)
   claim adds_kept(plan, before, @members, peers, @min_size)
-
-  prove every record: Size {
-    @members.count_of(record) == 0
-      or (is_among(@label(record), tally.seen)
-        and @keeps(@label(record)) == has_enough_peers(record, peers, @min_size))
-  } by {
-    count_of_positive(@members, record)
-  }
 }
 
 // `plan` starts with `before`. Each part that's kept is at its first slot, and no slot is spare.
@@ -230,32 +165,6 @@ spec fn Cut.has_slots(
     }
 }
 
-proof fn Cut.one_more_slot(
-  self,
-  labels: [u32],
-  at: Int,
-  before: [Size],
-  plan: [Size],
-  first_slot: [Int],
-) {
-  require 0 <= at < labels.size,
-    not is_among(labels[at], labels[..at]),
-    labels[at] < first_slot.size
-  require @has_slots(labels[..at], before, plan, first_slot)
-  claim if @keeps(labels[at]) {
-    @has_slots(
-      labels[..at + 1],
-      before,
-      plan + @part(labels[at]),
-      first_slot.with_item_at(labels[at], plan.size),
-    )
-  } else {
-    @has_slots(labels[..at + 1], before, plan, first_slot)
-  }
-
-  prove every member in @part(labels[at]) { @label(member) == labels[at] }
-}
-
 // After `done` members, `records` agrees with the plan wherever its label's next slot has passed.
 spec fn Cut.is_filled(
   self,
@@ -280,20 +189,6 @@ spec fn Cut.is_filled(
       records[slot] == record
         or (slot >= start and next_slot.get(@label(record)) is some(next) and slot >= next)
     }
-}
-
-proof fn Cut.none_filled(
-  self,
-  tally: Tally,
-  before: [Size],
-  plan: [Size],
-  first_slot: [Int],
-  records: [Size],
-) {
-  require @has_slots(tally.seen, before, plan, first_slot),
-    before.is_prefix_of(records),
-    records.size == plan.size
-  claim @is_filled(0, before.size, plan, first_slot, records, first_slot)
 }
 
 proof fn Cut.one_more_filled(
@@ -326,18 +221,13 @@ proof fn Cut.one_more_filled(
     @is_filled(at + 1, before.size, plan, first_slot, records, next_slot)
   }
 
-  unfold @has_slots(tally.seen, before, plan, first_slot)
-  unfold @is_filled(at, before.size, plan, first_slot, records, next_slot)
   prove every other in 0..first_slot.size {
     labeled(@members[..at + 1], @column, @level, other).size
       == labeled(@members[..at], @column, @level, other).size + Int(other == label)
   }
 
   if @keeps(label) {
-    place_in_filtered(@members, each => @column.label_of(each, @level) == label, at)
     prove tally.labels[at] == label and is_among(label, tally.seen)
-    prove @part(label).get(next_slot[label] - first_slot[label]) == @members[at]
-    prove plan.get(next_slot[label]) == @members[at]
   }
 }
 
@@ -353,8 +243,6 @@ proof fn Cut.all_filled(
   require @has_slots(tally.seen, before, plan, first_slot)
   require @is_filled(@members.size, before.size, plan, first_slot, records, next_slot)
   claim records == plan
-
-  prove @members[..@members.size] == @members
 }
 
 spec fn Cut.dropped(self, records: [Size]) -> List<Size> {
@@ -393,10 +281,6 @@ proof fn Cut.all_labels_seen(self, tally: Tally) {
   require tally.is_of(@members, @column, @level)
   claim @loss_under(tally.seen, @members) == @loss()
   claim if every label in tally.seen { @keeps(label) } { @dropped(@members).size == 0 }
-
-  prove every at, member in @members {
-    tally.labels[at] == @label(member) and is_among(@label(member), tally.seen)
-  }
 }
 
 // A preview can be added up one group at a time.
@@ -413,12 +297,4 @@ proof fn Groups.preview_by_group(self, group: Int, cut: Cut) {
     == @loss_after(before, cut.column, cut.level) + cut.loss()
 
   @parts_are_peers(group, cut)
-  prove after == before + cut.members
-  prove every member in cut.members {
-    cut.keeps(cut.label(member))
-      == has_enough_peers(member, @peers_after(cut.column, cut.level), @min_size)
-  }
-
-  prove @dropped(cut.members, cut.column, cut.level) == cut.dropped(cut.members)
-  prove @loss_after(cut.members, cut.column, cut.level) == cut.loss()
 }

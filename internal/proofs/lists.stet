@@ -44,20 +44,6 @@ pub proof fn each_position_once(size: Size, at: Size) {
   if size > 0 { each_position_once(size - 1, at) }
 }
 
-pub proof fn count_of_filtered(xs: [Size], passes: fn(Size) -> Bool, x: Size) {
-  claim xs.filter(passes).count_of(x) == if passes(x) { xs.count_of(x) } else { 0 }
-
-  if xs.size > 0 { count_of_filtered(xs[..xs.size - 1], passes, x) }
-}
-
-// An item's place in a filtered list is the number of earlier items that passed.
-pub proof fn place_in_filtered(xs: [Size], passes: fn(Size) -> Bool, at: Int) {
-  require 0 <= at < xs.size, passes(xs[at])
-  claim xs.filter(passes).get(xs[..at].count(passes)) == xs[at]
-
-  if at < xs.size - 1 { place_in_filtered(xs[..xs.size - 1], passes, at) }
-}
-
 pub proof fn filter_twice(
   xs: [Size],
   first: fn(Size) -> Bool,

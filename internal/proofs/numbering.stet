@@ -5,7 +5,7 @@ import ../field { Field, ladders_meet, value_at }
 import ../outcome { Problem, are_levels, value_loss }
 import ../search { Rules, beats }
 import ./lists { count_in_step, positions, sort_alike, sum_in_step }
-import ./table { Table, finer_sorts_first, is_as_fine }
+import ./table { Table, is_as_fine }
 
 pub spec fn stands_for(whole: Table, problem: Problem) -> Bool {
   whole.record_count == problem.records.size
@@ -47,8 +47,6 @@ pub proof fn same_as_placed(whole: Table, problem: Problem, levels: [Size]) {
 
   prove every at, column in whole.columns {
     can_replace(column, places[at], problem.records, problem.fields[at], levels[at])
-  } by {
-    has_place(column, problem.records, problem.fields[at], levels[at])
   }
 
   same_outcome(whole, places, problem, levels)
@@ -83,44 +81,22 @@ spec fn can_replace(
     and column.acts_as(at, records, field, number)
 }
 
-proof fn has_place(column: Column, records: [List<Text>], field: Field, number: Int) {
-  require column.stands_for(records, field), 0 <= number < field.hierarchy.level_count
-  claim can_replace(column, place_of(column, records, field, number), records, field, number)
-
-  prove every at, _ in column.levels { positions(column.levels.size)[at] == at }
-  prove any at in positions(column.levels.size) { can_replace(column, at, records, field, number) }
-
-  unfold place_of(column, records, field, number)
-}
-
 proof fn same_outcome(whole: Table, places: [Size], problem: Problem, levels: [Size]) {
   require act_alike(whole, places, problem, levels)
   claim problem.outliers(levels) == whole.withheld(places)
     and problem.loss(levels) == whole.loss(places)
 
-  all = positions(whole.record_count)
   prove every at, record in problem.records {
     whole.keeps(places, at) != problem.is_outlier(record, levels)
   } by {
     same_group(whole, places, problem, levels, at, record)
   }
 
-  count_in_step(
-    all,
-    at => not whole.keeps(places, at),
-    problem.records,
-    record => problem.is_outlier(record, levels),
-  )
   prove every at, field in problem.fields {
     whole.field_loss(places, at) == problem.field_loss(at, levels)
   } by {
     same_field_loss(whole, places, problem, levels, at, field, levels[at])
   }
-
-  unfold whole.withheld(places)
-  unfold problem.outliers(levels)
-  unfold whole.loss(places)
-  unfold problem.loss(levels)
 }
 
 proof fn same_group(
@@ -136,27 +112,12 @@ proof fn same_group(
     record == problem.records[a]
   claim whole.keeps(places, a) != problem.is_outlier(record, levels)
 
-  prove every b, other in problem.records {
-    whole.are_alike(places, a, b) == ladders_meet(record, other, problem.fields, levels)
-  } by {
-    prove every at, column in whole.columns {
-      (column.label_of(a, places[at]) == column.label_of(b, places[at]))
-        == (value_at(record, problem.fields[at], levels[at])
-          == value_at(other, problem.fields[at], levels[at]))
-    } by {
-      unfold column.acts_as(places[at], problem.records, problem.fields[at], levels[at])
-    }
-
-    unfold whole.are_alike(places, a, b)
-  }
-
   count_in_step(
     positions(whole.record_count),
     b => whole.are_alike(places, a, b),
     problem.records,
     other => ladders_meet(record, other, problem.fields, levels),
   )
-  unfold whole.peers(places, a)
 }
 
 proof fn same_field_loss(
@@ -176,7 +137,6 @@ proof fn same_field_loss(
 
   claim whole.field_loss(places, at) == problem.field_loss(at, levels)
 
-  unfold whole.columns[at].acts_as(places[at], problem.records, field, level)
   sum_in_step(
     positions(whole.record_count),
     a => if whole.keeps(places, a) { whole.value_loss(places, at, a) } else { 1_000_000 },
@@ -187,7 +147,6 @@ proof fn same_field_loss(
       value_loss(record, problem.records, field, level)
     },
   )
-  unfold whole.field_loss(places, at)
 }
 
 // No levels withhold fewer records than the coarsest do.
@@ -225,8 +184,6 @@ pub proof fn best_in_text_too(whole: Table, best: List<Size>, problem: Problem, 
   } by {
     rival = placed(whole, problem, levels)
     same_as_placed(whole, problem, levels)
-    finer_sorts_first(whole.numbered(rival), levels)
     sort_alike(best, rival, whole.numbered(best), whole.numbered(rival))
-    unfold beats(rival, best, whole, rules)
   }
 }

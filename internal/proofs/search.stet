@@ -129,8 +129,6 @@ proof fn Node.steps_have_its_rivals(
       steps_have(steps, rival)
     }
   } by {
-    unfold beats(rival, best, whole, rules)
-    unfold leads_to(levels, @open_fields, rival)
     prove every field, level in levels {
       rival[field] == level or any step in steps { step.field == field }
     } by {
@@ -156,12 +154,9 @@ proof fn some_step_has(steps: [Step], levels: [Size], rival: [Size]) {
 
   claim steps_have(steps, rival)
 
-  unfold steps_have(steps, rival)
   if steps.last() is some(last) {
     if rival[last.field] == levels[last.field] {
       some_step_has(steps[..steps.size - 1], levels, rival)
-    } else {
-      prove leads_to(last.candidate.levels, steps.map(step => step.field), rival)
     }
   }
 }
@@ -179,9 +174,6 @@ proof fn last_step_has(rest: [Step], last: Step, open_fields: [Size]) {
     }
   } by {
     unfold steps_have(rest + [last], rival)
-    prove (rest + [last])[..rest.size] == rest
-    unfold leads_to(levels, (rest + [last]).map(step => step.field), rival)
-    unfold leads_to(levels, open_fields, rival)
   }
 }
 
@@ -201,8 +193,6 @@ proof fn bound_rules_out(
       not beats(rival, best.levels, whole, rules)
     }
   } by {
-    unfold leads_to(candidate.levels, open_fields, rival)
     candidate.nothing_beats_bound(open_fields, bound, whole, rival)
-    finer_sorts_first(bound.levels, rival)
   }
 }

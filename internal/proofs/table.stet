@@ -6,7 +6,8 @@ import ../column { Column, whole_loss }
 import ../groups { Groups, has_enough_peers, labeled }
 import ./lists { filter_twice, positions, sum_of_two }
 
-// Throughout, `levels` has a position in each column's levels.
+// Other modules call it `whole`, for the whole table. Throughout, `levels` has a position in each
+// column's levels.
 pub spec data Table { columns: List<Column>, record_count: Size, min_size: Int }
 
 pub spec fn Table.has_levels(self, levels: [Size]) -> Bool {
@@ -140,15 +141,6 @@ proof fn Table.step_splits_peers(
   spec label = column.label_of(record, next[field])
   claim @peers(next, record) == labeled(@peers(levels, record), column, next[field], label)
 
-  prove every other in positions(@record_count) {
-    @are_alike(next, record, other)
-      == (@are_alike(levels, record, other) and column.label_of(other, next[field]) == label)
-  } by {
-    if field < levels.size {
-      column.stay_merged(record, other, next[field], levels[field])
-    }
-  }
-
   level = next[field]
   filter_twice(
     positions(@record_count),
@@ -156,8 +148,6 @@ proof fn Table.step_splits_peers(
     other => column.label_of(other, level) == column.label_of(record, level),
     other => @are_alike(next, record, other),
   )
-  unfold @peers(next, record)
-  unfold @peers(levels, record)
 }
 
 // Finer levels never bring an outlier back.
@@ -189,22 +179,12 @@ pub proof fn Table.finer_withholds_more(self, finer: [Size], levels: [Size]) {
 proof fn Table.stay_alike(self, finer: [Size], levels: [Size], a: Int, b: Int) {
   require @has_levels(levels), is_as_fine(finer, levels), @are_alike(finer, a, b)
   claim @are_alike(levels, a, b)
-
-  prove every field, column in @columns {
-    column.label_of(a, levels[field]) == column.label_of(b, levels[field])
-  } by {
-    column.stay_merged(a, b, finer[field], levels[field])
-  }
 }
 
 // A withheld record loses the whole of the field.
 pub proof fn Table.field_loss_adds_up(self, levels: [Size], field: Int) {
   claim @field_loss(levels, field) == @kept_loss(levels, field) + @withheld(levels) * whole_loss
   claim @kept_loss(levels, field) >= 0
-
-  unfold @field_loss(levels, field)
-  unfold @kept_loss(levels, field)
-  unfold @withheld(levels)
 }
 
 // Withholding a record never loses less than releasing it.
@@ -213,8 +193,6 @@ pub proof fn Table.closed_field_loses_more(self, finer: [Size], levels: [Size], 
   claim @field_loss(levels, field) <= @field_loss(finer, field)
 
   @finer_withholds_more(finer, levels)
-  unfold @field_loss(levels, field)
-  unfold @field_loss(finer, field)
 }
 
 // A sum over the groups' records is a sum over the records that are kept.
@@ -223,7 +201,6 @@ proof fn Table.sum_of_kept(self, levels: [Size], groups: Groups, term: fn(Size) 
   claim groups.records.sum(term)
     == positions(@record_count).sum(record => if @keeps(levels, record) { term(record) } else { 0 })
 
-  unfold @has_groups(levels, groups)
   all = positions(@record_count)
   groups.has_the_kept(@record_count)
   filter_same(
@@ -231,7 +208,6 @@ proof fn Table.sum_of_kept(self, levels: [Size], groups: Groups, term: fn(Size) 
     record => has_enough_peers(record, groups.peers, groups.min_size),
     record => @keeps(levels, record),
   )
-  permutation_sum(groups.records, all.filter(record => @keeps(levels, record)), term)
   filter_sum(all, record => @keeps(levels, record), term)
 }
 
@@ -240,7 +216,6 @@ pub proof fn Table.withheld_by_groups(self, levels: [Size], groups: Groups) {
   claim @withheld(levels) == @record_count - groups.records.size
 
   @sum_of_kept(levels, groups, _ => 1)
-  unfold @withheld(levels)
 }
 
 pub proof fn Table.loss_by_groups(self, levels: [Size], groups: Groups, field: Int) {
@@ -320,11 +295,6 @@ proof fn Table.loses_the_dropped(self, levels: [Size], next: [Size], field: Int,
     == @kept_loss(next, field) + dropped.sum(record => @value_loss(next, field, record))
 
   @finer_withholds_more(next, levels)
-  filter_sum(
-    groups.records,
-    record => not @keeps(next, record),
-    record => @value_loss(next, field, record),
-  )
   @sum_of_kept(levels, groups, record => if not @keeps(next, record) {
     @value_loss(next, field, record)
   } else {
@@ -341,11 +311,4 @@ proof fn Table.loses_the_dropped(self, levels: [Size], next: [Size], field: Int,
     },
     record => if @keeps(levels, record) { @value_loss(levels, field, record) } else { 0 },
   )
-  unfold @kept_loss(next, field)
-  unfold @kept_loss(levels, field)
-}
-
-pub proof fn finer_sorts_first(finer: List<Size>, levels: List<Size>) {
-  require is_as_fine(finer, levels)
-  claim finer <= levels
 }
