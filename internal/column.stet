@@ -5,7 +5,6 @@ part proofs/column
 import ./field { Field, has_ladders, value_at }
 import ./hierarchy { Hierarchy }
 import ./outcome { distinct_values, share_of_others, value_loss }
-import ./proofs/lists { count_in_step }
 
 // Loss is counted in millionths of one value, so that sums are exact and compare the same anywhere.
 pub const whole_loss = 1_000_000

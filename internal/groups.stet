@@ -6,7 +6,7 @@
 part proofs/groups
 
 import ./column { Column }
-import ./proofs/lists { count_in_step, each_position_once, positions }
+import ./proofs/lists { each_position_once, positions }
 
 // `records` has the members of one group after another, and `ends` has where each group ends.
 // Outliers are left out, since no finer level can bring one back.
