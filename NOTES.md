@@ -13,7 +13,10 @@
 4. Each record is either released once or listed as withheld.
 5. If the result says that the search finished, no combination of levels within my rules loses less detail.
 6. The search tries no more combinations than my budget, and running out of it never weakens rules 1 to 4.
-7. I'm told that my rules can't be met only if no combination of levels meets them.
+7. I'm told that my rules can't be met only if no combination of levels meets them, and I'm told the smallest allowance that would do.
+8. A hierarchy's ladders are equally long, and once two meet they stay together.
+9. My table or my ladders are otherwise refused only for a fault that's really at the position that the error gives.
+10. The loss that's reported is what the chosen levels lose.
 
 ## Other rules that a user would notice
 - Values are matched to ladders byte for byte, with no trimming or case folding. An empty cell needs a ladder like any other value.

@@ -69,12 +69,29 @@ On one core, a million records with eight fields took under 3 seconds and 440 tr
 ## What's proved
 Whenever `release` returns:
 - Every released combination of the listed fields occurs at least `min_group_size` times among the released records.
-- Each coarsened value is on the original's ladder, at the reported level, and the other columns are unchanged. A hierarchy holds just the ladders that you gave it. Whether those are true is up to you.
+- Each coarsened value is on the original's ladder, at the reported level, and the other columns are unchanged.
 - Each record is either released once or listed as withheld, and is withheld only if its group at those levels is too small.
-- `tried` is within the budget, and the search is reported as unfinished only when all of it was used.
+- No more than `max_withheld` records are withheld.
+- `loss` is what the reported levels lose, by the measure above.
+- If the search finished, no levels that meet your rules lose less, and ties go as described above.
+- `tried` is within the budget, and the search is reported as unfinished only when `tried` has reached it.
 
-It's also proved that `release` never loops forever.
+Whenever `release` fails, the error is true:
+- After `:too_many_outliers`, no levels meet your rules, and its count is the smallest allowance that would do.
+- After any other error, the column that it names really is listed twice, or the record that it names really lacks that column or a ladder for its value there.
 
-**Checked on every call:** no more than `max_withheld` records are withheld. The search keeps to that, and the outliers are then counted again from the coarsened text. If there were too many, the call would panic and release nothing.
+A hierarchy holds just the ladders that you gave it. They're equally long, and once two meet they stay together. `Hierarchy.new` fails only for a fault that's really in the ladder that it names.
 
-**Only tested:** that a finished search has the least loss, that `loss` is right, and that valid input is refused only when no levels meet the rules. These are compared with a model that tries every combination, on over a thousand small tables and at every budget. The refusal of bad ladders and tables is tested by examples.
+It's also proved that `release` never loops forever. None of these proofs rests on checking the answer at run time.
+
+**Where the proofs stop:**
+- They say nothing about a call that panics or runs out of memory. Indexes and sums are checked as it runs, so a fault in one would panic and release nothing.
+- "Lose less" compares choices of one level for each field, each of which withholds just its outliers. The measure is written out in internal/outcome.stet, apart from the code that works it out.
+- Whether your ladders are true is up to you.
+
+**Only tested:**
+- That valid input doesn't panic, that a larger budget never loses more, and that one try for each combination always finishes. These are compared with a model that tries every combination, on over a thousand small tables at every budget. It also checks the finished search on 24 tables of up to 199 records and 8 fields.
+- That the search rules out most combinations without trying them, on a million records (test/large.stet). Nothing proves how much work a try takes.
+- The wording of the errors.
+
+The claims are on `release` in coarsen.stet, and in internal/hierarchy.stet. Most of their lemmas are in internal/proofs/.
