@@ -60,6 +60,8 @@ A coarsened value loses the share of its column's other distinct values that it 
 
 On one core, a million records with eight fields took under 3 seconds and 440 tries, of 6,912 combinations. That program's memory peaked at 0.9 GB, including its table.
 
+Memory has a limit that doesn't depend on the budget: a few copies of the table, and for each level of each field, a few numbers for each record and each field. So tall ladders cost more.
+
 ## What it doesn't hide
 - Columns that you don't list are released as they are, so remove names and ids first.
 - If your table is sorted by an identifying field, or in any order that others know, shuffle it first.

@@ -1,6 +1,7 @@
 // Checks that the memory and time that a release takes don't grow far faster than its table.
 
 import coarsen { Field, Hierarchy, Rules }
+import random { Rng }
 import tasks { Limits }
 
 fn questions(count: Size) -> List<Field> {
@@ -22,4 +23,54 @@ test "a search of many fields doesn't fill the memory" {
   })
 
   expect release.records == records and release.is_finished
+}
+
+data Shape { record_count: Size, field_count: Size, level_count: Size, value_count: Size }
+
+// Each level merges one more value into the lowest, so that the search can't leave a level out.
+fn Shape.fields(self) -> List<Field> {
+  ladders = List.filled_by(@value_count, value => {
+    List.filled_by(@level_count, level => "{max(value, level)}")
+  })
+
+  hierarchy = Hierarchy.new(ladders)
+  List.filled_by(@field_count, column => Field { column, hierarchy })
+}
+
+// Most records repeat the one before, so that the search can go deep, and the rest can be outliers.
+fn Shape.records(self, edit rng: Rng) -> List<List<Text>> {
+  var record = List<Text>()
+  List.filled_by(@record_count, at => {
+    if at == 0 or rng.below(4) == 0 {
+      record = List.filled_by(@field_count, _ => "{rng.below(@value_count)}")
+    }
+
+    record
+  })
+}
+
+// This is README.md's rule: a few copies of the table, and for each level of each field, a few
+// numbers for each record and each field. The budget has no part in it.
+fn Shape.memory_limit(self) -> Int {
+  copies = 256 * (@record_count + 1) * (@field_count + 1)
+  levels = 64 * @field_count * @level_count * (@record_count + @field_count)
+  (256 << 10) + copies + levels
+}
+
+test "memory depends on the table's shape, and not on how long the search goes on" (seed: Int) {
+  var rng = random.new(seed)
+  field_count = 1 + rng.below(80)
+  level_count = 2 + rng.below(1 + 100 / field_count)
+  record_count = rng.below(4000 / field_count)
+  shape = Shape { record_count, field_count, level_count, value_count: level_count }
+  fields = shape.fields()
+  records = shape.records(edit rng)
+  rules = Rules {
+    min_group_size: 1 + rng.below(3),
+    max_withheld: 2 + rng.below(1 + record_count),
+    budget: 1 + rng.below(4000),
+  }
+
+  limits = Limits { memory: shape.memory_limit() }
+  expect tasks.isolated(limits, () => coarsen.release(records, fields, rules)) succeeds
 }
