@@ -40,9 +40,12 @@ pub data Found {
 // A combination to go on from, and the fields that may still be lowered below it.
 data Node { candidate: Candidate, groups: Groups, open_fields: List<Size> }
 
-// A combination's groups, and the steps from it that haven't been explored, with the best one last.
-data Branch { levels: ProofOnly<List<Size>>, groups: Groups, steps: List<Step> }
-data Step { field: Size, candidate: Candidate }
+// A combination, and the steps from it that haven't been explored, with the best one last.
+data Branch { candidate: Candidate, groups: Groups, steps: List<Step> }
+
+// What comes of lowering one field. The path can hold a step for nearly every try, so a step keeps
+// only what ranks it, and not its candidate, which grows with the number of fields.
+data Step { field: Size, loss: Int, withheld: Int }
 
 pub fn search(columns: [Column], record_count: Size, rules: Rules) -> Found fails TooManyOutliers {
   spec whole = Table { columns, record_count, min_size: rules.min_group_size }
@@ -81,7 +84,10 @@ pub fn search(columns: [Column], record_count: Size, rules: Rules) -> Found fail
       invariant is_allowed(best, whole, rules)
       invariant every step in steps { step.is_sound(node.candidate.levels, whole, rules) }
       invariant is_as_good(best.levels, best_before, whole)
-      invariant every step in steps { is_as_good(best.levels, step.candidate.levels, whole) }
+      invariant every step in steps {
+        is_as_good(best.levels, one_lower(node.candidate.levels, step.field), whole)
+      }
+
       invariant every done in node.open_fields[..at] {
         has_tried(steps, node.candidate.levels, done, whole, rules)
       }
@@ -97,16 +103,17 @@ pub fn search(columns: [Column], record_count: Size, rules: Rules) -> Found fail
       ) else continue
       proof candidate.has_true_loss(whole)
       score = candidate.score()
+      steps.push(Step { field, loss: score.loss, withheld: score.withheld })
       if score < best { best = score }
-      steps.push(Step { field, candidate })
     }
 
-    steps.sort_by(step => step.candidate.score())
+    // This is the order of their scores, in which a tie goes to the earlier field.
+    steps.sort_by(step => (step.loss, step.withheld, step.field))
     steps.reverse()
 
     proof node.steps_have_its_rivals(steps, best.levels, best_before, whole, rules)
-    path.push(Branch { levels: proof_only(node.candidate.levels), groups: take node.groups, steps })
-    node = next_node(edit path, columns, best, proof_only(whole), proof_only(rules))
+    path.push(Branch { candidate: take node.candidate, groups: take node.groups, steps })
+    node = next_node(edit path, columns, best, rules, proof_only(whole))
       else return found(best, columns, tried, is_finished: true)
   }
 }
@@ -116,8 +123,8 @@ fn next_node(
   edit path: List<Branch>,
   columns: [Column],
   best: Score,
+  rules: Rules,
   whole: ProofOnly<Table>,
-  rules: ProofOnly<Rules>,
 ) -> Node? {
   proved require whole.columns == columns and every branch in path { branch.is_sound(whole, rules) }
   proved require has_all_rivals(best.levels, none, path, whole, rules)
@@ -137,19 +144,28 @@ fn next_node(
     while branch.steps.pop() is some(step) {
       invariant every rival: List<Size> {
         if beats(rival, best.levels, whole, rules) {
-          path_has(above, rival) or steps_have(branch.steps, rival)
+          path_has(above, rival) or steps_have(branch.steps, branch.candidate.levels, rival)
         }
       }
 
-      candidate = step.candidate
-      open_fields =
-        lowerable(candidate, [step.field] + branch.steps.reversed().map(other => other.field))
-      proof last_step_has(branch.steps, step, open_fields)
+      // The branch's bound is looser than the step's, but needs no pass over the records.
+      fields = [step.field] + branch.steps.reversed().map(other => other.field)
+      rough = branch.candidate.bound(fields)
+      proof last_step_has(branch.steps, step, branch.candidate.levels, fields)
+      proof step_leads_below(branch.candidate.levels, step.field, fields)
+      proof bound_rules_out(branch.candidate, fields, rough, best, whole, rules)
+      if rough >= best { continue }
+
+      candidate = branch.candidate.lowered(
+        step.field, columns, branch.groups, rules.max_withheld, whole,
+      ) else panic("the step was allowed when it was tried")
+      open_fields = lowerable(candidate, fields)
+      proof last_step_has(branch.steps, step, branch.candidate.levels, open_fields)
       if open_fields.is_empty() { continue }
       bound = candidate.bound(open_fields)
       proof bound_rules_out(candidate, open_fields, bound, best, whole, rules)
       if bound >= best { continue }
-      proof whole.step_splits(branch.levels, candidate.levels, step.field, branch.groups)
+      proof whole.step_splits(branch.candidate.levels, candidate.levels, step.field, branch.groups)
       groups = branch.groups.split(columns[step.field], candidate.levels[step.field])
       return Node { candidate, groups, open_fields }
     }

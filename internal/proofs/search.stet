@@ -27,16 +27,16 @@ spec fn Node.is_sound(self, whole: Table, rules: Rules) -> Bool {
 }
 
 spec fn Step.is_sound(self, from: [Size], whole: Table, rules: Rules) -> Bool {
-  @candidate.is_true_of(whole)
-    and @candidate.withheld <= rules.max_withheld
-    and whole.is_step(from, @candidate.levels, @field)
-    and @field < from.size
-    and @candidate.levels == one_lower(from, @field)
+  @field < from.size
+    and from[@field] > 0
+    and whole.withheld(one_lower(from, @field)) <= rules.max_withheld
 }
 
 spec fn Branch.is_sound(self, whole: Table, rules: Rules) -> Bool {
-  whole.has_groups(@levels, @groups)
-    and every step in @steps { step.is_sound(@levels, whole, rules) }
+  @candidate.is_true_of(whole)
+    and @candidate.withheld <= rules.max_withheld
+    and whole.has_groups(@candidate.levels, @groups)
+    and every step in @steps { step.is_sound(@candidate.levels, whole, rules) }
 }
 
 spec fn one_lower(levels: [Size], field: Int) -> List<Size> {
@@ -85,16 +85,16 @@ spec fn leads_to(levels: [Size], open_fields: [Size], rival: [Size]) -> Bool {
 }
 
 spec fn path_has(path: [Branch], rival: [Size]) -> Bool {
-  any branch in path { steps_have(branch.steps, rival) }
+  any branch in path { steps_have(branch.steps, branch.candidate.levels, rival) }
 }
 
 // Below a step, the open fields are its own and those of the steps that are explored after it.
-spec fn steps_have(steps: [Step], rival: [Size]) -> Bool {
+spec fn steps_have(steps: [Step], from: [Size], rival: [Size]) -> Bool {
   opaque
 
   last = steps.last() else return false
-  leads_to(last.candidate.levels, steps.map(step => step.field), rival)
-    or steps_have(steps[..steps.size - 1], rival)
+  leads_to(one_lower(from, last.field), steps.map(step => step.field), rival)
+    or steps_have(steps[..steps.size - 1], from, rival)
 }
 
 spec fn has_tried(steps: [Step], levels: [Size], field: Int, whole: Table, rules: Rules) -> Bool {
@@ -115,7 +115,7 @@ proof fn Node.steps_have_its_rivals(
 
   require @is_sound(whole, rules), is_as_good(best, best_before, whole)
   require every step in steps {
-    step.is_sound(levels, whole, rules) and is_as_good(best, step.candidate.levels, whole)
+    step.is_sound(levels, whole, rules) and is_as_good(best, one_lower(levels, step.field), whole)
   }
 
   require every field in @open_fields { has_tried(steps, levels, field, whole, rules) }
@@ -126,7 +126,7 @@ proof fn Node.steps_have_its_rivals(
 
   claim every rival: List<Size> {
     if beats(rival, best, whole, rules) and leads_to(levels, @open_fields, rival) {
-      steps_have(steps, rival)
+      steps_have(steps, levels, rival)
     }
   } by {
     prove every field, level in levels {
@@ -143,16 +143,14 @@ proof fn Node.steps_have_its_rivals(
 proof fn some_step_has(steps: [Step], levels: [Size], rival: [Size]) {
   require is_as_fine(rival, levels), rival != levels
   require every step in steps {
-    step.field < levels.size
-      and step.candidate.levels == one_lower(levels, step.field)
-      and step.candidate.levels != rival
+    step.field < levels.size and one_lower(levels, step.field) != rival
   }
 
   require every field, level in levels {
     rival[field] == level or any step in steps { step.field == field }
   }
 
-  claim steps_have(steps, rival)
+  claim steps_have(steps, levels, rival)
 
   if steps.last() is some(last) {
     if rival[last.field] == levels[last.field] {
@@ -161,19 +159,27 @@ proof fn some_step_has(steps: [Step], levels: [Size], rival: [Size]) {
   }
 }
 
-proof fn last_step_has(rest: [Step], last: Step, open_fields: [Size]) {
-  spec levels = last.candidate.levels
+proof fn last_step_has(rest: [Step], last: Step, from: [Size], open_fields: [Size]) {
+  spec levels = one_lower(from, last.field)
 
   require every step in rest + [last] {
     (levels.get(step.field) else 0) == 0 or open_fields.has(step.field)
   }
 
   claim every rival: List<Size> {
-    if steps_have(rest + [last], rival) {
-      steps_have(rest, rival) or (leads_to(levels, open_fields, rival) and open_fields.size > 0)
+    if steps_have(rest + [last], from, rival) {
+      steps_have(rest, from, rival)
+        or (leads_to(levels, open_fields, rival) and open_fields.size > 0)
     }
   } by {
-    unfold steps_have(rest + [last], rival)
+    unfold steps_have(rest + [last], from, rival)
+  }
+}
+
+proof fn step_leads_below(from: [Size], field: Size, open_fields: [Size]) {
+  require field < from.size, from[field] > 0, open_fields.has(field)
+  claim every rival: List<Size> {
+    if leads_to(one_lower(from, field), open_fields, rival) { leads_to(from, open_fields, rival) }
   }
 }
 
