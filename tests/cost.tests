@@ -74,3 +74,14 @@ test "memory depends on the table's shape, and not on how long the search goes o
   limits = Limits { memory: shape.memory_limit() }
   expect tasks.isolated(limits, () => coarsen.release(records, fields, rules)) succeeds
 }
+
+test "a budget of one is quick, even with very many fields" {
+  fields = questions(100_000)
+  records = survey(["no", "yes"], fields.size)
+  rules = Rules { min_group_size: 2, max_withheld: 0, budget: 1 }
+  release = tasks.isolated(limits: Limits { cpu: :total(5s) }, () => {
+    coarsen.release(records, fields, rules)
+  })
+
+  expect release.records == survey(["*", "*"], fields.size)
+}
