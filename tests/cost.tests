@@ -85,3 +85,25 @@ test "a budget of one is quick, even with very many fields" {
 
   expect release.records == survey(["*", "*"], fields.size)
 }
+
+test "the work that the budget doesn't cover keeps pace with the input, whichever way it's large" {
+  set_time_limit(120s)
+  many = 100_000
+  small = Shape { record_count: 2, field_count: 1, level_count: 2, value_count: 2 }
+  shape = each(
+    Shape { ..small, record_count: many },
+    Shape { ..small, field_count: many },
+    Shape { ..small, level_count: many },
+    Shape { ..small, value_count: many },
+    Shape { ..small, record_count: many, value_count: many },
+  )
+
+  // These withhold nobody, the rare records, and everyone.
+  rules = Rules { min_group_size: each(1, 2, many + 1), max_withheld: many, budget: 1 }
+  var rng = random.new(1)
+  records = shape.records(edit rng)
+
+  // A test counts steps and not seconds. Comparing every pair of `many` things is far over this.
+  limits = Limits { cpu: :total(5s) }
+  expect tasks.isolated(limits, () => coarsen.release(records, shape.fields(), rules)) succeeds
+}
