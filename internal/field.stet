@@ -27,8 +27,14 @@ pub fn find_repeated_column(fields: [Field]) -> Size? {
     at < fields.size and fields.count(each => each.column == fields[at].column) >= 2
   }
 
+  var seen = Set<Size>()
   for at, field in fields {
-    if fields[..at].any(earlier => earlier.column == field.column) { return at }
+    invariant every column: Size {
+      seen.has(column) == fields[..at].any(earlier => earlier.column == column)
+    }
+
+    if seen.has(field.column) { return at }
+    seen.add(field.column)
   }
 
   none
