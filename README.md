@@ -77,6 +77,7 @@ Whenever `release` returns:
 - `loss` is what the reported levels lose, by the measure above.
 - If the search finished, no levels that meet your rules lose less, and ties go as described above.
 - `tried` is within the budget, and the search is reported as unfinished only when `tried` has reached it.
+- No try goes uncounted. The groups are divided by a column once for each field in the first try, and at most three times for each later one.
 
 Whenever `release` fails, the error is true:
 - After `:too_many_outliers`, no levels meet your rules, and its count is the smallest allowance that would do.

@@ -5,6 +5,7 @@ pub module
 
 import ./internal/column { Column, whole_loss }
 import ./internal/field { coarsened, find_repeated_column, has_ladders, is_coarsened, ladders_meet }
+import ./internal/groups { Groups }
 import ./internal/hierarchy
 import ./internal/outcome { Problem, are_levels }
 import ./internal/proofs/lists { count_in_step }
@@ -118,6 +119,10 @@ pub fn release(records: [List<Text>], fields: [Field], rules: Rules) -> Release 
   // The search keeps to its budget, and doesn't give up before that's spent.
   claim if succeeds { 1 <= result.tried <= rules.budget }
   claim if succeeds { result.is_finished or result.tried == rules.budget }
+
+  // The tries that it counts are the work that it does, in calls that go through one column.
+  claim if succeeds { Groups.preview.calls.size <= 2 * (result.tried - 1) }
+  claim if succeeds { Groups.split.calls.size <= fields.size + result.tried - 1 }
 
   // A table is refused only for the reason that the error gives.
   claim if fails error {

@@ -61,6 +61,8 @@ pub fn search(columns: [Column], record_count: Size, rules: Rules) -> Found fail
 
   claim if succeeds { 1 <= result.tried <= rules.budget }
   claim if succeeds { result.is_finished or result.tried == rules.budget }
+  claim if succeeds { Groups.preview.calls.size <= 2 * (result.tried - 1) }
+  claim if succeeds { Groups.split.calls.size <= columns.size + result.tried - 1 }
 
   (start, groups) = coarsest(columns, record_count, rules.min_group_size)
   if start.withheld > rules.max_withheld { fail TooManyOutliers { outliers: start.withheld } }
@@ -75,12 +77,16 @@ pub fn search(columns: [Column], record_count: Size, rules: Rules) -> Found fail
     invariant is_allowed(best, whole, rules) and node.is_sound(whole, rules)
     invariant every branch in path { branch.is_sound(whole, rules) }
     invariant has_all_rivals(best.levels, node, path, whole, rules)
+    invariant Groups.preview.calls.size + waiting(path) <= 2 * (tried - 1)
+    invariant Groups.split.calls.size + waiting(path) <= columns.size + tried - 1
 
     spec best_before = best.levels
     spec tried_before = tried
     var steps = List<Step>()
     for at, field in node.open_fields {
       invariant tried == tried_before + at
+      invariant Groups.preview.calls.size + waiting(path) + steps.size <= 2 * (tried - 1)
+      invariant Groups.split.calls.size + waiting(path) + steps.size <= columns.size + tried - 1
       invariant is_allowed(best, whole, rules)
       invariant every step in steps { step.is_sound(node.candidate.levels, whole, rules) }
       invariant is_as_good(best.levels, best_before, whole)
@@ -134,14 +140,20 @@ fn next_node(
   claim every branch in path { branch.is_sound(whole, rules) }
   claim if result is some(node) { node.is_sound(whole, rules) }
   claim if result is some(node) { not node.open_fields.is_empty() }
+  claim Groups.preview.calls.size + waiting(path) <= waiting(old path)
+  claim Groups.split.calls.size + waiting(path) <= waiting(old path)
 
   while path.size > 0 {
     // Nothing that's skipped could have beaten the best.
     invariant has_all_rivals(best.levels, none, path, whole, rules)
+    invariant Groups.preview.calls.size + waiting(path) <= waiting(old path)
+    invariant Groups.split.calls.size == 0
 
     spec above = path[..path.size - 1]
     edit branch = path[path.size - 1]
     while branch.steps.pop() is some(step) {
+      invariant Groups.preview.calls.size + waiting(above) + branch.steps.size <= waiting(old path)
+      invariant Groups.split.calls.size == 0
       invariant every rival: List<Size> {
         if beats(rival, best.levels, whole, rules) {
           path_has(above, rival) or steps_have(branch.steps, branch.candidate.levels, rival)

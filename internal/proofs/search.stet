@@ -39,6 +39,13 @@ spec fn Branch.is_sound(self, whole: Table, rules: Rules) -> Bool {
     and every step in @steps { step.is_sound(@candidate.levels, whole, rules) }
 }
 
+// How many steps have been tried, and are still to be explored or ruled out.
+spec fn waiting(path: [Branch]) -> Int {
+  claim result >= 0
+
+  path.sum(branch => branch.steps.size)
+}
+
 spec fn one_lower(levels: [Size], field: Int) -> List<Size> {
   if levels.get(field) is some(level) and level > 0 {
     levels.with_item_at(field, Size(level - 1))
