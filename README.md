@@ -76,6 +76,7 @@ Whenever `release` returns:
 - No more than `max_withheld` records are withheld.
 - `loss` is what the reported levels lose, by the measure above.
 - If the search finished, no levels that meet your rules lose less, and ties go as described above.
+- Even if it didn't, none of the levels that it tried meets your rules and loses less.
 - `tried` is within the budget, and the search is reported as unfinished only when `tried` has reached it.
 - No try goes uncounted. The groups are divided by a column once for each field in the first try, and at most three times for each later one.
 

@@ -3,6 +3,7 @@
 
 pub module
 
+import ./internal/candidate { no_try_lost_less }
 import ./internal/column { Column, whole_loss }
 import ./internal/field { coarsened, find_repeated_column, has_ladders, is_coarsened, ladders_meet }
 import ./internal/groups { Groups }
@@ -115,6 +116,9 @@ pub fn release(records: [List<Text>], fields: [Field], rules: Rules) -> Release 
       }
     }
   }
+
+  // Even if the budget ran out, it returns the least loss that it found.
+  claim if succeeds { no_try_lost_less(problem.loss(result.levels)) }
 
   // The search keeps to its budget, and doesn't give up before that's spent.
   claim if succeeds { 1 <= result.tried <= rules.budget }

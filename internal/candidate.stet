@@ -114,6 +114,14 @@ pub spec fn Candidate.total_loss(self) -> Int {
   @losses.sum() + @withheld * @levels.size * whole_loss
 }
 
+// This is about each combination that has been tried so far, and that kept to the allowance.
+pub spec fn no_try_lost_less(loss: Int) -> Bool {
+  (every coarsest returned start { start.0.total_loss() >= loss })
+    and every Candidate.lowered returned outcome {
+      if outcome is some(candidate) { candidate.total_loss() >= loss }
+    }
+}
+
 pub proof fn Candidate.has_true_loss(self, whole: Table) {
   require @is_true_of(whole)
   claim @total_loss() == whole.loss(@levels)

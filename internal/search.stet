@@ -8,7 +8,7 @@
 
 part proofs/search
 
-import ./candidate { Candidate, Score, coarsest, is_below }
+import ./candidate { Candidate, Score, coarsest, is_below, no_try_lost_less }
 import ./column { Column }
 import ./groups { Groups }
 import ./proofs/table { Table, is_as_fine }
@@ -55,6 +55,7 @@ pub fn search(columns: [Column], record_count: Size, rules: Rules) -> Found fail
     every rival: List<Size> { not beats(rival, result.positions, whole, rules) }
   }
 
+  claim if succeeds { no_try_lost_less(result.loss) }
   claim if fails error {
     error.outliers == whole.withheld(whole.coarsest()) and error.outliers > rules.max_withheld
   }
@@ -77,6 +78,8 @@ pub fn search(columns: [Column], record_count: Size, rules: Rules) -> Found fail
     invariant is_allowed(best, whole, rules) and node.is_sound(whole, rules)
     invariant every branch in path { branch.is_sound(whole, rules) }
     invariant has_all_rivals(best.levels, node, path, whole, rules)
+    invariant no_try_lost_less(best.loss)
+    invariant every branch in path { branch.loses_at_least(best.loss, whole) }
     invariant Groups.preview.calls.size + waiting(path) <= 2 * (tried - 1)
     invariant Groups.split.calls.size + waiting(path) <= columns.size + tried - 1
 
@@ -85,6 +88,7 @@ pub fn search(columns: [Column], record_count: Size, rules: Rules) -> Found fail
     var steps = List<Step>()
     for at, field in node.open_fields {
       invariant tried == tried_before + at
+      invariant no_try_lost_less(best.loss)
       invariant Groups.preview.calls.size + waiting(path) + steps.size <= 2 * (tried - 1)
       invariant Groups.split.calls.size + waiting(path) + steps.size <= columns.size + tried - 1
       invariant is_allowed(best, whole, rules)
@@ -135,6 +139,9 @@ fn next_node(
   proved require whole.columns == columns and every branch in path { branch.is_sound(whole, rules) }
   proved require has_all_rivals(best.levels, none, path, whole, rules)
     and is_allowed(best, whole, rules)
+  proved require every branch in path { branch.loses_at_least(best.loss, whole) }
+  claim every branch in path { branch.loses_at_least(best.loss, whole) }
+  claim no_try_lost_less(best.loss)
   claim has_all_rivals(best.levels, result, path, whole, rules)
   claim if result is none { path.is_empty() }
   claim every branch in path { branch.is_sound(whole, rules) }
@@ -146,12 +153,15 @@ fn next_node(
   while path.size > 0 {
     // Nothing that's skipped could have beaten the best.
     invariant has_all_rivals(best.levels, none, path, whole, rules)
+    invariant no_try_lost_less(best.loss)
+    invariant every each in path { each.loses_at_least(best.loss, whole) }
     invariant Groups.preview.calls.size + waiting(path) <= waiting(old path)
     invariant Groups.split.calls.size == 0
 
     spec above = path[..path.size - 1]
     edit branch = path[path.size - 1]
     while branch.steps.pop() is some(step) {
+      invariant no_try_lost_less(best.loss) and branch.loses_at_least(best.loss, whole)
       invariant Groups.preview.calls.size + waiting(above) + branch.steps.size <= waiting(old path)
       invariant Groups.split.calls.size == 0
       invariant every rival: List<Size> {
@@ -171,6 +181,7 @@ fn next_node(
       candidate = branch.candidate.lowered(
         step.field, columns, branch.groups, rules.max_withheld, whole,
       ) else panic("the step was allowed when it was tried")
+      proof candidate.has_true_loss(whole)
       open_fields = lowerable(candidate, fields)
       proof last_step_has(branch.steps, step, branch.candidate.levels, open_fields)
       if open_fields.is_empty() { continue }

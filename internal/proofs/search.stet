@@ -39,6 +39,10 @@ spec fn Branch.is_sound(self, whole: Table, rules: Rules) -> Bool {
     and every step in @steps { step.is_sound(@candidate.levels, whole, rules) }
 }
 
+spec fn Branch.loses_at_least(self, loss: Int, whole: Table) -> Bool {
+  every step in @steps { whole.loss(one_lower(@candidate.levels, step.field)) >= loss }
+}
+
 // How many steps have been tried, and are still to be explored or ruled out.
 spec fn waiting(path: [Branch]) -> Int {
   claim result >= 0
