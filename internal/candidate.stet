@@ -85,20 +85,28 @@ pub fn Candidate.score(self) -> Score {
   Score { loss, withheld: @withheld, levels: @levels }
 }
 
-// A score that can't be beaten by making the open fields finer. At best they come to lose nothing
-// and nobody more is withheld, since withholding a record never loses less than releasing it.
-pub fn Candidate.bound(self, open_fields: [Size]) -> Score {
-  claim @has_bound(open_fields, result)
+// A score that can't be beaten by making the open fields finer, if at least `withheld` records are
+// then withheld. At best an open field loses just those records. A closed one also loses no less
+// than it does now, since withholding a record never loses less than releasing it.
+pub fn Candidate.bound(self, open_fields: [Size], withheld: Int) -> Score {
+  claim result.withheld == withheld and @has_bound(open_fields, result)
 
-  var ideal = copy self
+  newly_lost = (withheld - @withheld) * whole_loss
+  losses = @losses.map(loss => max(loss - newly_lost, 0))
+  var ideal = Candidate { levels: @levels, losses, withheld }
+  spec closed = ideal
   for at, field in open_fields {
-    invariant @has_ideal(open_fields[..at], ideal)
+    invariant closed.has_ideal(open_fields[..at], ideal)
 
     ideal.levels[field] = 0
     ideal.losses[field] = 0
   }
 
-  proof sum_shifted(ideal.losses, @withheld * whole_loss, field => @least_loss(field, open_fields))
+  proof sum_shifted(
+    ideal.losses,
+    withheld * whole_loss,
+    field => @least_loss(field, open_fields, withheld),
+  )
   ideal.score()
 }
 
@@ -149,19 +157,19 @@ spec fn Candidate.has_ideal(self, open_fields: [Size], ideal: Candidate) -> Bool
     }
 }
 
-spec fn Candidate.least_loss(self, field: Int, open_fields: [Size]) -> Int {
-  @withheld * whole_loss
-    + if open_fields.any(open => open == field) { 0 } else { @losses.get(field) else 0 }
+spec fn Candidate.least_loss(self, field: Int, open_fields: [Size], withheld: Int) -> Int {
+  if open_fields.any(open => open == field) { return withheld * whole_loss }
+  max(withheld * whole_loss, @withheld * whole_loss + (@losses.get(field) else 0))
 }
 
 pub spec fn Candidate.has_bound(self, open_fields: [Size], bound: Score) -> Bool {
-  bound.withheld == @withheld
-    and bound.levels.size == @levels.size
+  bound.levels.size == @levels.size
     and (every field, level in @levels {
       bound.levels[field] == if open_fields.has(field) { 0 } else { level }
     })
     and (@losses.size != @levels.size
-      or bound.loss == range_list(0, @losses.size).sum(field => @least_loss(field, open_fields)))
+      or bound.loss == range_list(0, @losses.size)
+        .sum(field => @least_loss(field, open_fields, bound.withheld)))
 }
 
 // The bound is never too tight.
@@ -173,14 +181,16 @@ pub proof fn Candidate.nothing_beats_bound(
   rival: List<Size>,
 ) {
   require @is_true_of(whole), @has_bound(open_fields, bound), is_below(rival, @levels, open_fields)
-  claim bound.loss <= whole.loss(rival) and bound.withheld <= whole.withheld(rival)
+  require bound.withheld <= whole.withheld(rival)
+  claim bound.loss <= whole.loss(rival)
   claim is_as_fine(bound.levels, rival)
 
   whole.finer_withholds_more(rival, @levels)
   prove every field in 0..@levels.size {
-    @least_loss(field, open_fields) <= whole.field_loss(rival, field)
+    @least_loss(field, open_fields, bound.withheld) <= whole.field_loss(rival, field)
   } by {
     whole.field_loss_adds_up(@levels, field)
+    whole.field_loss_adds_up(rival, field)
 
     // An open field still loses the withheld records, and a closed one all that it loses now.
     if rival[field] == @levels[field] { whole.closed_field_loses_more(rival, @levels, field) }

@@ -170,12 +170,12 @@ fn next_node(
         }
       }
 
-      // The branch's bound is looser than the step's, but needs no pass over the records.
+      // This is a little looser than the step's own bound, but needs no pass over the records.
       fields = [step.field] + branch.steps.reversed().map(other => other.field)
-      rough = branch.candidate.bound(fields)
+      rough = branch.candidate.bound(fields, step.withheld)
       proof last_step_has(branch.steps, step, branch.candidate.levels, fields)
-      proof step_leads_below(branch.candidate.levels, step.field, fields)
-      proof bound_rules_out(branch.candidate, fields, rough, best, whole, rules)
+      spec levels = one_lower(branch.candidate.levels, step.field)
+      proof bound_rules_out(branch.candidate, levels, fields, rough, best, whole, rules)
       if rough >= best { continue }
 
       candidate = branch.candidate.lowered(
@@ -185,8 +185,8 @@ fn next_node(
       open_fields = lowerable(candidate, fields)
       proof last_step_has(branch.steps, step, branch.candidate.levels, open_fields)
       if open_fields.is_empty() { continue }
-      bound = candidate.bound(open_fields)
-      proof bound_rules_out(candidate, open_fields, bound, best, whole, rules)
+      bound = candidate.bound(open_fields, step.withheld)
+      proof bound_rules_out(candidate, levels, open_fields, bound, best, whole, rules)
       if bound >= best { continue }
       proof whole.step_splits(branch.candidate.levels, candidate.levels, step.field, branch.groups)
       groups = branch.groups.split(columns[step.field], candidate.levels[step.field])

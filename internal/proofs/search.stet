@@ -29,7 +29,8 @@ spec fn Node.is_sound(self, whole: Table, rules: Rules) -> Bool {
 spec fn Step.is_sound(self, from: [Size], whole: Table, rules: Rules) -> Bool {
   @field < from.size
     and from[@field] > 0
-    and whole.withheld(one_lower(from, @field)) <= rules.max_withheld
+    and @withheld == whole.withheld(one_lower(from, @field))
+    and @withheld <= rules.max_withheld
 }
 
 spec fn Branch.is_sound(self, whole: Table, rules: Rules) -> Bool {
@@ -187,15 +188,10 @@ proof fn last_step_has(rest: [Step], last: Step, from: [Size], open_fields: [Siz
   }
 }
 
-proof fn step_leads_below(from: [Size], field: Size, open_fields: [Size]) {
-  require field < from.size, from[field] > 0, open_fields.has(field)
-  claim every rival: List<Size> {
-    if leads_to(one_lower(from, field), open_fields, rival) { leads_to(from, open_fields, rival) }
-  }
-}
-
+// `levels` are the candidate's own, or those of a step from it.
 proof fn bound_rules_out(
   candidate: Candidate,
+  levels: List<Size>,
   open_fields: [Size],
   bound: Score,
   best: Score,
@@ -205,11 +201,13 @@ proof fn bound_rules_out(
   require candidate.is_true_of(whole),
     candidate.has_bound(open_fields, bound),
     is_allowed(best, whole, rules)
+  require is_below(levels, candidate.levels, open_fields), bound.withheld == whole.withheld(levels)
   claim every rival: List<Size> {
-    if bound >= best and leads_to(candidate.levels, open_fields, rival) {
+    if bound >= best and leads_to(levels, open_fields, rival) {
       not beats(rival, best.levels, whole, rules)
     }
   } by {
+    whole.finer_withholds_more(rival, levels)
     candidate.nothing_beats_bound(open_fields, bound, whole, rival)
   }
 }
