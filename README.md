@@ -41,7 +41,7 @@ A **hierarchy** has a ladder for each value, which starts with the value itself.
 |-|-|
 | `min_group_size` | How often each released combination of the listed fields must occur. At least 1. |
 | `max_withheld` | How many records may be withheld. At least 0. |
-| `budget` | How many combinations of levels may be tried. At least 1. Each takes about two passes over one column. |
+| `budget` | How many combinations of levels may be tried. At least 1. |
 
 A rule that's out of range panics, so check a number from outside with `Positive.of(n)` or `Count.of(n)`.
 
@@ -58,9 +58,12 @@ A coarsened value loses the share of its column's other distinct values that it 
 
 `release` fails with `:repeated_column`, `:missing_column` or `:unknown_value` if the table doesn't fit the fields. It fails with `:too_many_outliers` if no levels can meet the rules, and gives the allowance that would do. Errors hold positions and counts, and never your values.
 
-On one core, a million records with eight fields took under 3 seconds and 440 tries, of 6,912 combinations. That program's memory peaked at 0.9 GB, including its table.
+## What it costs
+On one core, a million records with eight fields took about 5 seconds and 440 tries, of 6,912 combinations. That program's memory peaked at 0.9 GB, including its table.
 
-Memory has a limit that doesn't depend on the budget: a few copies of the table, and for each level of each field, a few numbers for each record and each field. So tall ladders cost more.
+- **A try** takes a few passes over one column, and a little work for each field. It also reads every listed field of the records that it would newly withhold, up to `max_withheld`. So a large allowance makes tries slower, especially with many fields.
+- **The budget** has to grow with the fields. The search starts from the coarsest levels, and tries every field before it lowers one by a level. Forty fields of four levels took 4,000 tries to get back to a table that needed no coarsening. So look at `is_finished`.
+- **Memory** has a limit that doesn't depend on the budget: a few copies of the table, and for each level of each field, a few numbers for each record and each field. So tall ladders cost more.
 
 ## What it doesn't hide
 - Columns that you don't list are released as they are, so remove names and ids first.
@@ -78,7 +81,7 @@ Whenever `release` returns:
 - If the search finished, no levels that meet your rules lose less, and ties go as described above.
 - Even if it didn't, none of the levels that it tried meets your rules and loses less.
 - `tried` is within the budget, and the search is reported as unfinished only when `tried` has reached it.
-- No try goes uncounted. The groups are divided by a column once for each field in the first try, and at most three times for each later one.
+- So the budget limits the work. In all, the search divides its groups by a column at most once for each field, plus three times for each try after the first.
 
 Whenever `release` fails, the error is true:
 - After `:too_many_outliers`, no levels meet your rules, and its count is the smallest allowance that would do.
@@ -95,7 +98,8 @@ It's also proved that `release` never loops forever. None of these proofs rests 
 
 **Only tested:**
 - That valid input doesn't panic, that a larger budget never loses more, and that one try for each combination always finishes. These are compared with a model that tries every combination, on over a thousand small tables at every budget. It also checks the finished search on 24 tables of up to 199 records and 8 fields.
-- That the search rules out most combinations without trying them, on a million records (test/large.stet). Nothing proves how much work a try takes.
+- That the search rules out most combinations without trying them, on a million records (test/large.stet). Nothing proves how long a try takes, or how close an unfinished search gets to the least loss.
+- The limit on memory, and that the work outside the budget keeps pace with the input (tests/cost.tests).
 - The wording of the errors.
 
 The claims are on `release` in coarsen.stet, and in internal/hierarchy.stet. Most of their lemmas are in internal/proofs/.

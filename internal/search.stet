@@ -21,7 +21,8 @@ pub data Rules {
   min_group_size: Positive,
   // The most records that may be withheld.
   max_withheld: Count,
-  // The most combinations of levels to try. Each takes about two passes over one column.
+  // The most combinations of levels to try. Each takes a few passes over one column, and reads
+  // every field of the records that it would newly withhold.
   budget: Positive,
 }
 
