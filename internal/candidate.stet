@@ -185,12 +185,10 @@ pub proof fn Candidate.nothing_beats_bound(
   claim bound.loss <= whole.loss(rival)
   claim is_as_fine(bound.levels, rival)
 
-  whole.finer_withholds_more(rival, @levels)
   prove every field in 0..@levels.size {
     @least_loss(field, open_fields, bound.withheld) <= whole.field_loss(rival, field)
   } by {
     whole.field_loss_adds_up(@levels, field)
-    whole.field_loss_adds_up(rival, field)
 
     // An open field still loses the withheld records, and a closed one all that it loses now.
     if rival[field] == @levels[field] { whole.closed_field_loses_more(rival, @levels, field) }

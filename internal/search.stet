@@ -81,6 +81,8 @@ pub fn search(columns: [Column], record_count: Size, rules: Rules) -> Found fail
     invariant has_all_rivals(best.levels, node, path, whole, rules)
     invariant no_try_lost_less(best.loss)
     invariant every branch in path { branch.loses_at_least(best.loss, whole) }
+
+    // A try pays for its preview, and for one more and a split when its step's turn comes.
     invariant Groups.preview.calls.size + waiting(path) <= 2 * (tried - 1)
     invariant Groups.split.calls.size + waiting(path) <= columns.size + tried - 1
 
