@@ -101,5 +101,6 @@ It's also proved that `release` never loops forever. None of these proofs rests 
 - That the search rules out most combinations without trying them, on a million records (test/large.stet). Nothing proves how long a try takes, or how close an unfinished search gets to the least loss.
 - The limit on memory, and that the work outside the budget keeps pace with the input (tests/cost.tests).
 - The wording of the errors.
+- That the example above runs, and passes `stet prove`, in a project that adds the package (test/importer.sh).
 
 The claims are on `release` in coarsen.stet, and in internal/hierarchy.stet. Most of their lemmas are in internal/proofs/.

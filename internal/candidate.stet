@@ -141,8 +141,9 @@ pub proof fn Candidate.has_true_loss(self, whole: Table) {
 
 // `rival` can be reached from these levels by lowering only the open fields.
 pub spec fn is_below(rival: [Size], levels: [Size], open_fields: [Size]) -> Bool {
-  is_as_fine(rival, levels)
-    and every field, level in levels { rival[field] == level or open_fields.has(field) }
+  is_as_fine(rival, levels) and every field, level in levels {
+    rival[field] == level or open_fields.any(open => open == field)
+  }
 }
 
 spec fn Candidate.has_ideal(self, open_fields: [Size], ideal: Candidate) -> Bool {

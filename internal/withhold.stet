@@ -4,6 +4,7 @@
 // search can't expose anyone.
 
 import ./field { Field, is_coarsened, ladders_meet }
+import ./proofs/lists { count_in_step }
 
 // `sources` and `withheld` are positions in the table, and `released[i]` was at `sources[i]`.
 pub data Split { released: List<List<Text>>, sources: List<Size>, withheld: List<Size> }
@@ -159,8 +160,15 @@ pub proof fn count_meeting(
   claim sources.count(other => ladders_meet(source, other, fields, levels))
     == group_size(record, records, fields)
 
-  if records.size > 0 {
-    last = records.size - 1
-    count_meeting(source, record, sources[..last], records[..last], fields, levels)
+  // Each record is compared by itself first, which keeps the search short for an importer too.
+  prove every at, other in sources {
+    ladders_meet(source, other, fields, levels) == look_alike(record, records[at], fields)
   }
+
+  count_in_step(
+    sources,
+    other => ladders_meet(source, other, fields, levels),
+    records,
+    other => look_alike(record, other, fields),
+  )
 }
