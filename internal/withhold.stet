@@ -165,6 +165,7 @@ pub proof fn count_meeting(
     ladders_meet(source, other, fields, levels) == look_alike(record, records[at], fields)
   }
 
+  // The two lists pass their tests at the same positions, so their counts are equal.
   count_in_step(
     sources,
     other => ladders_meet(source, other, fields, levels),
