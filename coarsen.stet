@@ -83,6 +83,14 @@ pub fn release(records: [List<Text>], fields: [Field], rules: Rules) -> Release 
       }
   }
 
+  // A record's place comes from its released text alone. Its source only breaks a tie between
+  // identical records, which nobody can tell apart.
+  claim if succeeds {
+    every at in 1..result.records.size {
+      (result.records[at - 1], result.sources[at - 1]) < (result.records[at], result.sources[at])
+    }
+  }
+
   // Every record is accounted for, and few enough are withheld.
   claim if succeeds { is_partition(result.sources, result.withheld, records.size) }
   claim if succeeds { result.withheld.size <= rules.max_withheld }

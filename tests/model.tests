@@ -13,7 +13,8 @@ data Problem {
   max_withheld: Int,
 }
 
-data Outcome { levels: List<Size>, records: List<List<Text>>, withheld: List<Size>, loss: Int }
+data Row { record: List<Text>, source: Size }
+data Outcome { levels: List<Size>, rows: List<Row>, withheld: List<Size>, loss: Int }
 
 fn Problem.name_at(self, field: Int, value: Str, level: Int) -> Text {
   ladder = @ladders[field].first_where(each => each[0] == value) else panic("it has a ladder")
@@ -45,13 +46,13 @@ fn Problem.outcome(self, levels: [Size]) -> Outcome {
   }
 
   losses = List.filled_by(levels.size, field => @losses(field, levels[field]))
-  var outcome = Outcome { levels, records: [], withheld: [], loss: 0 }
+  var outcome = Outcome { levels, rows: [], withheld: [], loss: 0 }
   for at, record in coarse {
     if sizes[@description(record)] < @min_group_size {
       outcome.withheld.push(at)
       outcome.loss += levels.size * 1_000_000
     } else {
-      outcome.records.push(record)
+      outcome.rows.push(Row { record, source: at })
       for field, column in @columns { outcome.loss += losses[field][record[column]] }
     }
   }
@@ -84,9 +85,28 @@ fn Problem.release(self, budget: Int) -> Release {
   coarsen.release(@records, fields, rules)
 }
 
+fn value_is_before(a: Str, b: Str) -> Bool {
+  for at in 0..min(a.size, b.size) {
+    if a[at] != b[at] { return a[at] < b[at] }
+  }
+
+  a.size < b.size
+}
+
+fn row_is_before(a: Row, b: Row) -> Bool {
+  for at in 0..min(a.record.size, b.record.size) {
+    if a.record[at] != b.record[at] { return value_is_before(a.record[at], b.record[at]) }
+  }
+
+  if a.record.size != b.record.size { a.record.size < b.record.size } else { a.source < b.source }
+}
+
 fn expect_agreement(problem: Problem, release: Release, outcome: Outcome) {
   expect release.levels == outcome.levels
-  expect release.records == outcome.records and release.withheld == outcome.withheld
+  var rows = copy outcome.rows
+  rows.sort_with(row_is_before)
+  expect release.records == rows.map(row => row.record)
+  expect release.sources == rows.map(row => row.source) and release.withheld == outcome.withheld
   whole = problem.records.size * problem.ladders.size * 1_000_000
   expect release.loss == if whole == 0 { 0.0 } else { F64(outcome.loss) / F64(whole) }
 }
@@ -142,6 +162,9 @@ fn halving_ladders(level_count: Int) -> List<List<Text>> {
     value => List.filled_by(level_count, level => "{value >> level}"),
   )
 }
+
+// Each shape has the number of levels of each field.
+const larger_shapes: List<List<Int>> = [[2, 2, 2, 2, 2, 2, 2, 2], [3, 2, 3, 2, 3, 3], [7, 5, 6]]
 
 // Most records are close to one of a few kinds, so the fields depend on each other, and the best
 // levels are far from both the coarsest and the finest.
@@ -199,13 +222,71 @@ test "it agrees with the model on a fixed run of tables" {
 
 test "it finds the best levels for larger tables, with many fields or tall ladders" {
   set_time_limit(120s)
-  shapes: List<List<Int>> = [[2, 2, 2, 2, 2, 2, 2, 2], [3, 2, 3, 2, 3, 3], [7, 5, 6]]
   for seed in 0..24 {
-    problem = larger_problem(seed, shapes[seed % shapes.size])
+    problem = larger_problem(seed, larger_shapes[seed % larger_shapes.size])
     outcomes = problem.every_outcome()
     best = problem.best(outcomes) else panic("the coarsest levels make one group")
     release = problem.release(outcomes.size)
     expect release.is_finished
     expect_agreement(problem, release, best)
+  }
+}
+
+// The values are made of few pieces, so that records often tie, or start with one another.
+test "it orders records of any text as the model does" (seed: Int) {
+  pieces: List<Text> = ["\0", " ", ",", "10", "9", "B", "a", "a long start", "é", "\u{ff5e}", "😀"]
+  var rng = random.new(seed)
+  values = List.filled_by(1 + rng.below(20), _ => {
+    List.filled_by(rng.below(3), _ => pieces[rng.below(pieces.size)]).join("")
+  })
+
+  records = List.filled_by(rng.below(200), _ => {
+    List.filled_by(rng.below(4), _ => values[rng.below(values.size)])
+  })
+
+  check_against_model(Problem {
+    records,
+    columns: [],
+    ladders: [],
+    min_group_size: 1,
+    max_withheld: 0,
+  })
+}
+
+// Reorders the table, and compares the releases at every budget, up to the one that finishes.
+fn check_reorderings(problem: Problem, seed: Int) {
+  var rng = random.new(seed), shuffled = copy problem.records, budget = 1
+  loop {
+    rng.shuffle(edit shuffled)
+    by_fields = shuffled.sorted_by(record => problem.description(record))
+    others = [shuffled, by_fields, problem.records.reversed()].map(records => Problem {
+      ..problem,
+      records,
+    })
+
+    release = problem.release(budget) catch :too_many_outliers(count) {
+      for other in others { expect other.release(budget) fails :too_many_outliers(count) }
+      return
+    }
+
+    for other in others {
+      again = other.release(budget)
+      expect again == Release { ..release, sources: again.sources, withheld: again.withheld }
+    }
+
+    if release.is_finished { return }
+    budget += 1
+  }
+}
+
+test "reordering any table changes only the positions in its release" (seed: Int) {
+  check_reorderings(random_problem(seed), seed)
+}
+
+test "reordering changes only the positions on a fixed run of tables, small and larger" {
+  set_time_limit(120s)
+  for seed in 0..1000 { check_reorderings(random_problem(seed), seed) }
+  for seed in 0..6 {
+    check_reorderings(larger_problem(seed, larger_shapes[seed % larger_shapes.size]), seed)
   }
 }
