@@ -5,11 +5,10 @@
 - **May the levels differ from one record to the next?** "Combinations of levels" is read as one level for each field, for all the records.
 - **What is the unit of the work budget?** Here it's combinations of levels tried, and not time, so that a result can be repeated. But tries differ in cost. On 20,000 records with 200 fields, 10,000 tries took under a second with no allowance, and nearly a minute with an allowance of the whole table. The alternative is to count the values that are read.
 - **What should a small budget be spent on?** The search works down from the coarsest levels, a level at a time, so it can run out far from a good answer. A table with 40 fields that already met the rules lost 64% with a budget of 1,000, and nothing with 5,000. The alternative is to try the finest levels early, or to lower several levels at once.
-- **Should the released records be shuffled?** They keep their order, since the spec doesn't ask for more. If the table was sorted by an identifying field, that order gives some of it away: sort by sex, coarsen it to "*", and the women are still the first rows. The alternative is to sort the release by its own text, which needs no randomness, and `sources` would still say where each record was.
 
 ## Rules that must always hold
 1. Nobody is released in a group smaller than I asked for.
-2. A released value is on the ladder that I gave for the original, and my other columns are untouched.
+2. Each released record is a truthful coarsening of the record that its source names: each listed value is on the ladder that I gave for the original, and my other columns are untouched.
 3. No more records are withheld than I allowed, and only those whose group is too small.
 4. Each record is either released once or listed as withheld.
 5. If the result says that the search finished, no combination of levels within my rules loses less detail.
@@ -18,6 +17,7 @@
 8. A hierarchy's ladders are equally long, and once two meet they stay together.
 9. My table or my ladders are otherwise refused only for a fault that's really at the position that the error gives.
 10. The loss that's reported is what the chosen levels lose.
+11. However my table's rows are ordered, the same fields and rules give me the same records to publish, in the same order, even when the budget runs out.
 
 ## Other rules that a user would notice
 - Values are matched to ladders byte for byte, with no trimming or case folding. An empty cell needs a ladder like any other value.

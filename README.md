@@ -25,8 +25,8 @@ fn main() {
 }
 ```
 ```text
-30s, Deschutes County, flu
 30s, Deschutes County, asthma
+30s, Deschutes County, flu
 withheld [1], finished: true
 ```
 
@@ -48,11 +48,14 @@ A rule that's out of range panics, so check a number from outside with `Positive
 ## What you get
 | In a `Release` | Meaning |
 |-|-|
-| `records` | The coarsened records, in their original order. Publish only these. |
-| `sources`, `withheld` | Where the released and the withheld records were in your table. |
+| `records` | The coarsened records, sorted by their own text. Publish only these, in this order. |
+| `sources` | Where each released record was in your table. **It must stay private.** |
+| `withheld` | Where the withheld records were in your table, in rising order. |
 | `levels` | The level chosen for each field, which applies to every record. |
 | `loss` | The share of the listed fields' detail that was lost, from 0 to 1. |
 | `tried`, `is_finished` | The budget that was used, and whether the search finished. If it did, no levels that meet your rules lose less. If not, the release still meets your rules. |
+
+The records are always sorted, after they're coarsened. They're compared column by column from column 0, listed or not, and the first column that differs decides. Values are compared by their bytes, so "10" comes before "9", and "B" before "a". A value or a record that's the start of a longer one comes first. Among identical records, `sources` rises.
 
 A coarsened value loses the share of its column's other distinct values that it can no longer be told from, rounded up to a millionth. Above, "30s" covers one of the two other ages, so it loses half. A withheld record loses all of every listed field. `loss` is the mean over all records and listed fields. Ties go to fewer withheld records, and then to finer levels in the fields listed first.
 
@@ -67,14 +70,15 @@ On one core, a million records with eight fields took about 5 seconds and 440 tr
 
 ## What it doesn't hide
 - Columns that you don't list are released as they are, so remove names and ids first.
-- If your table is sorted by an identifying field, or in any order that others know, shuffle it first.
+- `sources` gives your table's order back, and that order can give away what was coarsened. So never publish it, or the records in that order. A column that follows that order, such as a row number, gives it away too.
 - If everyone in a group has the same diagnosis, the group gives it away.
 - Groups count records, so one person's several records can fill a group.
 
 ## What's proved
 Whenever `release` returns:
 - Every released combination of the listed fields occurs at least `min_group_size` times among the released records.
-- Each coarsened value is on the original's ladder, at the reported level, and the other columns are unchanged.
+- Each released record is a coarsening of the one that its source names: each listed value is on the original's ladder, at the reported level, and the other columns are unchanged.
+- The records are sorted as described above, and `sources` rises among identical ones.
 - Each record is either released once or listed as withheld, and is withheld only if its group at those levels is too small.
 - No more than `max_withheld` records are withheld.
 - `loss` is what the reported levels lose, by the measure above.

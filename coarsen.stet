@@ -8,6 +8,7 @@ import ./internal/column { Column, whole_loss }
 import ./internal/field { coarsened, find_repeated_column, has_ladders, is_coarsened, ladders_meet }
 import ./internal/groups { Groups }
 import ./internal/hierarchy
+import ./internal/order { in_text_order, is_in_text_order }
 import ./internal/outcome { Problem, are_levels }
 import ./internal/proofs/lists { count_in_step }
 import ./internal/proofs/numbering
@@ -24,9 +25,10 @@ pub type Positive = search.Positive
 
 // Only `records` is meant to be published. The rest is for whoever holds the original table.
 pub data Release {
-  // The coarsened records, in their original order.
+  // The coarsened records, sorted by their own text: column by column, and byte by byte.
   records: List<List<Text>>,
-  // Where each of those was in the table.
+  // Where each of those was in the table, rising among identical records. Keep this private, since
+  // the table's order can give away what was coarsened.
   sources: List<Size>,
   // Where each withheld record was in the table, in rising order.
   withheld: List<Size>,
@@ -83,13 +85,8 @@ pub fn release(records: [List<Text>], fields: [Field], rules: Rules) -> Release 
       }
   }
 
-  // A record's place comes from its released text alone. Its source only breaks a tie between
-  // identical records, which nobody can tell apart.
-  claim if succeeds {
-    every at in 1..result.records.size {
-      (result.records[at - 1], result.sources[at - 1]) < (result.records[at], result.sources[at])
-    }
-  }
+  // A record's place comes from its released text alone.
+  claim if succeeds { is_in_text_order(result.records, result.sources) }
 
   // Every record is accounted for, and few enough are withheld.
   claim if succeeds { is_partition(result.sources, result.withheld, records.size) }
@@ -177,7 +174,7 @@ pub fn release(records: [List<Text>], fields: [Field], rules: Rules) -> Release 
     )
   }
 
-  split = withhold_outliers(coarse, fields, rules.min_group_size)
+  split = in_text_order(withhold_outliers(coarse, fields, rules.min_group_size))
   Release {
     records: split.released,
     sources: split.sources,

@@ -1,5 +1,6 @@
 // Coarsens a clinic's table so that each patient's age and town are shared with at least two
-// others. The table to publish goes to standard output, and the report to standard error.
+// others. The table to publish goes to standard output, sorted by its own text. The report goes to
+// standard error, and is for the clinic alone.
 
 import coarsen { Field, Hierarchy, Rules }
 import csv

@@ -7,14 +7,14 @@ test "the demo publishes decades and counties, without the 97-year-old" {
   expect csv.rows(stdout.out.utf8_lossy(), ',').map(row => row.join("|")) == [
     "age|town|diagnosis",
     "30 to 39|Deschutes County|asthma",
-    "50 to 59|Marion County|gout",
     "30 to 39|Deschutes County|flu",
-    "40 to 49|Ada County|migraine",
-    "50 to 59|Marion County|flu",
+    "30 to 39|Deschutes County|flu",
     "30 to 39|Deschutes County|migraine",
-    "40 to 49|Ada County|flu",
-    "50 to 59|Marion County|diabetes",
     "40 to 49|Ada County|asthma",
-    "30 to 39|Deschutes County|flu",
+    "40 to 49|Ada County|flu",
+    "40 to 49|Ada County|migraine",
+    "50 to 59|Marion County|diabetes",
+    "50 to 59|Marion County|flu",
+    "50 to 59|Marion County|gout",
   ]
 }

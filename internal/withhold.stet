@@ -92,10 +92,12 @@ spec fn look_alike(a: [Text], b: [Text], fields: [Field]) -> Bool {
   every field in fields { a.get(field.column) == b.get(field.column) }
 }
 
-// Each position below `size` is in just one of two rising lists, and they hold nothing else.
+// Each position below `size` is in just one of two lists, once, and they hold nothing else. The
+// second list rises.
 pub spec fn is_partition(a: [Size], b: [Size], size: Int) -> Bool {
   a.size + b.size == size
-    and is_rising_below(a, size)
+    and a.all_distinct(at => at)
+    and (every at in a { at < size })
     and is_rising_below(b, size)
     and every at in 0..size { a.has(at) != b.has(at) }
 }

@@ -30,13 +30,13 @@ const pairs = Rules { min_group_size: 2, max_withheld: 1, budget: 100 }
 test "it returns the coarsened records, and says what it withheld" {
   release = coarsen.release(patients, [ages(), towns()], pairs)
   expect release.records == [
-    ["30s", "Deschutes", "flu"],
-    ["50s", "Marion", "gout"],
     ["30s", "Deschutes", "asthma"],
+    ["30s", "Deschutes", "flu"],
     ["50s", "Marion", "flu"],
+    ["50s", "Marion", "gout"],
   ]
 
-  expect release.sources == [0, 1, 3, 4] and release.withheld == [2]
+  expect release.sources == [3, 0, 4, 1] and release.withheld == [2]
   expect release.levels == [1, 1] and release.is_finished
 
   // Four ages lose a quarter, two towns lose a third, and the withheld record loses two values.
@@ -58,7 +58,7 @@ test "it says what allowance it would need" {
 
 test "groups of one need no coarsening" {
   release = coarsen.release(patients, [ages(), towns()], Rules { ..pairs, min_group_size: 1 })
-  expect release.records == patients and release.loss == 0.0
+  expect release.records == patients.sorted() and release.loss == 0.0
 }
 
 test "an empty table gives an empty release" {
@@ -68,7 +68,7 @@ test "an empty table gives an empty release" {
 }
 
 test "with no fields, the table is one group" {
-  expect coarsen.release(patients, [], pairs).records == patients
+  expect coarsen.release(patients, [], pairs).records == patients.sorted()
   expect coarsen.release(patients[..1], [], pairs).withheld == [0]
   expect coarsen.release(patients, [], Rules {
     ..pairs,

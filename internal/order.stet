@@ -1,0 +1,65 @@
+// Puts the released records in an order that comes from their own text, since the table's order
+// could give away what was coarsened.
+
+import ./withhold { Split }
+
+// A released record, and its source.
+type Row = (List<Text>, Size)
+
+pub fn in_text_order(take split: Split) -> Split {
+  spec given = old split
+
+  proved require split.released.size == split.sources.size and split.sources.all_distinct(at => at)
+  claim is_in_text_order(result.released, result.sources)
+
+  // Nothing changes but the order, and each record keeps its source.
+  claim is_permutation(result.released, given.released)
+  claim is_permutation(result.sources, given.sources) and result.withheld == given.withheld
+  claim every at, source in result.sources {
+    any from, other in given.sources {
+      other == source and given.released[from] == result.released[at]
+    }
+  }
+
+  var rows = List<Row>()
+  for at, record in take split.released {
+    invariant rows.map(row => row.0) == given.released[..at]
+    invariant rows.map(row => row.1) == given.sources[..at]
+
+    rows.push((record, split.sources[at]))
+  }
+
+  spec unsorted = rows
+  proof rows_are_ordered(rows)
+  rows.sort()
+  spec sorted = rows
+  proof permutation_distinct(sorted, unsorted, row => row.1)
+  proof sorted_rows_rise(sorted)
+
+  var released = List<List<Text>>(), sources = List<Size>()
+  for at, (record, source) in take rows {
+    invariant released == sorted[..at].map(row => row.0)
+    invariant sources == sorted[..at].map(row => row.1)
+
+    released.push(record)
+    sources.push(source)
+  }
+
+  Split { released, sources, withheld: take split.withheld }
+}
+
+// `<` compares records column by column and values byte by byte, and puts a prefix first. A source
+// only breaks a tie between identical records, which nobody can tell apart.
+pub spec fn is_in_text_order(records: [List<Text>], sources: [Size]) -> Bool {
+  records.size == sources.size and every at in 1..records.size {
+    (records[at - 1], sources[at - 1]) < (records[at], sources[at])
+  }
+}
+
+proof fn rows_are_ordered(rows: [Row]) { claim is_strict_weak_order(rows, (a, b) => a < b) }
+
+// No two rows tie, since their sources differ.
+proof fn sorted_rows_rise(rows: [Row]) {
+  require rows.sorted((a, b) => a < b), rows.all_distinct(row => row.1)
+  claim is_in_text_order(rows.map(row => row.0), rows.map(row => row.1))
+}
