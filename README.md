@@ -55,7 +55,7 @@ A rule that's out of range panics, so check a number from outside with `Positive
 | `loss` | The share of the listed fields' detail that was lost, from 0 to 1. |
 | `tried`, `is_finished` | The budget that was used, and whether the search finished. If it did, no levels that meet your rules lose less. If not, the release still meets your rules. |
 
-The records are always sorted, after they're coarsened. They're compared column by column from column 0, listed or not, and the first column that differs decides. Values are compared by their bytes, so "10" comes before "9", and "B" before "a". A value or a record that's the start of a longer one comes first. Among identical records, `sources` rises.
+The records are always sorted, after they're coarsened. They're compared column by column from column 0, listed or not, and the first column that differs decides. Values are compared by their bytes, so "10" comes before "9", and "B" before "a". A value or a record that's the start of a longer one comes first. Among identical records, `sources` rises. However your rows are ordered, you get the same `records`, even when the budget runs out.
 
 A coarsened value loses the share of its column's other distinct values that it can no longer be told from, rounded up to a millionth. Above, "30s" covers one of the two other ages, so it loses half. A withheld record loses all of every listed field. `loss` is the mean over all records and listed fields. Ties go to fewer withheld records, and then to finer levels in the fields listed first.
 
@@ -87,6 +87,8 @@ Whenever `release` returns:
 - `tried` is within the budget, and the search is reported as unfinished only when `tried` has reached it.
 - So the budget limits the work. In all, the search divides its groups by a column at most once for each field, plus three times for each try after the first.
 
+Two releases of the same rows in different orders, with the same fields and rules, have the same `records` in the same order if both searches finished, or if they chose the same levels. That they choose the same levels when the budget runs out is only tested.
+
 Whenever `release` fails, the error is true:
 - After `:too_many_outliers`, no levels meet your rules, and its count is the smallest allowance that would do.
 - After any other error, the column that it names really is listed twice, or the record that it names really lacks that column or a ladder for its value there.
@@ -102,9 +104,10 @@ It's also proved that `release` never loops forever. None of these proofs rests 
 
 **Only tested:**
 - That valid input doesn't panic, that a larger budget never loses more, and that one try for each combination always finishes. These are compared with a model that tries every combination, on over a thousand small tables at every budget. It also checks the finished search on 24 tables of up to 199 records and 8 fields.
+- That reordering the table doesn't change the levels that an unfinished search chooses, the number of tries or whether it finishes. That's tried on over a thousand tables at every budget.
 - That the search rules out most combinations without trying them, on a million records (test/large.stet). Nothing proves how long a try takes, or how close an unfinished search gets to the least loss.
 - The limit on memory, and that the work outside the budget keeps pace with the input (tests/cost.tests).
 - The wording of the errors.
 - That the example above runs, and passes `stet prove`, in a project that adds the package (test/importer.sh).
 
-The claims are on `release` in coarsen.stet, and in internal/hierarchy.stet. Most of their lemmas are in internal/proofs/.
+The claims are on `release` in coarsen.stet, in proved.stet and in internal/hierarchy.stet. Most of their lemmas are in internal/proofs/.

@@ -12,6 +12,7 @@ import ./internal/order { in_text_order, is_in_text_order }
 import ./internal/outcome { Problem, are_levels }
 import ./internal/proofs/lists { count_in_step }
 import ./internal/proofs/numbering
+import ./internal/proofs/reordering
 import ./internal/proofs/table { Table }
 import ./internal/search
 import ./internal/withhold { count_meeting, group_size, is_partition, withhold_outliers }
@@ -87,6 +88,13 @@ pub fn release(records: [List<Text>], fields: [Field], rules: Rules) -> Release 
 
   // A record's place comes from its released text alone.
   claim if succeeds { is_in_text_order(result.records, result.sources) }
+
+  // Each record is released as often as the table gives it at the chosen levels.
+  claim if succeeds {
+    every record: List<Text> {
+      result.records.count_of(record) == problem.copies(record, result.levels)
+    }
+  }
 
   // Every record is accounted for, and few enough are withheld.
   claim if succeeds { is_partition(result.sources, result.withheld, records.size) }
@@ -174,6 +182,7 @@ pub fn release(records: [List<Text>], fields: [Field], rules: Rules) -> Release 
     )
   }
 
+  proof reordering.count_copies(problem, coarse, found.levels)
   split = in_text_order(withhold_outliers(coarse, fields, rules.min_group_size))
   Release {
     records: split.released,

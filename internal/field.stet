@@ -65,9 +65,8 @@ pub spec fn is_coarsened(
     and (every at, field in fields {
       field.column < original.size
         and at < levels.size
-        and field.hierarchy.ladder(original[field.column]) is some(ladder)
-        and levels[at] < ladder.size
-        and coarse[field.column] == ladder[levels[at]]
+        and value_at(original, field, levels[at]) is some(value)
+        and coarse[field.column] == value
     })
     and every column in 0..original.size {
       coarse[column] == original[column] or any field in fields { field.column == column }

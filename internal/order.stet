@@ -63,3 +63,26 @@ proof fn sorted_rows_rise(rows: [Row]) {
   require rows.sorted((a, b) => a < b), rows.all_distinct(row => row.1)
   claim is_in_text_order(rows.map(row => row.0), rows.map(row => row.1))
 }
+
+// The same records have just one text order, whatever their sources are.
+pub proof fn one_text_order(
+  a: [List<Text>],
+  a_sources: [Size],
+  b: [List<Text>],
+  b_sources: [Size],
+) {
+  require is_permutation(a, b), is_in_text_order(a, a_sources), is_in_text_order(b, b_sources)
+  claim a == b
+
+  text_order_is_sorted(a, a_sources)
+  permutation_sorted(a, b, (x, y) => x < y)
+}
+
+proof fn text_order_is_sorted(records: [List<Text>], sources: [Size]) {
+  require is_in_text_order(records, sources)
+  claim records.sorted((x, y) => x < y)
+
+  if records.size > 0 {
+    text_order_is_sorted(records[..records.size - 1], sources[..records.size - 1])
+  }
+}

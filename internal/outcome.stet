@@ -3,7 +3,7 @@
 // These are the words of `release`'s claims. They follow README.md, and share no code or constant
 // with the search that they judge.
 
-import ./field { Field, ladders_meet, value_at }
+import ./field { Field, is_coarsened, ladders_meet, value_at }
 
 // There's a level for each field, which its hierarchy has.
 pub spec fn are_levels(levels: [Size], fields: [Field]) -> Bool {
@@ -21,6 +21,17 @@ pub spec fn Problem.outliers(self, levels: [Size]) -> Int {
   opaque
 
   @records.count(record => @is_outlier(record, levels))
+}
+
+// How many of the records that aren't outliers are coarsened to this one.
+pub spec fn Problem.copies(self, coarse: [Text], levels: [Size]) -> Int {
+  opaque
+
+  @records.count(record => @is_released_as(record, coarse, levels))
+}
+
+pub spec fn Problem.is_released_as(self, record: [Text], coarse: [Text], levels: [Size]) -> Bool {
+  not @is_outlier(record, levels) and is_coarsened(record, coarse, @fields, levels)
 }
 
 // Some levels have this many outliers, and none have fewer.

@@ -5,6 +5,9 @@
 // first. Once a step has been explored, its field is closed for the steps that remain, so no
 // combination is tried twice. A field is also closed when lowering it withholds too many records,
 // since finer levels elsewhere could only withhold more.
+//
+// Its path mustn't depend on the order of the records or on how their values were numbered, or a
+// search that's cut short would give that order away. So it decides by totals and fields alone.
 
 part proofs/search
 

@@ -22,6 +22,7 @@ pub fn withhold_outliers(
   }
 
   claim is_partition(result.sources, result.withheld, all.size)
+  claim result.released == all.filter(each => group_size(each, all, fields) >= min_group_size)
   claim result.released.size == result.sources.size
   claim every at, source in result.sources { result.released[at] == all[source] }
   claim every at in result.withheld { group_size(all[at], all, fields) < min_group_size }
