@@ -75,7 +75,6 @@ pub proof fn one_text_order(
   claim a == b
 
   text_order_is_sorted(a, a_sources)
-  permutation_sorted(a, b, (x, y) => x < y)
 }
 
 proof fn text_order_is_sorted(records: [List<Text>], sources: [Size]) {

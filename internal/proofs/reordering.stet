@@ -3,7 +3,6 @@
 import ../field { Field, is_coarsened, value_at }
 import ../outcome { Problem, distinct_values, value_loss }
 import ../withhold { group_size }
-import ./lists { count_in_step }
 
 // The two differ only in the order of their records.
 pub spec fn is_reordering(a: Problem, b: Problem) -> Bool {
@@ -17,22 +16,15 @@ pub proof fn same_outcome(a: Problem, b: Problem, levels: [Size]) {
   claim a.outliers(levels) == b.outliers(levels) and a.loss(levels) == b.loss(levels)
   claim every record: List<Text> { a.copies(record, levels) == b.copies(record, levels) }
 
-  same_outliers(a, b, levels)
   prove every at in 0..a.fields.size { a.field_loss(at, levels) == b.field_loss(at, levels) } by {
     same_field_loss(a, b, at, levels)
   }
-}
-
-proof fn same_outliers(a: Problem, b: Problem, levels: [Size]) {
-  require is_reordering(a, b)
-  claim every record in a.records { a.is_outlier(record, levels) == b.is_outlier(record, levels) }
 }
 
 proof fn same_field_loss(a: Problem, b: Problem, at: Int, levels: [Size]) {
   require is_reordering(a, b)
   claim a.field_loss(at, levels) == b.field_loss(at, levels)
 
-  same_outliers(a, b, levels)
   if a.fields.get(at) is some(field) and levels.get(at) is some(level) {
     same_values(a.records, b.records, field.column)
     prove every record in a.records {
@@ -48,6 +40,7 @@ proof fn same_values(a: [List<Text>], b: [List<Text>], column: Int) {
   prove every value in distinct_values(a, column) + distinct_values(b, column) {
     distinct_values(a, column).count_of(value) == distinct_values(b, column).count_of(value)
   } by {
+    // Each list has the value once if any record has it, and the two tables have the same records.
     each_value_once(a, column, value)
     each_value_once(b, column, value)
   }
@@ -75,20 +68,6 @@ pub proof fn count_copies(problem: Problem, coarse: [List<Text>], levels: [Size]
   claim every record: List<Text> { kept.count_of(record) == problem.copies(record, levels) } by {
     prove every at, source in problem.records {
       is_coarsened(source, record, fields, levels) == (coarse[at] == record)
-    } by {
-      one_coarsening(source, coarse[at], record, fields, levels)
     }
-
-    count_in_step(
-      coarse,
-      each => group_size(each, coarse, fields) >= problem.min_group_size and each == record,
-      problem.records,
-      source => problem.is_released_as(source, record, levels),
-    )
   }
-}
-
-proof fn one_coarsening(source: [Text], a: [Text], b: [Text], fields: [Field], levels: [Size]) {
-  require is_coarsened(source, a, fields, levels)
-  claim is_coarsened(source, b, fields, levels) == (a == b)
 }
