@@ -28,4 +28,4 @@
 - If the allowance covers the whole table, every record may be withheld, and the release is then empty.
 - A level that merges none of the table's values beyond the level below is never chosen, and uses no budget.
 - The first try is the coarsest levels, so a budget of 1 gives a release whenever there is one. A larger budget never loses more, and one try for each combination always finishes.
-- The budget doesn't cover numbering the values, forming the coarsest groups or writing the release, which take a few passes over the table.
+- The budget doesn't cover numbering the values, forming the coarsest groups or writing the release, which take a few passes over the table and one sort.

@@ -62,10 +62,11 @@ A coarsened value loses the share of its column's other distinct values that it 
 `release` fails with `:repeated_column`, `:missing_column` or `:unknown_value` if the table doesn't fit the fields. It fails with `:too_many_outliers` if no levels can meet the rules, and gives the allowance that would do. Errors hold positions and counts, and never your values.
 
 ## What it costs
-On one core, a million records with eight fields took about 5 seconds and 440 tries, of 6,912 combinations. That program's memory peaked at 0.9 GB, including its table.
+On one core, a million records with eight fields took about 9 seconds and 440 tries, of 6,912 combinations. Sorting was about 3 of those seconds. That program's memory peaked at 0.9 GB, including its table.
 
 - **A try** takes a few passes over one column, and a little work for each field. It also reads every listed field of the records that it would newly withhold, up to `max_withheld`. So a large allowance makes tries slower, especially with many fields.
 - **The budget** has to grow with the fields. The search starts from the coarsest levels, and tries every field before it lowers one by a level. Forty fields of four levels took 4,000 tries to get back to a table that needed no coarsening. So look at `is_finished`.
+- **Sorting** happens once, outside the budget. It compares n records about n log n times, each as far as their first difference. So records that start alike cost more: a million that shared their first 500 bytes took 6 seconds with no fields to search.
 - **Memory** has a limit that doesn't depend on the budget: a few copies of the table, and for each level of each field, a few numbers for each record and each field. So tall ladders cost more.
 
 ## What it doesn't hide

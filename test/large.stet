@@ -1,4 +1,5 @@
-// Releases large tables, and checks each result by counting its groups afresh.
+// Releases large tables, and checks each result by counting its groups afresh and reading its
+// order.
 
 import coarsen { Field, Hierarchy, Release, Rules }
 import random
@@ -46,8 +47,9 @@ fn meets_rules(release: Release, record_count: Size, rules: Rules) -> Bool {
     and release.records.size + release.withheld.size == record_count
 }
 
-fn checked_release(record_count: Size, field_count: Size, budget: Int) -> Release {
-  records = skewed_table(record_count, field_count)
+fn checked_release(records: [List<Text>], budget: Int) -> Release {
+  record_count = records.size
+  field_count = records[0].size
   fields = List.filled_by(field_count, column => {
     shape = shape_of(column)
     Field { column, hierarchy: Hierarchy.new(List.filled_by(shape.width, at => ladder(at, shape))) }
@@ -59,15 +61,21 @@ fn checked_release(record_count: Size, field_count: Size, budget: Int) -> Releas
   time = Clock.monotonic() - start
   Console.print("{record_count} records, {field_count} fields: {release.tried} tries in {time}")
   if not meets_rules(release, record_count, rules) { panic("the release breaks the rules") }
+  if not release.records.is_sorted() { panic("the release isn't sorted") }
   release
 }
 
 fn main() {
   // Eight fields have 6,912 combinations, and the search rules out most without trying them.
-  if not checked_release(1_000_000, 8, 1000).is_finished { panic("the search didn't finish") }
+  long = checked_release(skewed_table(1_000_000, 8), 1000)
+  if not long.is_finished { panic("the search didn't finish") }
 
   // Forty have more than an Int can count, so the budget ends the search, but not empty-handed.
-  wide = checked_release(30_000, 40, 2000)
+  wide_table = skewed_table(30_000, 40)
+  wide = checked_release(wide_table, 2000)
   if wide.is_finished or wide.tried != 2000 { panic("the budget didn't end the search") }
   if wide.loss > 0.9 { panic("the search kept too little detail") }
+
+  backwards = checked_release(wide_table.reversed(), 2000)
+  if backwards.records != wide.records { panic("the table's order changed the release") }
 }
