@@ -1,10 +1,7 @@
 # Notes
 
 ## Open questions about the spec
-- **What is "loss of detail"?** SPEC.md gives no measure. Here a coarsened value loses the share of its column's other distinct values that it can no longer be told from, and a withheld record loses all of every listed field. Fields count equally. Only the values in the table count, so a coarser value that covers no other is free: with 500 people of 52, 500 of 67, one of 31 and one of 34, turning every age into a decade loses 0.07%. The alternative is to count all the values in the hierarchy.
-- **May the levels differ from one record to the next?** "Combinations of levels" is read as one level for each field, for all the records.
-- **What is the unit of the work budget?** Here it's combinations of levels tried, and not time, so that a result can be repeated. But tries differ in cost. On 20,000 records with 200 fields, 10,000 tries took under a second with no allowance, and nearly a minute with an allowance of the whole table. The alternative is to count the values that are read.
-- **What should a small budget be spent on?** The search works down from the coarsest levels, a level at a time, so it can run out far from a good answer. A table with 40 fields that already met the rules lost 64% with a budget of 1,000, and nothing with 5,000. The alternative is to try the finest levels early, or to lower several levels at once.
+None.
 
 ## Rules that must always hold
 1. Nobody is released in a group smaller than I asked for.
@@ -20,6 +17,10 @@
 11. However my table's rows are ordered, the same fields and rules give me the same records to publish, in the same order, even when the budget runs out.
 
 ## Other rules that a user would notice
+- Loss counts only the values that are in the table, so a coarser value that covers no other of them is free.
+- `release` chooses one level for each field, for all the records.
+- The budget counts tries, however much each one costs.
+- The search works down from the coarsest levels, and a small budget may end far from the best, which the result admits by `is_finished`.
 - Values are matched to ladders byte for byte, with no trimming or case folding. An empty cell needs a ladder like any other value.
 - A value without a ladder fails the whole call, even if its record could have been withheld.
 - The same ladder may be given twice, and a hierarchy may have no ladders.
