@@ -4,21 +4,28 @@
 None.
 
 ## Rules that must always hold
+They're about both calls: the ordinary release, and the release by groups.
+
 1. Nobody is released in a group smaller than I asked for.
-2. Each released record is a truthful coarsening of the record that its source names: each listed value is on the ladder that I gave for the original, and my other columns are untouched.
+2. Each released record is a truthful coarsening of the record that its source names: each listed value is on the ladder that I gave for the original, at the reported level, and my other columns are untouched.
 3. No more records are withheld than I allowed, and only those whose group is too small.
 4. Each record is either released once or listed as withheld.
-5. If the result says that the search finished, no combination of levels within my rules loses less detail.
-6. The search tries no more combinations than my budget, and running out of it never weakens rules 1 to 4.
+5. If the result says that the search finished, no choice of one level for each field that's within my rules loses less detail.
+6. The search tries no more combinations than my budget, each start of a release by groups gets no more rounds than it, and running out of it never weakens rules 1 to 4.
 7. I'm told that my rules can't be met only if no combination of levels meets them, and I'm told the smallest allowance that would do.
 8. A hierarchy's ladders are equally long, and once two meet they stay together.
 9. My table or my ladders are otherwise refused only for a fault that's really at the position that the error gives.
 10. The loss that's reported is what the chosen levels lose.
 11. However my table's rows are ordered, the same fields and rules give me the same records to publish, in the same order, even when the budget runs out.
+12. A release by groups never loses more than the ordinary release with the same table, fields and rules, and withholds only records that the ordinary release withholds too.
+13. A release by groups fails whenever the ordinary release does, with the same error. Otherwise it fails just when one label stands at two levels of a field's ladders, and some ladder has it at only one of the two.
 
 ## Other rules that a user would notice
 - Loss counts only the values that are in the table, so a coarser value that covers no other of them is free.
-- `release` chooses one level for each field, for all the records.
+- Each start of a release by groups gets as many rounds as the whole budget, however many tries the search used. Seeing whether a group could still be split after the last round is free.
+- When large parts tie for the smallest, their values are compared at the level that's being divided by, even if that level merges nothing or the parts would show a finer one.
+- Two groups may show the same values. They're still split separately.
+- If several labels have two meanings, the error is about the first such field as listed, then the lowest coarser level, then the first ladder. Ladders that were given twice count twice toward a position.
 - The budget counts tries, however much each one costs.
 - The search works down from the coarsest levels, and a small budget may end far from the best, which the result admits by `is_finished`.
 - Values are matched to ladders byte for byte, with no trimming or case folding. An empty cell needs a ladder like any other value.
