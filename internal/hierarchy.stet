@@ -1,7 +1,12 @@
 // The ladders of coarser values that a user supplies for one field.
 
 // Each value's ladder starts with the value itself, at level 0, and gets coarser from there.
-pub type Hierarchy { ladders: Map<Text, List<Text>>, pub readonly level_count: Size }
+pub type Hierarchy {
+  ladders: Map<Text, List<Text>>,
+  // Where each of those ladders was first given, which is further on if earlier ones were repeated.
+  positions: List<Size>,
+  pub readonly level_count: Size,
+}
   claim @level_count >= 1
   claim every _, ladder in @ladders { ladder.size == @level_count }
   // The search relies on this, since it means that a coarser level never splits a group.
@@ -55,7 +60,7 @@ pub fn Hierarchy.new(ladders: [List<Text>]) -> Hierarchy fails HierarchyError {
   claim if fails error { has_fault(ladders, error) }
 
   level_count = ladders.first()?.size else 1
-  var by_value = Map<Text, List<Text>>()
+  var by_value = Map<Text, List<Text>>(), positions = List<Size>()
   for at, ladder in ladders {
     invariant at == 0 or level_count >= 1
     invariant every done in ladders[..at] {
@@ -71,6 +76,7 @@ pub fn Hierarchy.new(ladders: [List<Text>]) -> Hierarchy fails HierarchyError {
     // Padding a short ladder would be a guess at which of its levels is missing.
     if ladder.size != level_count { fail :uneven_ladder(at) }
     if by_value.get_or_insert(ladder[0], ladder) != ladder { fail :second_ladder(at) }
+    if by_value.size > positions.size { positions.push(at) }
   }
 
   for level in 1..level_count - 1 { check_parents(ladders, level) }
@@ -81,7 +87,7 @@ pub fn Hierarchy.new(ladders: [List<Text>]) -> Hierarchy fails HierarchyError {
     one_parent_is_enough(ladders, level_count)
   }
 
-  Hierarchy { ladders: by_value, level_count }
+  Hierarchy { ladders: by_value, positions, level_count }
 }
 
 // Fails if a value at this level is inside two values at the next. It would then stand for two
@@ -107,6 +113,28 @@ fn check_parents(ladders: [List<Text>], level: Size) fails HierarchyError {
 
 // Returns the ladder that starts with this value, if there is one.
 pub fn Hierarchy.ladder(self, value: Str) -> read List<Text>? { @ladders.get(value) }
+
+// One label stands at both of these levels, and the ladder at this position has it at only one.
+pub data Ambiguity { finer_level: Size, coarser_level: Size, ladder: Size }
+
+// Looks for a label that would have two meanings in a column that mixes levels.
+//
+// It's enough that each ladder with a label also has it at the finest level where it stands. Those
+// ladders have then met, so they have it at all the same levels.
+pub fn find_ambiguity(hierarchy: Hierarchy) -> Ambiguity? {
+  var finest = Map<Str, Size>()
+  for level in 0..hierarchy.level_count {
+    for at, position in hierarchy.positions {
+      ladder = hierarchy.ladders.value_at(at)
+      finer_level = finest.get_or_insert(ladder[level], level)
+      if ladder[finer_level] != ladder[level] {
+        return Ambiguity { finer_level, coarser_level: level, ladder: position }
+      }
+    }
+  }
+
+  none
+}
 
 // What a value becomes at a level.
 pub spec fn Hierarchy.name_at(self, value: Str, level: Int) -> Text? {

@@ -61,3 +61,44 @@ test "an error says which ladder is wrong" {
   expect "{HierarchyError.two_parents(2, 1)}"
     == "ladder 2 and an earlier one share a value at level 1, but not at the next"
 }
+
+fn ambiguity_in(ladders: [List<Text>]) -> Ambiguity? { find_ambiguity(Hierarchy.new(ladders)) }
+
+test "a label has two meanings unless it only fills a level" {
+  city: List<Text> = ["New York", "New York", "*"]
+  expect ambiguity_in([city, ["Albany", "New York", "*"]])
+    == Ambiguity { finer_level: 0, coarser_level: 1, ladder: 1 }
+  expect ambiguity_in([city, ["Albany", "Upstate", "*"]]) is none
+  expect ambiguity_in([]) is none
+}
+
+test "repeated ladders count toward the position of one with two meanings" {
+  expect ambiguity_in([["a", "a"], ["a", "a"], ["b", "x"], ["a", "a"], ["c", "a"], ["c", "a"]])
+    == Ambiguity { finer_level: 0, coarser_level: 1, ladder: 4 }
+}
+
+// This is the rule in README.md's words.
+fn is_at_only_one(ladders: [List<Text>], ladder: [Text], low: Int, high: Int) -> Bool {
+  ladder.any(label => {
+    ladders.any(other => other[low] == label)
+      and ladders.any(other => other[high] == label)
+      and (ladder[low] == label) != (ladder[high] == label)
+  })
+}
+
+test "two meanings are found just when they're there, in any three ladders of three labels" {
+  for code in 0..3.pow(9) {
+    ladders = List.filled_by(3, at => {
+      List.filled_by(3, level => "{code / 3.pow(3 * at + level) % 3}")
+    })
+
+    found = ambiguity_in(ladders) catch _ { continue }
+    if found is some(fault) {
+      expect is_at_only_one(ladders, ladders[fault.ladder], fault.finer_level, fault.coarser_level)
+    } else {
+      for (low, high) in [(0, 1), (0, 2), (1, 2)] {
+        expect not ladders.any(ladder => is_at_only_one(ladders, ladder, low, high))
+      }
+    }
+  }
+}
