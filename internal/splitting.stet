@@ -1,0 +1,82 @@
+// What one group shows, and how it's split into groups that show more.
+//
+// A group is a list of positions in the table, and a level is a position in a column's levels.
+//
+// No choice here may depend on the order of the records or on how their values were numbered, or
+// the release would give that order away. So it decides by sizes, losses, fields and text alone.
+
+import ./column { Column }
+import ./field { Field }
+
+// A table, with a column of numbers for each field, and the size below which a group is too small.
+pub data Splitter { records: [List<Text>], fields: [Field], columns: [Column], min_size: Int }
+
+// The finest level at which all the members agree. They must agree at the coarsest.
+pub fn shown_level(members: [Size], column: Column) -> Size {
+  var level: Size = 0
+  for member in members {
+    while column.label(member, level) != column.label(members[0], level) { level += 1 }
+  }
+
+  level
+}
+
+// Splits a group by the field in which that saves the most, or returns none if no field can.
+pub fn Splitter.best_split(self, members: [Size]) -> List<List<Size>>? {
+  if members.size / 2 < @min_size { return none }
+
+  var best: List<List<Size>>? = none, most_saved = 0
+  for field, column in @columns {
+    shown = shown_level(members, column)
+    groups = @split_by(members, field, shown) else continue
+    saved = column.loss(members, shown)
+      - groups.sum(group => column.loss(group, shown_level(group, column)))
+    if best is none or saved > most_saved {
+      best = groups
+      most_saved = saved
+    }
+  }
+
+  best
+}
+
+// Splits a group at the first level below the one it shows that leaves more than one group.
+fn Splitter.split_by(self, members: [Size], field: Size, shown: Size) -> List<List<Size>>? {
+  for level in reverse 0..shown {
+    groups = @divide(members, field, level)
+    if groups.size > 1 { return groups }
+  }
+
+  none
+}
+
+// Makes a group of each large part, and one of all the small parts, which the smallest large part
+// joins if they need it.
+fn Splitter.divide(self, members: [Size], field: Size, level: Size) -> List<List<Size>> {
+  column = @columns[field]
+  parts = members.group_by(member => column.label(member, level)).into_list()
+  var groups = List<List<Size>>(), rest = List<Size>()
+  for (_, part) in take parts {
+    if part.size >= @min_size { groups.push(part) } else { rest.extend(part) }
+  }
+
+  if rest.is_empty() { return groups }
+  if rest.size < @min_size {
+    smallest = groups.find_min_by(group => (group.size, @part_name(group[0], field, level)))
+      else panic("the whole group was large enough")
+    rest.append(groups.remove(smallest))
+  }
+
+  groups.push(rest)
+  groups
+}
+
+// The value by which a record was put in its part. A column's level also stands for those just
+// above it that merge nothing more, and a split gets to the coarsest of them first. They make the
+// same parts, but their values may be in another order.
+fn Splitter.part_name(self, record: Size, field: Size, level: Size) -> Str {
+  listed = @fields[field]
+  ladder =
+    listed.hierarchy.ladder(@records[record][listed.column]) else panic("the values were checked")
+  ladder[@columns[field].levels[level + 1].number - 1]
+}

@@ -1,0 +1,40 @@
+import ./hierarchy { Hierarchy }
+
+// Splits a table of one field into groups of two or more, and returns their values.
+fn split_values(values: [Str], ladders: [List<Text>]) -> List<Text>? {
+  records: List<List<Text>> = values.map(value => [value])
+  fields = [Field { column: 0, hierarchy: Hierarchy.new(ladders) }]
+  columns = [Column.new(records, fields[0])]
+  splitter = Splitter { records, fields, columns, min_size: 2 }
+  groups = try splitter.best_split(List.filled_by(values.size, at => Size(at)))
+  groups.map(group => group.map(at => values[at]).sorted().join(" ")).sorted()
+}
+
+fn split_ages(ages: [Str]) -> List<Text>? {
+  split_values(ages, List.filled_by(100, age => ["{age}", "{age / 10 * 10}s", "*"]))
+}
+
+test "each large part becomes a group, and the small parts stay together" {
+  expect split_ages(["31", "42", "34", "47"]) == ["31 34", "42 47"]
+  expect split_ages(["31", "52", "34", "97"]) == ["31 34", "52 97"]
+}
+
+test "too few are joined by the smallest large part, or on a tie by the first by bytes" {
+  expect split_ages(["31", "32", "33", "41", "42", "97"]) == ["31 32 33", "41 42 97"]
+  expect split_ages(["41", "42", "31", "32", "97"]) == ["31 32 97", "41 42"]
+}
+
+test "a finer level is tried if a level leaves one group" {
+  expect split_ages(["34", "34", "31", "31", "97"]) == ["31 31 97", "34 34"]
+}
+
+test "a group isn't split if every level leaves one group" {
+  expect split_ages(["31", "31", "31", "97"]) is none
+  expect split_ages(["31", "42", "53", "64"]) is none
+  expect split_ages(["31", "31", "31", "31"]) is none
+}
+
+test "a tie goes by the level that's divided by, even if it merges nothing" {
+  ladders: List<List<Text>> = [["a", "Z", "*"], ["b", "Y", "*"], ["c", "X", "*"]]
+  expect split_values(["a", "a", "b", "b", "c"], ladders) == ["a a", "b b c"]
+}
