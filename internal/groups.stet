@@ -155,6 +155,11 @@ pub spec fn Groups.loss_after(self, records: [Size], column: Column, level: Int)
   })
 }
 
+// The members of each group.
+pub fn Groups.lists(self) -> List<List<Size>> {
+  List.filled_by(@ends.size, group => copy @members(group))
+}
+
 fn Groups.members(self, group: Size) -> [Size] {
   start = if group == 0 { 0 } else { @ends[group - 1] }
   @records[start..@ends[group]]

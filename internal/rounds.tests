@@ -1,0 +1,34 @@
+import ./field { Field }
+import ./hierarchy { Hierarchy }
+
+// Makes groups of two or more, as if the ordinary release had chosen this level.
+fn group_ages(ages: [Str], ordinary: Size, max_rounds: Int) -> Grouping {
+  ladders: List<List<Text>> = List.filled_by(100, age => ["{age}", "{age / 10 * 10}s", "*"])
+  records: List<List<Text>> = ages.map(age => [age])
+  fields = [Field { column: 0, hierarchy: Hierarchy.new(ladders) }]
+  columns = [Column.new(records, fields[0])]
+  from_both_starts(Splitter { records, fields, columns, min_size: 2 }, [ordinary], max_rounds)
+}
+
+fn Grouping.age_levels(self) -> Text {
+  @levels.map(levels => if levels is some(each) { "{each[0]}" } else { "-" }).join(" ")
+}
+
+test "each round splits once, and the last round may finish the job" {
+  ages = ["31", "31", "34", "34", "42", "47"]
+  one = group_ages(ages, ordinary: 2, max_rounds: 1)
+  expect one.age_levels() == "1 1 1 1 1 1" and one.loss == 6 * 333_334 and not one.is_finished
+
+  two = group_ages(ages, ordinary: 2, max_rounds: each(2, Int.max_value()))
+  expect two.age_levels() == "0 0 0 0 1 1" and two.loss == 2 * 333_334 and two.is_finished
+}
+
+test "it's unfinished if the start that lost could go on" {
+  grouping = group_ages(["31", "31", "34", "34", "42", "47"], ordinary: 1, max_rounds: 1)
+  expect grouping.age_levels() == "0 0 0 0 1 1" and not grouping.is_finished
+}
+
+test "a start withholds its outliers, which lose everything" {
+  grouping = group_ages(["34", "34", "31", "31", "97"], ordinary: 0, max_rounds: 100)
+  expect grouping.age_levels() == "0 0 0 0 -" and grouping.loss == whole_loss
+}
