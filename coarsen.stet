@@ -8,13 +8,16 @@ import ./internal/column { Column, whole_loss }
 import ./internal/field { coarsened, find_repeated_column, has_ladders, is_coarsened, ladders_meet }
 import ./internal/groups { Groups }
 import ./internal/hierarchy
+import ./internal/mixed { coarsen_each, numbered }
 import ./internal/order { in_text_order, is_in_text_order }
 import ./internal/outcome { Problem, are_levels }
 import ./internal/proofs/lists { count_in_step }
 import ./internal/proofs/numbering
 import ./internal/proofs/reordering
 import ./internal/proofs/table { Table }
-import ./internal/search
+import ./internal/rounds { from_both_starts }
+import ./internal/search { Found }
+import ./internal/splitting { Splitter }
 import ./internal/withhold { count_meeting, group_size, is_partition, withhold_outliers }
 
 pub type Hierarchy = hierarchy.Hierarchy
@@ -44,6 +47,21 @@ pub data Release {
   is_finished: Bool,
 }
 
+// What `release_by_groups` returns. Fields without a comment are as in a `Release`, and here too,
+// only `records` is meant to be published.
+pub data GroupRelease {
+  records: List<List<Text>>,
+  sources: List<Size>,
+  withheld: List<Size>,
+  // For each released record, the level of each field.
+  levels: List<List<Size>>,
+  loss: F64,
+  tried: Int,
+  // The ordinary search finished, and no group from either start can be split. Even so, some other
+  // grouping might lose less.
+  is_finished: Bool,
+}
+
 // An error gives positions, from 0, and never a value, since errors end up in logs.
 pub type ReleaseError =
   | repeated_column(column: Size)
@@ -61,6 +79,17 @@ ReleaseError is Shown {
       :too_many_outliers(outliers) =>
         "even at the coarsest levels, max_withheld would have to be {outliers}"
     }
+  }
+}
+
+// One label stands at both of these levels of a column's ladders, and the ladder at this position
+// has it at only one. In a column that mixes levels, a reader couldn't tell which was meant.
+pub data AmbiguousLabel { column: Size, finer_level: Size, coarser_level: Size, ladder: Size }
+
+AmbiguousLabel is Shown {
+  fn text(self) -> LogLine {
+    levels: LogLine = "levels {@finer_level} and {@coarser_level}"
+    "column {@column} has one label at {levels}, but ladder {@ladder} has it at only one of them"
   }
 }
 
@@ -152,16 +181,8 @@ pub fn release(records: [List<Text>], fields: [Field], rules: Rules) -> Release 
 
   claim terminates
 
-  if find_repeated_column(fields) is some(at) { fail :repeated_column(fields[at].column) }
-  check_values(records, fields)
-
-  columns = fields.map(each => Column.new(records, each))
+  (columns, found) = ordinary_search(records, fields, rules)
   spec whole = Table { columns, record_count: records.size, min_size: rules.min_group_size }
-  proof numbering.coarsest_withholds_fewest(whole, problem)
-  found = search.search(columns, records.size, rules) catch e {
-    fail :too_many_outliers(e.outliers)
-  }
-
   proof numbering.best_in_text_too(whole, found.positions, problem, rules)
   coarse = records.map(record => coarsened(record, fields, found.levels))
   prove every at, record in records {
@@ -192,6 +213,60 @@ pub fn release(records: [List<Text>], fields: [Field], rules: Rules) -> Release 
     loss: loss_share(found.loss, records.size * fields.size),
     tried: found.tried,
     is_finished: found.is_finished,
+  }
+}
+
+// Coarsens each group only as far as it needs, so a column may mix levels. It never loses more than
+// `release` does.
+pub fn release_by_groups(records: [List<Text>], fields: [Field], rules: Rules) -> GroupRelease
+    fails ReleaseError | AmbiguousLabel {
+  (columns, found) = ordinary_search(records, fields, rules)
+  check_labels(fields)
+
+  splitter = Splitter { records, fields, columns, min_size: rules.min_group_size }
+  grouping = from_both_starts(splitter, found.positions, rules.budget)
+  levels = numbered(grouping.levels, columns)
+  split = in_text_order(coarsen_each(records, fields, levels))
+  released_levels = split.sources.map(source => levels[source] else panic("it was released"))
+  GroupRelease {
+    records: split.released,
+    sources: split.sources,
+    withheld: split.withheld,
+    levels: released_levels,
+    loss: loss_share(grouping.loss, records.size * fields.size),
+    tried: found.tried,
+    is_finished: found.is_finished and grouping.is_finished,
+  }
+}
+
+// Checks and numbers the table, and searches for one level for each field.
+fn ordinary_search(records: [List<Text>], fields: [Field], rules: Rules) -> (List<Column>, Found)
+    fails ReleaseError {
+  spec problem = Problem { records, fields, min_group_size: rules.min_group_size }
+
+  if find_repeated_column(fields) is some(at) { fail :repeated_column(fields[at].column) }
+  check_values(records, fields)
+
+  columns = fields.map(each => Column.new(records, each))
+  spec whole = Table { columns, record_count: records.size, min_size: rules.min_group_size }
+  proof numbering.coarsest_withholds_fewest(whole, problem)
+  found = search.search(columns, records.size, rules) catch e {
+    fail :too_many_outliers(e.outliers)
+  }
+
+  (columns, found)
+}
+
+fn check_labels(fields: [Field]) fails AmbiguousLabel {
+  for each in fields {
+    if hierarchy.find_ambiguity(each.hierarchy) is some(found) {
+      fail AmbiguousLabel {
+        column: each.column,
+        finer_level: found.finer_level,
+        coarser_level: found.coarser_level,
+        ladder: found.ladder,
+      }
+    }
   }
 }
 

@@ -35,7 +35,7 @@ pub data TooManyOutliers { outliers: Int }
 // `levels` are numbered as in the fields' hierarchies, and `positions` as in the columns' levels.
 pub data Found {
   levels: List<Size>,
-  positions: ProofOnly<List<Size>>,
+  positions: List<Size>,
   loss: Int,
   tried: Int,
   is_finished: Bool,
@@ -213,5 +213,5 @@ fn found(best: Score, columns: [Column], tried: Int, is_finished: Bool) -> Found
   claim result.positions == best.levels
 
   levels = List.filled_by(columns.size, at => columns[at].levels[best.levels[at]].number)
-  Found { levels, positions: proof_only(best.levels), loss: best.loss, tried, is_finished }
+  Found { levels, positions: best.levels, loss: best.loss, tried, is_finished }
 }

@@ -1,0 +1,133 @@
+// Examples of a release by groups.
+
+import coarsen { AmbiguousLabel, Field, GroupRelease, Hierarchy, ReleaseError, Rules }
+
+const pairs = Rules { min_group_size: 2, max_withheld: 0, budget: 100 }
+
+fn age() -> Field {
+  ladders: List<List<Text>> = List.filled_by(100, years => ["{years}", "{years / 10 * 10}s", "*"])
+  Field { column: 0, hierarchy: Hierarchy.new(ladders) }
+}
+
+fn sex() -> Field {
+  Field { column: 1, hierarchy: Hierarchy.new([["F", "*"], ["M", "*"]]) }
+}
+
+// Spaces separate the records, and commas their values.
+fn rows(text: Str) -> List<List<Text>> {
+  text.words().map(row => row.split(',').map(value => Text(value)))
+}
+
+fn by_age(ages: Str, rules: Rules = pairs) -> GroupRelease {
+  coarsen.release_by_groups(rows(ages), [age()], rules)
+}
+
+test "common ages stay exact, and rare ones show their decade" {
+  release = by_age("31 31 34 34 42 47")
+  expect release.records == rows("31 31 34 34 40s 40s")
+  expect release.levels == [[0], [0], [0], [0], [1], [1]]
+  expect release.loss == 666_668.0 / 6e6 and release.is_finished
+  expect coarsen.release(rows("31 31 34 34 42 47"), [age()], pairs).loss == 3.0 * 666_668.0 / 6e6
+}
+
+test "a budget of one gives one try and one round" {
+  release = by_age("31 31 34 34 42 47", Rules { ..pairs, budget: 1 })
+  expect release.records == rows("30s 30s 30s 30s 40s 40s")
+  expect release.tried == 1 and not release.is_finished
+}
+
+test "ages that can't be split by decade are split by exact age" {
+  release = by_age("34 34 31 31 97")
+  expect release.records == rows("* * * 34 34") and release.sources == [2, 3, 4, 0, 1]
+  expect release.levels == [[2], [2], [2], [0], [0]]
+  expect release.loss == 0.6 and release.is_finished
+  expect coarsen.release(rows("34 34 31 31 97"), [age()], pairs).loss == 1.0
+}
+
+test "the second start wins if withholding loses less" {
+  release = by_age("34 34 31 31 97", Rules { ..pairs, max_withheld: 1 })
+  expect release.records == rows("31 31 34 34") and release.sources == [2, 3, 0, 1]
+  expect release.withheld == [4] and release.loss == 0.2 and release.is_finished
+}
+
+test "the first start wins a tie" {
+  release = by_age("31 31 52 97", Rules { ..pairs, max_withheld: 2 })
+  expect release.records == rows("* * 31 31") and release.sources == [2, 3, 0, 1]
+  expect release.withheld.is_empty() and release.loss == 0.5 and release.is_finished
+}
+
+test "a group is split by the field that saves the most" {
+  release = coarsen.release_by_groups(rows("31,F 34,M 42,F 47,M"), [age(), sex()], pairs)
+  expect release.records == rows("*,F *,F *,M *,M") and release.sources == [0, 2, 1, 3]
+  expect release.loss == 0.5 and release.is_finished
+}
+
+test "a tie between fields goes to the one that's listed first" {
+  records = rows("31,F 31,M 42,F 42,M")
+  age_first = coarsen.release_by_groups(records, [age(), sex()], pairs)
+  expect age_first.records == rows("31,* 31,* 42,* 42,*") and age_first.is_finished
+
+  sex_first = coarsen.release_by_groups(records, [sex(), age()], pairs)
+  expect sex_first.records == rows("*,F *,F *,M *,M") and sex_first.is_finished
+  expect sex_first.levels.all(levels => levels == [0, 2])
+}
+
+fn city(albany_is_in: Str, column: Size = 0) -> Field {
+  hierarchy = Hierarchy.new([["New York", "New York", "*"], ["Albany", albany_is_in, "*"]])
+  Field { column, hierarchy }
+}
+
+test "a label with two meanings is refused, even if the table doesn't use it" {
+  records = rows("Albany Albany")
+  expect coarsen.release_by_groups(records, [city("New York")], pairs) fails AmbiguousLabel {
+    column: 0,
+    finer_level: 0,
+    coarser_level: 1,
+    ladder: 1,
+  }
+
+  expect coarsen.release(records, [city("New York")], pairs).records == records
+  release = coarsen.release_by_groups(records, [city("Upstate")], pairs)
+  expect release.records == records and release.is_finished
+}
+
+test "that error names the first such field's column, and never the label" {
+  fields = [age(), city("New York", column: 7), city("New York", column: 3)]
+  expect coarsen.release_by_groups([], fields, pairs) fails AmbiguousLabel { column: 7, .. }
+  expect "{AmbiguousLabel { column: 7, finer_level: 0, coarser_level: 2, ladder: 5 }}"
+    == "column 7 has one label at levels 0 and 2, but ladder 5 has it at only one of them"
+}
+
+test "each of the ordinary release's errors comes before a label's" {
+  fields = [city("New York")]
+  expect coarsen.release_by_groups(
+    [],
+    [fields[0], age()],
+    pairs,
+  ) fails ReleaseError.repeated_column(0)
+  expect coarsen.release_by_groups([[]], fields, pairs) fails ReleaseError.missing_column(0, 0)
+  expect coarsen.release_by_groups(rows("Troy"), fields, pairs) fails ReleaseError.unknown_value(
+    0,
+    0,
+  )
+  expect coarsen.release_by_groups(
+    rows("Albany"),
+    fields,
+    pairs,
+  ) fails ReleaseError.too_many_outliers(1)
+}
+
+test "a release by groups may have no records, or no fields" {
+  empty = by_age("")
+  expect empty.records.is_empty() and empty.loss == 0.0 and empty.is_finished
+
+  unlisted = coarsen.release_by_groups(rows("d c b a"), [], pairs)
+  expect unlisted.records == rows("a b c d") and unlisted.levels == [[], [], [], []]
+  expect unlisted.loss == 0.0 and unlisted.is_finished
+}
+
+test "its rules can be as large as an Int" {
+  most = Int.max_value()
+  release = by_age("31 31 34 34", Rules { min_group_size: most, max_withheld: most, budget: most })
+  expect release.withheld == [0, 1, 2, 3] and release.loss == 1.0 and release.is_finished
+}
