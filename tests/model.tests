@@ -5,7 +5,7 @@ import coarsen { Field, Hierarchy, Release, Rules }
 import random { Rng }
 
 // Field i is in `columns[i]`, and `ladders[i]` is its hierarchy.
-data Problem {
+pub data Problem {
   records: List<List<Text>>,
   columns: List<Size>,
   ladders: List<List<List<Text>>>,
@@ -13,16 +13,16 @@ data Problem {
   max_withheld: Int,
 }
 
-data Row { record: List<Text>, source: Size }
+pub data Row { record: List<Text>, source: Size }
 data Outcome { levels: List<Size>, rows: List<Row>, withheld: List<Size>, loss: Int }
 
-fn Problem.name_at(self, field: Int, value: Str, level: Int) -> Text {
+pub fn Problem.name_at(self, field: Int, value: Str, level: Int) -> Text {
   ladder = @ladders[field].first_where(each => each[0] == value) else panic("it has a ladder")
   ladder[level]
 }
 
 // What each name at this level loses, in millionths, rounded up.
-fn Problem.losses(self, field: Int, level: Int) -> Map<Text, Int> {
+pub fn Problem.losses(self, field: Int, level: Int) -> Map<Text, Int> {
   values = Set.of(@records.map(record => record[@columns[field]]))
   names = values.map(value => @name_at(field, value, level))
   Map.of(names, name => {
@@ -31,7 +31,7 @@ fn Problem.losses(self, field: Int, level: Int) -> Map<Text, Int> {
   })
 }
 
-fn Problem.description(self, record: [Text]) -> List<Text> {
+pub fn Problem.description(self, record: [Text]) -> List<Text> {
   @columns.map(column => record[column])
 }
 
@@ -76,16 +76,21 @@ fn Problem.best(self, outcomes: [Outcome]) -> Outcome? {
   allowed.min_by(outcome => (outcome.loss, outcome.withheld.size, outcome.levels))
 }
 
-fn Problem.release(self, budget: Int) -> Release {
-  fields = List.filled_by(@ladders.size, field => {
+pub fn Problem.fields(self) -> List<Field> {
+  List.filled_by(@ladders.size, field => {
     Field { column: @columns[field], hierarchy: Hierarchy.new(@ladders[field]) }
   })
-
-  rules = Rules { min_group_size: @min_group_size, max_withheld: @max_withheld, budget }
-  coarsen.release(@records, fields, rules)
 }
 
-fn value_is_before(a: Str, b: Str) -> Bool {
+pub fn Problem.rules(self, budget: Int) -> Rules {
+  Rules { min_group_size: @min_group_size, max_withheld: @max_withheld, budget }
+}
+
+pub fn Problem.release(self, budget: Int) -> Release {
+  coarsen.release(@records, @fields(), @rules(budget))
+}
+
+pub fn value_is_before(a: Str, b: Str) -> Bool {
   for at in 0..min(a.size, b.size) {
     if a[at] != b[at] { return a[at] < b[at] }
   }
@@ -93,7 +98,7 @@ fn value_is_before(a: Str, b: Str) -> Bool {
   a.size < b.size
 }
 
-fn row_is_before(a: Row, b: Row) -> Bool {
+pub fn row_is_before(a: Row, b: Row) -> Bool {
   for at in 0..min(a.record.size, b.record.size) {
     if a.record[at] != b.record[at] { return value_is_before(a.record[at], b.record[at]) }
   }
@@ -143,7 +148,7 @@ fn record_of(id: Int, values: [Int], columns: [Size]) -> List<Text> {
 // Low values are the commoner, so that there are outliers.
 fn skewed_value(edit rng: Rng, width: Int) -> Int { min(rng.below(width), rng.below(width)) }
 
-fn random_problem(seed: Int) -> Problem {
+pub fn random_problem(seed: Int) -> Problem {
   var rng = random.new(seed), records = List<List<Text>>()
   ladders = List.filled_by(rng.below(5), _ => random_ladders(edit rng))
   columns = random_columns(edit rng, ladders.size)
@@ -164,11 +169,11 @@ fn halving_ladders(level_count: Int) -> List<List<Text>> {
 }
 
 // Each shape has the number of levels of each field.
-const larger_shapes: List<List<Int>> = [[2, 2, 2, 2, 2, 2, 2, 2], [3, 2, 3, 2, 3, 3], [7, 5, 6]]
+pub const larger_shapes: List<List<Int>> = [[2, 2, 2, 2, 2, 2, 2, 2], [3, 2, 3, 2, 3, 3], [7, 5, 6]]
 
 // Most records are close to one of a few kinds, so the fields depend on each other, and the best
 // levels are far from both the coarsest and the finest.
-fn larger_problem(seed: Int, level_counts: [Int]) -> Problem {
+pub fn larger_problem(seed: Int, level_counts: [Int]) -> Problem {
   var rng = random.new(seed), records = List<List<Text>>()
   ladders = level_counts.map(halving_ladders)
   columns = random_columns(edit rng, ladders.size)

@@ -1,0 +1,191 @@
+// Compares the release by groups with a model that works on text, straight from the ladders. The
+// model follows README.md, and calls the package only for the ordinary release.
+
+import coarsen { GroupRelease }
+import random
+import ./model {
+  Problem, Row, larger_problem, larger_shapes, random_problem, row_is_before, value_is_before,
+}
+
+type Group = List<Size>
+
+// `names[field][level]` has each record's value, and `losses[field][level]` what each value loses.
+data Model { problem: Problem, names: List<List<List<Text>>>, losses: List<List<Map<Text, Int>>> }
+
+data Ending { groups: List<Group>, withheld: List<Size>, loss: Int, is_finished: Bool }
+
+fn Model.new(problem: Problem) -> Model {
+  var model = Model { problem, names: [], losses: [] }
+  for field, column in problem.columns {
+    level_count = problem.ladders[field][0].size
+    model.losses.push(List.filled_by(level_count, level => problem.losses(field, level)))
+    model.names.push(List.filled_by(level_count, level => {
+      problem.records.map(record => problem.name_at(field, record[column], level))
+    }))
+  }
+
+  model
+}
+
+fn Model.shows(self, group: Group, field: Int) -> Size {
+  @names[field].find_where(names => group.all(at => names[at] == names[group[0]]))
+    else panic("a group agrees at the coarsest level")
+}
+
+fn Model.loss(self, group: Group, field: Int) -> Int {
+  level = @shows(group, field)
+  group.sum(at => @losses[field][level][@names[field][level][at]])
+}
+
+fn Model.split(self, group: Group, field: Int) -> List<Group>? {
+  minimum = @problem.min_group_size
+  for level in reverse 0..@shows(group, field) {
+    names = @names[field][level]
+    var values = Set.of(group.map(at => names[at])).keys()
+    values.sort_with((a, b) => value_is_before(a, b))
+    parts = values.map(value => group.filter(at => names[at] == value))
+
+    // The sort is stable, so parts of one size stay in the order of their values.
+    var groups = parts.filter(part => part.size >= minimum).sorted_by(part => part.size)
+    var small = parts.filter(part => part.size < minimum).flat_map(part => part)
+    if 0 < small.size < minimum { small += groups.remove(0) }
+    if small.size > 0 { groups.push(small) }
+    if groups.size > 1 { return groups }
+  }
+
+  none
+}
+
+fn Model.after_round(self, group: Group) -> List<Group> {
+  var options = List<(Int, Int, List<Group>)>()
+  for field in 0..@names.size {
+    groups = @split(group, field) else continue
+    saved = @loss(group, field) - groups.sum(each => @loss(each, field))
+    options.push((-saved, field, groups))
+  }
+
+  if options.sorted().first() is some(best) { best.2 } else { [group] }
+}
+
+fn Model.run(self, start: [Size], budget: Int) -> Ending {
+  all = List
+    .filled_by(@problem.records.size, at => Size(at))
+    .group_by(at => List.filled_by(start.size, field => @names[field][start[field]][at]))
+    .values()
+  withheld = all.filter(each => each.size < @problem.min_group_size).flat_map(each => each).sorted()
+  var groups = all.filter(each => each.size >= @problem.min_group_size)
+  for _ in 0..budget {
+    next = groups.flat_map(group => @after_round(group))
+    if next == groups { break }
+    groups = next
+  }
+
+  var loss = withheld.size * start.size * 1_000_000
+  for field in 0..start.size { loss += groups.sum(group => @loss(group, field)) }
+  Ending { groups, withheld, loss, is_finished: groups.all(group => @after_round(group).size == 1) }
+}
+
+fn Model.release(self, budget: Int) -> GroupRelease {
+  ordinary = @problem.release(budget)
+  first = @run(@names.map(levels => Size(levels.size - 1)), budget)
+  second = @run(ordinary.levels, budget)
+  best = if first.loss <= second.loss { first } else { second }
+
+  var rows = List<Row>(), levels = Map<Size, List<Size>>()
+  for group in best.groups {
+    shown = List.filled_by(@names.size, field => @shows(group, field))
+    for source in group {
+      var record = copy @problem.records[source]
+      for field, column in @problem.columns { record[column] = @names[field][shown[field]][source] }
+      rows.push(Row { record, source })
+      levels[source] = shown
+    }
+  }
+
+  rows.sort_with(row_is_before)
+  whole = @problem.records.size * @names.size * 1_000_000
+  GroupRelease {
+    records: rows.map(row => row.record),
+    sources: rows.map(row => row.source),
+    withheld: best.withheld,
+    levels: rows.map(row => levels[row.source]),
+    loss: if whole == 0 { 0.0 } else { F64(best.loss) / F64(whole) },
+    tried: ordinary.tried,
+    is_finished: ordinary.is_finished and first.is_finished and second.is_finished,
+  }
+}
+
+fn by_groups(problem: Problem, budget: Int) -> GroupRelease {
+  coarsen.release_by_groups(problem.records, problem.fields(), problem.rules(budget))
+}
+
+// Gives each level above 0 labels of its own, in an order of its own. A value that no other has
+// joined yet may be repeated instead, to fill the level.
+fn relabeled(take problem: Problem, seed: Int) -> Problem {
+  var rng = random.new(seed)
+  for edit ladders in problem.ladders {
+    for level in 1..ladders[0].size {
+      names = ladders.map(ladder => ladder[level])
+      labels = Map.of(names, name => (name, "{rng.below(20)}/{level}/{name}"))
+      for edit ladder in ladders {
+        is_filler = names.count(name => name == ladder[level]) == 1 and rng.below(3) == 0
+        ladder[level] = if is_filler { ladder[level - 1] } else { labels[ladder[level]] }
+      }
+    }
+  }
+
+  problem
+}
+
+// These don't go through the model, so they'd catch a mistake that it shared.
+fn expect_no_harm(problem: Problem, release: GroupRelease, budget: Int) {
+  ordinary = problem.release(budget)
+  expect release.loss <= ordinary.loss and release.withheld.all(at => ordinary.withheld.has(at))
+  expect release.records
+    .group_by(record => problem.description(record))
+    .all((_, alike) => alike.size >= problem.min_group_size)
+}
+
+// Tries every budget, from 1 up to the one that finishes, each with the rows in two other orders.
+fn check_every_budget(problem: Problem, seed: Int) {
+  model = Model.new(problem)
+  var rng = random.new(seed), shuffled = copy problem.records, budget = 1
+  loop {
+    expected = model.release(budget) catch :too_many_outliers(count) {
+      expect by_groups(problem, budget) fails :too_many_outliers(count)
+      return
+    }
+
+    release = by_groups(problem, budget)
+    expect release == expected
+    expect_no_harm(problem, release, budget)
+
+    rng.shuffle(edit shuffled)
+    for records in [shuffled, problem.records.reversed()] {
+      again = by_groups(Problem { ..problem, records }, budget)
+      expect again == GroupRelease { ..release, sources: again.sources, withheld: again.withheld }
+    }
+
+    if release.is_finished { return }
+    budget += 1
+  }
+}
+
+test "a release by groups agrees with the model on any table, in any order" (seed: Int) {
+  check_every_budget(relabeled(random_problem(seed), seed), seed)
+}
+
+test "a release by groups agrees with the model on a fixed run of tables" {
+  set_time_limit(120s)
+  for seed in 0..1000 {
+    check_every_budget(relabeled(random_problem(seed), seed), seed)
+  }
+}
+
+test "a release by groups agrees with the model on larger tables" {
+  set_time_limit(120s)
+  for seed in 0..6 {
+    problem = larger_problem(seed, larger_shapes[seed % larger_shapes.size])
+    check_every_budget(relabeled(problem, seed), seed)
+  }
+}
