@@ -1,7 +1,7 @@
 // Releases large tables, and checks each result by counting its groups afresh and reading its
 // order.
 
-import coarsen { Field, Hierarchy, Release, Rules }
+import coarsen { Field, GroupRelease, Hierarchy, Release, Rules }
 import random
 
 // A field has `width` values, and each level's bands are `fan_out` times as wide as the last's.
@@ -25,7 +25,7 @@ fn ladder(value: Int, shape: Shape) -> List<Text> {
   var names: List<Text> = ["{value}"], band = 1
   while band < shape.width {
     band *= shape.fan_out
-    names.push("{value / band * band}+")
+    names.push("{value / band * band}+{band}")
   }
 
   names
@@ -39,29 +39,52 @@ fn skewed_table(record_count: Size, field_count: Size) -> List<List<Text>> {
   })
 }
 
-fn meets_rules(release: Release, record_count: Size, rules: Rules) -> Bool {
+fn meets_rules(released: [List<Text>], withheld: [Size], record_count: Size, rules: Rules) -> Bool {
   var sizes = Map<Text, Int>()
-  for record in release.records { sizes.increment(record.join(",")) }
+  for record in released { sizes.increment(record.join(",")) }
   sizes.all((_, size) => size >= rules.min_group_size)
-    and release.withheld.size <= rules.max_withheld
-    and release.records.size + release.withheld.size == record_count
+    and withheld.size <= rules.max_withheld
+    and released.size + withheld.size == record_count
 }
 
-fn checked_release(records: [List<Text>], budget: Int) -> Release {
-  record_count = records.size
-  field_count = records[0].size
-  fields = List.filled_by(field_count, column => {
+fn fields_of(records: [List<Text>]) -> List<Field> {
+  List.filled_by(records[0].size, column => {
     shape = shape_of(column)
     Field { column, hierarchy: Hierarchy.new(List.filled_by(shape.width, at => ladder(at, shape))) }
   })
+}
 
-  rules = Rules { min_group_size: 5, max_withheld: record_count / 100, budget }
+fn rules_for(record_count: Size, budget: Int) -> Rules {
+  Rules { min_group_size: 5, max_withheld: record_count / 100, budget }
+}
+
+fn checked_release(records: [List<Text>], budget: Int) -> Release {
+  fields = fields_of(records)
+  rules = rules_for(records.size, budget)
   start = Clock.monotonic()
   release = coarsen.release(records, fields, rules)
   time = Clock.monotonic() - start
-  Console.print("{record_count} records, {field_count} fields: {release.tried} tries in {time}")
-  if not meets_rules(release, record_count, rules) { panic("the release breaks the rules") }
+  Console.print("{records.size} records, {fields.size} fields: {release.tried} tries in {time}")
+  if not meets_rules(release.records, release.withheld, records.size, rules) {
+    panic("the release breaks the rules")
+  }
+
   if not release.records.is_sorted() { panic("the release isn't sorted") }
+  release
+}
+
+fn checked_by_groups(records: [List<Text>], budget: Int) -> GroupRelease {
+  fields = fields_of(records)
+  rules = rules_for(records.size, budget)
+  start = Clock.monotonic()
+  release = coarsen.release_by_groups(records, fields, rules)
+  time = Clock.monotonic() - start
+  Console.print("{records.size} records, {fields.size} fields: by groups in {time}")
+  if not meets_rules(release.records, release.withheld, records.size, rules) {
+    panic("the release by groups breaks the rules")
+  }
+
+  if not release.records.is_sorted() { panic("the release by groups isn't sorted") }
   release
 }
 
@@ -78,4 +101,14 @@ fn main() {
 
   backwards = checked_release(wide_table.reversed(), 2000)
   if backwards.records != wide.records { panic("the table's order changed the release") }
+
+  if not checked_by_groups(skewed_table(1_000_000, 5), 1000).is_finished {
+    panic("the release by groups didn't finish")
+  }
+
+  mixed = checked_by_groups(wide_table, 2000)
+  if mixed.loss >= wide.loss { panic("splitting the groups saved nothing") }
+  if checked_by_groups(wide_table.reversed(), 2000).records != mixed.records {
+    panic("the table's order changed the release by groups")
+  }
 }

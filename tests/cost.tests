@@ -30,7 +30,11 @@ data Shape { record_count: Size, field_count: Size, level_count: Size, value_cou
 // Each level merges one more value into the lowest, so that the search can't leave a level out.
 fn Shape.fields(self) -> List<Field> {
   ladders = List.filled_by(@value_count, value => {
-    List.filled_by(@level_count, level => "{max(value, level)}")
+    List.filled_by(@level_count, level => if level == 0 {
+      "{value}"
+    } else {
+      "{max(value, level)}/{level}"
+    })
   })
 
   hierarchy = Hierarchy.new(ladders)
@@ -73,6 +77,7 @@ test "memory depends on the table's shape, and not on how long the search goes o
 
   limits = Limits { memory: shape.memory_limit() }
   expect tasks.isolated(limits, () => coarsen.release(records, fields, rules)) succeeds
+  expect tasks.isolated(limits, () => coarsen.release_by_groups(records, fields, rules)) succeeds
 }
 
 test "a budget of one is quick, even with very many fields" {
@@ -106,4 +111,7 @@ test "the work that the budget doesn't cover keeps pace with the input, whicheve
   // A test counts steps and not seconds. Comparing every pair of `many` things is far over this.
   limits = Limits { cpu: :total(5s) }
   expect tasks.isolated(limits, () => coarsen.release(records, shape.fields(), rules)) succeeds
+  expect tasks.isolated(limits, () => {
+    coarsen.release_by_groups(records, shape.fields(), rules)
+  }) succeeds
 }
