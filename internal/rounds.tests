@@ -32,3 +32,20 @@ test "a start withholds its outliers, which lose everything" {
   grouping = group_ages(["34", "34", "31", "31", "97"], ordinary: 0, max_rounds: 100)
   expect grouping.age_levels() == "0 0 0 0 -" and grouping.loss == whole_loss
 }
+
+// With the 97, the second field saves more, and leaves groups of three. Without it, the first saves
+// more, and leaves groups of four.
+test "it's unfinished if only the second start could go on" {
+  hierarchy = Hierarchy.new(List.filled_by(100, age => {
+    ["{age}", "{age / 10 * 10}s", if age < 50 { "young" } else { "old" }, "*"]
+  }))
+
+  ages = [31, 31, 34, 34, 42, 42, 47, 47, 97]
+  others = [1, 30, 40, 10, 11, 12, 20, 21, 22]
+  records: List<List<Text>> = List.filled_by(9, at => ["{ages[at]}", "{others[at]}"])
+  fields = [Field { column: 0, hierarchy }, Field { column: 1, hierarchy }]
+  columns = fields.map(each => Column.new(records, each))
+  splitter = Splitter { records, fields, columns, min_size: 2 }
+  expect from_both_starts(splitter, [3, 2], max_rounds: 1).is_finished
+  expect not from_both_starts(splitter, [2, 2], max_rounds: 1).is_finished
+}

@@ -36,6 +36,22 @@ test "a budget of one gives one try and one round" {
   expect release.tried == 1 and not release.is_finished
 }
 
+test "each start gets the whole budget in rounds, even if the search needs less" {
+  ladders: List<List<Text>> =
+    List.filled_by(9, n => ["{n}", "{n / 2}/2", "{n / 4}/4", "{n / 8}/8", "*"])
+  fields = [Field { column: 0, hierarchy: Hierarchy.new(ladders) }]
+  records = rows("0 0 1 1 2 2 3 3 4 4 5 5 6 6 7 7 8")
+  expect coarsen.release(records, fields, Rules { ..pairs, budget: 2 }).is_finished
+
+  two = coarsen.release_by_groups(records, fields, Rules { ..pairs, budget: 2 })
+  expect two.records == rows("* * * * * 1/2 1/2 1/2 1/2 2/2 2/2 2/2 2/2 3/2 3/2 3/2 3/2")
+  expect two.tried == 2 and not two.is_finished
+
+  three = coarsen.release_by_groups(records, fields, Rules { ..pairs, budget: 3 })
+  expect three.records == rows("* * * 1 1 2 2 3 3 4 4 5 5 6 6 7 7")
+  expect three.tried == 2 and three.is_finished
+}
+
 test "ages that can't be split by decade are split by exact age" {
   release = by_age("34 34 31 31 97")
   expect release.records == rows("* * * 34 34") and release.sources == [2, 3, 4, 0, 1]
