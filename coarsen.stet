@@ -5,7 +5,9 @@ pub module
 
 import ./internal/candidate { no_try_lost_less }
 import ./internal/column { Column, whole_loss }
-import ./internal/field { coarsened, find_repeated_column, has_ladders, is_coarsened, ladders_meet }
+import ./internal/field {
+  coarsened, find_repeated_column, has_distinct_columns, has_ladders, is_coarsened, ladders_meet,
+}
 import ./internal/groups { Groups }
 import ./internal/hierarchy
 import ./internal/mixed { coarsen_each, numbered }
@@ -220,6 +222,22 @@ pub fn release(records: [List<Text>], fields: [Field], rules: Rules) -> Release 
 // `release` does.
 pub fn release_by_groups(records: [List<Text>], fields: [Field], rules: Rules) -> GroupRelease
     fails ReleaseError | AmbiguousLabel {
+  // Each released record is a truthful coarsening of its source, at its own levels.
+  claim if succeeds {
+    result.levels.size == result.sources.size
+      and result.records.size == result.sources.size
+      and every at, source in result.sources {
+        source < records.size
+          and is_coarsened(records[source], result.records[at], fields, result.levels[at])
+      }
+  }
+
+  // A record's place comes from its released text alone.
+  claim if succeeds { is_in_text_order(result.records, result.sources) }
+
+  // Every record is accounted for.
+  claim if succeeds { is_partition(result.sources, result.withheld, records.size) }
+
   (columns, found) = ordinary_search(records, fields, rules)
   check_labels(fields)
 
@@ -243,6 +261,14 @@ pub fn release_by_groups(records: [List<Text>], fields: [Field], rules: Rules) -
 fn ordinary_search(records: [List<Text>], fields: [Field], rules: Rules) -> (List<Column>, Found)
     fails ReleaseError {
   spec problem = Problem { records, fields, min_group_size: rules.min_group_size }
+
+  claim if succeeds {
+    (columns, found) = result
+    whole = Table { columns, record_count: records.size, min_size: rules.min_group_size }
+    has_distinct_columns(fields)
+      and numbering.stands_for(whole, problem)
+      and found.is_allowed(whole, rules)
+  }
 
   if find_repeated_column(fields) is some(at) { fail :repeated_column(fields[at].column) }
   check_values(records, fields)
