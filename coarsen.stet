@@ -9,7 +9,7 @@ import ./internal/field {
   coarsened, find_repeated_column, has_distinct_columns, has_ladders, is_coarsened, ladders_meet,
 }
 import ./internal/groups { Groups }
-import ./internal/hierarchy
+import ./internal/hierarchy { Ambiguity, find_ambiguity, has_clear_labels }
 import ./internal/mixed { coarsen_each, numbered }
 import ./internal/order { in_text_order, is_in_text_order }
 import ./internal/outcome { Problem, are_levels }
@@ -238,6 +238,15 @@ pub fn release_by_groups(records: [List<Text>], fields: [Field], rules: Rules) -
   // Every record is accounted for.
   claim if succeeds { is_partition(result.sources, result.withheld, records.size) }
 
+  // No label that's released has two meanings, and ladders are refused only for one that does.
+  claim if succeeds {
+    every each in fields { has_clear_labels(each.hierarchy.given) }
+  }
+
+  claim if fails AmbiguousLabel(error) { error.is_in(fields) }
+
+  claim terminates
+
   (columns, found) = ordinary_search(records, fields, rules)
   check_labels(fields)
 
@@ -283,9 +292,20 @@ fn ordinary_search(records: [List<Text>], fields: [Field], rules: Rules) -> (Lis
   (columns, found)
 }
 
+spec fn AmbiguousLabel.is_in(self, fields: [Field]) -> Bool {
+  found = Ambiguity { finer_level: @finer_level, coarser_level: @coarser_level, ladder: @ladder }
+  any each in fields { each.column == @column and found.is_in(each.hierarchy.given) }
+}
+
 fn check_labels(fields: [Field]) fails AmbiguousLabel {
+  claim if succeeds {
+    every each in fields { has_clear_labels(each.hierarchy.given) }
+  }
+
+  claim if fails error { error.is_in(fields) }
+
   for each in fields {
-    if hierarchy.find_ambiguity(each.hierarchy) is some(found) {
+    if find_ambiguity(each.hierarchy) is some(found) {
       fail AmbiguousLabel {
         column: each.column,
         finer_level: found.finer_level,

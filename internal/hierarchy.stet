@@ -6,6 +6,7 @@ pub type Hierarchy {
   // Where each of those ladders was first given, which is further on if earlier ones were repeated.
   positions: List<Size>,
   pub readonly level_count: Size,
+  pub readonly given: ProofOnly<List<List<Text>>>,
 }
   claim @level_count >= 1
   claim every _, ladder in @ladders { ladder.size == @level_count }
@@ -13,6 +14,7 @@ pub type Hierarchy {
   claim every _, a in @ladders {
     every _, b in @ladders { stay_together(a, b) }
   }
+  claim are_positions(@positions, @ladders.values(), @given)
 
 // A ladder is named by its position, from 0, and never by its values, which may be personal.
 pub type HierarchyError =
@@ -36,6 +38,8 @@ HierarchyError is Shown {
 // Makes a hierarchy from a ladder for each value, such as ["Bend", "Deschutes", "Oregon"]. A ladder
 // may be given more than once.
 pub fn Hierarchy.new(ladders: [List<Text>]) -> Hierarchy fails HierarchyError {
+  claim if succeeds { result.given == ladders }
+
   // It holds all the ladders that it was given, and no others.
   claim if succeeds {
     every ladder in ladders {
@@ -63,6 +67,7 @@ pub fn Hierarchy.new(ladders: [List<Text>]) -> Hierarchy fails HierarchyError {
   var by_value = Map<Text, List<Text>>(), positions = List<Size>()
   for at, ladder in ladders {
     invariant at == 0 or level_count >= 1
+    invariant are_positions(positions, by_value.values(), ladders[..at])
     invariant every done in ladders[..at] {
       done.size > 0 and by_value.get(done[0]) is some(found) and found == done
     }
@@ -87,7 +92,7 @@ pub fn Hierarchy.new(ladders: [List<Text>]) -> Hierarchy fails HierarchyError {
     one_parent_is_enough(ladders, level_count)
   }
 
-  Hierarchy { ladders: by_value, positions, level_count }
+  Hierarchy { ladders: by_value, positions, level_count, given: proof_only(ladders) }
 }
 
 // Fails if a value at this level is inside two values at the next. It would then stand for two
@@ -122,9 +127,28 @@ pub data Ambiguity { finer_level: Size, coarser_level: Size, ladder: Size }
 // It's enough that each ladder with a label also has it at the finest level where it stands. Those
 // ladders have then met, so they have it at all the same levels.
 pub fn find_ambiguity(hierarchy: Hierarchy) -> Ambiguity? {
+  claim if result is some(found) {
+    found.is_in(hierarchy.given)
+  } else {
+    has_clear_labels(hierarchy.given)
+  }
+
+  spec ladders = hierarchy.ladders.values()
   var finest = Map<Str, Size>()
   for level in 0..hierarchy.level_count {
+    invariant are_places(finest, ladders, level - 1)
+    invariant every ladder in ladders {
+      every done in 0..level { is_at_finest(ladder, done, finest) }
+    }
+
     for at, position in hierarchy.positions {
+      invariant are_places(finest, ladders, level)
+      invariant every ladder in ladders {
+        every done in 0..level { is_at_finest(ladder, done, finest) }
+      }
+
+      invariant every done in 0..at { is_at_finest(ladders[done], level, finest) }
+
       ladder = hierarchy.ladders.value_at(at)
       finer_level = finest.get_or_insert(ladder[level], level)
       if ladder[finer_level] != ladder[level] {
@@ -133,7 +157,27 @@ pub fn find_ambiguity(hierarchy: Hierarchy) -> Ambiguity? {
     }
   }
 
+  proof finest_is_enough(ladders, hierarchy.level_count, finest)
   none
+}
+
+pub spec fn Ambiguity.is_in(self, ladders: [List<Text>]) -> Bool {
+  @finer_level < @coarser_level
+    and ladders.get(@ladder) is some(ladder)
+    and ladder.get(@coarser_level) is some(label)
+    and ladder[@finer_level] != label
+    and any other in ladders { other.get(@finer_level) == label }
+}
+
+// A ladder that has a label has it at every level where any ladder does.
+pub spec fn has_clear_labels(ladders: [List<Text>]) -> Bool {
+  every a in ladders {
+    every b in ladders {
+      every level, label in a {
+        if b.has(label) { b.get(level) == label }
+      }
+    }
+  }
 }
 
 // What a value becomes at a level.
@@ -191,4 +235,37 @@ proof fn one_parent_is_enough(ladders: [List<Text>], level_count: Int) {
   claim every a in ladders {
     every b in ladders { stay_together(a, b) }
   }
+}
+
+// The ladders that are kept are just those that were given, and each was given at its position.
+spec fn are_positions(positions: [Size], kept: [List<Text>], given: [List<Text>]) -> Bool {
+  positions.size == kept.size
+    and (every at, position in positions { position < given.size and given[position] == kept[at] })
+    and every ladder in given { kept.has(ladder) }
+}
+
+// Each label stands at the level that's noted for it, which is at most `highest`.
+spec fn are_places(finest: Map<Str, Size>, ladders: [List<Text>], highest: Int) -> Bool {
+  every label, level in finest {
+    level <= highest and any ladder in ladders { level < ladder.size and ladder[level] == label }
+  }
+}
+
+spec fn is_at_finest(ladder: [Text], level: Int, finest: Map<Str, Size>) -> Bool {
+  0 <= level < ladder.size
+    and finest.get(ladder[level]) is some(finer)
+    and finer <= level
+    and ladder[finer] == ladder[level]
+}
+
+proof fn finest_is_enough(ladders: [List<Text>], level_count: Int, finest: Map<Str, Size>) {
+  require every a in ladders {
+    a.size == level_count and every b in ladders { stay_together(a, b) }
+  }
+
+  require every ladder in ladders {
+    every level in 0..level_count { is_at_finest(ladder, level, finest) }
+  }
+
+  claim has_clear_labels(ladders)
 }
