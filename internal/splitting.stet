@@ -7,15 +7,32 @@
 
 import ./column { Column }
 import ./field { Field }
+import ./proofs/grouping { agree, is_shown, memberships, share_out }
 
 // A table, with a column of numbers for each field, and the size below which a group is too small.
 pub data Splitter { records: [List<Text>], fields: [Field], columns: [Column], min_size: Int }
 
 // The finest level at which all the members agree. They must agree at the coarsest.
 pub fn shown_level(members: [Size], column: Column) -> Size {
+  claim is_shown(members, column, result)
+
   var level: Size = 0
-  for member in members {
-    while column.label(member, level) != column.label(members[0], level) { level += 1 }
+  for at, member in members {
+    invariant level < column.levels.size and agree(members[..at], column, level)
+    invariant every finer in 0..level { not agree(members, column, finer) }
+
+    spec before = level
+    while column.label(member, level) != column.label(members[0], level) {
+      invariant before <= level and every finer in 0..level { not agree(members, column, finer) }
+
+      level += 1
+    }
+
+    prove every done in members[..at] {
+      column.label_of(done, level) == column.label_of(members[0], level)
+    } by {
+      column.stay_merged(done, members[0], before, level)
+    }
   }
 
   level
@@ -23,10 +40,14 @@ pub fn shown_level(members: [Size], column: Column) -> Size {
 
 // Splits a group by the field in which that saves the most, or returns none if no field can.
 pub fn Splitter.best_split(self, members: [Size]) -> List<List<Size>>? {
+  claim if result is some(groups) { share_out(groups, members, @min_size) }
+
   if members.size / 2 < @min_size { return none }
 
   var best: List<List<Size>>? = none, most_saved = 0
   for field, column in @columns {
+    invariant if best is some(groups) { share_out(groups, members, @min_size) }
+
     shown = shown_level(members, column)
     groups = @split_by(members, field, shown) else continue
     saved = column.loss(members, shown)
@@ -42,6 +63,8 @@ pub fn Splitter.best_split(self, members: [Size]) -> List<List<Size>>? {
 
 // Splits a group at the first level below the one it shows that leaves more than one group.
 fn Splitter.split_by(self, members: [Size], field: Size, shown: Size) -> List<List<Size>>? {
+  claim if result is some(groups) { share_out(groups, members, @min_size) }
+
   for level in reverse 0..shown {
     groups = @divide(members, field, level)
     if groups.size > 1 { return groups }
@@ -53,10 +76,18 @@ fn Splitter.split_by(self, members: [Size], field: Size, shown: Size) -> List<Li
 // Makes a group of each large part, and one of all the small parts, which the smallest large part
 // joins if they need it.
 fn Splitter.divide(self, members: [Size], field: Size, level: Size) -> List<List<Size>> {
-  column = @columns[field]
-  parts = members.group_by(member => column.label(member, level)).into_list()
+  claim share_out(result, members, @min_size)
+
+  parts = parts_of(members, @columns[field], level)
+  spec all = parts
   var groups = List<List<Size>>(), rest = List<Size>()
-  for (_, part) in take parts {
+  for at, (_, part) in take parts {
+    invariant every group in groups { group.size >= @min_size }
+    invariant every record: Size {
+      memberships(record, groups) + rest.count_of(record)
+        == all[..at].sum(each => each.1.count_of(record))
+    }
+
     if part.size >= @min_size { groups.push(part) } else { rest.extend(part) }
   }
 
@@ -69,6 +100,27 @@ fn Splitter.divide(self, members: [Size], field: Size, level: Size) -> List<List
 
   groups.push(rest)
   groups
+}
+
+// Each label that the members have at this level, and who has it.
+fn parts_of(members: [Size], column: Column, level: Size) -> List<(u32, List<Size>)> {
+  claim every record: Size {
+    result.sum(each => each.1.count_of(record)) == members.count_of(record)
+  }
+
+  parts = members.group_by(member => column.label(member, level))
+  prove every record: Size {
+    parts.entry_list().sum(entry => entry.value.count_of(record)) == members.count_of(record)
+  } by {
+    sum_by_groups(
+      members,
+      member => column.label(member, level),
+      parts,
+      member => Int(member == record),
+    )
+  }
+
+  parts.into_list()
 }
 
 // The value by which a record was put in its part. A column's level also stands for those just
