@@ -19,6 +19,7 @@ pub type Groups {
 }
   claim are_groups(@records, @ends, @peers)
   claim has_each_kept_once(@records, @peers, @min_size)
+  claim are_large(@ends, @min_size)
 
 // What a split would do: who becomes an outlier, and what the others lose in that column.
 pub data Preview { outliers: List<Size>, loss: Int }
@@ -157,7 +158,32 @@ pub spec fn Groups.loss_after(self, records: [Size], column: Column, level: Int)
 
 // The members of each group.
 pub fn Groups.lists(self) -> List<List<Size>> {
-  List.filled_by(@ends.size, group => copy @members(group))
+  claim @are_listed_in(result)
+
+  var lists = List<List<Size>>()
+  for group in 0..@ends.size {
+    invariant start_of(group, @ends) <= @records.size
+    invariant every members in lists { members.size >= @min_size and is_group(members, @peers) }
+    invariant every record: Size {
+      lists.sum(members => members.count_of(record))
+        == @records[..start_of(group, @ends)].count_of(record)
+    }
+
+    prove @records[..start_of(group + 1, @ends)]
+      == @records[..start_of(group, @ends)] + @members(group)
+    lists.push(@members(group))
+  }
+
+  lists
+}
+
+// Each record that has enough peers is in one list, which is just those peers.
+pub spec fn Groups.are_listed_in(self, lists: [List<Size>]) -> Bool {
+  (every members in lists { members.size >= @min_size and is_group(members, @peers) })
+    and every record: Size {
+      lists.sum(members => members.count_of(record))
+        == Int(has_enough_peers(record, @peers, @min_size))
+    }
 }
 
 fn Groups.members(self, group: Size) -> [Size] {
@@ -220,9 +246,10 @@ fn Tally.place(
 ) {
   proved require cut.members == members and cut.min_size == min_size and cut.gives(peers)
   proved require @is_of(members, cut.column, cut.level) and next_slot.size == @counts.size
-  proved require are_groups(records, ends, peers)
+  proved require are_groups(records, ends, peers) and are_large(ends, min_size)
   claim next_slot.size == @counts.size
   claim are_groups(records, ends, peers)
+  claim are_large(ends, min_size)
   claim adds_kept(records, old records, members, peers, min_size)
 
   // This is what `records` will be once its new slots are filled.

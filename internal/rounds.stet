@@ -2,6 +2,10 @@
 
 import ./column { Column, whole_loss }
 import ./groups { Groups }
+import ./proofs/grouping {
+  are_groups_from, are_shown, has_shown_levels, hides_everyone, is_group_from, memberships, refines,
+}
+import ./proofs/lists { positions }
 import ./splitting { Splitter, shown_level }
 
 // For each record in the table, `levels` has a position in each column's levels, or none if the
@@ -10,7 +14,16 @@ pub data Grouping { levels: List<List<Size>?>, loss: Int, is_finished: Bool }
 
 // Starts from the coarsest levels and from the ordinary release's, and keeps what loses less.
 pub fn from_both_starts(splitter: Splitter, ordinary: [Size], max_rounds: Int) -> Grouping {
+  spec whole = splitter.whole()
+
+  proved require whole.has_levels(ordinary)
+  claim hides_everyone(result.levels, whole)
+  claim every record, shown in result.levels {
+    if shown is none { not whole.keeps(ordinary, record) }
+  }
+
   coarsest = splitter.columns.map(column => Size(column.levels.size - 1))
+  proof whole.finer_withholds_more(ordinary, coarsest)
   first = from_start(splitter, coarsest, max_rounds)
   second = from_start(splitter, ordinary, max_rounds)
   is_finished = first.is_finished and second.is_finished
@@ -20,29 +33,49 @@ pub fn from_both_starts(splitter: Splitter, ordinary: [Size], max_rounds: Int) -
 
 // Withholds the groups that are too small at the starting levels, and splits the others.
 fn from_start(splitter: Splitter, start: [Size], max_rounds: Int) -> Grouping {
-  (groups, is_finished) = run_rounds(splitter, groups_at(splitter, start), max_rounds)
+  spec whole = splitter.whole()
+
+  proved require whole.has_levels(start)
+  claim hides_everyone(result.levels, whole) and refines(start, result.levels, whole)
+
+  (groups, is_finished) = run_rounds(splitter, start, max_rounds)
   levels = levels_by_record(splitter, groups)
+  proof grouping.shown_levels_are_sound(start, groups, levels, whole)
   loss = total_loss(splitter.columns, levels)
   Grouping { levels, loss, is_finished }
 }
 
 fn groups_at(splitter: Splitter, levels: [Size]) -> List<List<Size>> {
+  spec whole = splitter.whole()
+
+  proved require whole.has_levels(levels)
+  claim are_groups_from(levels, result, whole)
+
   var groups = Groups.new(splitter.records.size, splitter.min_size)
-  for field, column in splitter.columns { groups = groups.split(column, levels[field]) }
-  groups.lists()
+  for field, column in splitter.columns {
+    invariant whole.has_groups(levels[..field], groups)
+
+    proof whole.step_splits(levels[..field], levels[..field + 1], field, groups)
+    groups = groups.split(column, levels[field])
+  }
+
+  lists = groups.lists()
+  proof grouping.starting_groups(levels, groups, lists, whole)
+  lists
 }
 
 // Returns the groups after the last round, and whether none of them can be split.
-fn run_rounds(
-  splitter: Splitter,
-  take groups: List<List<Size>>,
-  max_rounds: Int,
-) -> (List<List<Size>>, Bool) {
+fn run_rounds(splitter: Splitter, start: [Size], max_rounds: Int) -> (List<List<Size>>, Bool) {
+  proved require splitter.whole().has_levels(start)
+  claim are_groups_from(start, result.0, splitter.whole())
+
   // A group that one round can't split is set aside, since no later round could.
-  var settled = List<List<Size>>()
+  var settled = List<List<Size>>(), groups = groups_at(splitter, start)
   for _ in 0..max_rounds {
+    invariant are_groups_from(start, settled + groups, splitter.whole())
+
     if groups.is_empty() { break }
-    groups = run_round(splitter, groups, edit settled)
+    groups = run_round(splitter, groups, edit settled, proof_only(start))
   }
 
   is_finished = groups.all(group => splitter.best_split(group) is none)
@@ -55,20 +88,64 @@ fn run_round(
   splitter: Splitter,
   groups: [List<Size>],
   edit settled: List<List<Size>>,
+  start: ProofOnly<List<Size>>,
 ) -> List<List<Size>> {
+  spec whole = splitter.whole()
+
+  proved require are_groups_from(start, settled + groups, whole)
+  claim are_groups_from(start, settled + result, whole)
+
   var next = List<List<Size>>()
-  for group in groups {
-    if splitter.best_split(group) is some(split) { next.append(split) } else { settled.push(group) }
+  for at, group in groups {
+    invariant every each in settled + next { is_group_from(start, each, whole) }
+    invariant every record: Size {
+      memberships(record, settled) + memberships(record, next)
+        == memberships(record, old settled) + memberships(record, groups[..at])
+    }
+
+    if splitter.best_split(group) is some(split) {
+      proof grouping.split_stays_inside(start, group, split, whole)
+      next.append(split)
+    } else {
+      settled.push(group)
+    }
   }
 
   next
 }
 
 fn levels_by_record(splitter: Splitter, groups: [List<Size>]) -> List<List<Size>?> {
+  proved require every record: Size { memberships(record, groups) <= 1 }
+  claim result.size == splitter.records.size
+  claim every group in groups { has_shown_levels(group, result, splitter.columns) }
+  claim every record in positions(result.size) {
+    (result[record] is none) == (memberships(record, groups) == 0)
+  }
+
   var levels: List<List<Size>?> = List.filled(splitter.records.size, none)
-  for group in groups {
+  for at, group in groups {
+    invariant levels.size == splitter.records.size
+    invariant every done in groups[..at] { has_shown_levels(done, levels, splitter.columns) }
+    invariant every record in positions(levels.size) {
+      (levels[record] is none) == (memberships(record, groups[..at]) == 0)
+    }
+
+    prove every member in group { memberships(member, groups[..at]) == 0 }
+    prove every done in groups[..at] {
+      every member in done { not group.has(member) }
+    }
+
+    spec before = levels
     shown = splitter.columns.map(column => shown_level(group, column))
-    for member in group { levels[member] = shown }
+    prove are_shown(group, splitter.columns, shown)
+    for i, member in group {
+      invariant levels.size == before.size and every done in group[..i] { done < levels.size }
+      invariant every record in positions(levels.size) {
+        levels[record] == if group[..i].has(record) { some(shown) } else { before[record] }
+      }
+
+      levels[member] = shown
+    }
   }
 
   levels

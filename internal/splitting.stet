@@ -8,9 +8,14 @@
 import ./column { Column }
 import ./field { Field }
 import ./proofs/grouping { agree, is_shown, memberships, share_out }
+import ./proofs/table { Table }
 
 // A table, with a column of numbers for each field, and the size below which a group is too small.
 pub data Splitter { records: [List<Text>], fields: [Field], columns: [Column], min_size: Int }
+
+pub spec fn Splitter.whole(self) -> Table {
+  Table { columns: @columns, record_count: @records.size, min_size: @min_size }
+}
 
 // The finest level at which all the members agree. They must agree at the coarsest.
 pub fn shown_level(members: [Size], column: Column) -> Size {

@@ -12,6 +12,12 @@ spec fn are_groups(records: [Size], ends: [Size], peers: [List<Size>]) -> Bool {
   }
 }
 
+spec fn are_large(ends: [Size], min_size: Int) -> Bool {
+  opaque
+
+  every group, end in ends { end - start_of(group, ends) >= min_size }
+}
+
 spec fn is_group(members: [Size], peers: [List<Size>]) -> Bool {
   opaque
 
