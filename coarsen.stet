@@ -14,6 +14,7 @@ import ./internal/mixed { coarsen_each, numbered }
 import ./internal/order { in_text_order, is_in_text_order }
 import ./internal/outcome { Problem, are_levels }
 import ./internal/proofs/lists { count_in_step }
+import ./internal/proofs/mixing
 import ./internal/proofs/numbering
 import ./internal/proofs/reordering
 import ./internal/proofs/table { Table }
@@ -222,6 +223,13 @@ pub fn release(records: [List<Text>], fields: [Field], rules: Rules) -> Release 
 // `release` does.
 pub fn release_by_groups(records: [List<Text>], fields: [Field], rules: Rules) -> GroupRelease
     fails ReleaseError | AmbiguousLabel {
+  // Nobody is released in a group that's too small.
+  claim if succeeds {
+    every record in result.records {
+      group_size(record, result.records, fields) >= rules.min_group_size
+    }
+  }
+
   // Each released record is a truthful coarsening of its source, at its own levels.
   claim if succeeds {
     result.levels.size == result.sources.size
@@ -235,8 +243,9 @@ pub fn release_by_groups(records: [List<Text>], fields: [Field], rules: Rules) -
   // A record's place comes from its released text alone.
   claim if succeeds { is_in_text_order(result.records, result.sources) }
 
-  // Every record is accounted for.
+  // Every record is accounted for, and few enough are withheld.
   claim if succeeds { is_partition(result.sources, result.withheld, records.size) }
+  claim if succeeds { result.withheld.size <= rules.max_withheld }
 
   // No label that's released has two meanings, and ladders are refused only for one that does.
   claim if succeeds {
@@ -252,8 +261,14 @@ pub fn release_by_groups(records: [List<Text>], fields: [Field], rules: Rules) -
 
   splitter = Splitter { records, fields, columns, min_size: rules.min_group_size }
   grouping = from_both_starts(splitter, found.positions, rules.budget)
-  levels = numbered(grouping.levels, columns)
-  split = in_text_order(coarsen_each(records, fields, levels))
+  levels = numbered(grouping.levels, splitter)
+  unsorted = coarsen_each(records, fields, levels)
+  spec problem = Problem { records, fields, min_group_size: rules.min_group_size }
+  spec whole = splitter.whole()
+  proof mixing.groups_are_large(unsorted, grouping.levels, levels, whole, problem)
+  proof mixing.only_outliers_are_withheld(unsorted, levels, found.positions, whole, problem)
+
+  split = in_text_order(unsorted)
   released_levels = split.sources.map(source => levels[source] else panic("it was released"))
   GroupRelease {
     records: split.released,

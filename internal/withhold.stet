@@ -89,7 +89,7 @@ pub spec fn group_size(record: [Text], records: [List<Text>], fields: [Field]) -
   records.count(other => look_alike(record, other, fields))
 }
 
-spec fn look_alike(a: [Text], b: [Text], fields: [Field]) -> Bool {
+pub spec fn look_alike(a: [Text], b: [Text], fields: [Field]) -> Bool {
   every field in fields { a.get(field.column) == b.get(field.column) }
 }
 

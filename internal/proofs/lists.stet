@@ -15,7 +15,22 @@ pub proof fn count_in_step<A: Exact, B: Exact>(
   }
 }
 
-// The same, for sums.
+// The first count is no larger if the second list passes wherever the first does.
+pub proof fn count_at_most<A: Exact, B: Exact>(
+  a: [A],
+  a_passes: fn(A) -> Bool,
+  b: [B],
+  b_passes: fn(B) -> Bool,
+) {
+  require a.size == b.size, every at in 0..a.size { not a_passes(a[at]) or b_passes(b[at]) }
+  claim a.count(a_passes) <= b.count(b_passes)
+
+  if a.size > 0 {
+    count_at_most(a[..a.size - 1], a_passes, b[..b.size - 1], b_passes)
+  }
+}
+
+// Two lists have the same sum if they have the same terms.
 pub proof fn sum_in_step<A: Exact, B: Exact>(
   a: [A],
   a_term: fn(A) -> Int,

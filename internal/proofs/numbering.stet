@@ -15,7 +15,7 @@ pub spec fn stands_for(whole: Table, problem: Problem) -> Bool {
 }
 
 // The columns' levels at `places` merge and lose what the hierarchies' `levels` do.
-spec fn act_alike(whole: Table, places: [Size], problem: Problem, levels: [Size]) -> Bool {
+pub spec fn act_alike(whole: Table, places: [Size], problem: Problem, levels: [Size]) -> Bool {
   stands_for(whole, problem)
     and whole.has_levels(places)
     and are_levels(levels, problem.fields)
@@ -99,7 +99,7 @@ proof fn same_outcome(whole: Table, places: [Size], problem: Problem, levels: [S
   }
 }
 
-proof fn same_group(
+pub proof fn same_group(
   whole: Table,
   places: [Size],
   problem: Problem,

@@ -1,0 +1,134 @@
+// Why what the rounds find in the columns' numbers is true of the released text.
+//
+// For each record, `places` has positions in the columns' levels, and `levels` has their numbers.
+
+import ../field { Field, is_coarsened, ladders_meet }
+import ../outcome { Problem }
+import ../withhold { Split, group_size, look_alike }
+import ./grouping { hides_everyone, is_lookalike, lookalikes }
+import ./lists { count_at_most, filter_twice, positions }
+import ./numbering { act_alike, same_group, stands_for }
+import ./table { Table }
+
+pub spec fn are_numbered(places: [List<Size>?], levels: [List<Size>?], whole: Table) -> Bool {
+  levels.size == places.size and every record, each in places {
+    if each is some(shown) {
+      levels[record] is some(numbers) and numbers == whole.numbered(shown)
+    } else {
+      levels[record] is none
+    }
+  }
+}
+
+pub spec fn is_released(record: Size, levels: [List<Size>?]) -> Bool {
+  record < levels.size and levels[record] is not none
+}
+
+// In the table's order, each record is coarsened to its levels, or withheld if it has none.
+pub spec fn follows(
+  split: Split,
+  levels: [List<Size>?],
+  records: [List<Text>],
+  fields: [Field],
+) -> Bool {
+  levels.size == records.size
+    and records.size <= Size.max_items()
+    and split.sources == positions(Size(records.size)).filter(record => is_released(record, levels))
+    and split.withheld
+      == positions(Size(records.size)).filter(record => not is_released(record, levels))
+    and split.released.size == split.sources.size
+    and every at, source in split.sources {
+      source < records.size
+        and levels[source] is some(shown)
+        and is_coarsened(records[source], split.released[at], fields, shown)
+    }
+}
+
+pub proof fn groups_are_large(
+  split: Split,
+  places: [List<Size>?],
+  levels: [List<Size>?],
+  whole: Table,
+  problem: Problem,
+) {
+  require stands_for(whole, problem),
+    hides_everyone(places, whole),
+    are_numbered(places, levels, whole)
+  require follows(split, levels, problem.records, problem.fields)
+  claim every at, record in split.released {
+    group_size(record, split.released, problem.fields) >= problem.min_group_size
+  } by {
+    if places[split.sources[at]] is some(shown) {
+      lookalikes_share_a_group(at, shown, split, places, levels, whole, problem)
+    }
+  }
+}
+
+proof fn lookalikes_share_a_group(
+  at: Int,
+  shown: List<Size>,
+  split: Split,
+  places: [List<Size>?],
+  levels: [List<Size>?],
+  whole: Table,
+  problem: Problem,
+) {
+  require stands_for(whole, problem), whole.has_levels(shown), are_numbered(places, levels, whole)
+  require follows(split, levels, problem.records, problem.fields)
+  require 0 <= at < split.sources.size, places[split.sources[at]] == some(shown)
+  claim group_size(split.released[at], split.released, problem.fields)
+    >= lookalikes(split.sources[at], shown, places, whole).size
+
+  source = split.sources[at]
+  record = split.released[at]
+  prove every i, other in split.sources {
+    if is_lookalike(source, other, shown, places, whole) {
+      look_alike(record, split.released[i], problem.fields)
+    }
+  } by {
+    labels_give_text(source, other, shown, whole, problem)
+  }
+
+  count_at_most(
+    split.sources,
+    other => is_lookalike(source, other, shown, places, whole),
+    split.released,
+    other => look_alike(record, other, problem.fields),
+  )
+  filter_twice(
+    positions(whole.record_count),
+    other => is_released(other, levels),
+    other => is_lookalike(source, other, shown, places, whole),
+    other => is_lookalike(source, other, shown, places, whole),
+  )
+}
+
+proof fn labels_give_text(a: Size, b: Size, shown: [Size], whole: Table, problem: Problem) {
+  require stands_for(whole, problem), whole.has_levels(shown), whole.are_alike(shown, a, b)
+  require a < problem.records.size, b < problem.records.size
+  claim ladders_meet(problem.records[a], problem.records[b], problem.fields, whole.numbered(shown))
+
+  prove act_alike(whole, shown, problem, whole.numbered(shown))
+}
+
+pub proof fn only_outliers_are_withheld(
+  split: Split,
+  levels: [List<Size>?],
+  ordinary: [Size],
+  whole: Table,
+  problem: Problem,
+) {
+  require stands_for(whole, problem),
+    whole.has_levels(ordinary),
+    follows(split, levels, problem.records, problem.fields)
+  require every record, shown in levels {
+    if shown is none { not whole.keeps(ordinary, record) }
+  }
+
+  claim split.withheld.size <= whole.withheld(ordinary)
+  claim every at in split.withheld {
+    at < problem.records.size and problem.is_outlier(problem.records[at], whole.numbered(ordinary))
+  } by {
+    same_group(whole, ordinary, problem, whole.numbered(ordinary), at, problem.records[at])
+  }
+}
