@@ -65,6 +65,15 @@ pub data GroupRelease {
   is_finished: Bool,
 }
 
+// The levels of each record in the table, or none if it isn't released.
+pub spec fn GroupRelease.levels_by_source(self, record_count: Int) -> List<List<Size>?> {
+  range_list(0, record_count).map(source => @levels_of(source))
+}
+
+spec fn GroupRelease.levels_of(self, source: Int) -> List<Size>? {
+  @levels.get(try @sources.find_where(each => each == source))
+}
+
 // An error gives positions, from 0, and never a value, since errors end up in logs.
 pub type ReleaseError =
   | repeated_column(column: Size)
@@ -144,6 +153,13 @@ pub fn release(records: [List<Text>], fields: [Field], rules: Rules) -> Release 
     }
   }
 
+  // And then it always is.
+  claim if succeeds {
+    every at, record in records {
+      if problem.is_outlier(record, result.levels) { result.withheld.has(at) }
+    }
+  }
+
   // The loss that's reported is what the chosen levels lose, as a share of all that could be lost.
   claim if succeeds {
     most = records.size * fields.size * 1_000_000
@@ -180,6 +196,17 @@ pub fn release(records: [List<Text>], fields: [Field], rules: Rules) -> Release 
     } else {
       has_misfit(records, fields, error)
     }
+  }
+
+  // These let proved.stet compare it with a release by groups.
+  claim if succeeds {
+    max(problem.loss(result.levels), records.size * fields.size * 1_000_000) <= Int.max_value()
+  }
+
+  claim if succeeds and ordinary_search(records, fields, rules) returns (_, found) {
+    result.levels == found.levels
+      and result.tried == found.tried
+      and result.is_finished == found.is_finished
   }
 
   claim terminates
@@ -223,6 +250,8 @@ pub fn release(records: [List<Text>], fields: [Field], rules: Rules) -> Release 
 // `release` does.
 pub fn release_by_groups(records: [List<Text>], fields: [Field], rules: Rules) -> GroupRelease
     fails ReleaseError | AmbiguousLabel {
+  spec problem = Problem { records, fields, min_group_size: rules.min_group_size }
+
   // Nobody is released in a group that's too small.
   claim if succeeds {
     every record in result.records {
@@ -247,6 +276,23 @@ pub fn release_by_groups(records: [List<Text>], fields: [Field], rules: Rules) -
   claim if succeeds { is_partition(result.sources, result.withheld, records.size) }
   claim if succeeds { result.withheld.size <= rules.max_withheld }
 
+  // The loss that's reported is what the reported levels lose.
+  claim if succeeds {
+    most = records.size * fields.size * 1_000_000
+    lost = problem.mixed_loss(result.levels_by_source(records.size))
+    identical(result.loss, if most == 0 { 0.0 } else { F64(lost) / F64(most) })
+  }
+
+  // It does no worse than the levels that the ordinary search finds.
+  claim if succeeds and ordinary_search(records, fields, rules) returns (_, found) {
+    0 <= problem.mixed_loss(result.levels_by_source(records.size)) <= problem.loss(found.levels)
+      and (every at in result.withheld {
+        at < records.size and problem.is_outlier(records[at], found.levels)
+      })
+      and result.tried == found.tried
+      and (found.is_finished or not result.is_finished)
+  }
+
   // No label that's released has two meanings, and ladders are refused only for one that does.
   claim if succeeds {
     every each in fields { has_clear_labels(each.hierarchy.given) }
@@ -263,14 +309,15 @@ pub fn release_by_groups(records: [List<Text>], fields: [Field], rules: Rules) -
   grouping = from_both_starts(splitter, found.positions, rules.budget)
   levels = numbered(grouping.levels, splitter)
   unsorted = coarsen_each(records, fields, levels)
-  spec problem = Problem { records, fields, min_group_size: rules.min_group_size }
   spec whole = splitter.whole()
   proof mixing.groups_are_large(unsorted, grouping.levels, levels, whole, problem)
   proof mixing.only_outliers_are_withheld(unsorted, levels, found.positions, whole, problem)
+  proof mixing.same_loss(grouping.levels, levels, whole, problem)
+  proof numbering.same_as_numbered(whole, found.positions, problem)
 
   split = in_text_order(unsorted)
   released_levels = split.sources.map(source => levels[source] else panic("it was released"))
-  GroupRelease {
+  mixed = GroupRelease {
     records: split.released,
     sources: split.sources,
     withheld: split.withheld,
@@ -279,6 +326,10 @@ pub fn release_by_groups(records: [List<Text>], fields: [Field], rules: Rules) -
     tried: found.tried,
     is_finished: found.is_finished and grouping.is_finished,
   }
+
+  prove every source, shown in levels { mixed.levels_of(source) == shown }
+  prove mixed.levels_by_source(records.size) == levels
+  mixed
 }
 
 // Checks and numbers the table, and searches for one level for each field.

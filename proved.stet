@@ -1,6 +1,6 @@
 // What's proved of two releases together.
 
-import ./coarsen { Field, Rules, release }
+import ./coarsen { AmbiguousLabel, Field, ReleaseError, Rules, release, release_by_groups }
 import ./internal/order
 import ./internal/outcome { Problem }
 import ./internal/proofs/reordering
@@ -31,5 +31,57 @@ pub proof fn row_order_is_hidden(
     if first.levels == second.levels {
       order.one_text_order(first.records, first.sources, second.records, second.sources)
     }
+  }
+}
+
+// A release by groups loses no more than the ordinary release, and withholds nobody else.
+pub proof fn groups_do_no_worse(records: List<List<Text>>, fields: List<Field>, rules: Rules) {
+  spec problem = Problem { records, fields, min_group_size: rules.min_group_size }
+
+  claim if release(records, fields, rules) returns ordinary
+      and release_by_groups(records, fields, rules) returns mixed {
+    problem.mixed_loss(mixed.levels_by_source(records.size)) <= problem.loss(ordinary.levels)
+      and (every at in mixed.withheld { ordinary.withheld.has(at) })
+      and mixed.tried == ordinary.tried
+      and (ordinary.is_finished or not mixed.is_finished)
+  }
+
+  claim if release(records, fields, rules) returns ordinary
+      and release_by_groups(records, fields, rules) returns mixed {
+    mixed.loss <= ordinary.loss
+  }
+
+  if release(records, fields, rules) returns ordinary
+      and release_by_groups(records, fields, rules) returns mixed {
+    most = records.size * fields.size * 1_000_000
+    lost = problem.mixed_loss(mixed.levels_by_source(records.size))
+    if most > 0 {
+      rounding_keeps_order(lost, problem.loss(ordinary.levels), most)
+    }
+  }
+}
+
+proof fn rounding_keeps_order(less: Int, more: Int, most: Int) {
+  require 0 <= less <= more <= Int.max_value(), 1 <= most <= Int.max_value()
+  claim F64(less) / F64(most) <= F64(more) / F64(most)
+
+  prove F64(less) <= F64(more)
+}
+
+// Apart from refusing a label with two meanings, the two calls fail alike.
+pub proof fn both_fail_alike(records: List<List<Text>>, fields: List<Field>, rules: Rules) {
+  claim if release(records, fields, rules) fails error
+      and release_by_groups(records, fields, rules) fails other {
+    other is ReleaseError(same) and same == error
+  }
+
+  claim if release(records, fields, rules) fails _
+      and release_by_groups(records, fields, rules) returns _ {
+    false
+  }
+
+  claim if release(records, fields, rules) returns _
+      and release_by_groups(records, fields, rules) fails other {
+    other is AmbiguousLabel(_)
   }
 }

@@ -5,6 +5,7 @@ part proofs/column
 import ./field { Field, has_ladders, value_at }
 import ./hierarchy { Hierarchy }
 import ./outcome { distinct_values, share_of_others, value_loss }
+import ./proofs/lists { count_at_most }
 
 // Loss is counted in millionths of one value, so that sums are exact and compare the same anywhere.
 pub const whole_loss = 1_000_000

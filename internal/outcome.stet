@@ -59,6 +59,27 @@ pub spec fn Problem.field_loss(self, at: Int, levels: [Size]) -> Int {
   })
 }
 
+// The same measure, if each record has levels of its own, or none if it's withheld.
+pub spec fn Problem.mixed_loss(self, levels: [List<Size>?]) -> Int {
+  opaque
+
+  range_list(0, @fields.size).sum(at => @mixed_field_loss(at, levels))
+}
+
+pub spec fn Problem.mixed_field_loss(self, at: Int, levels: [List<Size>?]) -> Int {
+  range_list(0, @records.size).sum(source => @mixed_value_loss(source, at, levels))
+}
+
+pub spec fn Problem.mixed_value_loss(self, source: Int, at: Int, levels: [List<Size>?]) -> Int {
+  record = @records.get(source) else return 0
+  field = @fields.get(at) else return 0
+  if source < levels.size and levels[source] is some(shown) and shown.get(at) is some(level) {
+    value_loss(record, @records, field, level)
+  } else {
+    1_000_000
+  }
+}
+
 // Less loss is better. A tie goes to fewer outliers, and then to finer levels in the first fields.
 pub spec fn Problem.is_as_good(self, a: List<Size>, b: List<Size>) -> Bool {
   (@loss(a), @outliers(a), a) <= (@loss(b), @outliers(b), b)

@@ -1,9 +1,10 @@
 // Chooses levels for each record, by splitting groups in rounds from each of two starts.
 
-import ./column { Column, whole_loss }
+import ./column { whole_loss }
 import ./groups { Groups }
 import ./proofs/grouping {
-  are_groups_from, are_shown, has_shown_levels, hides_everyone, is_group_from, memberships, refines,
+  are_groups_from, are_shown, has_shown_levels, hides_everyone, is_group_from, memberships,
+  mixed_field_loss, mixed_loss, mixed_value_loss, refines,
 }
 import ./proofs/lists { positions }
 import ./splitting { Splitter, shown_level }
@@ -18,6 +19,7 @@ pub fn from_both_starts(splitter: Splitter, ordinary: [Size], max_rounds: Int) -
 
   proved require whole.has_levels(ordinary)
   claim hides_everyone(result.levels, whole)
+  claim result.loss == mixed_loss(result.levels, whole) and result.loss <= whole.loss(ordinary)
   claim every record, shown in result.levels {
     if shown is none { not whole.keeps(ordinary, record) }
   }
@@ -26,6 +28,7 @@ pub fn from_both_starts(splitter: Splitter, ordinary: [Size], max_rounds: Int) -
   proof whole.finer_withholds_more(ordinary, coarsest)
   first = from_start(splitter, coarsest, max_rounds)
   second = from_start(splitter, ordinary, max_rounds)
+  proof grouping.refining_loses_no_more(ordinary, second.levels, whole)
   is_finished = first.is_finished and second.is_finished
   better = if second.loss < first.loss { take second } else { take first }
   Grouping { ..better, is_finished }
@@ -37,11 +40,12 @@ fn from_start(splitter: Splitter, start: [Size], max_rounds: Int) -> Grouping {
 
   proved require whole.has_levels(start)
   claim hides_everyone(result.levels, whole) and refines(start, result.levels, whole)
+  claim result.loss == mixed_loss(result.levels, whole)
 
   (groups, is_finished) = run_rounds(splitter, start, max_rounds)
   levels = levels_by_record(splitter, groups)
   proof grouping.shown_levels_are_sound(start, groups, levels, whole)
-  loss = total_loss(splitter.columns, levels)
+  loss = total_loss(splitter, levels)
   Grouping { levels, loss, is_finished }
 }
 
@@ -151,10 +155,21 @@ fn levels_by_record(splitter: Splitter, groups: [List<Size>]) -> List<List<Size>
   levels
 }
 
-fn total_loss(columns: [Column], levels: [List<Size>?]) -> Int {
+fn total_loss(splitter: Splitter, levels: [List<Size>?]) -> Int {
+  spec whole = splitter.whole()
+
+  proved require levels.size == whole.record_count
+  claim result == mixed_loss(levels, whole)
+
   var loss = 0
-  for field, column in columns {
+  for field, column in splitter.columns {
+    invariant loss == range_list(0, field).sum(done => mixed_field_loss(done, levels, whole))
+
+    spec before = loss
     for record, shown in levels {
+      invariant loss
+        == before + positions(record).sum(done => mixed_value_loss(done, field, levels, whole))
+
       loss += if shown is some(each) { column.loss([record], each[field]) } else { whole_loss }
     }
   }

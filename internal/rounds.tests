@@ -1,3 +1,4 @@
+import ./column { Column }
 import ./field { Field }
 import ./hierarchy { Hierarchy }
 

@@ -8,6 +8,29 @@ pub proof fn Column.stay_merged(self, a: Int, b: Int, low: Int, high: Int) {
   claim if @label_of(a, low) == @label_of(b, low) { @label_of(a, high) == @label_of(b, high) }
 }
 
+// A finer label covers no more values, so it loses no more.
+pub proof fn Column.finer_loses_no_more(self, record: Int, low: Int, high: Int) {
+  require 0 <= low <= high < @levels.size
+  claim @loss_of(record, low) <= @loss_of(record, high)
+
+  finer = @levels[low].labels
+  coarser = @levels[high].labels
+  if low < high and @values.get(record) is some(value) and value < finer.size {
+    (a, b) = (finer[value], coarser[value])
+    count_at_most(finer, other => other == a, coarser, other => other == b)
+    more_covered_loses_more(
+      finer.count(other => other == a),
+      coarser.count(other => other == b),
+      finer.size,
+    )
+  }
+}
+
+proof fn more_covered_loses_more(few: Int, many: Int, distinct: Int) {
+  require few <= many
+  claim share_of_others(few, distinct) <= share_of_others(many, distinct)
+}
+
 // The coarser level merges all that this one does.
 spec fn Level.is_inside(self, coarser: Level) -> Bool {
   @labels.size == coarser.labels.size and every i, a in @labels {

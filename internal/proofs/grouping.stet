@@ -1,6 +1,6 @@
 // What stays true of groups as they're split, in terms of the columns' numbers.
 
-import ../column { Column }
+import ../column { Column, whole_loss }
 import ../groups { Groups }
 import ./lists { once_is_distinct, positions }
 import ./table { Table, is_as_fine }
@@ -183,4 +183,51 @@ proof fn group_hides_member(
 
   once_is_distinct(group)
   pigeonhole(group, member => member, lookalikes(record, shown, levels, whole))
+}
+
+// What the table loses if each record has levels of its own, or none if it's withheld.
+pub spec fn mixed_loss(levels: [List<Size>?], whole: Table) -> Int {
+  opaque
+
+  claim result >= 0
+
+  range_list(0, whole.columns.size).sum(field => mixed_field_loss(field, levels, whole))
+}
+
+pub spec fn mixed_field_loss(field: Int, levels: [List<Size>?], whole: Table) -> Int {
+  opaque
+
+  claim result >= 0
+
+  positions(whole.record_count).sum(record => mixed_value_loss(record, field, levels, whole))
+}
+
+pub spec fn mixed_value_loss(record: Int, field: Int, levels: [List<Size>?], whole: Table) -> Int {
+  if 0 <= record < levels.size and levels[record] is some(shown) {
+    whole.value_loss(shown, field, record)
+  } else {
+    whole_loss
+  }
+}
+
+pub proof fn refining_loses_no_more(start: [Size], levels: [List<Size>?], whole: Table) {
+  require whole.has_levels(start), refines(start, levels, whole)
+  claim mixed_loss(levels, whole) <= whole.loss(start)
+
+  prove every field, column in whole.columns {
+    mixed_field_loss(field, levels, whole) <= whole.field_loss(start, field)
+  } by {
+    prove every record in positions(whole.record_count) {
+      mixed_value_loss(record, field, levels, whole)
+        <= if whole.keeps(start, record) {
+          whole.value_loss(start, field, record)
+        } else {
+          whole_loss
+        }
+    } by {
+      if levels[record] is some(shown) {
+        column.finer_loses_no_more(record, shown[field], start[field])
+      }
+    }
+  }
 }

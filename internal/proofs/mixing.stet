@@ -3,10 +3,12 @@
 // For each record, `places` has positions in the columns' levels, and `levels` has their numbers.
 
 import ../field { Field, is_coarsened, ladders_meet }
-import ../outcome { Problem }
+import ../outcome { Problem, value_loss }
 import ../withhold { Split, group_size, look_alike }
-import ./grouping { hides_everyone, is_lookalike, lookalikes }
-import ./lists { count_at_most, filter_twice, positions }
+import ./grouping {
+  hides_everyone, is_lookalike, lookalikes, mixed_field_loss, mixed_loss, mixed_value_loss,
+}
+import ./lists { count_at_most, filter_twice, positions, sum_in_step }
 import ./numbering { act_alike, same_group, stands_for }
 import ./table { Table }
 
@@ -131,4 +133,47 @@ pub proof fn only_outliers_are_withheld(
   } by {
     same_group(whole, ordinary, problem, whole.numbered(ordinary), at, problem.records[at])
   }
+}
+
+pub proof fn same_loss(
+  places: [List<Size>?],
+  levels: [List<Size>?],
+  whole: Table,
+  problem: Problem,
+) {
+  require stands_for(whole, problem),
+    hides_everyone(places, whole),
+    are_numbered(places, levels, whole)
+  claim problem.mixed_loss(levels) == mixed_loss(places, whole)
+
+  prove every field in 0..whole.columns.size {
+    problem.mixed_field_loss(field, levels) == mixed_field_loss(field, places, whole)
+  } by {
+    prove every record in 0..whole.record_count {
+      problem.mixed_value_loss(record, field, levels)
+        == mixed_value_loss(record, field, places, whole)
+    } by {
+      if places[record] is some(shown) { same_value_loss(record, field, shown, whole, problem) }
+    }
+
+    sum_in_step(
+      range_list(0, problem.records.size),
+      record => problem.mixed_value_loss(record, field, levels),
+      positions(whole.record_count),
+      record => mixed_value_loss(record, field, places, whole),
+    )
+  }
+}
+
+proof fn same_value_loss(record: Int, field: Int, shown: [Size], whole: Table, problem: Problem) {
+  require stands_for(whole, problem), whole.has_levels(shown)
+  require 0 <= record < problem.records.size, 0 <= field < shown.size
+  claim whole.value_loss(shown, field, record) == value_loss(
+    problem.records[record],
+    problem.records,
+    problem.fields[field],
+    whole.numbered(shown)[field],
+  )
+
+  prove act_alike(whole, shown, problem, whole.numbered(shown))
 }
