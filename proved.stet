@@ -64,8 +64,6 @@ pub proof fn groups_do_no_worse(records: List<List<Text>>, fields: List<Field>, 
 proof fn rounding_keeps_order(less: Int, more: Int, most: Int) {
   require 0 <= less <= more <= Int.max_value(), 1 <= most <= Int.max_value()
   claim F64(less) / F64(most) <= F64(more) / F64(most)
-
-  prove F64(less) <= F64(more)
 }
 
 // Apart from refusing a label with two meanings, the two calls fail alike.

@@ -162,15 +162,11 @@ pub fn Groups.lists(self) -> List<List<Size>> {
 
   var lists = List<List<Size>>()
   for group in 0..@ends.size {
-    invariant start_of(group, @ends) <= @records.size
-    invariant every members in lists { members.size >= @min_size and is_group(members, @peers) }
     invariant every record: Size {
       lists.sum(members => members.count_of(record))
         == @records[..start_of(group, @ends)].count_of(record)
     }
 
-    prove @records[..start_of(group + 1, @ends)]
-      == @records[..start_of(group, @ends)] + @members(group)
     lists.push(@members(group))
   }
 

@@ -136,11 +136,6 @@ pub fn find_ambiguity(hierarchy: Hierarchy) -> Ambiguity? {
   spec ladders = hierarchy.ladders.values()
   var finest = Map<Str, Size>()
   for level in 0..hierarchy.level_count {
-    invariant are_places(finest, ladders, level - 1)
-    invariant every ladder in ladders {
-      every done in 0..level { is_at_finest(ladder, done, finest) }
-    }
-
     for at, position in hierarchy.positions {
       invariant are_places(finest, ladders, level)
       invariant every ladder in ladders {

@@ -1,7 +1,7 @@
 // What a combination of levels withholds and loses, straight from the table and the ladders.
 //
-// These are the words of `release`'s claims. They follow README.md, and share no code or constant
-// with the search that they judge.
+// These are the words of both releases' claims. They follow README.md, and share no code or
+// constant with the search that they judge.
 
 import ./field { Field, is_coarsened, ladders_meet, value_at }
 

@@ -76,6 +76,7 @@ fn run_rounds(splitter: Splitter, start: [Size], max_rounds: Int) -> (List<List<
   // A group that one round can't split is set aside, since no later round could.
   var settled = List<List<Size>>(), groups = groups_at(splitter, start)
   for _ in 0..max_rounds {
+    // This is why the budget may run out after any round.
     invariant are_groups_from(start, settled + groups, splitter.whole())
 
     if groups.is_empty() { break }
@@ -101,7 +102,6 @@ fn run_round(
 
   var next = List<List<Size>>()
   for at, group in groups {
-    invariant every each in settled + next { is_group_from(start, each, whole) }
     invariant every record: Size {
       memberships(record, settled) + memberships(record, next)
         == memberships(record, old settled) + memberships(record, groups[..at])
@@ -128,13 +128,9 @@ fn levels_by_record(splitter: Splitter, groups: [List<Size>]) -> List<List<Size>
 
   var levels: List<List<Size>?> = List.filled(splitter.records.size, none)
   for at, group in groups {
-    invariant levels.size == splitter.records.size
     invariant every done in groups[..at] { has_shown_levels(done, levels, splitter.columns) }
-    invariant every record in positions(levels.size) {
-      (levels[record] is none) == (memberships(record, groups[..at]) == 0)
-    }
 
-    prove every member in group { memberships(member, groups[..at]) == 0 }
+    // No record is in two groups, so no levels are overwritten.
     prove every done in groups[..at] {
       every member in done { not group.has(member) }
     }

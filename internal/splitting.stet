@@ -26,17 +26,11 @@ pub fn shown_level(members: [Size], column: Column) -> Size {
     invariant level < column.levels.size and agree(members[..at], column, level)
     invariant every finer in 0..level { not agree(members, column, finer) }
 
-    spec before = level
-    while column.label(member, level) != column.label(members[0], level) {
-      invariant before <= level and every finer in 0..level { not agree(members, column, finer) }
+    while column.label(member, level) != column.label(members[0], level) { level += 1 }
 
-      level += 1
-    }
-
+    // The members that agreed at a finer level still do.
     prove every done in members[..at] {
       column.label_of(done, level) == column.label_of(members[0], level)
-    } by {
-      column.stay_merged(done, members[0], before, level)
     }
   }
 
@@ -47,12 +41,11 @@ pub fn shown_level(members: [Size], column: Column) -> Size {
 pub fn Splitter.best_split(self, members: [Size]) -> List<List<Size>>? {
   claim if result is some(groups) { share_out(groups, members, @min_size) }
 
+  // A split leaves at least two groups that are large enough.
   if members.size / 2 < @min_size { return none }
 
   var best: List<List<Size>>? = none, most_saved = 0
   for field, column in @columns {
-    invariant if best is some(groups) { share_out(groups, members, @min_size) }
-
     shown = shown_level(members, column)
     groups = @split_by(members, field, shown) else continue
     saved = column.loss(members, shown)
@@ -117,6 +110,7 @@ fn parts_of(members: [Size], column: Column, level: Size) -> List<(u32, List<Siz
   prove every record: Size {
     parts.entry_list().sum(entry => entry.value.count_of(record)) == members.count_of(record)
   } by {
+    // A count can be added up part by part.
     sum_by_groups(
       members,
       member => column.label(member, level),

@@ -17,6 +17,8 @@ pub proof fn Column.finer_loses_no_more(self, record: Int, low: Int, high: Int) 
   coarser = @levels[high].labels
   if low < high and @values.get(record) is some(value) and value < finer.size {
     (a, b) = (finer[value], coarser[value])
+
+    // Each value under the finer label is under the coarser one too.
     count_at_most(finer, other => other == a, coarser, other => other == b)
     more_covered_loses_more(
       finer.count(other => other == a),

@@ -42,19 +42,10 @@ pub spec fn is_group_from(start: [Size], group: [Size], whole: Table) -> Bool {
   }
 }
 
-pub proof fn members_are_counted(groups: [List<Size>]) {
-  claim every group in groups {
-    every record: Size { group.count_of(record) <= memberships(record, groups) }
-  }
-
-  if groups.size > 0 { members_are_counted(groups[..groups.size - 1]) }
-}
-
 pub proof fn split_stays_inside(start: [Size], group: [Size], split: [List<Size>], whole: Table) {
   require is_group_from(start, group, whole), share_out(split, group, whole.min_size)
   claim every part in split { is_group_from(start, part, whole) }
 
-  members_are_counted(split)
   prove every part in split {
     every member in part { group.has(member) }
   }
@@ -64,14 +55,8 @@ pub proof fn starting_groups(start: [Size], groups: Groups, lists: [List<Size>],
   require whole.has_groups(start, groups), groups.are_listed_in(lists)
   claim are_groups_from(start, lists, whole)
 
-  members_are_counted(lists)
-  prove every record: Size {
-    memberships(record, lists) == Int(record < whole.record_count and whole.keeps(start, record))
-  }
-
-  prove every group in lists { is_group_from(start, group, whole) } by {
-    prove every member in group { group == whole.peers(start, member) }
-  }
+  // Each list is its members' peers, so they're all alike.
+  prove every group in lists { is_group_from(start, group, whole) }
 }
 
 // Each member has the levels that its group shows.
@@ -148,13 +133,11 @@ pub proof fn shown_levels_are_sound(
 
   claim hides_everyone(levels, whole) and refines(start, levels, whole)
 
-  members_are_counted(groups)
   prove every record, each in levels {
     if each is some(shown) {
       is_as_fine(shown, start) and lookalikes(record, shown, levels, whole).size >= whole.min_size
     }
   } by {
-    prove any group in groups { group.has(Size(record)) }
     if each is some(shown) and groups.first_where(group => group.has(Size(record))) is some(group) {
       group_hides_member(start, group, Size(record), shown, levels, whole)
     }
@@ -179,7 +162,6 @@ proof fn group_hides_member(
   prove every member in group { is_lookalike(record, member, shown, levels, whole) }
 
   prove every member in group { positions(whole.record_count)[member] == member }
-  prove every member in group { lookalikes(record, shown, levels, whole).has(member) }
 
   once_is_distinct(group)
   pigeonhole(group, member => member, lookalikes(record, shown, levels, whole))

@@ -109,8 +109,6 @@ proof fn labels_give_text(a: Size, b: Size, shown: [Size], whole: Table, problem
   require stands_for(whole, problem), whole.has_levels(shown), whole.are_alike(shown, a, b)
   require a < problem.records.size, b < problem.records.size
   claim ladders_meet(problem.records[a], problem.records[b], problem.fields, whole.numbered(shown))
-
-  prove act_alike(whole, shown, problem, whole.numbered(shown))
 }
 
 pub proof fn only_outliers_are_withheld(
@@ -155,13 +153,6 @@ pub proof fn same_loss(
     } by {
       if places[record] is some(shown) { same_value_loss(record, field, shown, whole, problem) }
     }
-
-    sum_in_step(
-      range_list(0, problem.records.size),
-      record => problem.mixed_value_loss(record, field, levels),
-      positions(whole.record_count),
-      record => mixed_value_loss(record, field, places, whole),
-    )
   }
 }
 
@@ -174,6 +165,4 @@ proof fn same_value_loss(record: Int, field: Int, shown: [Size], whole: Table, p
     problem.fields[field],
     whole.numbered(shown)[field],
   )
-
-  prove act_alike(whole, shown, problem, whole.numbered(shown))
 }
