@@ -35,5 +35,5 @@ They're about both calls: the ordinary release, and the release by groups.
 - An empty table gives an empty release. With no listed fields, the whole table is one group.
 - If the allowance covers the whole table, every record may be withheld, and the release is then empty.
 - A level that merges none of the table's values beyond the level below is never chosen, and uses no budget.
-- The first try is the coarsest levels, so a budget of 1 gives a release whenever there is one. A larger budget never loses more, and one try for each combination always finishes.
-- The budget doesn't cover numbering the values, forming the coarsest groups or writing the release, which take a few passes over the table and one sort.
+- The first try is the coarsest levels, so a budget of 1 gives a release whenever there is one. In the ordinary release, a larger budget never loses more, and one try for each combination always finishes. A release by groups doesn't promise that a larger budget loses no more, since the budget can move its second start.
+- The budget doesn't cover numbering the values, checking the labels, forming the starting groups or writing the release, which take a few passes over the table and one sort.

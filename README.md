@@ -1,5 +1,5 @@
 # coarsen
-An exact age and a small town can single someone out in a table with no names. This Stet package coarsens such fields along ladders that you supply, like town to county to state, until every released record shares its description with enough others (k-anonymity). It may withhold a few outliers, and it searches for the levels that lose the least detail.
+An exact age and a small town can single someone out in a table with no names. This Stet package coarsens such fields along ladders that you supply, like town to county to state, until every released record shares its description with enough others (k-anonymity). It may withhold a few outliers, and it searches for the levels that lose the least detail. `release` gives each field one level for all the records, and [`release_by_groups`](#a-release-by-groups) coarsens each group only as far as it needs.
 
 Add it with `stet add DIR scope/coarsen`, where DIR is this folder, and then:
 
@@ -41,7 +41,7 @@ A **hierarchy** has a ladder for each value, which starts with the value itself.
 |-|-|
 | `min_group_size` | How often each released combination of the listed fields must occur. At least 1. |
 | `max_withheld` | How many records may be withheld. At least 0. |
-| `budget` | How many combinations of levels may be tried. At least 1. |
+| `budget` | How many combinations of levels may be tried, and how many rounds each start of a release by groups gets. At least 1. |
 
 A rule that's out of range panics, so check a number from outside with `Positive.of(n)` or `Count.of(n)`.
 
@@ -69,11 +69,67 @@ On one core, a million records with eight fields took about 9 seconds and 440 tr
 - **Sorting** happens once, outside the budget. It compares n records about n log n times, each as far as their first difference. So records that start alike cost more: a million that shared their first 500 bytes took 6 seconds with no fields to search.
 - **Memory** has a limit that doesn't depend on the budget: a few copies of the table, and for each level of each field, a few numbers for each record and each field. So tall ladders cost more.
 
+## A release by groups
+In the ordinary release, everyone pays for the rarest values. `release_by_groups` takes the same table, fields and rules, and lets a column mix levels:
+
+```stet
+import scope/coarsen { Field, Hierarchy, Rules }
+
+fn main() {
+  towns = Hierarchy.new([
+    ["Bend", "Deschutes County"],
+    ["Redmond", "Deschutes County"],
+    ["Sisters", "Deschutes County"],
+  ])
+
+  release = coarsen.release_by_groups(
+    [["Bend", "flu"], ["Sisters", "gout"], ["Bend", "asthma"], ["Redmond", "flu"]],
+    [Field { column: 0, hierarchy: towns }],
+    Rules { min_group_size: 2, max_withheld: 0, budget: 1000 },
+  )
+
+  for at, record in release.records { Console.print("{record.join(", ")} {release.levels[at]}") }
+  Console.print("loss {release.loss}, finished: {release.is_finished}")
+}
+```
+```text
+Bend, asthma [0]
+Bend, flu [0]
+Deschutes County, flu [1]
+Deschutes County, gout [1]
+loss 0.5, finished: true
+```
+
+It never loses more than the ordinary release, which here would show only the county, and it withholds only records that the ordinary release withholds too. A `GroupRelease` is sorted and measured as a `Release` is, but its `levels` has a list for each released record.
+
+**Prefer the ordinary release if readers will count rows by value.** In a mixed column, counting the rows that say "Bend" misses Bend's people who are shown by county.
+
+### How it forms the groups
+In each field, a group shows the finest level at which all its records agree.
+
+- **To split a group by a field,** it divides the records into parts by their value one level finer than the group shows. Each part of at least the minimum size becomes a group, and any smaller parts stay together as one. If they're still too few, the smallest large part joins them, or on a tie the one whose value comes first by bytes. If that leaves only one group, it tries the next finer level, down to level 0.
+- **A round** splits once each group that can be split, by the field whose split saves the most loss in that field. Ties go to the field listed first.
+- **There are two starts:** the groups at the coarsest levels, and the ordinary release's groups. Each withholds the groups that are too small there. You get whichever loses less after its rounds, or the first on a tie.
+- **The budget** is spent by the ordinary search as usual, which `tried` reports. Each start then gets at most `budget` rounds.
+
+`is_finished` says that the ordinary search finished, and that no group from either start can be split. **That doesn't promise the least possible loss,** since some other grouping may lose less.
+
+### Labels with two meanings
+In a mixed column, a reader can't tell New York the city from New York the state. So the call fails with `AmbiguousLabel` if one label stands at two levels of a field's ladders, and some ladder has it at only one of the two. Every ladder counts, whether or not your table uses it. The error gives the `column`, the `finer_level`, the `coarser_level` and the position of such a `ladder`, and never the label. To mend it, rename one of the two, as in "New York State". A value that's repeated just to fill a level is fine.
+
+Otherwise it fails just when `release` does, with the same error, and those errors come first.
+
+### What the groups cost
+On one core, a million records with five census-like fields took 5 to 9 seconds, where the ordinary release took 3. Memory peaked at 0.7 GB, including the table. With five fields of eight levels and groups of 2, it took 20 seconds against 10.
+
+On top of the ordinary search, a round makes a few passes over each field of each group that's still being split, and one more for each level that fails to split it. So a round costs more than a try, and many fields or tall ladders make the rounds both slower and more numerous. Each start stops as soon as nothing can be split. If the budget ends it first, finding that out costs up to one more round. The labels are checked in one pass over the ladders.
+
 ## What it doesn't hide
 - Columns that you don't list are released as they are, so remove names and ids first.
 - `sources` gives your table's order back, and that order can give away what was coarsened. So never publish it, or the records in that order. A column that follows that order, such as a row number, gives it away too.
 - If everyone in a group has the same diagnosis, the group gives it away.
 - Groups count records, so one person's several records can fill a group.
+- In a release by groups, a reader may narrow a coarse value down from the other rows. In the example above, they can work out that nobody who's shown by county lives in Bend. The groups are still as large as you asked.
 
 ## What's proved
 Whenever `release` returns:
@@ -94,9 +150,20 @@ Whenever `release` fails, the error is true:
 - After `:too_many_outliers`, no levels meet your rules, and its count is the smallest allowance that would do.
 - After any other error, the column that it names really is listed twice, or the record that it names really lacks that column or a ladder for its value there.
 
+Whenever `release_by_groups` returns, even if the budget ran out:
+- Every released combination of the listed fields occurs at least `min_group_size` times among the released records.
+- Each listed value is on its original's ladder, at the level that's reported for that record, and the other columns are unchanged.
+- The records are sorted as described above, and `sources` rises among identical ones.
+- Each record is either released once or listed as withheld, and no more than `max_withheld` are withheld.
+- `loss` is what the reported levels lose.
+- It loses no more than `release` does with the same table, fields and rules, and withholds only records that `release` withholds too. It reports the same tries, and is finished only if `release` is.
+- No field's ladders have a label with two meanings.
+
+It fails whenever `release` does, with the same error. Its only other error is `AmbiguousLabel`, and then a label really stands at both of the levels that it names, and the ladder that it names has it at only one.
+
 A hierarchy holds just the ladders that you gave it. They're equally long, and once two meet they stay together. `Hierarchy.new` fails only for a fault that's really in the ladder that it names.
 
-It's also proved that `release` never loops forever. None of these proofs rests on checking the answer at run time.
+It's also proved that neither call loops forever. None of these proofs rests on checking the answer at run time.
 
 **Where the proofs stop:**
 - They say nothing about a call that panics or runs out of memory. Indexes and sums are checked as it runs, so a fault in one would panic and release nothing.
@@ -104,11 +171,12 @@ It's also proved that `release` never loops forever. None of these proofs rests 
 - Whether your ladders are true is up to you.
 
 **Only tested:**
-- That valid input doesn't panic, that a larger budget never loses more, and that one try for each combination always finishes. These are compared with a model that tries every combination, on over a thousand small tables at every budget. It also checks the finished search on 24 tables of up to 199 records and 8 fields.
+- That valid input doesn't panic, and for `release`, that a larger budget never loses more and that one try for each combination always finishes. These are compared with a model that tries every combination, on over a thousand small tables at every budget. It also checks the finished search on 24 tables of up to 199 records and 8 fields.
 - That reordering the table doesn't change the levels that an unfinished search chooses, the number of tries or whether it finishes. That's tried on over a thousand tables at every budget.
-- That the search rules out most combinations without trying them, on a million records (test/large.stet). Nothing proves how long a try takes, or how close an unfinished search gets to the least loss.
+- That a release by groups splits as described above, picks between its starts as described, keeps to its rounds and is finished just when it should be. And that reordering the table doesn't change the records that it publishes, or their order. These are compared with a model on over a thousand tables, at every budget and in three orders (tests/group_model.tests).
+- That the search rules out most combinations without trying them, on a million records (test/large.stet). Nothing proves how long a try or a round takes, or how close an unfinished search gets to the least loss.
 - The limit on memory, and that the work outside the budget keeps pace with the input (tests/cost.tests).
 - The wording of the errors.
-- That the example above runs, and passes `stet prove`, in a project that adds the package (test/importer.sh).
+- That the examples above run, and pass `stet prove`, in a project that adds the package (test/importer.sh).
 
-The claims are on `release` in coarsen.stet, in proved.stet and in internal/hierarchy.stet. Most of their lemmas are in internal/proofs/.
+The claims are on the two calls in coarsen.stet, in proved.stet and in internal/hierarchy.stet. Most of their lemmas are in internal/proofs/.
