@@ -1,5 +1,5 @@
 #!/bin/sh
-# Adds the package to a new project, as a user would, and runs and proves README.md's examples there.
+# Adds the package to a new project, as a user would, and runs and proves README.md's examples.
 # An importer proves some of the package's claims again, without the searches saved in proofs/.
 set -eu
 
