@@ -3,6 +3,7 @@
 
 pub module
 
+import ./internal/blank { add_blanked_rows, blanked_among }
 import ./internal/candidate { no_try_lost_less }
 import ./internal/column { Column, whole_loss }
 import ./internal/field {
@@ -32,12 +33,13 @@ pub type Positive = search.Positive
 
 // Only `records` is meant to be published. The rest is for whoever holds the original table.
 pub data Release {
-  // The coarsened records, sorted by their own text: column by column, and byte by byte.
+  // The coarsened records and any blanked rows, sorted by their own text: column by column, and
+  // byte by byte.
   records: List<List<Text>>,
   // Where each of those was in the table, rising among identical records. Keep this private, since
   // the table's order can give away what was coarsened.
   sources: List<Size>,
-  // Where each withheld record was in the table, in rising order.
+  // Where each withheld record was in the table, in rising order, whether or not it was blanked.
   withheld: List<Size>,
   // The level that was chosen for each field, where 0 is the original value.
   levels: List<Size>,
@@ -49,6 +51,10 @@ pub data Release {
   // rules either way.
   is_finished: Bool,
 }
+
+// Where each blanked record was in the table, in rising order. It isn't a field, since a new field
+// would break callers' patterns that take a Release apart.
+pub fn Release.blanked(self) -> List<Size> { blanked_among(@withheld, @sources) }
 
 // What `release_by_groups` returns. Fields without a comment are as in a `Release`, and here too,
 // only `records` is meant to be published.
@@ -107,7 +113,11 @@ AmbiguousLabel is Shown {
 
 // Chooses a level for each field, so as to meet the rules with the least loss of detail that can be
 // found within the budget, and returns the records at those levels.
-pub fn release(records: [List<Text>], fields: [Field], rules: Rules) -> Release fails ReleaseError {
+//
+// With a blank, the withheld records appear too, with the blank in each listed column, unless fewer
+// than `min_group_size` rows would then show it in all of them.
+pub fn release(records: [List<Text>], fields: [Field], rules: Rules, blank: Str? = none) -> Release
+    fails ReleaseError {
   spec problem = Problem { records, fields, min_group_size: rules.min_group_size }
 
   // Nobody is released in a group that's too small.
@@ -234,7 +244,8 @@ pub fn release(records: [List<Text>], fields: [Field], rules: Rules) -> Release 
   }
 
   proof reordering.count_copies(problem, coarse, found.levels)
-  split = in_text_order(withhold_outliers(coarse, fields, rules.min_group_size))
+  unsorted = withhold_outliers(coarse, fields, rules.min_group_size)
+  split = in_text_order(add_blanked_rows(unsorted, records, fields, rules.min_group_size, blank))
   Release {
     records: split.released,
     sources: split.sources,

@@ -6,7 +6,8 @@
 import ./field { Field, is_coarsened, ladders_meet }
 import ./proofs/lists { count_in_step }
 
-// `sources` and `withheld` are positions in the table, and `released[i]` was at `sources[i]`.
+// `sources` and `withheld` are positions in the table, and `released[i]` was at `sources[i]`. A
+// position is in both lists only once its record has been blanked.
 pub data Split { released: List<List<Text>>, sources: List<Size>, withheld: List<Size> }
 
 pub fn withhold_outliers(

@@ -4,17 +4,17 @@ import coarsen { AmbiguousLabel, Field, GroupRelease, Hierarchy, ReleaseError, R
 
 const pairs = Rules { min_group_size: 2, max_withheld: 0, budget: 100 }
 
-fn age() -> Field {
+pub fn age() -> Field {
   ladders: List<List<Text>> = List.filled_by(100, years => ["{years}", "{years / 10 * 10}s", "*"])
   Field { column: 0, hierarchy: Hierarchy.new(ladders) }
 }
 
-fn sex() -> Field {
+pub fn sex() -> Field {
   Field { column: 1, hierarchy: Hierarchy.new([["F", "*"], ["M", "*"]]) }
 }
 
 // Spaces separate the records, and commas their values.
-fn rows(text: Str) -> List<List<Text>> {
+pub fn rows(text: Str) -> List<List<Text>> {
   text.words().map(row => row.split(',').map(value => Text(value)))
 }
 

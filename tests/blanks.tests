@@ -1,0 +1,93 @@
+// Examples of withheld records that are kept as blanked rows.
+
+import coarsen { Field, Hierarchy, Release, Rules }
+import ./by_groups { age, rows, sex }
+
+fn allowing(max_withheld: Int) -> Rules { Rules { min_group_size: 2, max_withheld, budget: 100 } }
+
+fn patients() -> List<List<Text>> { rows("31,flu 52,gout 31,asthma 97,cold") }
+
+fn age_to_decade() -> Field {
+  ladders: List<List<Text>> = List.filled_by(100, years => ["{years}", "{years / 10 * 10}s"])
+  Field { column: 0, hierarchy: Hierarchy.new(ladders) }
+}
+
+test "withheld records appear as blanked rows, and still count as withheld" {
+  release = coarsen.release(patients(), [age()], allowing(2), blank: "-")
+  expect release.records == rows("-,cold -,gout 31,asthma 31,flu")
+  expect release.sources == [3, 1, 2, 0]
+  expect release.withheld == [1, 3] and release.blanked() == [1, 3]
+  expect release.levels == [0] and release.loss == 0.5
+}
+
+test "blanked rows are sorted by the blank's text, which may be empty" {
+  unknown = coarsen.release(patients(), [age()], allowing(2), blank: "unknown")
+  expect unknown.records == rows("31,asthma 31,flu unknown,cold unknown,gout")
+  expect unknown.sources == [2, 0, 3, 1]
+
+  empty = coarsen.release(patients(), [age()], allowing(2), blank: "")
+  expect empty.records == rows(",cold ,gout 31,asthma 31,flu") and empty.sources == [3, 1, 2, 0]
+}
+
+test "without a blank, nothing is blanked" {
+  release = coarsen.release(patients(), [age()], allowing(2))
+  expect release.records == rows("31,asthma 31,flu")
+  expect release.withheld == [1, 3] and release.blanked().is_empty()
+}
+
+test "blanked records use up the allowance" {
+  release = coarsen.release(patients(), [age()], allowing(1), blank: "-")
+  expect release.records == rows("*,asthma *,cold *,flu *,gout") and release.loss == 1.0
+  expect release.withheld.is_empty() and release.blanked().is_empty()
+}
+
+test "every listed column is blanked, and sources rise among identical blanked rows" {
+  records = rows("flu,52,M flu,31,F cold,31,F flu,97,F gout,42,M cold,42,M")
+  fields = [Field { ..age(), column: 1 }, Field { ..sex(), column: 2 }]
+  release = coarsen.release(records, fields, allowing(2), blank: "-")
+  expect release.records == rows("cold,31,F cold,42,M flu,-,- flu,-,- flu,31,F gout,42,M")
+  expect release.sources == [2, 5, 0, 3, 1, 4]
+  expect release.withheld == [0, 3] and release.blanked() == [0, 3]
+  expect release.levels == [0, 0] and release.loss == 1.0 / 3.0
+}
+
+test "every record may be blanked, if the allowance covers them all" {
+  records = rows("31 52 97")
+  release = coarsen.release(records, [age_to_decade()], allowing(3), blank: "-")
+  expect release.records == rows("- - -") and release.sources == [0, 1, 2] and release.loss == 1.0
+  expect coarsen.release(records, [age_to_decade()], allowing(2), "-") fails :too_many_outliers(3)
+}
+
+test "a lone outlier isn't blanked, since its row would single it out" {
+  records = rows("31,flu 97,gout 31,asthma")
+  release = coarsen.release(records, [age()], allowing(1), blank: "-")
+  expect release.records == rows("31,asthma 31,flu")
+  expect release.withheld == [1] and release.blanked().is_empty()
+  expect release == coarsen.release(records, [age()], allowing(1))
+}
+
+test "a lone outlier is blanked if released rows show the blank in every listed column" {
+  records = rows("?,?,flu 97,F,gout ?,?,cold 31,F,flu 31,F,cold")
+  fields = [
+    Field { column: 0, hierarchy: Hierarchy.new([["?"], ["31"], ["97"]]) },
+    Field { column: 1, hierarchy: Hierarchy.new([["?"], ["F"]]) },
+  ]
+
+  release = coarsen.release(records, fields, allowing(1), blank: "?")
+  expect release.records == rows("31,F,cold 31,F,flu ?,?,cold ?,?,flu ?,?,gout")
+  expect release.sources == [4, 3, 2, 0, 1] and release.blanked() == [1]
+
+  // Rows that show it in just one of the two are no cover.
+  expect coarsen.release(records, fields, allowing(1), blank: "31").blanked().is_empty()
+}
+
+test "with no listed fields, a table that's too small isn't published whole" {
+  release = coarsen.release(rows("31,flu"), [], allowing(1), blank: "-")
+  expect release.records.is_empty() and release.withheld == [0] and release.blanked().is_empty()
+}
+
+test "a caller can still take a release apart by the fields that it had before blanks" {
+  Release { records, sources: _, withheld: _, levels: _, loss: _, tried: _, is_finished: _ } =
+    coarsen.release(patients(), [age()], allowing(2))
+  expect records == rows("31,asthma 31,flu")
+}
