@@ -62,7 +62,7 @@ pub data GroupRelease {
   records: List<List<Text>>,
   sources: List<Size>,
   withheld: List<Size>,
-  // For each released record, the level of each field.
+  // For each released record, the level of each field. A blanked row has an empty list.
   levels: List<List<Size>>,
   loss: F64,
   tried: Int,
@@ -70,6 +70,8 @@ pub data GroupRelease {
   // grouping might lose less.
   is_finished: Bool,
 }
+
+pub fn GroupRelease.blanked(self) -> List<Size> { blanked_among(@withheld, @sources) }
 
 // The levels of each record in the table, or none if it isn't released.
 pub spec fn GroupRelease.levels_by_source(self, record_count: Int) -> List<List<Size>?> {
@@ -258,9 +260,13 @@ pub fn release(records: [List<Text>], fields: [Field], rules: Rules, blank: Str?
 }
 
 // Coarsens each group only as far as it needs, so a column may mix levels. It never loses more than
-// `release` does.
-pub fn release_by_groups(records: [List<Text>], fields: [Field], rules: Rules) -> GroupRelease
-    fails ReleaseError | AmbiguousLabel {
+// `release` does, and it uses a blank in the same way.
+pub fn release_by_groups(
+  records: [List<Text>],
+  fields: [Field],
+  rules: Rules,
+  blank: Str? = none,
+) -> GroupRelease fails ReleaseError | AmbiguousLabel {
   spec problem = Problem { records, fields, min_group_size: rules.min_group_size }
 
   // Nobody is released in a group that's too small.
@@ -326,8 +332,8 @@ pub fn release_by_groups(records: [List<Text>], fields: [Field], rules: Rules) -
   proof mixing.same_loss(grouping.levels, levels, whole, problem)
   proof numbering.same_as_numbered(whole, found.positions, problem)
 
-  split = in_text_order(unsorted)
-  released_levels = split.sources.map(source => levels[source] else panic("it was released"))
+  split = in_text_order(add_blanked_rows(unsorted, records, fields, rules.min_group_size, blank))
+  released_levels: List<List<Size>> = split.sources.map(source => levels[source] else [])
   mixed = GroupRelease {
     records: split.released,
     sources: split.sources,

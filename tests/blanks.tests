@@ -91,3 +91,32 @@ test "a caller can still take a release apart by the fields that it had before b
     coarsen.release(patients(), [age()], allowing(2))
   expect records == rows("31,asthma 31,flu")
 }
+
+test "a release by groups that withholds nobody blanks nobody" {
+  release = coarsen.release_by_groups(patients(), [age()], allowing(2), blank: "-")
+  expect release.records == rows("*,cold *,gout 31,asthma 31,flu") and release.loss == 0.5
+  expect release.withheld.is_empty() and release.blanked().is_empty()
+}
+
+test "by groups, a blanked row has no levels" {
+  records = rows("97 31 31 42 47 52")
+  release = coarsen.release_by_groups(records, [age_to_decade()], allowing(2), blank: "-")
+  expect release.records == rows("- - 31 31 40s 40s") and release.sources == [0, 5, 1, 2, 3, 4]
+  expect release.levels == [[], [], [0], [0], [1], [1]]
+  expect release.withheld == [0, 5] and release.blanked() == [0, 5] and release.loss == 2.5 / 6.0
+}
+
+test "by groups too, every record may be blanked if the allowance covers them all" {
+  records = rows("31 52 97")
+  fields = [age_to_decade()]
+  release = coarsen.release_by_groups(records, fields, allowing(3), blank: "-")
+  expect release.records == rows("- - -") and release.sources == [0, 1, 2] and release.loss == 1.0
+  expect coarsen.release_by_groups(records, fields, allowing(2), "-") fails :too_many_outliers(3)
+}
+
+test "by groups too, a lone outlier isn't blanked" {
+  records = rows("34 34 31 31 97")
+  release = coarsen.release_by_groups(records, [age()], allowing(1), blank: "-")
+  expect release.records == rows("31 31 34 34")
+  expect release.withheld == [4] and release.blanked().is_empty()
+}
