@@ -5,6 +5,7 @@ import coarsen { GroupRelease }
 import random
 import ./model {
   Problem, Row, larger_problem, larger_shapes, random_problem, row_is_before, value_is_before,
+  with_blank,
 }
 
 type Group = List<Size>
@@ -102,6 +103,11 @@ fn Model.release(self, budget: Int) -> GroupRelease {
     }
   }
 
+  for row in @problem.blanked_rows(rows, best.withheld) {
+    rows.push(row)
+    levels[row.source] = []
+  }
+
   rows.sort_with(row_is_before)
   whole = @problem.records.size * @names.size * 1_000_000
   GroupRelease {
@@ -116,7 +122,7 @@ fn Model.release(self, budget: Int) -> GroupRelease {
 }
 
 fn by_groups(problem: Problem, budget: Int) -> GroupRelease {
-  coarsen.release_by_groups(problem.records, problem.fields(), problem.rules(budget))
+  coarsen.release_by_groups(problem.records, problem.fields(), problem.rules(budget), problem.blank)
 }
 
 // Gives each level above 0 labels of its own, in an order of its own. A value that no other has
@@ -158,6 +164,7 @@ fn check_every_budget(problem: Problem, seed: Int) {
 
     release = by_groups(problem, budget)
     expect release == expected
+    expect release.blanked() == expected.withheld.filter(at => expected.sources.has(at))
     expect_no_harm(problem, release, budget)
 
     rng.shuffle(edit shuffled)
@@ -188,4 +195,17 @@ test "a release by groups agrees with the model on larger tables" {
     problem = larger_problem(seed, larger_shapes[seed % larger_shapes.size])
     check_every_budget(relabeled(problem, seed), seed)
   }
+}
+
+fn check_with_blank(seed: Int) {
+  check_every_budget(with_blank(relabeled(random_problem(seed), seed), seed), seed)
+}
+
+test "with a blank, a release by groups agrees with the model on any table" (seed: Int) {
+  check_with_blank(seed)
+}
+
+test "with a blank, a release by groups agrees with the model on a fixed run of tables" {
+  set_time_limit(120s)
+  for seed in 0..1000 { check_with_blank(seed) }
 }

@@ -11,6 +11,7 @@ pub data Problem {
   ladders: List<List<List<Text>>>,
   min_group_size: Int,
   max_withheld: Int,
+  blank: Text? = none,
 }
 
 pub data Row { record: List<Text>, source: Size }
@@ -87,7 +88,20 @@ pub fn Problem.rules(self, budget: Int) -> Rules {
 }
 
 pub fn Problem.release(self, budget: Int) -> Release {
-  coarsen.release(@records, @fields(), @rules(budget))
+  coarsen.release(@records, @fields(), @rules(budget), @blank)
+}
+
+// A row for each withheld record, or none if publishing them would leave any group too small.
+pub fn Problem.blanked_rows(self, released: [Row], withheld: [Size]) -> List<Row> {
+  blank = @blank else return []
+  rows = withheld.map(source => {
+    var record = copy @records[source]
+    for column in @columns { record[column] = blank }
+    Row { record, source }
+  })
+
+  groups = (released + rows).group_by(row => @description(row.record))
+  if groups.all((_, alike) => alike.size >= @min_group_size) { rows } else { [] }
 }
 
 pub fn value_is_before(a: Str, b: Str) -> Bool {
@@ -108,7 +122,9 @@ pub fn row_is_before(a: Row, b: Row) -> Bool {
 
 fn expect_agreement(problem: Problem, release: Release, outcome: Outcome) {
   expect release.levels == outcome.levels
-  var rows = copy outcome.rows
+  blanked = problem.blanked_rows(outcome.rows, outcome.withheld)
+  expect release.blanked() == blanked.map(row => row.source)
+  var rows = outcome.rows + blanked
   rows.sort_with(row_is_before)
   expect release.records == rows.map(row => row.record)
   expect release.sources == rows.map(row => row.source) and release.withheld == outcome.withheld
@@ -158,6 +174,14 @@ pub fn random_problem(seed: Int) -> Problem {
 
   max_withheld = rng.below(1 + rng.below(records.size + 2))
   Problem { records, columns, ladders, min_group_size: 1 + rng.below(4), max_withheld }
+}
+
+// Half of the blanks are labels from the ladders, which released rows may show too.
+pub fn with_blank(take problem: Problem, seed: Int) -> Problem {
+  var rng = random.new(seed)
+  labels = problem.ladders.flat_map(ladders => ladders.flat_map(ladder => ladder))
+  blanks: List<Text> = if labels.is_empty() or rng.below(2) == 0 { ["", "-", "z"] } else { labels }
+  Problem { ..problem, blank: blanks[rng.below(blanks.size)] }
 }
 
 // Each level merges the values below it in pairs.
@@ -294,4 +318,19 @@ test "reordering changes only the positions on a fixed run of tables, small and 
   for seed in 0..6 {
     check_reorderings(larger_problem(seed, larger_shapes[seed % larger_shapes.size]), seed)
   }
+}
+
+fn check_with_blank(seed: Int) {
+  problem = with_blank(random_problem(seed), seed)
+  check_against_model(problem)
+  check_reorderings(problem, seed)
+}
+
+test "with a blank, it agrees with the model on any table, in any order" (seed: Int) {
+  check_with_blank(seed)
+}
+
+test "with a blank, it agrees with the model on a fixed run of tables" {
+  set_time_limit(120s)
+  for seed in 0..1000 { check_with_blank(seed) }
 }
