@@ -88,6 +88,39 @@ fn checked_by_groups(records: [List<Text>], budget: Int) -> GroupRelease {
   release
 }
 
+// The last column isn't listed, and readers add it up.
+fn check_blanks(records: [List<Text>]) {
+  last = records[0].size - 1
+
+  // These ladders stop at level 1, so that even a release by groups has outliers.
+  fields = List.filled_by(last, column => {
+    shape = shape_of(column)
+    ladders: List<List<Text>> = List.filled_by(shape.width, at => ladder(at, shape)[..2])
+    Field { column, hierarchy: Hierarchy.new(ladders) }
+  })
+
+  rules = Rules { ..rules_for(records.size, 1000), max_withheld: records.size }
+  start = Clock.monotonic()
+  ordinary = coarsen.release(records, fields, rules, blank: "-")
+  mixed = coarsen.release_by_groups(records, fields, rules, blank: "-")
+  time = Clock.monotonic() - start
+  Console.print(
+    "{ordinary.blanked().size} and {mixed.blanked().size} blanked: both calls in {time}"
+  )
+  if ordinary.blanked().is_empty() or mixed.blanked().is_empty() { panic("nothing was blanked") }
+
+  for published in [ordinary.records, mixed.records] {
+    if not published.is_sorted() { panic("the blanked rows aren't sorted in") }
+    if totals(published, last) != totals(records, last) { panic("the totals come out wrong") }
+  }
+}
+
+fn totals(records: [List<Text>], column: Size) -> Map<Text, Int> {
+  var counts = Map<Text, Int>()
+  for record in records { counts.increment(record[column]) }
+  counts
+}
+
 fn main() {
   // Eight fields have 6,912 combinations, and the search rules out most without trying them.
   long = checked_release(skewed_table(1_000_000, 8), 1000)
@@ -111,4 +144,6 @@ fn main() {
   if checked_by_groups(wide_table.reversed(), 2000).records != mixed.records {
     panic("the table's order changed the release by groups")
   }
+
+  check_blanks(skewed_table(1_000_000, 5))
 }

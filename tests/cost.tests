@@ -76,8 +76,12 @@ test "memory depends on the table's shape, and not on how long the search goes o
   }
 
   limits = Limits { memory: shape.memory_limit() }
-  expect tasks.isolated(limits, () => coarsen.release(records, fields, rules)) succeeds
-  expect tasks.isolated(limits, () => coarsen.release_by_groups(records, fields, rules)) succeeds
+  blank: Text? = each(none, "-")
+  expect tasks.isolated(limits, () => coarsen.release(records, fields, rules, blank)) succeeds
+  expect tasks.isolated(
+    limits,
+    () => coarsen.release_by_groups(records, fields, rules, blank),
+  ) succeeds
 }
 
 test "a budget of one is quick, even with very many fields" {
@@ -110,8 +114,12 @@ test "the work that the budget doesn't cover keeps pace with the input, whicheve
 
   // A test counts steps and not seconds. Comparing every pair of `many` things is far over this.
   limits = Limits { cpu: :total(5s) }
-  expect tasks.isolated(limits, () => coarsen.release(records, shape.fields(), rules)) succeeds
+  blank: Text? = each(none, "-")
+  expect tasks.isolated(
+    limits,
+    () => coarsen.release(records, shape.fields(), rules, blank),
+  ) succeeds
   expect tasks.isolated(limits, () => {
-    coarsen.release_by_groups(records, shape.fields(), rules)
+    coarsen.release_by_groups(records, shape.fields(), rules, blank)
   }) succeeds
 }
