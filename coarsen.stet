@@ -3,17 +3,19 @@
 
 pub module
 
-import ./internal/blank { add_blanked_rows, blanked_among }
+import ./internal/blank { blanked_among, rows_to_publish }
 import ./internal/candidate { no_try_lost_less }
 import ./internal/column { Column, whole_loss }
 import ./internal/field {
-  coarsened, find_repeated_column, has_distinct_columns, has_ladders, is_coarsened, ladders_meet,
+  coarsened, find_repeated_column, has_distinct_columns, has_ladders, is_all_blank, is_blanked,
+  is_coarsened, ladders_meet,
 }
 import ./internal/groups { Groups }
 import ./internal/hierarchy { Ambiguity, find_ambiguity, has_clear_labels }
 import ./internal/mixed { coarsen_each, numbered }
-import ./internal/order { in_text_order, is_in_text_order }
+import ./internal/order { is_in_text_order }
 import ./internal/outcome { Problem, are_levels }
+import ./internal/proofs/blanking { accounts_for_all }
 import ./internal/proofs/lists { count_in_step }
 import ./internal/proofs/mixing
 import ./internal/proofs/numbering
@@ -22,7 +24,7 @@ import ./internal/proofs/table { Table }
 import ./internal/rounds { from_both_starts }
 import ./internal/search { Found }
 import ./internal/splitting { Splitter }
-import ./internal/withhold { count_meeting, group_size, is_partition, withhold_outliers }
+import ./internal/withhold { count_meeting, group_size, withhold_outliers }
 
 pub type Hierarchy = hierarchy.Hierarchy
 pub type HierarchyError = hierarchy.HierarchyError
@@ -73,12 +75,13 @@ pub data GroupRelease {
 
 pub fn GroupRelease.blanked(self) -> List<Size> { blanked_among(@withheld, @sources) }
 
-// The levels of each record in the table, or none if it isn't released.
+// The levels of each record in the table, or none if it's withheld.
 pub spec fn GroupRelease.levels_by_source(self, record_count: Int) -> List<List<Size>?> {
   range_list(0, record_count).map(source => @levels_of(source))
 }
 
 spec fn GroupRelease.levels_of(self, source: Int) -> List<Size>? {
+  if @withheld.any(at => at == source) { return none }
   @levels.get(try @sources.find_where(each => each == source))
 }
 
@@ -122,20 +125,24 @@ pub fn release(records: [List<Text>], fields: [Field], rules: Rules, blank: Str?
     fails ReleaseError {
   spec problem = Problem { records, fields, min_group_size: rules.min_group_size }
 
-  // Nobody is released in a group that's too small.
+  // Nobody is released in a group that's too small, even as a blanked row.
   claim if succeeds {
     every record in result.records {
       group_size(record, result.records, fields) >= rules.min_group_size
     }
   }
 
-  // Each released record is a truthful coarsening of its source.
+  // Each released record is a truthful coarsening of its source, or is its source blanked.
   claim if succeeds {
     result.levels.size == fields.size
       and result.records.size == result.sources.size
       and every at, source in result.sources {
         source < records.size
-          and is_coarsened(records[source], result.records[at], fields, result.levels)
+          and if result.withheld.has(source) {
+            blank is some(text) and is_blanked(records[source], result.records[at], fields, text)
+          } else {
+            is_coarsened(records[source], result.records[at], fields, result.levels)
+          }
       }
   }
 
@@ -145,12 +152,31 @@ pub fn release(records: [List<Text>], fields: [Field], rules: Rules, blank: Str?
   // Each record is released as often as the table gives it at the chosen levels.
   claim if succeeds {
     every record: List<Text> {
-      result.records.count_of(record) == problem.copies(record, result.levels)
+      result.records.count_of(record)
+        == problem.copies(record, result.levels)
+          + if blank is some(text) and not result.blanked().is_empty() {
+            problem.blanked_copies(record, result.levels, text)
+          } else {
+            0
+          }
+    }
+  }
+
+  // The withheld records are blanked just when there's a blank, and its group is large enough.
+  claim if succeeds {
+    if blank is some(text)
+        and problem.blank_group_size(result.levels, text) >= rules.min_group_size {
+      result.blanked() == result.withheld
+    } else {
+      result.blanked().is_empty()
     }
   }
 
   // Every record is accounted for, and few enough are withheld.
-  claim if succeeds { is_partition(result.sources, result.withheld, records.size) }
+  claim if succeeds {
+    accounts_for_all(result.sources, result.withheld, result.blanked(), records.size)
+  }
+
   claim if succeeds { result.withheld.size <= rules.max_withheld }
   claim if succeeds {
     are_levels(result.levels, fields) and result.withheld.size == problem.outliers(result.levels)
@@ -246,8 +272,13 @@ pub fn release(records: [List<Text>], fields: [Field], rules: Rules, blank: Str?
   }
 
   proof reordering.count_copies(problem, coarse, found.levels)
+  spec all = coarse
   unsorted = withhold_outliers(coarse, fields, rules.min_group_size)
-  split = in_text_order(add_blanked_rows(unsorted, records, fields, rules.min_group_size, blank))
+  proof if blank is some(text) {
+    blanking.count_in_table(problem, all, found.levels, unsorted, text)
+  }
+
+  split = rows_to_publish(unsorted, records, fields, rules.min_group_size, blank)
   Release {
     records: split.released,
     sources: split.sources,
@@ -269,28 +300,49 @@ pub fn release_by_groups(
 ) -> GroupRelease fails ReleaseError | AmbiguousLabel {
   spec problem = Problem { records, fields, min_group_size: rules.min_group_size }
 
-  // Nobody is released in a group that's too small.
+  // Nobody is released in a group that's too small, even as a blanked row.
   claim if succeeds {
     every record in result.records {
       group_size(record, result.records, fields) >= rules.min_group_size
     }
   }
 
-  // Each released record is a truthful coarsening of its source, at its own levels.
+  // Each released record is a truthful coarsening of its source, at its own levels, or is its
+  // source blanked, with no levels.
   claim if succeeds {
     result.levels.size == result.sources.size
       and result.records.size == result.sources.size
       and every at, source in result.sources {
         source < records.size
-          and is_coarsened(records[source], result.records[at], fields, result.levels[at])
+          and if result.withheld.has(source) {
+            blank is some(text)
+              and is_blanked(records[source], result.records[at], fields, text)
+              and result.levels[at].is_empty()
+          } else {
+            is_coarsened(records[source], result.records[at], fields, result.levels[at])
+          }
       }
+  }
+
+  // Given a blank, the withheld records are left out only if its group would be too small.
+  claim if succeeds {
+    if blank is some(text) {
+      result.blanked() == result.withheld
+        or result.withheld.size + result.records.count(row => is_all_blank(row, fields, text))
+          < rules.min_group_size
+    } else {
+      result.blanked().is_empty()
+    }
   }
 
   // A record's place comes from its released text alone.
   claim if succeeds { is_in_text_order(result.records, result.sources) }
 
   // Every record is accounted for, and few enough are withheld.
-  claim if succeeds { is_partition(result.sources, result.withheld, records.size) }
+  claim if succeeds {
+    accounts_for_all(result.sources, result.withheld, result.blanked(), records.size)
+  }
+
   claim if succeeds { result.withheld.size <= rules.max_withheld }
 
   // The loss that's reported is what the reported levels lose.
@@ -332,7 +384,7 @@ pub fn release_by_groups(
   proof mixing.same_loss(grouping.levels, levels, whole, problem)
   proof numbering.same_as_numbered(whole, found.positions, problem)
 
-  split = in_text_order(add_blanked_rows(unsorted, records, fields, rules.min_group_size, blank))
+  split = rows_to_publish(unsorted, records, fields, rules.min_group_size, blank)
   released_levels: List<List<Size>> = split.sources.map(source => levels[source] else [])
   mixed = GroupRelease {
     records: split.released,
@@ -342,6 +394,11 @@ pub fn release_by_groups(
     loss: loss_share(grouping.loss, records.size * fields.size),
     tried: found.tried,
     is_finished: found.is_finished and grouping.is_finished,
+  }
+
+  prove every source, shown in levels { (shown is none) == mixed.withheld.has(source) }
+  prove every source, shown in levels {
+    if shown is not none { mixed.sources.has(source) }
   }
 
   prove every source, shown in levels { mixed.levels_of(source) == shown }

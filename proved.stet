@@ -12,19 +12,25 @@ pub proof fn row_order_is_hidden(
   b: List<List<Text>>,
   fields: List<Field>,
   rules: Rules,
+  blank: Str?,
 ) {
   require is_permutation(a, b)
-  claim if release(a, fields, rules) returns first and release(b, fields, rules) returns second {
+  claim if release(a, fields, rules, blank) returns first
+      and release(b, fields, rules, blank) returns second {
     if (first.is_finished and second.is_finished) or first.levels == second.levels {
       first.records == second.records
     }
   }
 
-  if release(a, fields, rules) returns first and release(b, fields, rules) returns second {
+  if release(a, fields, rules, blank) returns first
+      and release(b, fields, rules, blank) returns second {
     problem = Problem { records: a, fields, min_group_size: rules.min_group_size }
     reordered = Problem { ..problem, records: b }
     reordering.same_outcome(problem, reordered, first.levels)
     reordering.same_outcome(problem, reordered, second.levels)
+    if blank is some(text) {
+      reordering.same_blanks(problem, reordered, first.levels, text)
+    }
 
     // Each finished search's levels are as good as the other's, and no two combinations tie.
     prove if first.is_finished and second.is_finished { first.levels == second.levels }
@@ -35,24 +41,29 @@ pub proof fn row_order_is_hidden(
 }
 
 // A release by groups loses no more than the ordinary release, and withholds nobody else.
-pub proof fn groups_do_no_worse(records: List<List<Text>>, fields: List<Field>, rules: Rules) {
+pub proof fn groups_do_no_worse(
+  records: List<List<Text>>,
+  fields: List<Field>,
+  rules: Rules,
+  blank: Str?,
+) {
   spec problem = Problem { records, fields, min_group_size: rules.min_group_size }
 
-  claim if release(records, fields, rules) returns ordinary
-      and release_by_groups(records, fields, rules) returns mixed {
+  claim if release(records, fields, rules, blank) returns ordinary
+      and release_by_groups(records, fields, rules, blank) returns mixed {
     problem.mixed_loss(mixed.levels_by_source(records.size)) <= problem.loss(ordinary.levels)
       and (every at in mixed.withheld { ordinary.withheld.has(at) })
       and mixed.tried == ordinary.tried
       and (ordinary.is_finished or not mixed.is_finished)
   }
 
-  claim if release(records, fields, rules) returns ordinary
-      and release_by_groups(records, fields, rules) returns mixed {
+  claim if release(records, fields, rules, blank) returns ordinary
+      and release_by_groups(records, fields, rules, blank) returns mixed {
     mixed.loss <= ordinary.loss
   }
 
-  if release(records, fields, rules) returns ordinary
-      and release_by_groups(records, fields, rules) returns mixed {
+  if release(records, fields, rules, blank) returns ordinary
+      and release_by_groups(records, fields, rules, blank) returns mixed {
     most = records.size * fields.size * 1_000_000
     lost = problem.mixed_loss(mixed.levels_by_source(records.size))
     if most > 0 {
@@ -67,19 +78,24 @@ proof fn rounding_keeps_order(less: Int, more: Int, most: Int) {
 }
 
 // Apart from refusing a label with two meanings, the two calls fail alike.
-pub proof fn both_fail_alike(records: List<List<Text>>, fields: List<Field>, rules: Rules) {
-  claim if release(records, fields, rules) fails error
-      and release_by_groups(records, fields, rules) fails other {
+pub proof fn both_fail_alike(
+  records: List<List<Text>>,
+  fields: List<Field>,
+  rules: Rules,
+  blank: Str?,
+) {
+  claim if release(records, fields, rules, blank) fails error
+      and release_by_groups(records, fields, rules, blank) fails other {
     other is ReleaseError(same) and same == error
   }
 
-  claim if release(records, fields, rules) fails _
-      and release_by_groups(records, fields, rules) returns _ {
+  claim if release(records, fields, rules, blank) fails _
+      and release_by_groups(records, fields, rules, blank) returns _ {
     false
   }
 
-  claim if release(records, fields, rules) returns _
-      and release_by_groups(records, fields, rules) fails other {
+  claim if release(records, fields, rules, blank) returns _
+      and release_by_groups(records, fields, rules, blank) fails other {
     other is AmbiguousLabel(_)
   }
 }

@@ -73,6 +73,19 @@ pub spec fn is_coarsened(
     }
 }
 
+// Each field of `row` is the blank, and every other column is as it was.
+pub spec fn is_blanked(original: [Text], row: [Text], fields: [Field], blank: Str) -> Bool {
+  row.size == original.size
+    and is_all_blank(row, fields, blank)
+    and every column in 0..original.size {
+      row[column] == original[column] or any field in fields { field.column == column }
+    }
+}
+
+pub spec fn is_all_blank(row: [Text], fields: [Field], blank: Str) -> Bool {
+  every field in fields { field.column < row.size and row[field.column] == blank }
+}
+
 // Two original records have the same value in every field at that field's level.
 pub spec fn ladders_meet(a: [Text], b: [Text], fields: [Field], levels: [Size]) -> Bool {
   every at, field in fields {

@@ -3,7 +3,7 @@
 // These are the words of both releases' claims. They follow README.md, and share no code or
 // constant with the search that they judge.
 
-import ./field { Field, is_coarsened, ladders_meet, value_at }
+import ./field { Field, is_blanked, is_coarsened, ladders_meet, value_at }
 
 // There's a level for each field, which its hierarchy has.
 pub spec fn are_levels(levels: [Size], fields: [Field]) -> Bool {
@@ -32,6 +32,26 @@ pub spec fn Problem.copies(self, coarse: [Text], levels: [Size]) -> Int {
 
 pub spec fn Problem.is_released_as(self, record: [Text], coarse: [Text], levels: [Size]) -> Bool {
   not @is_outlier(record, levels) and is_coarsened(record, coarse, @fields, levels)
+}
+
+// How many of the outliers are blanked to this row.
+pub spec fn Problem.blanked_copies(self, row: [Text], levels: [Size], blank: Str) -> Int {
+  opaque
+
+  @records.count(record => @is_outlier(record, levels) and is_blanked(record, row, @fields, blank))
+}
+
+// How many rows would show the blank in every field, if the outliers were blanked.
+pub spec fn Problem.blank_group_size(self, levels: [Size], blank: Str) -> Int {
+  opaque
+
+  @records.count(record => @is_outlier(record, levels) or @is_shown_as_blank(record, levels, blank))
+}
+
+pub spec fn Problem.is_shown_as_blank(self, record: [Text], levels: [Size], blank: Str) -> Bool {
+  every at, field in @fields {
+    at < levels.size and value_at(record, field, levels[at]) is some(value) and value == blank
+  }
 }
 
 // Some levels have this many outliers, and none have fewer.

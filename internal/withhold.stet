@@ -4,7 +4,7 @@
 // search can't expose anyone.
 
 import ./field { Field, is_coarsened, ladders_meet }
-import ./proofs/lists { count_in_step }
+import ./proofs/lists { count_in_step, positions }
 
 // `sources` and `withheld` are positions in the table, and `released[i]` was at `sources[i]`. A
 // position is in both lists only once its record has been blanked.
@@ -27,12 +27,16 @@ pub fn withhold_outliers(
   claim result.released.size == result.sources.size
   claim every at, source in result.sources { result.released[at] == all[source] }
   claim every at in result.withheld { group_size(all[at], all, fields) < min_group_size }
+  claim result.withheld
+    == positions(all.size).filter(at => is_too_rare(at, all, fields, min_group_size))
   claim result.withheld.size == all.count(each => group_size(each, all, fields) < min_group_size)
 
   sizes = group_sizes(records, fields)
   var released = List<List<Text>>(), sources = List<Size>(), withheld = List<Size>()
   for at, record in take records {
     invariant released == all[..at].filter(each => group_size(each, all, fields) >= min_group_size)
+    invariant withheld
+      == positions(at).filter(done => is_too_rare(done, all, fields, min_group_size))
 
     if sizes[at] >= min_group_size {
       released.push(record)
@@ -90,6 +94,15 @@ pub spec fn group_size(record: [Text], records: [List<Text>], fields: [Field]) -
   records.count(other => look_alike(record, other, fields))
 }
 
+pub spec fn is_too_rare(
+  at: Size,
+  records: [List<Text>],
+  fields: [Field],
+  min_group_size: Int,
+) -> Bool {
+  at < records.size and group_size(records[at], records, fields) < min_group_size
+}
+
 pub spec fn look_alike(a: [Text], b: [Text], fields: [Field]) -> Bool {
   every field in fields { a.get(field.column) == b.get(field.column) }
 }
@@ -104,9 +117,9 @@ pub spec fn is_partition(a: [Size], b: [Size], size: Int) -> Bool {
     and every at in 0..size { a.has(at) != b.has(at) }
 }
 
-spec fn is_rising_below(positions: [Size], end: Int) -> Bool {
-  every j, position in positions {
-    position < end and every i in 0..j { positions[i] < position }
+pub spec fn is_rising_below(places: [Size], end: Int) -> Bool {
+  every j, place in places {
+    place < end and every i in 0..j { places[i] < place }
   }
 }
 

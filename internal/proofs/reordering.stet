@@ -21,6 +21,14 @@ pub proof fn same_outcome(a: Problem, b: Problem, levels: [Size]) {
   }
 }
 
+pub proof fn same_blanks(a: Problem, b: Problem, levels: [Size], blank: Str) {
+  require is_reordering(a, b)
+  claim a.blank_group_size(levels, blank) == b.blank_group_size(levels, blank)
+  claim every row: List<Text> {
+    a.blanked_copies(row, levels, blank) == b.blanked_copies(row, levels, blank)
+  }
+}
+
 proof fn same_field_loss(a: Problem, b: Problem, at: Int, levels: [Size]) {
   require is_reordering(a, b)
   claim a.field_loss(at, levels) == b.field_loss(at, levels)

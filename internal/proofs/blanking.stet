@@ -1,0 +1,150 @@
+// Which records are blanked, and why their rows come out the same in any order.
+
+import ../field { Field, is_all_blank, is_blanked, is_coarsened }
+import ../outcome { Problem }
+import ../withhold { Split, group_size, is_partition, is_rising_below, is_too_rare }
+import ./lists { count_in_step, positions }
+
+// The withheld records, if there's a blank and its group would be large enough.
+pub spec fn to_blank(
+  split: Split,
+  fields: [Field],
+  min_group_size: Int,
+  blank: Str?,
+) -> List<Size> {
+  text = blank else return []
+  alike = split.released.count(row => is_all_blank(row, fields, text))
+  if split.withheld.size + alike >= min_group_size { split.withheld } else { [] }
+}
+
+// Each record has one row or is withheld, or else all the withheld are blanked, and each has one
+// row.
+pub spec fn accounts_for_all(
+  sources: [Size],
+  withheld: [Size],
+  blanked: [Size],
+  size: Int,
+) -> Bool {
+  if blanked.is_empty() {
+    is_partition(sources, withheld, size)
+  } else {
+    blanked == withheld and is_rising_below(withheld, size) and is_partition(sources, [], size)
+  }
+}
+
+pub proof fn stay_distinct(a: [Size], b: [Size], size: Int) {
+  require is_partition(a, b, size)
+  claim (a + b).all_distinct(at => at)
+
+  prove every at in b { not a.has(at) }
+  prove b.all_distinct(at => at)
+}
+
+pub spec fn has_large_groups(rows: [List<Text>], fields: [Field], min_group_size: Int) -> Bool {
+  every row in rows { group_size(row, rows, fields) >= min_group_size }
+}
+
+// How many of the records at these positions are blanked to this row.
+pub spec fn blanked_count(
+  row: [Text],
+  sources: [Size],
+  records: [List<Text>],
+  fields: [Field],
+  blank: Str?,
+) -> Int {
+  text = blank else return 0
+  sources.count(at => at < records.size and is_blanked(records[at], row, fields, text))
+}
+
+pub proof fn count_added(
+  rows: [List<Text>],
+  released: [List<Text>],
+  added: [Size],
+  records: [List<Text>],
+  fields: [Field],
+  blank: Str?,
+) {
+  require rows.size == released.size + added.size, rows[..released.size] == released
+  require every at, source in added {
+    source < records.size
+      and blank is some(text)
+      and is_blanked(records[source], rows[released.size + at], fields, text)
+  }
+
+  claim every row: List<Text> {
+    rows.count_of(row) == released.count_of(row) + blanked_count(row, added, records, fields, blank)
+  } by {
+    if blank is some(text) {
+      prove every at, source in added {
+        is_blanked(records[source], row, fields, text) == (rows[released.size + at] == row)
+      }
+
+      count_in_step(
+        rows[released.size..],
+        other => other == row,
+        added,
+        at => at < records.size and is_blanked(records[at], row, fields, text),
+      )
+    }
+  }
+}
+
+// What's counted in the ordinary release's split can be counted straight from the table.
+pub proof fn count_in_table(
+  problem: Problem,
+  coarse: [List<Text>],
+  levels: [Size],
+  split: Split,
+  blank: Str,
+) {
+  spec fields = problem.fields
+  spec records = problem.records
+
+  require coarse.size == records.size, records.size <= Size.max_items()
+  require every at, source in records {
+    is_coarsened(source, coarse[at], fields, levels)
+      and problem.is_outlier(source, levels)
+        == (group_size(coarse[at], coarse, fields) < problem.min_group_size)
+  }
+
+  require split.released
+    == coarse.filter(each => group_size(each, coarse, fields) >= problem.min_group_size)
+  require split.withheld == positions(Size(coarse.size))
+    .filter(at => is_too_rare(at, coarse, fields, problem.min_group_size))
+
+  claim split.withheld.size + split.released.count(row => is_all_blank(row, fields, blank))
+      == problem.blank_group_size(levels, blank) by {
+    prove every at, source in records {
+      problem.is_shown_as_blank(source, levels, blank) == is_all_blank(coarse[at], fields, blank)
+    }
+
+    count_in_step(
+      positions(Size(coarse.size)),
+      at => is_too_rare(at, coarse, fields, problem.min_group_size),
+      records,
+      record => problem.is_outlier(record, levels),
+    )
+    count_in_step(
+      coarse,
+      row => group_size(row, coarse, fields) >= problem.min_group_size
+        and is_all_blank(row, fields, blank),
+      records,
+      record => not problem.is_outlier(record, levels)
+        and problem.is_shown_as_blank(record, levels, blank),
+    )
+  }
+
+  claim every row: List<Text> {
+    blanked_count(row, split.withheld, records, fields, blank)
+      == problem.blanked_copies(row, levels, blank)
+  } by {
+    count_in_step(
+      positions(Size(coarse.size)),
+      at => is_too_rare(at, coarse, fields, problem.min_group_size)
+        and at < records.size
+        and is_blanked(records[at], row, fields, blank),
+      records,
+      record => problem.is_outlier(record, levels) and is_blanked(record, row, fields, blank),
+    )
+  }
+}
