@@ -16,7 +16,7 @@ import ./internal/mixed { coarsen_each, numbered }
 import ./internal/order { is_in_text_order }
 import ./internal/outcome { Problem, are_levels }
 import ./internal/proofs/blanking { accounts_for_all }
-import ./internal/proofs/lists { count_in_step }
+import ./internal/proofs/lists { count_in_step, positions }
 import ./internal/proofs/mixing
 import ./internal/proofs/numbering
 import ./internal/proofs/reordering
@@ -368,6 +368,17 @@ pub fn release_by_groups(
   }
 
   claim if fails AmbiguousLabel(error) { error.is_in(fields) }
+
+  // This lets proved.stet compare it with and without a blank.
+  claim if succeeds and ordinary_search(records, fields, rules) returns (columns, found) {
+    splitter = Splitter { records, fields, columns, min_size: rules.min_group_size }
+    grouping = from_both_starts(splitter, found.positions, rules.budget)
+    levels = numbered(grouping.levels, splitter)
+    result.levels_by_source(records.size) == levels
+      and result.withheld
+        == positions(records.size).filter(at => not mixing.is_released(at, levels))
+      and result.is_finished == (found.is_finished and grouping.is_finished)
+  }
 
   claim terminates
 

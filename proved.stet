@@ -99,3 +99,67 @@ pub proof fn both_fail_alike(
     other is AmbiguousLabel(_)
   }
 }
+
+// A blank changes neither what the ordinary release chooses and reports, nor how it fails.
+pub proof fn blank_only_adds_rows(
+  records: List<List<Text>>,
+  fields: List<Field>,
+  rules: Rules,
+  blank: Str?,
+) {
+  claim if release(records, fields, rules) returns without
+      and release(records, fields, rules, blank) returns blanked {
+    blanked.withheld == without.withheld
+      and blanked.levels == without.levels
+      and identical(blanked.loss, without.loss)
+      and blanked.tried == without.tried
+      and blanked.is_finished == without.is_finished
+  }
+
+  claim if release(records, fields, rules) fails error
+      and release(records, fields, rules, blank) fails other {
+    other == error
+  }
+
+  claim if release(records, fields, rules) fails _
+      and release(records, fields, rules, blank) returns _ {
+    false
+  }
+
+  claim if release(records, fields, rules) returns _
+      and release(records, fields, rules, blank) fails _ {
+    false
+  }
+}
+
+// The same goes for a release by groups.
+pub proof fn blank_only_adds_rows_to_groups(
+  records: List<List<Text>>,
+  fields: List<Field>,
+  rules: Rules,
+  blank: Str?,
+) {
+  claim if release_by_groups(records, fields, rules) returns without
+      and release_by_groups(records, fields, rules, blank) returns blanked {
+    blanked.withheld == without.withheld
+      and blanked.levels_by_source(records.size) == without.levels_by_source(records.size)
+      and identical(blanked.loss, without.loss)
+      and blanked.tried == without.tried
+      and blanked.is_finished == without.is_finished
+  }
+
+  claim if release_by_groups(records, fields, rules) fails error
+      and release_by_groups(records, fields, rules, blank) fails other {
+    other == error
+  }
+
+  claim if release_by_groups(records, fields, rules) fails _
+      and release_by_groups(records, fields, rules, blank) returns _ {
+    false
+  }
+
+  claim if release_by_groups(records, fields, rules) returns _
+      and release_by_groups(records, fields, rules, blank) fails _ {
+    false
+  }
+}
