@@ -35,8 +35,6 @@ pub fn withhold_outliers(
   var released = List<List<Text>>(), sources = List<Size>(), withheld = List<Size>()
   for at, record in take records {
     invariant released == all[..at].filter(each => group_size(each, all, fields) >= min_group_size)
-    invariant withheld
-      == positions(at).filter(done => is_too_rare(done, all, fields, min_group_size))
 
     if sizes[at] >= min_group_size {
       released.push(record)

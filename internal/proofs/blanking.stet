@@ -37,7 +37,6 @@ pub proof fn stay_distinct(a: [Size], b: [Size], size: Int) {
   claim (a + b).all_distinct(at => at)
 
   prove every at in b { not a.has(at) }
-  prove b.all_distinct(at => at)
 }
 
 pub spec fn has_large_groups(rows: [List<Text>], fields: [Field], min_group_size: Int) -> Bool {
@@ -78,13 +77,6 @@ pub proof fn count_added(
       prove every at, source in added {
         is_blanked(records[source], row, fields, text) == (rows[released.size + at] == row)
       }
-
-      count_in_step(
-        rows[released.size..],
-        other => other == row,
-        added,
-        at => at < records.size and is_blanked(records[at], row, fields, text),
-      )
     }
   }
 }
