@@ -1,5 +1,5 @@
 # coarsen
-An exact age and a small town can single someone out in a table with no names. This Stet package coarsens such fields along ladders that you supply, like town to county to state, until every released record shares its description with enough others (k-anonymity). It may withhold a few outliers, and it searches for the levels that lose the least detail. `release` gives each field one level for all the records, and [`release_by_groups`](#a-release-by-groups) coarsens each group only as far as it needs.
+An exact age and a small town can single someone out in a table with no names. This Stet package coarsens such fields along ladders that you supply, like town to county to state, until every released record shares its description with enough others (k-anonymity). It may withhold a few outliers, and it searches for the levels that lose the least detail. `release` gives each field one level for all the records, and [`release_by_groups`](#a-release-by-groups) coarsens each group only as far as it needs. Either can keep the withheld records as [blanked rows](#blanked-rows).
 
 Add it with `stet add DIR scope/coarsen`, where DIR is this folder, and then:
 
@@ -48,10 +48,11 @@ A rule that's out of range panics, so check a number from outside with `Positive
 ## What you get
 | In a `Release` | Meaning |
 |-|-|
-| `records` | The coarsened records, sorted by their own text. Publish only these, in this order. |
+| `records` | The coarsened records and any blanked rows, sorted by their own text. Publish only these, in this order. |
 | `sources` | Where each released record was in your table. **It must stay private.** |
-| `withheld` | Where the withheld records were in your table, in rising order. |
-| `levels` | The level chosen for each field, which applies to every record. |
+| `withheld` | Where the withheld records were in your table, in rising order, whether or not they were blanked. |
+| `blanked()` | Where the blanked records were in your table, in rising order. Empty without a blank. |
+| `levels` | The level chosen for each field, which applies to every record that isn't withheld. |
 | `loss` | The share of the listed fields' detail that was lost, from 0 to 1. |
 | `tried`, `is_finished` | The budget that was used, and whether the search finished. If it did, no levels that meet your rules lose less. If not, the release still meets your rules. |
 
@@ -124,17 +125,54 @@ On one core, a million records with five census-like fields took 5 to 9 seconds,
 
 On top of the ordinary search, a round makes a few passes over each field of each group that's still being split, and one more for each level that fails to split it. So a round costs more than a try, and many fields or tall ladders make the rounds both slower and more numerous. Each start stops as soon as nothing can be split. If the budget ends it first, finding that out costs up to one more round. The labels are checked in one pass over the ladders.
 
+## Blanked rows
+Readers who add up a column that you don't list come out short by the withheld records. Give either call a `blank`, and those records are published too, with the blank in each listed column:
+
+```stet
+import scope/coarsen { Field, Hierarchy, Rules }
+
+fn main() {
+  ages = Hierarchy.new([["31", "30s", "*"], ["52", "50s", "*"], ["97", "90s", "*"]])
+
+  release = coarsen.release(
+    [["31", "flu"], ["52", "gout"], ["31", "asthma"], ["97", "cold"]],
+    [Field { column: 0, hierarchy: ages }],
+    Rules { min_group_size: 2, max_withheld: 2, budget: 1000 },
+    blank: "-",
+  )
+
+  for record in release.records { Console.print(record.join(", ")) }
+  Console.print("withheld {release.withheld}, blanked {release.blanked()}")
+}
+```
+```text
+-, cold
+-, gout
+31, asthma
+31, flu
+withheld [1, 3], blanked [1, 3]
+```
+
+The blank may be any text, even the empty one, and isn't checked against your ladders. **Choose one that no reader will take for a real value,** such as "-" or "withheld", and not "0" or a label from a ladder.
+
+A blanked row is sorted with the others and has its place in `sources`. By groups, its `levels` is an empty list. It still counts as withheld: it uses up the allowance, and loses all of every listed field. So a blank changes no level, group, loss, try or error, or `is_finished`.
+
+**If too few are withheld to form a group, none is blanked.** A lone blanked row would give its diagnosis to anyone who knows who the outlier is. So if fewer than `min_group_size` rows would show the blank in every listed column, you get the release as it is without a blank, and totals are short by fewer than `min_group_size` records. You can tell, since `blanked()` is empty and `withheld` isn't. Don't put those rows back by hand.
+
+A blank costs one more pass over the released records, and more rows to sort. Each call of `blanked()` may go through `sources`, so call it outside a loop.
+
 ## What it doesn't hide
 - Columns that you don't list are released as they are, so remove names and ids first.
 - `sources` gives your table's order back, and that order can give away what was coarsened. So never publish it, or the records in that order. A column that follows that order, such as a row number, gives it away too.
 - If everyone in a group has the same diagnosis, the group gives it away.
+- The blanked rows are a group like any other. A reader who knows that someone is an outlier knows that they're among those rows.
 - Groups count records, so one person's several records can fill a group.
 - In a release by groups, a reader may narrow a coarse value down from the other rows. In the example above, they can work out that nobody who's shown by county lives in Bend. The groups are still as large as you asked.
 
 ## What's proved
 Whenever `release` returns:
-- Every released combination of the listed fields occurs at least `min_group_size` times among the released records.
-- Each released record is a coarsening of the one that its source names: each listed value is on the original's ladder, at the reported level, and the other columns are unchanged.
+- Every published combination of the listed fields occurs at least `min_group_size` times in `records`, even a blanked row's.
+- Each record that's released and not blanked is a coarsening of the one that its source names: each listed value is on the original's ladder, at the reported level, and the other columns are unchanged.
 - The records are sorted as described above, and `sources` rises among identical ones.
 - Each record is either released once or listed as withheld, and is withheld only if its group at those levels is too small.
 - No more than `max_withheld` records are withheld.
@@ -144,15 +182,15 @@ Whenever `release` returns:
 - `tried` is within the budget, and the search is reported as unfinished only when `tried` has reached it.
 - So the budget limits the work. In all, the search divides its groups by a column at most once for each field, plus three times for each try after the first.
 
-Two releases of the same rows in different orders, with the same fields and rules, have the same `records` in the same order if both searches finished, or if they chose the same levels. That they choose the same levels when the budget runs out is only tested.
+Two releases of the same rows in different orders, with the same fields, rules and blank, have the same `records` in the same order if both searches finished, or if they chose the same levels. That they choose the same levels when the budget runs out is only tested.
 
 Whenever `release` fails, the error is true:
 - After `:too_many_outliers`, no levels meet your rules, and its count is the smallest allowance that would do.
 - After any other error, the column that it names really is listed twice, or the record that it names really lacks that column or a ladder for its value there.
 
 Whenever `release_by_groups` returns, even if the budget ran out:
-- Every released combination of the listed fields occurs at least `min_group_size` times among the released records.
-- Each listed value is on its original's ladder, at the level that's reported for that record, and the other columns are unchanged.
+- Every published combination of the listed fields occurs at least `min_group_size` times in `records`, even a blanked row's.
+- Outside blanked rows, each listed value is on its original's ladder, at the level that's reported for that record, and the other columns are unchanged.
 - The records are sorted as described above, and `sources` rises among identical ones.
 - Each record is either released once or listed as withheld, and no more than `max_withheld` are withheld.
 - `loss` is what the reported levels lose.
@@ -160,6 +198,11 @@ Whenever `release_by_groups` returns, even if the budget ran out:
 - No field's ladders have a label with two meanings.
 
 It fails whenever `release` does, with the same error. Its only other error is `AmbiguousLabel`, and then a label really stands at both of the levels that it names, and the ladder that it names has it at only one.
+
+With either call:
+- A withheld record is published only as a blanked row, once, and is then listed by `blanked()`. That row has the blank in each listed column, its other columns are unchanged, and by groups it has no levels.
+- Without a blank, nothing is blanked. With one, every withheld record is, unless fewer than `min_group_size` rows would show the blank in every listed column, and then none is.
+- A blank doesn't change what's withheld, any other record's levels, `loss`, `tried`, `is_finished` or any error.
 
 A hierarchy holds just the ladders that you gave it. They're equally long, and once two meet they stay together. `Hierarchy.new` fails only for a fault that's really in the ladder that it names.
 
@@ -172,8 +215,8 @@ It's also proved that neither call loops forever. None of these proofs rests on 
 
 **Only tested:**
 - That valid input doesn't panic, and for `release`, that a larger budget never loses more and that one try for each combination always finishes. These are compared with a model that tries every combination, on over a thousand small tables at every budget. It also checks the finished search on 24 tables of up to 199 records and 8 fields.
-- That reordering the table doesn't change the levels that an unfinished search chooses, the number of tries or whether it finishes. That's tried on over a thousand tables at every budget.
-- That a release by groups splits as described above, picks between its starts as described, keeps to its rounds and is finished just when it should be. And that reordering the table doesn't change the records that it publishes, or their order. These are compared with a model on over a thousand tables, at every budget and in three orders (tests/group_model.tests).
+- That reordering the table doesn't change the levels that an unfinished search chooses, the number of tries or whether it finishes. That's tried on over a thousand tables at every budget, with and without a blank.
+- That a release by groups splits as described above, picks between its starts as described, keeps to its rounds and is finished just when it should be. And that reordering the table doesn't change the records that it publishes, or their order. These are compared with a model on over a thousand tables, at every budget, in three orders, and with and without a blank (tests/group_model.tests).
 - That the search rules out most combinations without trying them, on a million records (test/large.stet). Nothing proves how long a try or a round takes, or how close an unfinished search gets to the least loss.
 - The limit on memory, and that the work outside the budget keeps pace with the input (tests/cost.tests).
 - The wording of the errors.

@@ -18,7 +18,7 @@ stet new user tool empty
 cd user
 stet add "$package" scope/coarsen
 
-for example in 1 2; do
+for example in 1 2 3; do
   block stet $example > src/main.stet
   stet run src/main.stet > ../printed
   block text $example | diff - ../printed
