@@ -170,56 +170,53 @@ A blank costs one more pass over the released records, and more rows to sort. Ea
 - In a release by groups, a reader may narrow a coarse value down from the other rows. In the example above, they can work out that nobody who's shown by county lives in Bend. The groups are still as large as you asked.
 
 ## What's proved
-Whenever `release` returns:
-- Every published combination of the listed fields occurs at least `min_group_size` times in `records`, even a blanked row's.
-- Each record that's released and not blanked is a coarsening of the one that its source names: each listed value is on the original's ladder, at the reported level, and the other columns are unchanged.
-- The records are sorted as described above, and `sources` rises among identical ones.
-- Each record is either released once or listed as withheld, and is withheld only if its group at those levels is too small.
-- No more than `max_withheld` records are withheld.
-- `loss` is what the reported levels lose, by the measure above.
-- If the search finished, no levels that meet your rules lose less, and ties go as described above.
-- Even if it didn't, none of the levels that it tried meets your rules and loses less.
-- `tried` is within the budget, and the search is reported as unfinished only when `tried` has reached it.
-- So the budget limits the work. In all, the search divides its groups by a column at most once for each field, plus three times for each try after the first.
-
-Two releases of the same rows in different orders, with the same fields, rules and blank, have the same `records` in the same order if both searches finished, or if they chose the same levels. That they choose the same levels when the budget runs out is only tested.
-
-Whenever `release` fails, the error is true:
-- After `:too_many_outliers`, no levels meet your rules, and its count is the smallest allowance that would do.
-- After any other error, the column that it names really is listed twice, or the record that it names really lacks that column or a ladder for its value there.
-
-Whenever `release_by_groups` returns, even if the budget ran out:
-- Every published combination of the listed fields occurs at least `min_group_size` times in `records`, even a blanked row's.
-- Outside blanked rows, each listed value is on its original's ladder, at the level that's reported for that record, and the other columns are unchanged.
-- The records are sorted as described above, and `sources` rises among identical ones.
+**Whenever either call returns,** even if the budget ran out:
+- Every combination of the listed fields in `records` occurs there at least `min_group_size` times, even a blanked row's.
+- Each row comes from the record that its source names, with the unlisted columns unchanged. Unless the row is blanked, each listed value is on the original's ladder, at the reported level.
+- The rows are sorted as described above, and `sources` rises among identical ones.
 - Each record is either released once or listed as withheld, and no more than `max_withheld` are withheld.
-- `loss` is what the reported levels lose.
-- It loses no more than `release` does with the same table, fields and rules, and withholds only records that `release` withholds too. It reports the same tries, and is finished only if `release` is.
-- No field's ladders have a label with two meanings.
+- `loss` is what the reported levels and the withheld records lose, by the measure above.
+- `tried` is within the budget.
 
-It fails whenever `release` does, with the same error. Its only other error is `AmbiguousLabel`, and then a label really stands at both of the levels that it names, and the ladder that it names has it at only one.
-
-With either call:
-- A withheld record is published only as a blanked row, once, and is then listed by `blanked()`. That row has the blank in each listed column, its other columns are unchanged, and by groups it has no levels.
-- Without a blank, nothing is blanked. With one, every withheld record is, unless fewer than `min_group_size` rows would show the blank in every listed column, and then none is.
+**For blanks, with either call:**
+- A withheld record is published only as a blanked row, once, and is then listed by `blanked()`. That row has the blank in each listed column, and by groups it has no levels.
+- Without a blank, nothing is blanked. With one, every withheld record is, unless fewer than `min_group_size` rows would show the blank in every listed column. Then none is.
 - A blank doesn't change what's withheld, any other record's levels, `loss`, `tried`, `is_finished` or any error.
 
-A hierarchy holds just the ladders that you gave it. They're equally long, and once two meet they stay together. `Hierarchy.new` fails only for a fault that's really in the ladder that it names.
+**For `release` alone:**
+- A record is withheld exactly when its group at the chosen levels is too small.
+- If the search finished, no choice of one level for each field meets your rules and loses less, and ties go as described above. Each choice is taken to withhold just the groups that are too small.
+- If it didn't finish, it used the whole budget, and no choice that it tried meets your rules and loses less.
+- The search divides its groups by a column at most once for each field, plus three times for each try after the first.
+- Reordering your rows doesn't change `records` or their order, as long as both searches finish or choose the same levels.
+
+**For `release_by_groups`,** compared with `release` on the same table, fields and rules:
+- It loses no more, and withholds only records that `release` withholds too.
+- It reports the same tries, and is finished only if `release` is.
+- It fails whenever `release` does, with the same error. Otherwise it fails exactly when a label has two meanings.
+
+**Every error is true:**
+- After `:too_many_outliers`, no levels meet your rules, and its count is the smallest allowance that would do.
+- After `:repeated_column`, `:missing_column` or `:unknown_value`, that fault really is at the place that the error names.
+- After `AmbiguousLabel`, a label really stands at both of the levels that it names, and the ladder that it names has it at only one.
+- `Hierarchy.new` fails only for a fault that's really in the ladder that it names.
+
+A hierarchy holds just the ladders that you gave it. They're equally long, and once two meet they stay together.
 
 It's also proved that neither call loops forever. None of these proofs rests on checking the answer at run time.
 
 **Where the proofs stop:**
 - They say nothing about a call that panics or runs out of memory. Indexes and sums are checked as it runs, so a fault in one would panic and release nothing.
-- "Lose less" compares choices of one level for each field, each of which withholds just its outliers. The measure is written out in internal/outcome.stet, apart from the code that works it out.
+- The group size holds within one release. A reader who compares two different releases of a table, such as one from each call, may be able to single someone out.
 - Whether your ladders are true is up to you.
 
 **Only tested:**
-- That valid input doesn't panic, and for `release`, that a larger budget never loses more and that one try for each combination always finishes. These are compared with a model that tries every combination, on over a thousand small tables at every budget. It also checks the finished search on 24 tables of up to 199 records and 8 fields.
-- That reordering the table doesn't change the levels that an unfinished search chooses, the number of tries or whether it finishes. That's tried on over a thousand tables at every budget, with and without a blank.
-- That a release by groups splits as described above, picks between its starts as described, keeps to its rounds and is finished just when it should be. And that reordering the table doesn't change the records that it publishes, or their order. These are compared with a model on over a thousand tables, at every budget, in three orders, and with and without a blank (tests/group_model.tests).
+- That valid input doesn't panic, and for `release`, that a larger budget never loses more and that one try for each combination always finishes. These are compared with a model that tries every combination, on over a thousand small tables at every budget. It also checks the finished search on 24 tables of up to 199 records and 8 fields. By groups, a larger budget or allowance can lose more.
+- That reordering your rows doesn't change the number of tries, whether the search finishes, or what `release` publishes when the budget runs out. That's tried on over a thousand tables at every budget, with and without a blank.
+- That a release by groups splits and picks between its starts as described above, keeps to its rounds and is finished just when it should be. And that reordering your rows doesn't change its `records` or their order, whether or not it finishes. These are compared with a model on over a thousand tables, at every budget, in three orders, and with and without a blank (tests/group_model.tests).
 - That the search rules out most combinations without trying them, on a million records (test/large.stet). Nothing proves how long a try or a round takes, or how close an unfinished search gets to the least loss.
 - The limit on memory, and that the work outside the budget keeps pace with the input (tests/cost.tests).
 - The wording of the errors.
 - That the examples above run, and pass `stet prove`, in a project that adds the package (test/importer.sh).
 
-The claims are on the two calls in coarsen.stet, in proved.stet and in internal/hierarchy.stet. Most of their lemmas are in internal/proofs/.
+The claims are on the two calls in coarsen.stet, in proved.stet and in internal/hierarchy.stet. Their measure of loss is in internal/outcome.stet, separate from the code that works it out. Most of their lemmas are in internal/proofs/.
