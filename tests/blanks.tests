@@ -120,3 +120,9 @@ test "by groups too, a lone outlier isn't blanked" {
   expect release.records == rows("31 31 34 34")
   expect release.withheld == [4] and release.blanked().is_empty()
 }
+
+test "a blank that's a real age is refused, since nobody aged 31 has gout" {
+  records = rows("31,flu 31,asthma 97,gout")
+  expect coarsen.release(records, [age()], allowing(1), blank: "31") fails _
+  expect coarsen.release_by_groups(records, [age()], allowing(1), blank: "31") fails _
+}
