@@ -8,7 +8,7 @@ import ./internal/candidate { no_try_lost_less }
 import ./internal/column { Column, whole_loss }
 import ./internal/field {
   coarsened, find_repeated_column, has_distinct_columns, has_ladders, is_all_blank, is_blanked,
-  is_coarsened, ladders_meet,
+  is_coarsened, is_true_of, ladders_meet,
 }
 import ./internal/groups { Groups }
 import ./internal/hierarchy { Ambiguity, find_ambiguity, has_clear_labels }
@@ -144,6 +144,11 @@ pub fn release(records: [List<Text>], fields: [Field], rules: Rules, blank: Str?
             is_coarsened(records[source], result.records[at], fields, result.levels)
           }
       }
+  }
+
+  // No row says anything false of its source, even if it's blanked.
+  claim if succeeds {
+    every at, source in result.sources { is_true_of(records[source], result.records[at], fields) }
   }
 
   // A record's place comes from its released text alone.
@@ -333,6 +338,11 @@ pub fn release_by_groups(
     } else {
       result.blanked().is_empty()
     }
+  }
+
+  // No row says anything false of its source, even if it's blanked.
+  claim if succeeds {
+    every at, source in result.sources { is_true_of(records[source], result.records[at], fields) }
   }
 
   // A record's place comes from its released text alone.

@@ -86,6 +86,16 @@ pub spec fn is_all_blank(row: [Text], fields: [Field], blank: Str) -> Bool {
   every field in fields { field.column < row.size and row[field.column] == blank }
 }
 
+// A listed value that's on any of its field's ladders is on the original's own.
+pub spec fn is_true_of(original: [Text], row: [Text], fields: [Field]) -> Bool {
+  every field in fields {
+    original.get(field.column) is some(value)
+      and row.get(field.column) is some(shown)
+      and field.hierarchy.ladder(value) is some(own)
+      and (own.has(shown) or not any ladder in field.hierarchy.given { ladder.has(shown) })
+  }
+}
+
 // Two original records have the same value in every field at that field's level.
 pub spec fn ladders_meet(a: [Text], b: [Text], fields: [Field], levels: [Size]) -> Bool {
   every at, field in fields {
