@@ -1,8 +1,5 @@
 # Notes
 
-## Open questions about the spec
-- **Should a blanked row be published even in a group that's too small?** The ticket for blanks has every withheld record appear, but rule 1 and SPEC.md have every published combination occur the minimum number of times. They clash when too few rows would show the blank: a lone blanked row gives its other columns to anyone who knows who the outlier is. The ticket doesn't name rule 1, so it's kept. On just those inputs nothing is blanked, the release is as it would be without a blank, and readers' totals are short by fewer records than the minimum group size.
-
 ## Rules that must always hold
 They're about both calls: the ordinary release, and the release by groups.
 
@@ -20,14 +17,17 @@ They're about both calls: the ordinary release, and the release by groups.
 12. A release by groups never loses more than the ordinary release with the same table, fields and rules, and withholds only records that the ordinary release withholds too.
 13. A release by groups fails whenever the ordinary release does, with the same error. Otherwise it fails just when one label stands at two levels of a field's ladders, and some ladder has it at only one of the two.
 14. Without a blank, nothing is blanked. With one, every withheld record is blanked, unless that would break rule 1, and then none is.
-15. A blank doesn't change the other rows, what's withheld, the levels or groups, the loss, the tries, whether the result is finished, or any error.
+15. A blank that's accepted doesn't change the other rows, what's withheld, the levels or groups, the loss, the tries, whether the result is finished, or any error.
+16. If a published value in a listed column is on any of that field's ladders, it's on the ladder of the row's own source, even in a blanked row.
+17. A blank is refused just when some but not all of a listed field's ladders have it. That error comes before every other, and its positions are true.
 
 ## Other rules that a user would notice
 - Loss counts only the values that are in the table, so a coarser value that covers no other of them is free.
 - Each start of a release by groups gets as many rounds as the whole budget, however many tries the search used. Seeing whether a group could still be split after the last round is free.
 - When large parts tie for the smallest, their values are compared at the level that's being divided by, even if that level merges nothing or the parts would show a finer one.
 - Two groups may show the same values. They're still split separately.
-- If several labels have two meanings, the error is about the first such field as listed, then the lowest coarser level, then the first ladder. Ladders that were given twice count twice toward a position.
+- If several labels have two meanings, the error is about the first such field as listed, then the lowest coarser level, then the first ladder.
+- Ladders that were given twice count twice toward the position in an error.
 - A row that's coarsened to the blank's own text in every listed column counts toward the blanked rows' group, since a reader can't tell them apart. It isn't listed as blanked.
 - The budget counts tries, however much each one costs.
 - The search works down from the coarsest levels, and a small budget may end far from the best, which the result admits by `is_finished`.

@@ -60,7 +60,7 @@ The records are always sorted, after they're coarsened. They're compared column 
 
 A coarsened value loses the share of its column's other distinct values that it can no longer be told from, rounded up to a millionth. Above, "30s" covers one of the two other ages, so it loses half. A withheld record loses all of every listed field. `loss` is the mean over all records and listed fields. Ties go to fewer withheld records, and then to finer levels in the fields listed first.
 
-`release` fails with `:repeated_column`, `:missing_column` or `:unknown_value` if the table doesn't fit the fields. It fails with `:too_many_outliers` if no levels can meet the rules, and gives the allowance that would do. Errors hold positions and counts, and never your values.
+`release` fails with `:repeated_column`, `:missing_column` or `:unknown_value` if the table doesn't fit the fields. It fails with `:too_many_outliers` if no levels can meet the rules, and gives the allowance that would do. Before any of those, it fails with `:misleading_blank` if the [blank](#blanked-rows) could make a row false. Errors hold positions and counts, and never your values.
 
 ## What it costs
 On one core, a million records with eight fields took about 9 seconds and 440 tries, of 6,912 combinations. Sorting was about 3 of those seconds. That program's memory peaked at 0.9 GB, including its table.
@@ -153,13 +153,15 @@ fn main() {
 withheld [1, 3], blanked [1, 3]
 ```
 
-The blank may be any text, even the empty one, and isn't checked against your ladders. **Choose one that no reader will take for a real value,** such as "-" or "withheld", and not "0" or a label from a ladder.
+**A blank that's on some of a listed field's ladders, but not on all, is refused.** Above, the blank "31" would say that a 31-year-old has gout. Both calls fail with `:misleading_blank(column, ladder)`, before any other error. It gives the column of the first such field as listed and the position of its first ladder that has the blank, and never the blank's text. Every level of every ladder counts, whether or not your table uses it, and even if nothing would be withheld. So the empty blank is refused where only some ladders have an empty value.
 
-A blanked row is sorted with the others and has its place in `sources`. By groups, its `levels` is an empty list. It still counts as withheld: it uses up the allowance, and loses all of every listed field. So a blank changes no level, group, loss, try or error, or `is_finished`.
+A field accepts a blank that's on none of its ladders, such as "-", or on all of them, such as "\*", which is true of everyone. Text is compared byte for byte, so it's still up to you to choose one that doesn't look like a real value.
+
+A blanked row is sorted with the others and has its place in `sources`. By groups, its `levels` is an empty list. It still counts as withheld: it uses up the allowance, and loses all of every listed field. So a blank that's accepted changes no level, group, loss, try or error, or `is_finished`.
 
 **If too few are withheld to form a group, none is blanked.** A lone blanked row would give its diagnosis to anyone who knows who the outlier is. So if fewer than `min_group_size` rows would show the blank in every listed column, you get the release as it is without a blank, and totals are short by fewer than `min_group_size` records. You can tell, since `blanked()` is empty and `withheld` isn't. Don't put those rows back by hand.
 
-A blank costs one more pass over the released records, and more rows to sort. Each call of `blanked()` may go through `sources`, so call it outside a loop.
+A blank costs one more pass over the ladders and the released records, and more rows to sort. Each call of `blanked()` may go through `sources`, so call it outside a loop.
 
 ## What it doesn't hide
 - Columns that you don't list are released as they are, so remove names and ids first.
@@ -173,6 +175,7 @@ A blank costs one more pass over the released records, and more rows to sort. Ea
 **Whenever either call returns,** even if the budget ran out:
 - Every combination of the listed fields in `records` occurs there at least `min_group_size` times, even a blanked row's.
 - Each row comes from the record that its source names, with the unlisted columns unchanged. Unless the row is blanked, each listed value is on the original's ladder, at the reported level.
+- If a value in a listed column is on any of that field's ladders, it's on the ladder of the row's own source, even in a blanked row.
 - The rows are sorted as described above, and `sources` rises among identical ones.
 - Each record is either released once or listed as withheld, and no more than `max_withheld` are withheld.
 - `loss` is what the reported levels and the withheld records lose, by the measure above.
@@ -181,7 +184,8 @@ A blank costs one more pass over the released records, and more rows to sort. Ea
 **For blanks, with either call:**
 - A withheld record is published only as a blanked row, once, and is then listed by `blanked()`. That row has the blank in each listed column, and by groups it has no levels.
 - Without a blank, nothing is blanked. With one, every withheld record is, unless fewer than `min_group_size` rows would show the blank in every listed column. Then none is.
-- A blank doesn't change what's withheld, any other record's levels, `loss`, `tried`, `is_finished` or any error.
+- A blank is refused exactly when some but not all of a listed field's ladders have it, whatever else is wrong.
+- A blank that's accepted doesn't change what's withheld, any other record's levels, `loss`, `tried`, `is_finished` or any error.
 
 **For `release` alone:**
 - A record is withheld exactly when its group at the chosen levels is too small.
@@ -198,6 +202,7 @@ A blank costs one more pass over the released records, and more rows to sort. Ea
 **Every error is true:**
 - After `:too_many_outliers`, no levels meet your rules, and its count is the smallest allowance that would do.
 - After `:repeated_column`, `:missing_column` or `:unknown_value`, that fault really is at the place that the error names.
+- After `:misleading_blank`, the column is that of the first field that refuses the blank, and the ladder is its first that has it.
 - After `AmbiguousLabel`, a label really stands at both of the levels that it names, and the ladder that it names has it at only one.
 - `Hierarchy.new` fails only for a fault that's really in the ladder that it names.
 

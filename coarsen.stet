@@ -7,11 +7,11 @@ import ./internal/blank { blanked_among, rows_to_publish }
 import ./internal/candidate { no_try_lost_less }
 import ./internal/column { Column, whole_loss }
 import ./internal/field {
-  coarsened, find_repeated_column, has_distinct_columns, has_ladders, is_all_blank, is_blanked,
-  is_coarsened, is_true_of, ladders_meet,
+  accepts_blank, coarsened, find_repeated_column, first_misleads_at, has_distinct_columns,
+  has_ladders, is_all_blank, is_blanked, is_coarsened, is_true_of, ladders_meet,
 }
 import ./internal/groups { Groups }
-import ./internal/hierarchy { Ambiguity, find_ambiguity, has_clear_labels }
+import ./internal/hierarchy { Ambiguity, find_ambiguity, find_partial_label, has_clear_labels }
 import ./internal/mixed { coarsen_each, numbered }
 import ./internal/order { is_in_text_order }
 import ./internal/outcome { Problem, are_levels }
@@ -91,6 +91,8 @@ pub type ReleaseError =
   | missing_column(record: Size, column: Size)
   | unknown_value(record: Size, column: Size)
   | too_many_outliers(outliers: Int)
+  // The blank is on this ladder of the column's field, but not on all of them.
+  | misleading_blank(column: Size, ladder: Size)
 
 ReleaseError is Shown {
   fn text(self) -> LogLine {
@@ -101,6 +103,8 @@ ReleaseError is Shown {
         "record {record} has a value in column {column} that has no ladder"
       :too_many_outliers(outliers) =>
         "even at the coarsest levels, max_withheld would have to be {outliers}"
+      :misleading_blank(column, ladder) =>
+        "the blank is on ladder {ladder} of column {column}, but not on all of its ladders"
     }
   }
 }
@@ -120,7 +124,8 @@ AmbiguousLabel is Shown {
 // found within the budget, and returns the records at those levels.
 //
 // With a blank, the withheld records appear too, with the blank in each listed column, unless fewer
-// than `min_group_size` rows would then show it in all of them.
+// than `min_group_size` rows would then show it in all of them. A blank that's on some of a field's
+// ladders, but not on all, is refused.
 pub fn release(records: [List<Text>], fields: [Field], rules: Rules, blank: Str? = none) -> Release
     fails ReleaseError {
   spec problem = Problem { records, fields, min_group_size: rules.min_group_size }
@@ -232,12 +237,15 @@ pub fn release(records: [List<Text>], fields: [Field], rules: Rules, blank: Str?
   claim if succeeds { Groups.preview.calls.size <= 2 * (result.tried - 1) }
   claim if succeeds { Groups.split.calls.size <= fields.size + result.tried - 1 }
 
+  // A blank is refused just when it could be false of a record, whatever else is wrong.
+  claim (fails :misleading_blank(_, _)) == not accepts_blank(fields, blank)
+
   // A table is refused only for the reason that the error gives.
   claim if fails error {
-    if error is :too_many_outliers(count) {
-      count > rules.max_withheld and problem.needs_allowance(count)
-    } else {
-      has_misfit(records, fields, error)
+    match error {
+      :too_many_outliers(count) => count > rules.max_withheld and problem.needs_allowance(count)
+      :misleading_blank(column, ladder) => first_misleads_at(column, ladder, fields, blank)
+      else => has_misfit(records, fields, error)
     }
   }
 
@@ -254,7 +262,9 @@ pub fn release(records: [List<Text>], fields: [Field], rules: Rules, blank: Str?
 
   claim terminates
 
+  check_blank(fields, blank)
   (columns, found) = ordinary_search(records, fields, rules)
+  proof blanking.rows_are_true(records, fields, blank)
   spec whole = Table { columns, record_count: records.size, min_size: rules.min_group_size }
   proof numbering.best_in_text_too(whole, found.positions, problem, rules)
   coarse = records.map(record => coarsened(record, fields, found.levels))
@@ -379,6 +389,9 @@ pub fn release_by_groups(
 
   claim if fails AmbiguousLabel(error) { error.is_in(fields) }
 
+  // A blank is refused just when it could be false of a record, whatever else is wrong.
+  claim (fails ReleaseError(:misleading_blank(_, _))) == not accepts_blank(fields, blank)
+
   // This lets proved.stet compare it with and without a blank.
   claim if succeeds and ordinary_search(records, fields, rules) returns (columns, found) {
     splitter = Splitter { records, fields, columns, min_size: rules.min_group_size }
@@ -392,7 +405,9 @@ pub fn release_by_groups(
 
   claim terminates
 
+  check_blank(fields, blank)
   (columns, found) = ordinary_search(records, fields, rules)
+  proof blanking.rows_are_true(records, fields, blank)
   check_labels(fields)
 
   splitter = Splitter { records, fields, columns, min_size: rules.min_group_size }
@@ -453,6 +468,20 @@ fn ordinary_search(records: [List<Text>], fields: [Field], rules: Rules) -> (Lis
   (columns, found)
 }
 
+fn check_blank(fields: [Field], blank: Str?) fails ReleaseError {
+  claim succeeds == accepts_blank(fields, blank)
+  claim if fails error {
+    error is :misleading_blank(column, ladder) and first_misleads_at(column, ladder, fields, blank)
+  }
+
+  text = blank else return
+  for each in fields {
+    if find_partial_label(each.hierarchy, text) is some(ladder) {
+      fail :misleading_blank(each.column, ladder)
+    }
+  }
+}
+
 spec fn AmbiguousLabel.is_in(self, fields: [Field]) -> Bool {
   found = Ambiguity { finer_level: @finer_level, coarser_level: @coarser_level, ladder: @ladder }
   any each in fields { each.column == @column and found.is_in(each.hierarchy.given) }
@@ -489,7 +518,7 @@ spec fn has_misfit(records: [List<Text>], fields: [Field], error: ReleaseError) 
       and any each in fields {
         each.column == column and each.hierarchy.ladder(records[at][column]) is none
       }
-    :too_many_outliers(_) => false
+    :too_many_outliers(_) | :misleading_blank(_, _) => false
   }
 }
 

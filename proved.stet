@@ -1,6 +1,7 @@
 // What's proved of two releases together.
 
 import ./coarsen { AmbiguousLabel, Field, ReleaseError, Rules, release, release_by_groups }
+import ./internal/field { accepts_blank }
 import ./internal/order
 import ./internal/outcome { Problem }
 import ./internal/proofs/reordering
@@ -100,13 +101,14 @@ pub proof fn both_fail_alike(
   }
 }
 
-// A blank changes neither what the ordinary release chooses and reports, nor how it fails.
+// An accepted blank changes nothing that the ordinary release chooses, reports or fails with.
 pub proof fn blank_only_adds_rows(
   records: List<List<Text>>,
   fields: List<Field>,
   rules: Rules,
   blank: Str?,
 ) {
+  require accepts_blank(fields, blank)
   claim if release(records, fields, rules) returns without
       and release(records, fields, rules, blank) returns blanked {
     blanked.withheld == without.withheld
@@ -139,6 +141,7 @@ pub proof fn blank_only_adds_rows_to_groups(
   rules: Rules,
   blank: Str?,
 ) {
+  require accepts_blank(fields, blank)
   claim if release_by_groups(records, fields, rules) returns without
       and release_by_groups(records, fields, rules, blank) returns blanked {
     blanked.withheld == without.withheld

@@ -75,7 +75,7 @@ fn add_blanked_rows(
 
   text = blank else return split
 
-  // The blank may also be a label on the ladders, and then released rows can be in that group too.
+  // The blank may also be a label on every ladder, and then released rows can be in that group too.
   alike = split.released.count(record => shows_only(text, record, fields))
   if split.withheld.size + alike < min_group_size { return split }
 

@@ -1,6 +1,6 @@
 // The identifying fields of a table, and what it means to coarsen one record.
 
-import ./hierarchy { Hierarchy }
+import ./hierarchy { Hierarchy, is_first_with, is_on_all_or_none }
 
 // A column that could help to single someone out. Columns count from 0.
 pub data Field { column: Size, hierarchy: Hierarchy }
@@ -88,11 +88,31 @@ pub spec fn is_all_blank(row: [Text], fields: [Field], blank: Str) -> Bool {
 
 // A listed value that's on any of its field's ladders is on the original's own.
 pub spec fn is_true_of(original: [Text], row: [Text], fields: [Field]) -> Bool {
+  opaque
+
   every field in fields {
     original.get(field.column) is some(value)
       and row.get(field.column) is some(shown)
       and field.hierarchy.ladder(value) is some(own)
       and (own.has(shown) or not any ladder in field.hierarchy.given { ladder.has(shown) })
+  }
+}
+
+// A label that's on every ladder of a field is true of everyone, and one that's on none says
+// nothing. Any other would be false of some record.
+pub spec fn accepts_blank(fields: [Field], blank: Str?) -> Bool {
+  text = blank else return true
+  every each in fields { is_on_all_or_none(text, each.hierarchy.given) }
+}
+
+// The first field that refuses the blank has this column, and this is its first ladder that has it.
+pub spec fn first_misleads_at(column: Size, ladder: Size, fields: [Field], blank: Str?) -> Bool {
+  text = blank else return false
+  any at, each in fields {
+    each.column == column
+      and accepts_blank(fields[..at], blank)
+      and not is_on_all_or_none(text, each.hierarchy.given)
+      and is_first_with(text, ladder, each.hierarchy.given)
   }
 }
 

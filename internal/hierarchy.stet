@@ -119,6 +119,42 @@ fn check_parents(ladders: [List<Text>], level: Size) fails HierarchyError {
 // Returns the ladder that starts with this value, if there is one.
 pub fn Hierarchy.ladder(self, value: Str) -> read List<Text>? { @ladders.get(value) }
 
+// Returns the position of the first ladder that has this label, unless all of them do.
+pub fn find_partial_label(hierarchy: Hierarchy, label: Str) -> Size? {
+  claim (result is none) == is_on_all_or_none(label, hierarchy.given)
+  claim if result is some(at) { is_first_with(label, at, hierarchy.given) }
+
+  spec ladders = hierarchy.ladders.values()
+  var first: Size? = none, is_on_all = true
+  for at, position in hierarchy.positions {
+    invariant is_on_all == every done in 0..at { ladders[done].has(label) }
+    invariant if first is some(found) {
+      is_first_with(label, found, hierarchy.given)
+    } else {
+      every done in 0..at { not ladders[done].has(label) }
+    }
+
+    if not hierarchy.ladders.value_at(at).has(label) {
+      is_on_all = false
+    } else if first is none {
+      first = position
+    }
+  }
+
+  if is_on_all { none } else { first }
+}
+
+pub spec fn is_on_all_or_none(label: Str, ladders: [List<Text>]) -> Bool {
+  (every ladder in ladders { ladder.has(label) })
+    or every ladder in ladders { not ladder.has(label) }
+}
+
+pub spec fn is_first_with(label: Str, at: Size, ladders: [List<Text>]) -> Bool {
+  at < ladders.size
+    and ladders[at].has(label)
+    and every earlier in 0..at { not ladders[earlier].has(label) }
+}
+
 // One label stands at both of these levels, and the ladder at this position has it at only one.
 pub data Ambiguity { finer_level: Size, coarser_level: Size, ladder: Size }
 
@@ -232,11 +268,17 @@ proof fn one_parent_is_enough(ladders: [List<Text>], level_count: Int) {
   }
 }
 
-// The ladders that are kept are just those that were given, and each was given at its position.
+// The ladders that are kept are just those that were given, in order, and each was first given at
+// its position.
 spec fn are_positions(positions: [Size], kept: [List<Text>], given: [List<Text>]) -> Bool {
   positions.size == kept.size
     and (every at, position in positions { position < given.size and given[position] == kept[at] })
-    and every ladder in given { kept.has(ladder) }
+    and (every at, position in positions {
+      every earlier in 0..at { positions[earlier] < position }
+    })
+    and every place, ladder in given {
+      any at, position in positions { position <= place and kept[at] == ladder }
+    }
 }
 
 // Each label stands at the level that's noted for it, which is at most `highest`.

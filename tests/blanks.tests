@@ -1,6 +1,6 @@
 // Examples of withheld records that are kept as blanked rows.
 
-import coarsen { Field, Hierarchy, Release, Rules }
+import coarsen { AmbiguousLabel, Field, Hierarchy, Release, ReleaseError, Rules }
 import ./by_groups { age, rows, sex }
 
 fn allowing(max_withheld: Int) -> Rules { Rules { min_group_size: 2, max_withheld, budget: 100 } }
@@ -69,8 +69,8 @@ test "a lone outlier isn't blanked, since its row would single it out" {
 test "a lone outlier is blanked if released rows show the blank in every listed column" {
   records = rows("?,?,flu 97,F,gout ?,?,cold 31,F,flu 31,F,cold")
   fields = [
-    Field { column: 0, hierarchy: Hierarchy.new([["?"], ["31"], ["97"]]) },
-    Field { column: 1, hierarchy: Hierarchy.new([["?"], ["F"]]) },
+    Field { column: 0, hierarchy: Hierarchy.new([["?", "?"], ["31", "?"], ["97", "?"]]) },
+    Field { column: 1, hierarchy: Hierarchy.new([["?", "?"], ["F", "?"]]) },
   ]
 
   release = coarsen.release(records, fields, allowing(1), blank: "?")
@@ -78,7 +78,8 @@ test "a lone outlier is blanked if released rows show the blank in every listed 
   expect release.sources == [4, 3, 2, 0, 1] and release.blanked() == [1]
 
   // Rows that show it in just one of the two are no cover.
-  expect coarsen.release(records, fields, allowing(1), blank: "31").blanked().is_empty()
+  uncovered = coarsen.release(rows("?,F 97,F ?,F 31,? 31,?"), fields, allowing(1), blank: "?")
+  expect uncovered.withheld == [1] and uncovered.blanked().is_empty()
 }
 
 test "with no listed fields, a table that's too small isn't published whole" {
@@ -121,8 +122,85 @@ test "by groups too, a lone outlier isn't blanked" {
   expect release.withheld == [4] and release.blanked().is_empty()
 }
 
-test "a blank that's a real age is refused, since nobody aged 31 has gout" {
+fn expect_refusal(
+  records: [List<Text>],
+  fields: [Field],
+  rules: Rules,
+  blank: Str,
+  column: Size,
+  ladder: Size,
+) {
+  expect coarsen.release(records, fields, rules, blank) fails :misleading_blank(column, ladder)
+  expect coarsen.release_by_groups(
+    records, fields, rules, blank,
+  ) fails ReleaseError.misleading_blank(column, ladder)
+}
+
+fn age_or(other: Str) -> Field {
+  var ladders: List<List<Text>> = List.filled_by(100, n => ["{n}", "{n / 10 * 10}s", "*"])
+  ladders.push([other, other, "*"])
+  Field { column: 0, hierarchy: Hierarchy.new(ladders) }
+}
+
+test "a blank that's a real age or decade is refused, whether or not the table uses it" {
+  records = rows(each("31,flu 31,asthma 97,gout", ""))
+  expect_refusal(records, [age()], allowing(1), "31", column: 0, ladder: 31)
+  expect_refusal(records, [age()], allowing(1), "30s", column: 0, ladder: 30)
+  expect_refusal(records, [age()], allowing(1), "50s", column: 0, ladder: 50)
+}
+
+test "a blank that's on no ladder is accepted, even if it looks like a label" {
   records = rows("31,flu 31,asthma 97,gout")
-  expect coarsen.release(records, [age()], allowing(1), blank: "31") fails _
-  expect coarsen.release_by_groups(records, [age()], allowing(1), blank: "31") fails _
+  blank = each("-", "30s ")
+  ordinary = coarsen.release(records, [age()], allowing(1), blank)
+  expect ordinary.records == rows("31,asthma 31,flu")
+  expect ordinary.withheld == [2] and ordinary.blanked().is_empty()
+
+  mixed = coarsen.release_by_groups(records, [age()], allowing(1), blank)
+  expect mixed.records == ordinary.records and mixed.withheld == [2] and mixed.blanked().is_empty()
+}
+
+test "the empty blank is refused where cells can be empty" {
+  records = rows(",flu ,asthma 97,gout")
+  expect_refusal(records, [age_or("")], allowing(1), "", column: 0, ladder: 100)
+}
+
+test "a blank that's on every ladder is accepted, since it's true of everyone" {
+  release = coarsen.release(patients(), [age()], allowing(2), blank: "*")
+  expect release.records == rows("*,cold *,gout 31,asthma 31,flu")
+  expect release.withheld == [1, 3] and release.blanked() == [1, 3]
+}
+
+test "a blank is refused for the first such field as listed, before any other error" {
+  ages = age_or("unknown")
+  sexes = Field { column: 1, hierarchy: Hierarchy.new([["F", "*"], ["M", "*"], ["unknown", "*"]]) }
+  records = rows(each("31,F 31,F", "31,F", "200,F 31,F", "31"))
+  expect_refusal(records, [ages, sexes], allowing(0), "unknown", column: 0, ladder: 100)
+  expect_refusal(records, [sexes, ages], allowing(0), "unknown", column: 1, ladder: 2)
+  expect_refusal(records, [age(), age(), sexes], allowing(0), "unknown", column: 1, ladder: 2)
+}
+
+test "a blank is on every ladder even if they have it at different levels" {
+  hierarchy = Hierarchy.new([["Bronx", "New York"], ["New York", "New York"]])
+  fields = [Field { column: 0, hierarchy }]
+  records = rows("Bronx Bronx")
+  rules = allowing(0)
+  expect_refusal(records, fields, rules, "Bronx", column: 0, ladder: 0)
+  expect coarsen.release(records, fields, rules, "New York").records == records
+  expect coarsen.release_by_groups(records, fields, rules, "New York") fails AmbiguousLabel {
+    column: 0,
+    finer_level: 0,
+    coarser_level: 1,
+    ladder: 0,
+  }
+}
+
+test "repeated ladders count toward the position of the one that has the blank" {
+  hierarchy = Hierarchy.new(rows("F,* F,* M,* F,* M,*"))
+  expect_refusal([], [Field { column: 3, hierarchy }], allowing(0), "M", column: 3, ladder: 2)
+}
+
+test "a field with no ladders accepts any blank" {
+  fields = [Field { column: 0, hierarchy: Hierarchy.new([]) }]
+  expect coarsen.release([], fields, allowing(0), blank: "") succeeds
 }

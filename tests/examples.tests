@@ -109,4 +109,6 @@ test "an error says where the trouble is" {
     == "record 5 has a value in column 1 that has no ladder"
   expect "{ReleaseError.too_many_outliers(3)}"
     == "even at the coarsest levels, max_withheld would have to be 3"
+  expect "{ReleaseError.misleading_blank(1, 5)}"
+    == "the blank is on ladder 5 of column 1, but not on all of its ladders"
 }

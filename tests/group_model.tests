@@ -5,7 +5,7 @@ import coarsen { GroupRelease }
 import random
 import ./model {
   Problem, Row, larger_problem, larger_shapes, random_problem, row_is_before, value_is_before,
-  with_blank,
+  with_blank, with_blank_on_top,
 }
 
 type Group = List<Size>
@@ -198,7 +198,15 @@ test "a release by groups agrees with the model on larger tables" {
 }
 
 fn check_with_blank(seed: Int) {
-  check_every_budget(with_blank(relabeled(random_problem(seed), seed), seed), seed)
+  var problem = with_blank(relabeled(random_problem(seed), seed), seed)
+  if problem.blank_refusal() is some((column, ladder)) {
+    expect by_groups(problem, 1) fails :misleading_blank(column, ladder)
+
+    // On top of the ladders, the refused label would have two meanings.
+    problem = with_blank_on_top(Problem { ..problem, blank: "*" })
+  }
+
+  check_every_budget(problem, seed)
 }
 
 test "with a blank, a release by groups agrees with the model on any table" (seed: Int) {

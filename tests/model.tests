@@ -91,6 +91,18 @@ pub fn Problem.release(self, budget: Int) -> Release {
   coarsen.release(@records, @fields(), @rules(budget), @blank)
 }
 
+// The column and the ladder for which the blank is refused, if it is.
+pub fn Problem.blank_refusal(self) -> (Size, Size)? {
+  blank = try @blank
+  for field, ladders in @ladders {
+    if 0 < ladders.count(ladder => ladder.has(blank)) < ladders.size {
+      return (@columns[field], try ladders.find_where(ladder => ladder.has(blank)))
+    }
+  }
+
+  none
+}
+
 // A row for each withheld record, or none if publishing them would leave any group too small.
 pub fn Problem.blanked_rows(self, released: [Row], withheld: [Size]) -> List<Row> {
   blank = @blank else return []
@@ -176,12 +188,22 @@ pub fn random_problem(seed: Int) -> Problem {
   Problem { records, columns, ladders, min_group_size: 1 + rng.below(4), max_withheld }
 }
 
-// Half of the blanks are labels from the ladders, which released rows may show too.
+// Half of the blanks are labels from the ladders, and most of those are refused.
 pub fn with_blank(take problem: Problem, seed: Int) -> Problem {
   var rng = random.new(seed)
   labels = problem.ladders.flat_map(ladders => ladders.flat_map(ladder => ladder))
   blanks: List<Text> = if labels.is_empty() or rng.below(2) == 0 { ["", "-", "z"] } else { labels }
   Problem { ..problem, blank: blanks[rng.below(blanks.size)] }
+}
+
+// Ends every ladder with the blank, so that it's accepted, and released rows may show it too.
+pub fn with_blank_on_top(take problem: Problem) -> Problem {
+  blank = problem.blank else panic("there's a blank")
+  for edit ladders in problem.ladders {
+    for edit ladder in ladders { ladder.push(blank) }
+  }
+
+  problem
 }
 
 // Each level merges the values below it in pairs.
@@ -321,7 +343,12 @@ test "reordering changes only the positions on a fixed run of tables, small and 
 }
 
 fn check_with_blank(seed: Int) {
-  problem = with_blank(random_problem(seed), seed)
+  var problem = with_blank(random_problem(seed), seed)
+  if problem.blank_refusal() is some((column, ladder)) {
+    expect problem.release(1) fails :misleading_blank(column, ladder)
+    problem = with_blank_on_top(problem)
+  }
+
   check_against_model(problem)
   check_reorderings(problem, seed)
 }

@@ -1,6 +1,8 @@
-// Which records are blanked, and why their rows come out the same in any order.
+// Which records are blanked, and why their rows are true and come out the same in any order.
 
-import ../field { Field, is_all_blank, is_blanked, is_coarsened }
+import ../field {
+  Field, accepts_blank, has_ladders, is_all_blank, is_blanked, is_coarsened, is_true_of,
+}
 import ../outcome { Problem }
 import ../withhold { Split, group_size, is_partition, is_rising_below, is_too_rare }
 import ./lists { count_in_step, positions }
@@ -29,6 +31,22 @@ pub spec fn accounts_for_all(
     is_partition(sources, withheld, size)
   } else {
     blanked == withheld and is_rising_below(withheld, size) and is_partition(sources, [], size)
+  }
+}
+
+// Once the blank is accepted, neither way of making a row can say anything false.
+pub proof fn rows_are_true(records: [List<Text>], fields: [Field], blank: Str?) {
+  require accepts_blank(fields, blank), every each in fields { has_ladders(records, each) }
+  claim every original: List<Text>, row: List<Text>, levels: List<Size> {
+    if is_coarsened(original, row, fields, levels) { is_true_of(original, row, fields) }
+  }
+
+  claim every original in records {
+    every row: List<Text> {
+      if blank is some(text) and is_blanked(original, row, fields, text) {
+        is_true_of(original, row, fields)
+      }
+    }
   }
 }
 
