@@ -123,3 +123,27 @@ test "the work that the budget doesn't cover keeps pace with the input, whicheve
     coarsen.release_by_groups(records, shape.fields(), rules, blank)
   }) succeeds
 }
+
+// Each answer is "yes" for one person in `rarity`.
+fn rare_answers(
+  edit rng: Rng,
+  people: Size,
+  question_count: Size,
+  rarity: Int,
+) -> List<List<Text>> {
+  List.filled_by(people, _ => {
+    List.filled_by(question_count, _ => if rng.below(rarity) == 0 { "yes" } else { "no" })
+  })
+}
+
+// The ordinary release takes about a quarter of these steps.
+fn expect_quick_by_groups(records: [List<Text>], fields: [Field], min_group_size: Int) {
+  rules = Rules { min_group_size, max_withheld: records.size / 100, budget: 1000 }
+  limits = Limits { cpu: :total(2us * (records.size * fields.size)) }
+  expect tasks.isolated(limits, () => coarsen.release_by_groups(records, fields, rules)) succeeds
+}
+
+test "by groups, 200 rare yes-or-no fields are quick" {
+  var rng = random.new(1)
+  expect_quick_by_groups(rare_answers(edit rng, 2000, 200, rarity: 100), questions(200), 5)
+}
