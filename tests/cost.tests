@@ -147,3 +147,17 @@ test "by groups, 200 rare yes-or-no fields are quick" {
   var rng = random.new(1)
   expect_quick_by_groups(rare_answers(edit rng, 2000, 200, rarity: 100), questions(200), 5)
 }
+
+test "the rounds keep pace with the table, however many and rare its yeses are" (seed: Int) {
+  set_time_limit(120s)
+  var rng = random.new(seed), fields = questions(50 + rng.below(200))
+  var records = rare_answers(edit rng, 60_000 / fields.size, fields.size, 2 + rng.below(100))
+
+  // One field, listed anywhere, has more values and levels than the others.
+  other = Shape { record_count: records.size, field_count: 1, level_count: 4, value_count: 4 }
+  for at, extra in other.records(edit rng) { records[at].extend(extra) }
+  field = Field { ..other.fields()[0], column: fields.size }
+  fields.insert(rng.below(fields.size + 1), field)
+
+  expect_quick_by_groups(records, fields, min_group_size: 1 + rng.below(6))
+}
