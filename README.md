@@ -123,7 +123,9 @@ Otherwise it fails just when `release` does, with the same error, and those erro
 ### What the groups cost
 On one core, a million records with five census-like fields took 5 to 9 seconds, where the ordinary release took 3. Memory peaked at 0.7 GB, including the table. With five fields of eight levels and groups of 2, it took 20 seconds against 10.
 
-On top of the ordinary search, a round makes a few passes over each field of each group that's still being split, and one more for each level that fails to split it. So a round costs more than a try, and many fields or tall ladders make the rounds both slower and more numerous. Each start stops as soon as nothing can be split. If the budget ends it first, finding that out costs up to one more round. The labels are checked in one pass over the ladders.
+With 100,000 records of 200 yes-or-no fields, each "yes" in a random 1% of the records, it took 11 seconds against 8, and memory peaked at 2.3 GB. That was with groups of 5, an allowance of 1,000 and a budget of 1,000 (test/rare_answers.stet).
+
+On top of the ordinary search, a round makes a few passes over each field of each group that's still being split, and one more for each level that fails to split it. So a round costs more than a try, and many fields or tall ladders make the rounds both slower and more numerous. But a field that can't split a group isn't tried on the groups that come from it, and once a field saves all of its detail, as a yes-or-no field does, those after it aren't tried on that group. Each start stops as soon as nothing can be split. If the budget ends it first, finding that out costs up to one more round. The labels are checked in one pass over the ladders.
 
 ## Blanked rows
 Readers who add up a column that you don't list come out short by the withheld records. Give either call a `blank`, and those records are published too, with the blank in each listed column:
@@ -220,7 +222,7 @@ It's also proved that neither call loops forever. None of these proofs rests on 
 - That reordering your rows doesn't change the number of tries, whether the search finishes, or what `release` publishes when the budget runs out. That's tried on over a thousand tables at every budget, with and without a blank.
 - That a release by groups splits and picks between its starts as described above, keeps to its rounds and is finished just when it should be. And that reordering your rows doesn't change its `records` or their order, whether or not it finishes. These are compared with a model on over a thousand tables, at every budget, in three orders, and with and without a blank (tests/group_model.tests).
 - That the search rules out most combinations without trying them, on a million records (test/large.stet). Nothing proves how long a try or a round takes, or how close an unfinished search gets to the least loss.
-- The limit on memory, and that the work outside the budget keeps pace with the input (tests/cost.tests).
+- The limit on memory, and that the work outside the budget keeps pace with the input, as the rounds do with many yes-or-no fields (tests/cost.tests).
 - The wording of the errors.
 - That the examples above run, and pass `stet prove`, in a project that adds the package (test/importer.sh).
 

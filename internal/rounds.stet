@@ -7,7 +7,7 @@ import ./proofs/grouping {
   mixed_field_loss, mixed_loss, mixed_value_loss, refines,
 }
 import ./proofs/lists { positions }
-import ./splitting { Splitter, shown_level }
+import ./splitting { Division, Splitter, shown_level }
 
 // For each record in the table, `levels` has a position in each column's levels, or none if the
 // record is withheld. It's finished if no group could be split further.
@@ -68,50 +68,69 @@ fn groups_at(splitter: Splitter, levels: [Size]) -> List<List<Size>> {
   lists
 }
 
+// A group that the next round will try to split. Those from one split share their open fields.
+data Pending { members: List<Size>, open_fields: Frozen<List<Size>> }
+
+spec fn members_of(groups: [Pending]) -> List<List<Size>> { groups.map(group => group.members) }
+
+fn add_pending(edit groups: List<Pending>, take division: Division) {
+  claim members_of(groups) == members_of(old groups) + old division.groups
+
+  open_fields = Frozen.of(take division.open_fields)
+  for members in take division.groups { groups.push(Pending { members, open_fields }) }
+}
+
 // Returns the groups after the last round, and whether none of them can be split.
 fn run_rounds(splitter: Splitter, start: [Size], max_rounds: Int) -> (List<List<Size>>, Bool) {
   proved require splitter.whole().has_levels(start)
   claim are_groups_from(start, result.0, splitter.whole())
 
+  var groups = List<Pending>()
+  every_field = List.filled_by(splitter.columns.size, field => Size(field))
+  add_pending(edit groups, Division {
+    groups: groups_at(splitter, start),
+    open_fields: every_field,
+  })
+
   // A group that one round can't split is set aside, since no later round could.
-  var settled = List<List<Size>>(), groups = groups_at(splitter, start)
+  var settled = List<List<Size>>()
   for _ in 0..max_rounds {
     // This is why the budget may run out after any round.
-    invariant are_groups_from(start, settled + groups, splitter.whole())
+    invariant are_groups_from(start, settled + members_of(groups), splitter.whole())
 
     if groups.is_empty() { break }
     groups = run_round(splitter, groups, edit settled, proof_only(start))
   }
 
-  is_finished = groups.all(group => splitter.best_split(group) is none)
-  settled.append(groups)
+  is_finished = groups.all(group => splitter.best_split(group.members, group.open_fields) is none)
+  for group in take groups { settled.push(group.members) }
   (settled, is_finished)
 }
 
 // Returns the new groups, and adds those that can't be split to `settled`.
 fn run_round(
   splitter: Splitter,
-  groups: [List<Size>],
+  groups: [Pending],
   edit settled: List<List<Size>>,
   start: ProofOnly<List<Size>>,
-) -> List<List<Size>> {
+) -> List<Pending> {
   spec whole = splitter.whole()
 
-  proved require are_groups_from(start, settled + groups, whole)
-  claim are_groups_from(start, settled + result, whole)
+  proved require are_groups_from(start, settled + members_of(groups), whole)
+  claim are_groups_from(start, settled + members_of(result), whole)
 
-  var next = List<List<Size>>()
+  var next = List<Pending>()
   for at, group in groups {
     invariant every record: Size {
-      memberships(record, settled) + memberships(record, next)
-        == memberships(record, old settled) + memberships(record, groups[..at])
+      memberships(record, settled) + memberships(record, members_of(next))
+        == memberships(record, old settled) + memberships(record, members_of(groups[..at]))
     }
 
-    if splitter.best_split(group) is some(split) {
-      proof grouping.split_stays_inside(start, group, split, whole)
-      next.append(split)
+    if splitter.best_split(group.members, group.open_fields) is some(division) {
+      proof grouping.split_stays_inside(start, group.members, division.groups, whole)
+      add_pending(edit next, division)
     } else {
-      settled.push(group)
+      settled.push(group.members)
     }
   }
 

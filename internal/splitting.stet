@@ -5,7 +5,7 @@
 // No choice here may depend on the order of the records or on how their values were numbered, or
 // the release would give that order away. So it decides by sizes, losses, fields and text alone.
 
-import ./column { Column }
+import ./column { Column, whole_loss }
 import ./field { Field }
 import ./proofs/grouping { agree, is_shown, memberships, share_out }
 import ./proofs/table { Table }
@@ -37,26 +37,45 @@ pub fn shown_level(members: [Size], column: Column) -> Size {
   level
 }
 
-// Splits a group by the field in which that saves the most, or returns none if no field can.
-pub fn Splitter.best_split(self, members: [Size]) -> List<List<Size>>? {
-  claim if result is some(groups) { share_out(groups, members, @min_size) }
+// The groups that a split made, and the fields that might split them further, in rising order.
+pub data Division { groups: List<List<Size>>, open_fields: List<Size> }
+
+// Splits a group by the open field in which that saves the most, or returns none if none can.
+//
+// A field can't split a group if at each level no part is large, or too few members are outside the
+// one that is. That's then true of any group inside this one, so the field doesn't stay open.
+pub fn Splitter.best_split(self, members: [Size], open_fields: [Size]) -> Division? {
+  claim if result is some(division) { share_out(division.groups, members, @min_size) }
 
   // A split leaves at least two groups that are large enough.
   if members.size / 2 < @min_size { return none }
 
-  var best: List<List<Size>>? = none, most_saved = 0
-  for field, column in @columns {
+  var best: List<List<Size>>? = none, most_saved = 0, still_open = List<Size>()
+  for at, field in open_fields {
+    // No field can save more than everything, and a tie goes to the earlier one.
+    if most_saved == members.size * whole_loss {
+      still_open.extend(open_fields[at..])
+      break
+    }
+
+    column = @columns[field]
     shown = shown_level(members, column)
     groups = @split_by(members, field, shown) else continue
-    saved = column.loss(members, shown)
-      - groups.sum(group => column.loss(group, shown_level(group, column)))
+    still_open.push(field)
+    saved = group_loss(members, column, shown)
+      - groups.sum(group => group_loss(group, column, shown_level(group, column)))
     if best is none or saved > most_saved {
       best = groups
       most_saved = saved
     }
   }
 
-  best
+  Division { groups: try best, open_fields: still_open }
+}
+
+// The members agree at the level that they show, so each loses the same.
+fn group_loss(members: [Size], column: Column, shown: Size) -> Int {
+  members.size * column.loss(members[..1], shown)
 }
 
 // Splits a group at the first level below the one it shows that leaves more than one group.

@@ -6,8 +6,8 @@ fn split_values(values: [Str], ladders: [List<Text>]) -> List<Text>? {
   fields = [Field { column: 0, hierarchy: Hierarchy.new(ladders) }]
   columns = [Column.new(records, fields[0])]
   splitter = Splitter { records, fields, columns, min_size: 2 }
-  groups = try splitter.best_split(List.filled_by(values.size, at => Size(at)))
-  groups.map(group => group.map(at => values[at]).sorted().join(" ")).sorted()
+  division = try splitter.best_split(List.filled_by(values.size, at => Size(at)), [0])
+  division.groups.map(group => group.map(at => values[at]).sorted().join(" ")).sorted()
 }
 
 fn split_ages(ages: [Str]) -> List<Text>? {
@@ -37,4 +37,22 @@ test "a group isn't split if every level leaves one group" {
 test "a tie goes by the level that's divided by, even if it merges nothing" {
   ladders: List<List<Text>> = [["a", "Z", "*"], ["b", "Y", "*"], ["c", "X", "*"]]
   expect split_values(["a", "a", "b", "b", "c"], ladders) == ["a a", "b b c"]
+}
+
+test "a field stays open unless it was tried and couldn't split the group" {
+  hierarchy = Hierarchy.new([["a", "*"], ["b", "*"], ["c", "*"]])
+  records: List<List<Text>> = [
+    ["a", "a", "a", "a", "a"],
+    ["a", "a", "a", "b", "a"],
+    ["a", "b", "a", "a", "a"],
+    ["a", "c", "b", "b", "a"],
+  ]
+
+  fields = List.filled_by(5, column => Field { column, hierarchy })
+  columns = fields.map(each => Column.new(records, each))
+  splitter = Splitter { records, fields, columns, min_size: 2 }
+
+  // Field 1 saves half, and field 3 saves everything, so field 4 isn't tried.
+  expect splitter.best_split([0, 1, 2, 3], [0, 1, 2, 3, 4])
+    == Division { groups: [[0, 2], [1, 3]], open_fields: [1, 3, 4] }
 }
