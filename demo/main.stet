@@ -15,9 +15,11 @@ fn band(age: Int, width: Int) -> Text {
   "{low} to {low + width - 1}"
 }
 
-fn main() {
+fn main() { publish(patients_csv) }
+
+fn publish(table_csv: Str) {
   // Each file's first row is its header.
-  patients = csv.rows(patients_csv, ',')
+  patients = csv.rows(table_csv, ',')
   towns = csv.rows(towns_csv, ',')
   fields = [
     Field { column: 0, hierarchy: Hierarchy.new(List.filled_by(125, age_ladder)) },

@@ -18,3 +18,22 @@ test "the demo publishes decades and counties, without the 97-year-old" {
     "50 to 59|Marion County|gout",
   ]
 }
+
+fn read_back(table_csv: Str) -> List<List<Text>> {
+  var stdout = FakeStdout.new()
+  with Console = edit stdout, Log = FakeLog.new() { publish(table_csv) }
+  csv.rows(stdout.out.utf8_lossy(), ',')
+}
+
+test "diagnoses that look like formulas are published as they are" {
+  published = read_back(
+    patients_csv
+      .replace("34,Bend,asthma", "34,Bend,-ve")
+      .replace("44,Boise,asthma", "44,Boise,-")
+      .replace("52,Salem,gout", "52,Salem,+")
+  )
+
+  expect published[1] == ["30 to 39", "Deschutes County", "-ve"]
+  expect published[5] == ["40 to 49", "Ada County", "-"]
+  expect published[8] == ["50 to 59", "Marion County", "+"]
+}
