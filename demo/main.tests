@@ -37,3 +37,13 @@ test "diagnoses that look like formulas are published as they are" {
   expect published[5] == ["40 to 49", "Ada County", "-"]
   expect published[8] == ["50 to 59", "Marion County", "+"]
 }
+
+fn quoted(cell: Str) -> Text { "\"" + cell.replace("\"", "\"\"") + "\"" }
+
+test "any text in the header or an unlisted column reads back as it was" {
+  pieces = ["", "a", "1", "=", "+", "-", "@", "'", "\"", ",", " ", "\t", "\r", "\n", "\u{feff}"]
+  text = each(pieces) + each(pieces)
+  record: List<Text> = ["34", "Bend", text]
+  rows: List<List<Text>> = [[text, "town", text], record, record, record]
+  expect read_back(rows.map(row => row.map(cell => quoted(cell)).join(",")).join("\n")) == rows
+}
