@@ -30,7 +30,7 @@ fn main() {
 withheld [1], finished: true
 ```
 
-demo/main.stet does the same with CSV files. Build it with `stet build demo/main.stet -o tmp/demo`.
+demo/main.stet does the same with CSV files. Build it with `stet build demo/main.stet -o tmp/demo`. What it prints reads back as exactly the header and the released records. So **a spreadsheet may take a cell that starts with =, +, - or @ for a formula,** and run it. Have readers import the columns as text.
 
 ## What you give it
 Records are lists of text. Columns, records, ladders and levels all count from 0.
@@ -224,6 +224,7 @@ It's also proved that neither call loops forever. None of these proofs rests on 
 - That the search rules out most combinations without trying them, on a million records (test/large.stet). Nothing proves how long a try or a round takes, or how close an unfinished search gets to the least loss.
 - The limit on memory, and that the work outside the budget keeps pace with the input, as the rounds do with many yes-or-no fields (tests/cost.tests).
 - The wording of the errors.
+- That the demo's output reads back unchanged (demo/main.tests).
 - That the examples above run, and pass `stet prove`, in a project that adds the package (test/importer.sh).
 
 The claims are on the two calls in coarsen.stet, in proved.stet and in internal/hierarchy.stet. Their measure of loss is in internal/outcome.stet, separate from the code that works it out. Most of their lemmas are in internal/proofs/.

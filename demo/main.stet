@@ -29,7 +29,8 @@ fn publish(table_csv: Str) {
   rules = Rules { min_group_size: 3, max_withheld: 1, budget: 1000 }
   release = coarsen.release(patients[1..], fields, rules)
 
-  var out = csv.Writer.for_people(',', line_ending: :lf)
+  // This writer changes no cell, so a spreadsheet may take one such as -ve for a formula.
+  var out = csv.Writer.for_programs(',', line_ending: :lf)
   out.write_row(patients[0])
   for record in release.records { out.write_row(record) }
   Console.print(out.take_text().trim_suffix("\n"))
