@@ -1,5 +1,5 @@
 # coarsen
-An exact age and a small town can single someone out in a table with no names. This Stet package coarsens such fields along ladders that you supply, like town to county to state, until every released record shares its description with enough others (k-anonymity). It may withhold a few outliers, and it searches for the levels that lose the least detail. `release` gives each field one level for all the records, and [`release_by_groups`](#a-release-by-groups) coarsens each group only as far as it needs. Either can keep the withheld records as [blanked rows](#blanked-rows).
+An exact age and a small town can single someone out in a table with no names. This Stet package coarsens such fields along ladders that you supply, like town to county to state, until every released record shares its description with enough others (k-anonymity). It may withhold a few outliers, and it searches for the levels that lose the least detail. `release` gives each field one level for all the records, and [`release_by_groups`](#a-release-by-groups) splits them into groups that each have levels of their own. Either can keep the withheld records as [blanked rows](#blanked-rows).
 
 Add it with `stet add DIR scope/coarsen`, where DIR is this folder, and then:
 
@@ -113,10 +113,15 @@ In each field, a group shows the finest level at which all its records agree.
 - **There are two starts:** the groups at the coarsest levels, and the ordinary release's groups. Each withholds the groups that are too small there. You get whichever loses less after its rounds, or the first on a tie.
 - **The budget** is spent by the ordinary search as usual, which `tried` reports. Each start then gets at most `budget` rounds.
 
-`is_finished` says that the ordinary search finished, and that no group from either start can be split. **That doesn't promise the least possible loss,** since some other grouping may lose less.
+`is_finished` says that the ordinary search finished, and that no group from either start can be split. **That doesn't promise the least possible loss,** since some other grouping may lose less:
+
+- **One rare record can erase a common value.** With groups of 2 and no allowance, 1,000 F, 1,001 M and one X give 1,001 "\*" and 1,001 M, so no row says F. All the Fs join the X, since choosing one of them could tell a reader which row is whose. The remedy is an allowance: with `max_withheld: 1`, the X is withheld, and every F and M is shown.
+- **The order of the fields can change the loss,** since ties go to the one listed first. In groups of 2, (31, F) twice, (42, F), (42, M) and (47, M) twice lose 0.167 with age first, and 0.375 with sex first.
 
 ### Labels with two meanings
 In a mixed column, a reader can't tell New York the city from New York the state. So the call fails with `AmbiguousLabel` if one label stands at two levels of a field's ladders, and some ladder has it at only one of the two. Every ladder counts, whether or not your table uses it. The error gives the `column`, the `finer_level`, the `coarser_level` and the position of such a `ladder`, and never the label. To mend it, rename one of the two, as in "New York State". A value that's repeated just to fill a level is fine.
+
+Labels are compared byte for byte, so **labels that only look alike aren't refused,** such as "New York" with and without a trailing space. A reader can't tell those apart either, so check your ladders for them.
 
 Otherwise it fails just when `release` does, with the same error, and those errors come first.
 

@@ -305,8 +305,9 @@ pub fn release(records: [List<Text>], fields: [Field], rules: Rules, blank: Str?
   }
 }
 
-// Coarsens each group only as far as it needs, so a column may mix levels. It never loses more than
-// `release` does, and it uses a blank in the same way.
+// Splits the records into groups that each have levels of their own, so a column may mix levels. It
+// never loses more than `release` does, but one rare record can still keep a large group coarse. It
+// uses a blank in the same way.
 pub fn release_by_groups(
   records: [List<Text>],
   fields: [Field],

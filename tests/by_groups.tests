@@ -88,6 +88,22 @@ test "a tie between fields goes to the one that's listed first" {
   expect sex_first.levels.all(levels => levels == [0, 2])
 }
 
+test "the order of the fields can change the loss" {
+  records = rows("31,F 31,F 42,F 42,M 47,M 47,M")
+  expect coarsen.release_by_groups(records, [age(), sex()], pairs).loss.to_fixed(3) == "0.167"
+  expect coarsen.release_by_groups(records, [sex(), age()], pairs).loss == 0.375
+}
+
+test "one rare record erases a common value, unless it may be withheld" {
+  fields = [Field { column: 0, hierarchy: Hierarchy.new(rows("F,* M,* X,*")) }]
+  records = rows("F ".repeat(1000) + "M ".repeat(1001) + "X")
+  erased = coarsen.release_by_groups(records, fields, pairs)
+  expect erased.records == rows("* ".repeat(1001) + "M ".repeat(1001))
+
+  kept = coarsen.release_by_groups(records, fields, Rules { ..pairs, max_withheld: 1 })
+  expect kept.records == records[..2001] and kept.withheld == [2001]
+}
+
 fn city(albany_is_in: Str, column: Size = 0) -> Field {
   hierarchy = Hierarchy.new([["New York", "New York", "*"], ["Albany", albany_is_in, "*"]])
   Field { column, hierarchy }
@@ -112,6 +128,10 @@ test "that error names the first such field's column, and never the label" {
   expect coarsen.release_by_groups([], fields, pairs) fails AmbiguousLabel { column: 7, .. }
   expect "{AmbiguousLabel { column: 7, finer_level: 0, coarser_level: 2, ladder: 5 }}"
     == "column 7 has one label at levels 0 and 2, but ladder 5 has it at only one of them"
+}
+
+test "labels that only look alike aren't refused" {
+  expect coarsen.release_by_groups(rows("Albany Albany"), [city("New York ")], pairs) succeeds
 }
 
 test "each of the ordinary release's errors comes before a label's" {
