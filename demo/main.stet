@@ -15,11 +15,13 @@ fn band(age: Int, width: Int) -> Text {
   "{low} to {low + width - 1}"
 }
 
-fn main() { publish(patients_csv) }
-
-fn publish(table_csv: Str) {
+fn main() {
   // Each file's first row is its header.
-  patients = csv.rows(table_csv, ',')
+  patients = csv.rows(patients_csv, ',')
+  publish(patients[0], patients[1..])
+}
+
+fn publish(header: [Text], records: [List<Text>]) {
   towns = csv.rows(towns_csv, ',')
   fields = [
     Field { column: 0, hierarchy: Hierarchy.new(List.filled_by(125, age_ladder)) },
@@ -27,11 +29,11 @@ fn publish(table_csv: Str) {
   ]
 
   rules = Rules { min_group_size: 3, max_withheld: 1, budget: 1000 }
-  release = coarsen.release(patients[1..], fields, rules)
+  release = coarsen.release(records, fields, rules)
 
   // This writer changes no cell, so a spreadsheet may take one such as -ve for a formula.
   var out = csv.Writer.for_programs(',', line_ending: :lf)
-  out.write_row(patients[0])
+  out.write_row(header)
   for record in release.records { out.write_row(record) }
   Console.print(out.take_text().trim_suffix("\n"))
 
