@@ -86,16 +86,18 @@ pub spec fn is_all_blank(row: [Text], fields: [Field], blank: Str) -> Bool {
   every field in fields { field.column < row.size and row[field.column] == blank }
 }
 
-// A listed value that's on any of its field's ladders is on the original's own.
 pub spec fn is_true_of(original: [Text], row: [Text], fields: [Field]) -> Bool {
   opaque
 
   every field in fields {
-    original.get(field.column) is some(value)
-      and row.get(field.column) is some(shown)
-      and field.hierarchy.ladder(value) is some(own)
-      and (own.has(shown) or not any ladder in field.hierarchy.given { ladder.has(shown) })
+    row.get(field.column) is some(shown) and can_show(shown, original, field)
   }
+}
+
+// If the text is on any of the field's ladders, it's on the record's own.
+pub spec fn can_show(text: Str, record: [Text], field: Field) -> Bool {
+  (every ladder in field.hierarchy.given { not ladder.has(text) })
+    or any level in 0..field.hierarchy.level_count { value_at(record, field, level) == text }
 }
 
 // A label that's on every ladder of a field is true of everyone, and one that's on none says

@@ -223,6 +223,16 @@ pub proof fn Hierarchy.stay_merged(self, a: Str, b: Str, low: Int, high: Int) {
   claim @name_at(a, high) == @name_at(b, high)
 }
 
+// A label that's on every ladder is what each value becomes at some level.
+pub proof fn Hierarchy.reaches_common_label(self, value: Str, label: Str) {
+  claim if @name_at(value, 0) is not none and (every ladder in @given { ladder.has(label) }) {
+    any level in 0..@level_count { @name_at(value, level) == label }
+  }
+
+  // The value's own ladder is one of those that were given.
+  prove if @ladders.get(value) is some(own) { @given.has(own) }
+}
+
 // Once two ladders share a value, they share every coarser one.
 pub spec fn stay_together(a: [Text], b: [Text]) -> Bool {
   every high in 0..a.size {

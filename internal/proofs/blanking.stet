@@ -1,8 +1,10 @@
 // Which records are blanked, and why their rows are true and come out the same in any order.
 
 import ../field {
-  Field, accepts_blank, has_ladders, is_all_blank, is_blanked, is_coarsened, is_true_of,
+  Field, accepts_blank, can_show, has_ladders, is_all_blank, is_blanked, is_coarsened, is_true_of,
+  value_at,
 }
+import ../hierarchy { is_on_all_or_none }
 import ../outcome { Problem }
 import ../withhold { Split, group_size, is_partition, is_rising_below, is_too_rare }
 import ./lists { count_in_step, positions }
@@ -47,7 +49,21 @@ pub proof fn rows_are_true(records: [List<Text>], fields: [Field], blank: Str?) 
         is_true_of(original, row, fields)
       }
     }
+  } by {
+    if blank is some(text) {
+      prove every each in fields { can_show(text, original, each) } by {
+        blank_is_true(text, original, each)
+      }
+    }
   }
+}
+
+proof fn blank_is_true(blank: Str, record: [Text], field: Field) {
+  require is_on_all_or_none(blank, field.hierarchy.given), value_at(record, field, 0) is not none
+  claim can_show(blank, record, field)
+
+  // A blank that's on any ladder is on all of them.
+  field.hierarchy.reaches_common_label(record[field.column], blank)
 }
 
 pub proof fn stay_distinct(a: [Size], b: [Size], size: Int) {
