@@ -48,9 +48,7 @@ pub spec fn has_distinct_columns(fields: [Field]) -> Bool {
 
 // Every record has this field, with a value that has a ladder.
 pub spec fn has_ladders(records: [List<Text>], field: Field) -> Bool {
-  every record in records {
-    field.column < record.size and field.hierarchy.ladder(record[field.column]) is not none
-  }
+  every record in records { value_at(record, field, 0) is not none }
 }
 
 // Each field of `coarse` is on the ladder of the original value, at that field's level, and every
