@@ -1,12 +1,10 @@
 import ./column { Column }
-import ./field { Field }
-import ./hierarchy { Hierarchy }
+import /tests/samples { age, age_ladders, field_of }
 
 // Makes groups of two or more, as if the ordinary release had chosen this level.
 fn group_ages(ages: [Str], ordinary: Size, max_rounds: Int) -> Grouping {
-  ladders: List<List<Text>> = List.filled_by(100, age => ["{age}", "{age / 10 * 10}s", "*"])
-  records: List<List<Text>> = ages.map(age => [age])
-  fields = [Field { column: 0, hierarchy: Hierarchy.new(ladders) }]
+  records: List<List<Text>> = ages.map(years => [years])
+  fields = [age()]
   columns = [Column.new(records, fields[0])]
   from_both_starts(Splitter { records, fields, columns, min_size: 2 }, [ordinary], max_rounds)
 }
@@ -37,14 +35,15 @@ test "a start withholds its outliers, which lose everything" {
 // With the 97, the second field saves more, and leaves groups of three. Without it, the first saves
 // more, and leaves groups of four.
 test "it's unfinished if only the second start could go on" {
-  hierarchy = Hierarchy.new(List.filled_by(100, age => {
-    ["{age}", "{age / 10 * 10}s", if age < 50 { "young" } else { "old" }, "*"]
-  }))
+  var ladders = age_ladders()
+  for years, edit ladder in ladders {
+    ladder.insert(2, if years < 50 { "young" } else { "old" })
+  }
 
   ages = [31, 31, 34, 34, 42, 42, 47, 47, 97]
   others = [1, 30, 40, 10, 11, 12, 20, 21, 22]
   records: List<List<Text>> = List.filled_by(9, at => ["{ages[at]}", "{others[at]}"])
-  fields = [Field { column: 0, hierarchy }, Field { column: 1, hierarchy }]
+  fields = [field_of(ladders), field_of(ladders, column: 1)]
   columns = fields.map(each => Column.new(records, each))
   splitter = Splitter { records, fields, columns, min_size: 2 }
   expect from_both_starts(splitter, [3, 2], max_rounds: 1).is_finished

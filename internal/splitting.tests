@@ -1,18 +1,16 @@
-import ./hierarchy { Hierarchy }
+import /tests/samples { age_ladders, field_of, rows }
 
 // Splits a table of one field into groups of two or more, and returns their values.
 fn split_values(values: [Str], ladders: [List<Text>]) -> List<Text>? {
   records: List<List<Text>> = values.map(value => [value])
-  fields = [Field { column: 0, hierarchy: Hierarchy.new(ladders) }]
+  fields = [field_of(ladders)]
   columns = [Column.new(records, fields[0])]
   splitter = Splitter { records, fields, columns, min_size: 2 }
   division = try splitter.best_split(List.filled_by(values.size, at => Size(at)), [0])
   division.groups.map(group => group.map(at => values[at]).sorted().join(" ")).sorted()
 }
 
-fn split_ages(ages: [Str]) -> List<Text>? {
-  split_values(ages, List.filled_by(100, age => ["{age}", "{age / 10 * 10}s", "*"]))
-}
+fn split_ages(ages: [Str]) -> List<Text>? { split_values(ages, age_ladders()) }
 
 test "each large part becomes a group, and the small parts stay together" {
   expect split_ages(["31", "42", "34", "47"]) == ["31 34", "42 47"]
@@ -40,7 +38,6 @@ test "a tie goes by the level that's divided by, even if it merges nothing" {
 }
 
 test "a field stays open unless it was tried and couldn't split the group" {
-  hierarchy = Hierarchy.new([["a", "*"], ["b", "*"], ["c", "*"]])
   records: List<List<Text>> = [
     ["a", "a", "a", "a", "a"],
     ["a", "a", "a", "b", "a"],
@@ -48,7 +45,7 @@ test "a field stays open unless it was tried and couldn't split the group" {
     ["a", "c", "b", "b", "a"],
   ]
 
-  fields = List.filled_by(5, column => Field { column, hierarchy })
+  fields = List.filled_by(5, column => field_of(rows("a,* b,* c,*"), column))
   columns = fields.map(each => Column.new(records, each))
   splitter = Splitter { records, fields, columns, min_size: 2 }
 

@@ -1,16 +1,9 @@
 // Examples of withheld records that are kept as blanked rows.
 
-import coarsen { AmbiguousLabel, Field, Hierarchy, Release, ReleaseError, Rules }
-import ./by_groups { age, rows, sex }
-
-fn allowing(max_withheld: Int) -> Rules { Rules { min_group_size: 2, max_withheld, budget: 100 } }
+import coarsen { AmbiguousLabel, Field, Release, ReleaseError, Rules }
+import ./samples { age, age_ladders, age_to_decade, allowing, field_of, rows, sex }
 
 fn patients() -> List<List<Text>> { rows("31,flu 52,gout 31,asthma 97,cold") }
-
-fn age_to_decade() -> Field {
-  ladders: List<List<Text>> = List.filled_by(100, years => ["{years}", "{years / 10 * 10}s"])
-  Field { column: 0, hierarchy: Hierarchy.new(ladders) }
-}
 
 test "withheld records appear as blanked rows, and still count as withheld" {
   release = coarsen.release(patients(), [age()], allowing(2), blank: "-")
@@ -43,7 +36,7 @@ test "blanked records use up the allowance" {
 
 test "every listed column is blanked, and sources rise among identical blanked rows" {
   records = rows("flu,52,M flu,31,F cold,31,F flu,97,F gout,42,M cold,42,M")
-  fields = [Field { ..age(), column: 1 }, Field { ..sex(), column: 2 }]
+  fields = [age(column: 1), sex(column: 2)]
   release = coarsen.release(records, fields, allowing(2), blank: "-")
   expect release.records == rows("cold,31,F cold,42,M flu,-,- flu,-,- flu,31,F gout,42,M")
   expect release.sources == [2, 5, 0, 3, 1, 4]
@@ -69,8 +62,8 @@ test "a lone outlier isn't blanked, since its row would single it out" {
 test "a lone outlier is blanked if released rows show the blank in every listed column" {
   records = rows("?,?,flu 97,F,gout ?,?,cold 31,F,flu 31,F,cold")
   fields = [
-    Field { column: 0, hierarchy: Hierarchy.new([["?", "?"], ["31", "?"], ["97", "?"]]) },
-    Field { column: 1, hierarchy: Hierarchy.new([["?", "?"], ["F", "?"]]) },
+    field_of([["?", "?"], ["31", "?"], ["97", "?"]]),
+    field_of([["?", "?"], ["F", "?"]], column: 1),
   ]
 
   release = coarsen.release(records, fields, allowing(1), blank: "?")
@@ -136,11 +129,7 @@ fn expect_refusal(
   ) fails ReleaseError.misleading_blank(column, ladder)
 }
 
-fn age_or(other: Str) -> Field {
-  var ladders: List<List<Text>> = List.filled_by(100, n => ["{n}", "{n / 10 * 10}s", "*"])
-  ladders.push([other, other, "*"])
-  Field { column: 0, hierarchy: Hierarchy.new(ladders) }
-}
+fn age_or(other: Str) -> Field { field_of(age_ladders() + rows("{other},{other},*")) }
 
 test "a blank that's a real age or decade is refused, whether or not the table uses it" {
   records = rows(each("31,flu 31,asthma 97,gout", ""))
@@ -173,7 +162,7 @@ test "a blank that's on every ladder is accepted, since it's true of everyone" {
 
 test "a blank is refused for the first such field as listed, before any other error" {
   ages = age_or("unknown")
-  sexes = Field { column: 1, hierarchy: Hierarchy.new([["F", "*"], ["M", "*"], ["unknown", "*"]]) }
+  sexes = field_of([["F", "*"], ["M", "*"], ["unknown", "*"]], column: 1)
   records = rows(each("31,F 31,F", "31,F", "200,F 31,F", "31"))
   expect_refusal(records, [ages, sexes], allowing(0), "unknown", column: 0, ladder: 100)
   expect_refusal(records, [sexes, ages], allowing(0), "unknown", column: 1, ladder: 2)
@@ -181,8 +170,7 @@ test "a blank is refused for the first such field as listed, before any other er
 }
 
 test "a blank is on every ladder even if they have it at different levels" {
-  hierarchy = Hierarchy.new([["Bronx", "New York"], ["New York", "New York"]])
-  fields = [Field { column: 0, hierarchy }]
+  fields = [field_of([["Bronx", "New York"], ["New York", "New York"]])]
   records = rows("Bronx Bronx")
   rules = allowing(0)
   expect_refusal(records, fields, rules, "Bronx", column: 0, ladder: 0)
@@ -196,11 +184,11 @@ test "a blank is on every ladder even if they have it at different levels" {
 }
 
 test "repeated ladders count toward the position of the one that has the blank" {
-  hierarchy = Hierarchy.new(rows("F,* F,* M,* F,* M,*"))
-  expect_refusal([], [Field { column: 3, hierarchy }], allowing(0), "M", column: 3, ladder: 2)
+  repeated = field_of(rows("F,* F,* M,* F,* M,*"), column: 3)
+  expect_refusal([], [repeated], allowing(0), "M", column: 3, ladder: 2)
 }
 
 test "a field with no ladders accepts any blank" {
-  fields = [Field { column: 0, hierarchy: Hierarchy.new([]) }]
+  fields = [field_of([])]
   expect coarsen.release([], fields, allowing(0), blank: "") succeeds
 }

@@ -1,24 +1,9 @@
 // Examples of a release by groups.
 
-import coarsen { AmbiguousLabel, Field, GroupRelease, Hierarchy, ReleaseError, Rules }
+import coarsen { AmbiguousLabel, Field, GroupRelease, ReleaseError, Rules }
+import ./samples { age, allowing, field_of, rows, sex }
 
-const pairs = Rules { min_group_size: 2, max_withheld: 0, budget: 100 }
-
-pub fn age() -> Field {
-  ladders: List<List<Text>> = List.filled_by(100, years => ["{years}", "{years / 10 * 10}s", "*"])
-  Field { column: 0, hierarchy: Hierarchy.new(ladders) }
-}
-
-pub fn sex() -> Field {
-  Field { column: 1, hierarchy: Hierarchy.new([["F", "*"], ["M", "*"]]) }
-}
-
-// Spaces separate the records, and commas their values.
-pub fn rows(text: Str) -> List<List<Text>> {
-  text.words().map(row => row.split(',').map(value => Text(value)))
-}
-
-fn by_age(ages: Str, rules: Rules = pairs) -> GroupRelease {
+fn by_age(ages: Str, rules: Rules = allowing(0)) -> GroupRelease {
   coarsen.release_by_groups(rows(ages), [age()], rules)
 }
 
@@ -27,11 +12,12 @@ test "common ages stay exact, and rare ones show their decade" {
   expect release.records == rows("31 31 34 34 40s 40s")
   expect release.levels == [[0], [0], [0], [0], [1], [1]]
   expect release.loss == 666_668.0 / 6e6 and release.is_finished
-  expect coarsen.release(rows("31 31 34 34 42 47"), [age()], pairs).loss == 3.0 * 666_668.0 / 6e6
+  expect coarsen.release(rows("31 31 34 34 42 47"), [age()], allowing(0)).loss
+    == 3.0 * 666_668.0 / 6e6
 }
 
 test "a budget of one gives one try and one round" {
-  release = by_age("31 31 34 34 42 47", Rules { ..pairs, budget: 1 })
+  release = by_age("31 31 34 34 42 47", allowing(0, budget: 1))
   expect release.records == rows("30s 30s 30s 30s 40s 40s")
   expect release.tried == 1 and not release.is_finished
 }
@@ -39,15 +25,15 @@ test "a budget of one gives one try and one round" {
 test "each start gets the whole budget in rounds, even if the search needs less" {
   ladders: List<List<Text>> =
     List.filled_by(9, n => ["{n}", "{n / 2}/2", "{n / 4}/4", "{n / 8}/8", "*"])
-  fields = [Field { column: 0, hierarchy: Hierarchy.new(ladders) }]
+  fields = [field_of(ladders)]
   records = rows("0 0 1 1 2 2 3 3 4 4 5 5 6 6 7 7 8")
-  expect coarsen.release(records, fields, Rules { ..pairs, budget: 2 }).is_finished
+  expect coarsen.release(records, fields, allowing(0, budget: 2)).is_finished
 
-  two = coarsen.release_by_groups(records, fields, Rules { ..pairs, budget: 2 })
+  two = coarsen.release_by_groups(records, fields, allowing(0, budget: 2))
   expect two.records == rows("* * * * * 1/2 1/2 1/2 1/2 2/2 2/2 2/2 2/2 3/2 3/2 3/2 3/2")
   expect two.tried == 2 and not two.is_finished
 
-  three = coarsen.release_by_groups(records, fields, Rules { ..pairs, budget: 3 })
+  three = coarsen.release_by_groups(records, fields, allowing(0, budget: 3))
   expect three.records == rows("* * * 1 1 2 2 3 3 4 4 5 5 6 6 7 7")
   expect three.tried == 2 and three.is_finished
 }
@@ -57,81 +43,80 @@ test "ages that can't be split by decade are split by exact age" {
   expect release.records == rows("* * * 34 34") and release.sources == [2, 3, 4, 0, 1]
   expect release.levels == [[2], [2], [2], [0], [0]]
   expect release.loss == 0.6 and release.is_finished
-  expect coarsen.release(rows("34 34 31 31 97"), [age()], pairs).loss == 1.0
+  expect coarsen.release(rows("34 34 31 31 97"), [age()], allowing(0)).loss == 1.0
 }
 
 test "the second start wins if withholding loses less" {
-  release = by_age("34 34 31 31 97", Rules { ..pairs, max_withheld: 1 })
+  release = by_age("34 34 31 31 97", allowing(1))
   expect release.records == rows("31 31 34 34") and release.sources == [2, 3, 0, 1]
   expect release.withheld == [4] and release.loss == 0.2 and release.is_finished
 }
 
 test "the first start wins a tie" {
-  release = by_age("31 31 52 97", Rules { ..pairs, max_withheld: 2 })
+  release = by_age("31 31 52 97", allowing(2))
   expect release.records == rows("* * 31 31") and release.sources == [2, 3, 0, 1]
   expect release.withheld.is_empty() and release.loss == 0.5 and release.is_finished
 }
 
 test "a group is split by the field that saves the most" {
-  release = coarsen.release_by_groups(rows("31,F 34,M 42,F 47,M"), [age(), sex()], pairs)
+  release = coarsen.release_by_groups(rows("31,F 34,M 42,F 47,M"), [age(), sex()], allowing(0))
   expect release.records == rows("*,F *,F *,M *,M") and release.sources == [0, 2, 1, 3]
   expect release.loss == 0.5 and release.is_finished
 }
 
 test "a tie between fields goes to the one that's listed first" {
   records = rows("31,F 31,M 42,F 42,M")
-  age_first = coarsen.release_by_groups(records, [age(), sex()], pairs)
+  age_first = coarsen.release_by_groups(records, [age(), sex()], allowing(0))
   expect age_first.records == rows("31,* 31,* 42,* 42,*") and age_first.is_finished
 
-  sex_first = coarsen.release_by_groups(records, [sex(), age()], pairs)
+  sex_first = coarsen.release_by_groups(records, [sex(), age()], allowing(0))
   expect sex_first.records == rows("*,F *,F *,M *,M") and sex_first.is_finished
   expect sex_first.levels.all(levels => levels == [0, 2])
 }
 
 test "the order of the fields can change the loss" {
   records = rows("31,F 31,F 42,F 42,M 47,M 47,M")
-  expect coarsen.release_by_groups(records, [age(), sex()], pairs).loss.to_fixed(3) == "0.167"
-  expect coarsen.release_by_groups(records, [sex(), age()], pairs).loss == 0.375
+  expect coarsen.release_by_groups(records, [age(), sex()], allowing(0)).loss.to_fixed(3) == "0.167"
+  expect coarsen.release_by_groups(records, [sex(), age()], allowing(0)).loss == 0.375
 }
 
 test "one rare record erases a common value, unless it may be withheld" {
-  fields = [Field { column: 0, hierarchy: Hierarchy.new(rows("F,* M,* X,*")) }]
+  fields = [field_of(rows("F,* M,* X,*"))]
   records = rows("F ".repeat(1000) + "M ".repeat(1001) + "X")
-  erased = coarsen.release_by_groups(records, fields, pairs)
+  erased = coarsen.release_by_groups(records, fields, allowing(0))
   expect erased.records == rows("* ".repeat(1001) + "M ".repeat(1001))
 
-  kept = coarsen.release_by_groups(records, fields, Rules { ..pairs, max_withheld: 1 })
+  kept = coarsen.release_by_groups(records, fields, allowing(1))
   expect kept.records == records[..2001] and kept.withheld == [2001]
 }
 
 fn city(albany_is_in: Str, column: Size = 0) -> Field {
-  hierarchy = Hierarchy.new([["New York", "New York", "*"], ["Albany", albany_is_in, "*"]])
-  Field { column, hierarchy }
+  field_of([["New York", "New York", "*"], ["Albany", albany_is_in, "*"]], column)
 }
 
 test "a label with two meanings is refused, even if the table doesn't use it" {
   records = rows("Albany Albany")
-  expect coarsen.release_by_groups(records, [city("New York")], pairs) fails AmbiguousLabel {
+  expect coarsen.release_by_groups(records, [city("New York")], allowing(0)) fails AmbiguousLabel {
     column: 0,
     finer_level: 0,
     coarser_level: 1,
     ladder: 1,
   }
 
-  expect coarsen.release(records, [city("New York")], pairs).records == records
-  release = coarsen.release_by_groups(records, [city("Upstate")], pairs)
+  expect coarsen.release(records, [city("New York")], allowing(0)).records == records
+  release = coarsen.release_by_groups(records, [city("Upstate")], allowing(0))
   expect release.records == records and release.is_finished
 }
 
 test "that error names the first such field's column, and never the label" {
   fields = [age(), city("New York", column: 7), city("New York", column: 3)]
-  expect coarsen.release_by_groups([], fields, pairs) fails AmbiguousLabel { column: 7, .. }
+  expect coarsen.release_by_groups([], fields, allowing(0)) fails AmbiguousLabel { column: 7, .. }
   expect "{AmbiguousLabel { column: 7, finer_level: 0, coarser_level: 2, ladder: 5 }}"
     == "column 7 has one label at levels 0 and 2, but ladder 5 has it at only one of them"
 }
 
 test "labels that only look alike aren't refused" {
-  expect coarsen.release_by_groups(rows("Albany Albany"), [city("New York ")], pairs) succeeds
+  expect coarsen.release_by_groups(rows("Albany Albany"), [city("New York ")], allowing(0)) succeeds
 }
 
 test "each of the ordinary release's errors comes before a label's" {
@@ -139,17 +124,21 @@ test "each of the ordinary release's errors comes before a label's" {
   expect coarsen.release_by_groups(
     [],
     [fields[0], age()],
-    pairs,
+    allowing(0),
   ) fails ReleaseError.repeated_column(0)
-  expect coarsen.release_by_groups([[]], fields, pairs) fails ReleaseError.missing_column(0, 0)
-  expect coarsen.release_by_groups(rows("Troy"), fields, pairs) fails ReleaseError.unknown_value(
+  expect coarsen.release_by_groups([[]], fields, allowing(0)) fails ReleaseError.missing_column(
     0,
     0,
   )
   expect coarsen.release_by_groups(
+    rows("Troy"),
+    fields,
+    allowing(0),
+  ) fails ReleaseError.unknown_value(0, 0)
+  expect coarsen.release_by_groups(
     rows("Albany"),
     fields,
-    pairs,
+    allowing(0),
   ) fails ReleaseError.too_many_outliers(1)
 }
 
@@ -157,7 +146,7 @@ test "a release by groups may have no records, or no fields" {
   empty = by_age("")
   expect empty.records.is_empty() and empty.loss == 0.0 and empty.is_finished
 
-  unlisted = coarsen.release_by_groups(rows("d c b a"), [], pairs)
+  unlisted = coarsen.release_by_groups(rows("d c b a"), [], allowing(0))
   expect unlisted.records == rows("a b c d") and unlisted.levels == [[], [], [], []]
   expect unlisted.loss == 0.0 and unlisted.is_finished
 }

@@ -3,16 +3,7 @@
 import coarsen { Field, Hierarchy, Rules }
 import random { Rng }
 import tasks { Limits }
-
-fn questions(count: Size) -> List<Field> {
-  hierarchy = Hierarchy.new([["no", "*"], ["yes", "*"]])
-  List.filled_by(count, column => Field { column, hierarchy })
-}
-
-// Each person gives the same answer to every question.
-fn survey(answers: [Text], question_count: Size) -> List<List<Text>> {
-  answers.map(answer => List.filled(question_count, answer))
-}
+import ./samples { questions, survey }
 
 test "a search of many fields doesn't fill the memory" {
   fields = questions(200)

@@ -1,9 +1,7 @@
-import coarsen { Field, Hierarchy, ReleaseError, Rules }
+// Examples of the ordinary release.
 
-fn ages() -> Field {
-  ladders: List<List<Text>> = List.filled_by(100, age => ["{age}", "{age / 10 * 10}s", "*"])
-  Field { column: 0, hierarchy: Hierarchy.new(ladders) }
-}
+import coarsen { Field, Hierarchy, ReleaseError, Rules }
+import ./samples { age, allowing }
 
 // These ladders never meet, so Idaho and Oregon stay apart.
 fn towns() -> Field {
@@ -25,10 +23,8 @@ const patients: List<List<Text>> = [
   ["58", "Salem", "flu"],
 ]
 
-const pairs = Rules { min_group_size: 2, max_withheld: 1, budget: 100 }
-
 test "it returns the coarsened records, and says what it withheld" {
-  release = coarsen.release(patients, [ages(), towns()], pairs)
+  release = coarsen.release(patients, [age(), towns()], allowing(1))
   expect release.records == [
     ["30s", "Deschutes", "asthma"],
     ["30s", "Deschutes", "flu"],
@@ -44,34 +40,31 @@ test "it returns the coarsened records, and says what it withheld" {
 }
 
 test "a search that's cut short says so, and still meets the rules" {
-  release = coarsen.release(patients, [ages(), towns()], Rules { ..pairs, budget: 1 })
+  release = coarsen.release(patients, [age(), towns()], allowing(1, budget: 1))
   expect release.records.all(record => record[..2] == ["*", "Oregon"])
   expect release.withheld == [2] and release.tried == 1 and not release.is_finished
 }
 
 test "it says what allowance it would need" {
-  expect coarsen.release(patients, [ages(), towns()], Rules {
-    ..pairs,
-    max_withheld: 0,
-  }) fails :too_many_outliers(1)
+  expect coarsen.release(patients, [age(), towns()], allowing(0)) fails :too_many_outliers(1)
 }
 
 test "groups of one need no coarsening" {
-  release = coarsen.release(patients, [ages(), towns()], Rules { ..pairs, min_group_size: 1 })
+  release = coarsen.release(patients, [age(), towns()], Rules { ..allowing(1), min_group_size: 1 })
   expect release.records == patients.sorted() and release.loss == 0.0
 }
 
 test "an empty table gives an empty release" {
-  release = coarsen.release([], [ages(), towns()], pairs)
+  release = coarsen.release([], [age(), towns()], allowing(1))
   expect release.records.is_empty() and release.withheld.is_empty()
   expect release.levels == [0, 0] and release.loss == 0.0 and release.is_finished
 }
 
 test "with no fields, the table is one group" {
-  expect coarsen.release(patients, [], pairs).records == patients.sorted()
-  expect coarsen.release(patients[..1], [], pairs).withheld == [0]
+  expect coarsen.release(patients, [], allowing(1)).records == patients.sorted()
+  expect coarsen.release(patients[..1], [], allowing(1)).withheld == [0]
   expect coarsen.release(patients, [], Rules {
-    ..pairs,
+    ..allowing(1),
     min_group_size: 6,
   }) fails :too_many_outliers(5)
 }
@@ -79,27 +72,33 @@ test "with no fields, the table is one group" {
 test "the rules can be as large as an Int" {
   most = Int.max_value()
   rules = Rules { min_group_size: most, max_withheld: most, budget: most }
-  release = coarsen.release(patients, [ages(), towns()], rules)
+  release = coarsen.release(patients, [age(), towns()], rules)
   expect release.withheld == [0, 1, 2, 3, 4] and release.loss == 1.0 and release.is_finished
 }
 
 test "a table that doesn't fit its fields is refused" {
-  expect coarsen.release(patients, [towns(), ages(), towns()], pairs) fails :repeated_column(1)
-  expect coarsen.release(patients + [["31"]], [ages(), towns()], pairs) fails :missing_column(5, 1)
-  expect coarsen.release([["31", "bend"]], [ages(), towns()], pairs) fails :unknown_value(0, 1)
-  expect coarsen.release([["30s", "Bend"]], [ages(), towns()], pairs) fails :unknown_value(0, 0)
+  expect coarsen.release(patients, [towns(), age(), towns()], allowing(1)) fails :repeated_column(1)
+  expect coarsen.release(patients + [["31"]], [age(), towns()], allowing(1)) fails :missing_column(
+    5,
+    1,
+  )
+  expect coarsen.release([["31", "bend"]], [age(), towns()], allowing(1)) fails :unknown_value(0, 1)
+  expect coarsen.release([["30s", "Bend"]], [age(), towns()], allowing(1)) fails :unknown_value(
+    0,
+    0,
+  )
 }
 
 test "a refusal names the record and the column, whichever they are" {
   at = each(0..patients.size)
   column = each(0, 1)
-  fields = [towns(), ages()]
+  fields = [towns(), age()]
   var records = copy patients
   records[at][column] = "?"
-  expect coarsen.release(records, fields, pairs) fails :unknown_value(at, column)
+  expect coarsen.release(records, fields, allowing(1)) fails :unknown_value(at, column)
 
   records[at] = ["31"]
-  expect coarsen.release(records, fields, pairs) fails :missing_column(at, 1)
+  expect coarsen.release(records, fields, allowing(1)) fails :missing_column(at, 1)
 }
 
 test "an error says where the trouble is" {

@@ -1,6 +1,7 @@
 // Checks that the order of the released records comes from their own text alone.
 
 import coarsen { Field, Hierarchy, Release, Rules }
+import ./samples { sex }
 
 fn release_by_sex(
   records: [List<Text>],
@@ -8,8 +9,7 @@ fn release_by_sex(
   min_group_size: Int,
   budget: Int = 100,
 ) -> Release {
-  sex = Field { column, hierarchy: Hierarchy.new([["F", "*"], ["M", "*"]]) }
-  coarsen.release(records, [sex], Rules { min_group_size, max_withheld: 0, budget })
+  coarsen.release(records, [sex(column)], Rules { min_group_size, max_withheld: 0, budget })
 }
 
 const women_first: List<List<Text>> = [["F", "flu"], ["F", "gout"], ["M", "asthma"], ["M", "flu"]]
