@@ -1,21 +1,22 @@
-// Compares the release by groups with a model that works on text, straight from the ladders. The
-// model follows README.md, and calls the package only for the ordinary release.
+// A model of the release by groups, which works on text, straight from the ladders. It follows
+// README.md, and calls the package only for the ordinary release.
 
 import coarsen { GroupRelease }
-import random
-import ./model {
-  Problem, Row, larger_problem, larger_shapes, random_problem, row_is_before, value_is_before,
-  with_blank, with_blank_on_top,
-}
+import ./model { Problem, Row, row_is_before, value_is_before }
+import ./problems { release_of }
 
 type Group = List<Size>
 
 // `names[field][level]` has each record's value, and `losses[field][level]` what each value loses.
-data Model { problem: Problem, names: List<List<List<Text>>>, losses: List<List<Map<Text, Int>>> }
+pub data Model {
+  problem: Problem,
+  names: List<List<List<Text>>>,
+  losses: List<List<Map<Text, Int>>>,
+}
 
 data Ending { groups: List<Group>, withheld: List<Size>, loss: Int, is_finished: Bool }
 
-fn Model.new(problem: Problem) -> Model {
+pub fn Model.new(problem: Problem) -> Model {
   var model = Model { problem, names: [], losses: [] }
   for field, column in problem.columns {
     level_count = problem.ladders[field][0].size
@@ -86,8 +87,8 @@ fn Model.run(self, start: [Size], budget: Int) -> Ending {
   Ending { groups, withheld, loss, is_finished: groups.all(group => @after_round(group).size == 1) }
 }
 
-fn Model.release(self, budget: Int) -> GroupRelease {
-  ordinary = @problem.release(budget)
+pub fn Model.release(self, budget: Int) -> GroupRelease {
+  ordinary = release_of(@problem, budget)
   first = @run(@names.map(levels => Size(levels.size - 1)), budget)
   second = @run(ordinary.levels, budget)
   best = if first.loss <= second.loss { first } else { second }
@@ -119,101 +120,4 @@ fn Model.release(self, budget: Int) -> GroupRelease {
     tried: ordinary.tried,
     is_finished: ordinary.is_finished and first.is_finished and second.is_finished,
   }
-}
-
-fn by_groups(problem: Problem, budget: Int) -> GroupRelease {
-  coarsen.release_by_groups(problem.records, problem.fields(), problem.rules(budget), problem.blank)
-}
-
-// Gives each level above 0 labels of its own, in an order of its own. A value that no other has
-// joined yet may be repeated instead, to fill the level.
-fn relabeled(take problem: Problem, seed: Int) -> Problem {
-  var rng = random.new(seed)
-  for edit ladders in problem.ladders {
-    for level in 1..ladders[0].size {
-      names = ladders.map(ladder => ladder[level])
-      labels = Map.of(names, name => (name, "{rng.below(20)}/{level}/{name}"))
-      for edit ladder in ladders {
-        is_filler = names.count(name => name == ladder[level]) == 1 and rng.below(3) == 0
-        ladder[level] = if is_filler { ladder[level - 1] } else { labels[ladder[level]] }
-      }
-    }
-  }
-
-  problem
-}
-
-// These don't go through the model, so they'd catch a mistake that it shared.
-fn expect_no_harm(problem: Problem, release: GroupRelease, budget: Int) {
-  ordinary = problem.release(budget)
-  expect release.loss <= ordinary.loss and release.withheld.all(at => ordinary.withheld.has(at))
-  expect release.records
-    .group_by(record => problem.description(record))
-    .all((_, alike) => alike.size >= problem.min_group_size)
-}
-
-// Tries every budget, from 1 up to the one that finishes, each with the rows in two other orders.
-fn check_every_budget(problem: Problem, seed: Int) {
-  model = Model.new(problem)
-  var rng = random.new(seed), shuffled = copy problem.records, budget = 1
-  loop {
-    expected = model.release(budget) catch :too_many_outliers(count) {
-      expect by_groups(problem, budget) fails :too_many_outliers(count)
-      return
-    }
-
-    release = by_groups(problem, budget)
-    expect release == expected
-    expect release.blanked() == expected.withheld.filter(at => expected.sources.has(at))
-    expect_no_harm(problem, release, budget)
-
-    rng.shuffle(edit shuffled)
-    for records in [shuffled, problem.records.reversed()] {
-      again = by_groups(Problem { ..problem, records }, budget)
-      expect again == GroupRelease { ..release, sources: again.sources, withheld: again.withheld }
-    }
-
-    if release.is_finished { return }
-    budget += 1
-  }
-}
-
-test "a release by groups agrees with the model on any table, in any order" (seed: Int) {
-  check_every_budget(relabeled(random_problem(seed), seed), seed)
-}
-
-test "a release by groups agrees with the model on a fixed run of tables" {
-  set_time_limit(120s)
-  for seed in 0..1000 {
-    check_every_budget(relabeled(random_problem(seed), seed), seed)
-  }
-}
-
-test "a release by groups agrees with the model on larger tables" {
-  set_time_limit(120s)
-  for seed in 0..6 {
-    problem = larger_problem(seed, larger_shapes[seed % larger_shapes.size])
-    check_every_budget(relabeled(problem, seed), seed)
-  }
-}
-
-fn check_with_blank(seed: Int) {
-  var problem = with_blank(relabeled(random_problem(seed), seed), seed)
-  if problem.blank_refusal() is some((column, ladder)) {
-    expect by_groups(problem, 1) fails :misleading_blank(column, ladder)
-
-    // On top of the ladders, the refused label would have two meanings.
-    problem = with_blank_on_top(Problem { ..problem, blank: "*" })
-  }
-
-  check_every_budget(problem, seed)
-}
-
-test "with a blank, a release by groups agrees with the model on any table" (seed: Int) {
-  check_with_blank(seed)
-}
-
-test "with a blank, a release by groups agrees with the model on a fixed run of tables" {
-  set_time_limit(120s)
-  for seed in 0..1000 { check_with_blank(seed) }
 }
