@@ -115,6 +115,17 @@ test "by groups too, a lone outlier isn't blanked" {
   expect release.withheld == [4] and release.blanked().is_empty()
 }
 
+test "either call blanks records of any length" {
+  records = rows("31 31,flu,x 52,gout 97")
+  ordinary = coarsen.release(records, [age_to_decade()], allowing(2), blank: "-")
+  expect ordinary.records == rows("- -,gout 31 31,flu,x") and ordinary.sources == [3, 2, 0, 1]
+  expect ordinary.withheld == [2, 3] and ordinary.blanked() == [2, 3] and ordinary.loss == 0.5
+
+  by_groups = coarsen.release_by_groups(records, [age_to_decade()], allowing(2), blank: "-")
+  expect by_groups.records == ordinary.records and by_groups.sources == ordinary.sources
+  expect by_groups.withheld == [2, 3] and by_groups.blanked() == [2, 3] and by_groups.loss == 0.5
+}
+
 fn expect_refusal(
   records: [List<Text>],
   fields: [Field],

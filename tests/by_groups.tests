@@ -1,7 +1,7 @@
 // Examples of a release by groups.
 
 import coarsen { AmbiguousLabel, Field, GroupRelease, ReleaseError, Rules }
-import ./samples { age, allowing, field_of, rows, sex }
+import ./samples { age, allowing, field_of, questions, rows, sex, survey }
 
 fn by_age(ages: Str, rules: Rules = allowing(0)) -> GroupRelease {
   coarsen.release_by_groups(rows(ages), [age()], rules)
@@ -14,6 +14,14 @@ test "common ages stay exact, and rare ones show their decade" {
   expect release.loss == 666_668.0 / 6e6 and release.is_finished
   expect coarsen.release(rows("31 31 34 34 42 47"), [age()], allowing(0)).loss
     == 3.0 * 666_668.0 / 6e6
+}
+
+test "a coarser value is free if it covers no other value in the table" {
+  ordinary = coarsen.release(rows("31 34 52 52"), [age()], allowing(0))
+  expect ordinary.records == rows("30s 30s 50s 50s") and ordinary.loss == 0.25
+
+  by_groups = by_age("31 34 52 52")
+  expect by_groups.records == rows("30s 30s 52 52") and by_groups.loss == 0.25
 }
 
 test "a budget of one gives one try and one round" {
@@ -58,6 +66,16 @@ test "the first start wins a tie" {
   expect release.withheld.is_empty() and release.loss == 0.5 and release.is_finished
 }
 
+test "a larger allowance can lose more" {
+  one = by_age("31 34 34 38 97", allowing(1))
+  expect one.records == rows("30s 30s 34 34") and one.withheld == [4]
+  expect one.loss.to_fixed(3) == "0.467" and one.is_finished
+
+  three = by_age("31 34 34 38 97", allowing(3))
+  expect three.records == rows("* * * 34 34") and three.withheld.is_empty()
+  expect three.loss == 0.6 and three.is_finished
+}
+
 test "a group is split by the field that saves the most" {
   release = coarsen.release_by_groups(rows("31,F 34,M 42,F 47,M"), [age(), sex()], allowing(0))
   expect release.records == rows("*,F *,F *,M *,M") and release.sources == [0, 2, 1, 3]
@@ -90,6 +108,25 @@ test "one rare record erases a common value, unless it may be withheld" {
   expect kept.records == records[..2001] and kept.withheld == [2001]
 }
 
+test "the rounds can give a table back, even if the search was cut short" {
+  records = survey(List.filled(5, "no") + List.filled(5, "yes"), 100)
+  rules = Rules { min_group_size: 5, max_withheld: 0, budget: 1000 }
+  release = coarsen.release_by_groups(records, questions(100), rules)
+  expect release.records == records and release.loss == 0.0 and not release.is_finished
+}
+
+test "a reader of both releases can single someone out, as README.md warns" {
+  common = "31,cold 31,flu 34,cold 34,flu 52,cold 52,flu"
+  records = rows("42,flu 42,cold 47,gout 31,flu 31,cold 34,flu 34,cold 52,flu 52,cold")
+  ordinary = coarsen.release(records, [age()], allowing(1))
+  expect ordinary.records == rows("{common} 42,cold 42,flu").sorted()
+  expect ordinary.withheld == [2] and ordinary.loss == 1.0 / 9.0
+
+  by_groups = coarsen.release_by_groups(records, [age()], allowing(1))
+  expect by_groups.records == rows("{common} 40s,cold 40s,flu 40s,gout").sorted()
+  expect by_groups.withheld.is_empty() and by_groups.loss == 1.0 / 12.0
+}
+
 fn city(albany_is_in: Str, column: Size = 0) -> Field {
   field_of([["New York", "New York", "*"], ["Albany", albany_is_in, "*"]], column)
 }
@@ -113,6 +150,17 @@ test "that error names the first such field's column, and never the label" {
   expect coarsen.release_by_groups([], fields, allowing(0)) fails AmbiguousLabel { column: 7, .. }
   expect "{AmbiguousLabel { column: 7, finer_level: 0, coarser_level: 2, ladder: 5 }}"
     == "column 7 has one label at levels 0 and 2, but ladder 5 has it at only one of them"
+}
+
+test "that error names the first ladder that has the label at only the coarser level" {
+  fields = [field_of(rows("a,p,* b,q,p c,a,* d,a,*"))]
+  expect coarsen.release(rows("a a"), fields, allowing(0)).records == rows("a a")
+  expect coarsen.release_by_groups(rows("a a"), fields, allowing(0)) fails AmbiguousLabel {
+    column: 0,
+    finer_level: 0,
+    coarser_level: 1,
+    ladder: 2,
+  }
 }
 
 test "labels that only look alike aren't refused" {

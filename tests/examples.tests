@@ -1,7 +1,7 @@
 // Examples of the ordinary release.
 
 import coarsen { Field, Hierarchy, ReleaseError, Rules }
-import ./samples { age, allowing }
+import ./samples { age, allowing, questions, rows, sex, survey }
 
 // These ladders never meet, so Idaho and Oregon stay apart.
 fn towns() -> Field {
@@ -43,6 +43,17 @@ test "a search that's cut short says so, and still meets the rules" {
   release = coarsen.release(patients, [age(), towns()], allowing(1, budget: 1))
   expect release.records.all(record => record[..2] == ["*", "Oregon"])
   expect release.withheld == [2] and release.tried == 1 and not release.is_finished
+}
+
+test "many fields need a large budget, even if the table needs no coarsening" {
+  records = survey(List.filled(5, "no") + List.filled(5, "yes"), 100)
+  rules = Rules { min_group_size: 5, max_withheld: 0, budget: 1000 }
+  cut_short = coarsen.release(records, questions(100), rules)
+  expect cut_short.records == records.map(record => record[..11] + List.filled(89, Text("*")))
+  expect cut_short.loss == 0.89 and not cut_short.is_finished
+
+  full = coarsen.release(records, questions(100), Rules { ..rules, budget: 5051 })
+  expect full.records == records and full.tried == 5051 and full.is_finished
 }
 
 test "it says what allowance it would need" {
@@ -99,6 +110,24 @@ test "a refusal names the record and the column, whichever they are" {
 
   records[at] = ["31"]
   expect coarsen.release(records, fields, allowing(1)) fails :missing_column(at, 1)
+}
+
+fn expect_unknown_value(records: [List<Text>], fields: [Field], at: Size, column: Size) {
+  rules = allowing(1)
+  expect coarsen.release(records, fields, rules) fails :unknown_value(at, column)
+  expect coarsen.release_by_groups(records, fields, rules) fails :unknown_value(at, column)
+}
+
+test "an unknown value is refused for the first field as listed, even if it could be withheld" {
+  records = rows("31,F 31,F 200,X")
+  expect_unknown_value(records, [age(), sex()], at: 2, column: 0)
+  expect_unknown_value(records, [sex(), age()], at: 2, column: 1)
+}
+
+test "of several records with an unknown value, the first is named" {
+  records = rows("31,X 200,F")
+  expect_unknown_value(records, [age(), sex()], at: 0, column: 1)
+  expect_unknown_value(records, [sex(), age()], at: 0, column: 1)
 }
 
 test "an error says where the trouble is" {
