@@ -226,7 +226,7 @@ It's also proved that neither call loops forever. None of these proofs rests on 
 - That valid input doesn't panic, and for `release`, that a larger budget never loses more and that one try for each combination always finishes. These are compared with a model that tries every combination, on over a thousand small tables at every budget. It also checks the finished search on 24 tables of up to 199 records and 8 fields. By groups, a larger budget or allowance can lose more.
 - That reordering your rows doesn't change the number of tries, whether the search finishes, or what `release` publishes when the budget runs out. That's tried on over a thousand tables at every budget, with and without a blank.
 - That a release by groups splits and picks between its starts as described above, keeps to its rounds and is finished just when it should be. And that reordering your rows doesn't change its `records` or their order, whether or not it finishes. These are compared with a model on over a thousand tables, at every budget, in three orders, and with and without a blank (tests/group_model.tests).
-- That the search rules out most combinations without trying them, on a million records (test/large.stet). Nothing proves how long a try or a round takes, or how close an unfinished search gets to the least loss.
+- That the search rules out most combinations without trying them, on a million records (test/many_records.stet). Nothing proves how long a try or a round takes, or how close an unfinished search gets to the least loss.
 - The limit on memory, and that the work outside the budget keeps pace with the input, as the rounds do with many yes-or-no fields (tests/cost.tests).
 - The wording of the errors.
 - That the demo's output reads back unchanged (demo/main.tests).
