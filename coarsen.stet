@@ -12,7 +12,7 @@ import ./internal/field {
 }
 import ./internal/groups { Groups }
 import ./internal/hierarchy { Ambiguity, find_ambiguity, find_partial_label, has_clear_labels }
-import ./internal/mixed { coarsen_each, numbered }
+import ./internal/mixed { coarsen_each, levels_of_each }
 import ./internal/order { is_in_text_order }
 import ./internal/outcome { Problem, are_levels }
 import ./internal/proofs/blanking { accounts_for_all }
@@ -266,7 +266,7 @@ pub fn release(records: [List<Text>], fields: [Field], rules: Rules, blank: Str?
   (columns, found) = ordinary_search(records, fields, rules)
   proof blanking.rows_are_true(records, fields, blank)
   spec whole = Table { columns, record_count: records.size, min_size: rules.min_group_size }
-  proof numbering.best_in_text_too(whole, found.positions, problem, rules)
+  proof numbering.best_in_text_too(whole, found.tiers, problem, rules)
   coarse = records.map(record => coarsened(record, fields, found.levels))
   prove every at, record in records {
     records.count(other => ladders_meet(record, other, fields, found.levels))
@@ -275,7 +275,7 @@ pub fn release(records: [List<Text>], fields: [Field], rules: Rules, blank: Str?
     count_meeting(record, coarse[at], records, coarse, fields, found.levels)
   }
 
-  proof numbering.same_as_numbered(whole, found.positions, problem)
+  proof numbering.same_as_levels(whole, found.tiers, problem)
   prove coarse.count(record => group_size(record, coarse, fields) < rules.min_group_size)
       == problem.outliers(found.levels) by {
     count_in_step(
@@ -396,8 +396,8 @@ pub fn release_by_groups(
   // This lets proved.stet compare it with and without a blank.
   claim if succeeds and ordinary_search(records, fields, rules) returns (columns, found) {
     splitter = Splitter { records, fields, columns, min_size: rules.min_group_size }
-    grouping = from_both_starts(splitter, found.positions, rules.budget)
-    levels = numbered(grouping.levels, splitter)
+    grouping = from_both_starts(splitter, found.tiers, rules.budget)
+    levels = levels_of_each(grouping.tiers, splitter)
     result.levels_by_source(records.size) == levels
       and result.withheld
         == positions(records.size).filter(at => not mixing.is_released(at, levels))
@@ -412,14 +412,14 @@ pub fn release_by_groups(
   check_labels(fields)
 
   splitter = Splitter { records, fields, columns, min_size: rules.min_group_size }
-  grouping = from_both_starts(splitter, found.positions, rules.budget)
-  levels = numbered(grouping.levels, splitter)
+  grouping = from_both_starts(splitter, found.tiers, rules.budget)
+  levels = levels_of_each(grouping.tiers, splitter)
   unsorted = coarsen_each(records, fields, levels)
   spec whole = splitter.whole()
-  proof mixing.groups_are_large(unsorted, grouping.levels, levels, whole, problem)
-  proof mixing.only_outliers_are_withheld(unsorted, levels, found.positions, whole, problem)
-  proof mixing.same_loss(grouping.levels, levels, whole, problem)
-  proof numbering.same_as_numbered(whole, found.positions, problem)
+  proof mixing.groups_are_large(unsorted, grouping.tiers, levels, whole, problem)
+  proof mixing.only_outliers_are_withheld(unsorted, levels, found.tiers, whole, problem)
+  proof mixing.same_loss(grouping.tiers, levels, whole, problem)
+  proof numbering.same_as_levels(whole, found.tiers, problem)
 
   split = rows_to_publish(unsorted, records, fields, rules.min_group_size, blank)
   released_levels: List<List<Size>> = split.sources.map(source => levels[source] else [])

@@ -1,47 +1,46 @@
-// A combination of levels, and what it costs.
+// A combination of tiers, and what it costs.
 
 import ./column { Column, whole_loss }
 import ./groups { Groups }
 import ./proofs/lists { sum_shifted }
 import ./proofs/table { Table, is_as_fine }
 
-// `levels` has a position in each column's levels, and `losses` has what each column loses over the
-// records that aren't withheld.
-pub data Candidate { levels: List<Size>, losses: List<Int>, withheld: Int }
+// `losses` has what each column loses at its tier, over the records that aren't withheld.
+pub data Candidate { tiers: List<Size>, losses: List<Int>, withheld: Int }
 
 // The lowest score is the best. A tie in loss goes to fewer withheld records, and then to finer
-// levels in the earlier fields, so that there's just one best combination.
-pub data Score { loss: Int, withheld: Int, levels: List<Size> }
+// tiers in the earlier fields, so that there's just one best combination.
+pub data Score { loss: Int, withheld: Int, tiers: List<Size> }
 
 Score is Ordered
 
-// Returns the combination that has every column at its coarsest level, and its groups.
+// Returns the combination that has every column at its coarsest tier, and its groups.
 pub fn coarsest(columns: [Column], record_count: Size, min_group_size: Int) -> (Candidate, Groups) {
   spec whole = Table { columns, record_count, min_size: min_group_size }
 
-  claim result.0.is_true_of(whole) and whole.has_groups(result.0.levels, result.1)
-  claim result.0.levels == whole.coarsest()
+  claim result.0.is_true_of(whole) and whole.has_groups(result.0.tiers, result.1)
+  claim result.0.tiers == whole.coarsest()
 
-  var groups = Groups.new(record_count, min_group_size), levels = List<Size>()
+  var groups = Groups.new(record_count, min_group_size), tiers = List<Size>()
   for at, column in columns {
-    invariant levels.size == at and whole.has_groups(levels, groups)
+    invariant tiers.size == at and whole.has_groups(tiers, groups)
 
-    spec before = levels
-    levels.push(column.levels.size - 1)
-    proof whole.step_splits(before, levels, at, groups)
-    groups = groups.split(column, levels[at])
+    spec before = tiers
+    tiers.push(column.tiers.size - 1)
+    proof whole.step_splits(before, tiers, at, groups)
+    groups = groups.split(column, tiers[at])
   }
 
-  losses = List.filled_by(columns.size, at => columns[at].loss(groups.records, levels[at]))
-  proof whole.withheld_by_groups(levels, groups)
-  prove every at, loss in losses { loss == whole.kept_loss(levels, at) } by {
-    whole.loss_by_groups(levels, groups, at)
+  losses = List.filled_by(columns.size, at => columns[at].loss(groups.records, tiers[at]))
+  proof whole.withheld_by_groups(tiers, groups)
+  prove every at, loss in losses { loss == whole.kept_loss(tiers, at) } by {
+    whole.loss_by_groups(tiers, groups, at)
   }
 
-  (Candidate { levels, losses, withheld: record_count - groups.records.size }, groups)
+  (Candidate { tiers, losses, withheld: record_count - groups.records.size }, groups)
 }
 
-// Returns the combination that's one level finer in one field, or none if that would withhold too
+// Returns the combination that's one tier finer in one field, or none if that would withhold too
 // many records. `groups` are this combination's.
 pub fn Candidate.lowered(
   self,
@@ -53,36 +52,36 @@ pub fn Candidate.lowered(
 ) -> Candidate? {
   proved require whole.columns == columns
     and @is_true_of(whole)
-    and whole.has_groups(@levels, groups)
-  proved require field < @levels.size and @levels[field] > 0 and @withheld <= max_withheld
+    and whole.has_groups(@tiers, groups)
+  proved require field < @tiers.size and @tiers[field] > 0 and @withheld <= max_withheld
 
-  spec next = @levels.with_item_at(field, Size(@levels[field] - 1))
+  spec next = @tiers.with_item_at(field, Size(@tiers[field] - 1))
 
   claim (result is none) == (whole.withheld(next) > max_withheld)
-  claim if result is some(candidate) { candidate.levels == next and candidate.is_true_of(whole) }
+  claim if result is some(candidate) { candidate.tiers == next and candidate.is_true_of(whole) }
 
-  var levels = copy @levels
-  levels[field] -= 1
-  prove levels == next
-  proof whole.step_by_preview(@levels, levels, field, groups)
-  preview = try groups.preview(columns[field], levels[field], max_withheld - @withheld)
+  var tiers = copy @tiers
+  tiers[field] -= 1
+  prove tiers == next
+  proof whole.step_by_preview(@tiers, tiers, field, groups)
+  preview = try groups.preview(columns[field], tiers[field], max_withheld - @withheld)
   losses = List.filled_by(columns.size, at => {
     if at == field {
       preview.loss
     } else {
-      @losses[at] - columns[at].loss(preview.outliers, levels[at])
+      @losses[at] - columns[at].loss(preview.outliers, tiers[at])
     }
   })
 
-  Candidate { levels, losses, withheld: @withheld + preview.outliers.size }
+  Candidate { tiers, losses, withheld: @withheld + preview.outliers.size }
 }
 
 // A withheld record loses the whole of every field.
 pub fn Candidate.score(self) -> Score {
-  claim result.loss == @total_loss() and result.withheld == @withheld and result.levels == @levels
+  claim result.loss == @total_loss() and result.withheld == @withheld and result.tiers == @tiers
 
-  loss = @losses.sum() + @withheld * @levels.size * whole_loss
-  Score { loss, withheld: @withheld, levels: @levels }
+  loss = @losses.sum() + @withheld * @tiers.size * whole_loss
+  Score { loss, withheld: @withheld, tiers: @tiers }
 }
 
 // A score that can't be beaten by making the open fields finer, if at least `withheld` records are
@@ -93,12 +92,12 @@ pub fn Candidate.bound(self, open_fields: [Size], withheld: Int) -> Score {
 
   newly_lost = (withheld - @withheld) * whole_loss
   losses = @losses.map(loss => max(loss - newly_lost, 0))
-  var ideal = Candidate { levels: @levels, losses, withheld }
+  var ideal = Candidate { tiers: @tiers, losses, withheld }
   spec closed = ideal
   for at, field in open_fields {
     invariant closed.has_ideal(open_fields[..at], ideal)
 
-    ideal.levels[field] = 0
+    ideal.tiers[field] = 0
     ideal.losses[field] = 0
   }
 
@@ -110,16 +109,16 @@ pub fn Candidate.bound(self, open_fields: [Size], withheld: Int) -> Score {
   ideal.score()
 }
 
-// The figures that it carries are the ones that its levels really give.
+// The figures that it carries are the ones that its tiers really give.
 pub spec fn Candidate.is_true_of(self, whole: Table) -> Bool {
-  whole.has_levels(@levels)
-    and @withheld == whole.withheld(@levels)
-    and @losses.size == @levels.size
-    and every field, loss in @losses { loss == whole.kept_loss(@levels, field) }
+  whole.has_tiers(@tiers)
+    and @withheld == whole.withheld(@tiers)
+    and @losses.size == @tiers.size
+    and every field, loss in @losses { loss == whole.kept_loss(@tiers, field) }
 }
 
 pub spec fn Candidate.total_loss(self) -> Int {
-  @losses.sum() + @withheld * @levels.size * whole_loss
+  @losses.sum() + @withheld * @tiers.size * whole_loss
 }
 
 // This is about each combination that has been tried so far, and that kept to the allowance.
@@ -132,26 +131,26 @@ pub spec fn no_try_lost_less(loss: Int) -> Bool {
 
 pub proof fn Candidate.has_true_loss(self, whole: Table) {
   require @is_true_of(whole)
-  claim @total_loss() == whole.loss(@levels)
+  claim @total_loss() == whole.loss(@tiers)
 
   prove every field, loss in @losses {
-    whole.field_loss(@levels, field) == loss + @withheld * whole_loss
+    whole.field_loss(@tiers, field) == loss + @withheld * whole_loss
   }
 }
 
-// `rival` can be reached from these levels by lowering only the open fields.
-pub spec fn is_below(rival: [Size], levels: [Size], open_fields: [Size]) -> Bool {
-  is_as_fine(rival, levels) and every field, level in levels {
-    rival[field] == level or open_fields.any(open => open == field)
+// `rival` can be reached from these tiers by lowering only the open fields.
+pub spec fn is_below(rival: [Size], tiers: [Size], open_fields: [Size]) -> Bool {
+  is_as_fine(rival, tiers) and every field, tier in tiers {
+    rival[field] == tier or open_fields.any(open => open == field)
   }
 }
 
 spec fn Candidate.has_ideal(self, open_fields: [Size], ideal: Candidate) -> Bool {
   ideal.withheld == @withheld
-    and ideal.levels.size == @levels.size
+    and ideal.tiers.size == @tiers.size
     and ideal.losses.size == @losses.size
-    and (every field, level in @levels {
-      ideal.levels[field] == if open_fields.has(field) { 0 } else { level }
+    and (every field, tier in @tiers {
+      ideal.tiers[field] == if open_fields.has(field) { 0 } else { tier }
     })
     and every field, loss in @losses {
       ideal.losses[field] == if open_fields.has(field) { 0 } else { loss }
@@ -164,11 +163,11 @@ spec fn Candidate.least_loss(self, field: Int, open_fields: [Size], withheld: In
 }
 
 pub spec fn Candidate.has_bound(self, open_fields: [Size], bound: Score) -> Bool {
-  bound.levels.size == @levels.size
-    and (every field, level in @levels {
-      bound.levels[field] == if open_fields.has(field) { 0 } else { level }
+  bound.tiers.size == @tiers.size
+    and (every field, tier in @tiers {
+      bound.tiers[field] == if open_fields.has(field) { 0 } else { tier }
     })
-    and (@losses.size != @levels.size
+    and (@losses.size != @tiers.size
       or bound.loss == range_list(0, @losses.size)
         .sum(field => @least_loss(field, open_fields, bound.withheld)))
 }
@@ -181,17 +180,17 @@ pub proof fn Candidate.nothing_beats_bound(
   whole: Table,
   rival: List<Size>,
 ) {
-  require @is_true_of(whole), @has_bound(open_fields, bound), is_below(rival, @levels, open_fields)
+  require @is_true_of(whole), @has_bound(open_fields, bound), is_below(rival, @tiers, open_fields)
   require bound.withheld <= whole.withheld(rival)
   claim bound.loss <= whole.loss(rival)
-  claim is_as_fine(bound.levels, rival)
+  claim is_as_fine(bound.tiers, rival)
 
-  prove every field in 0..@levels.size {
+  prove every field in 0..@tiers.size {
     @least_loss(field, open_fields, bound.withheld) <= whole.field_loss(rival, field)
   } by {
-    whole.field_loss_adds_up(@levels, field)
+    whole.field_loss_adds_up(@tiers, field)
 
     // An open field still loses the withheld records, and a closed one all that it loses now.
-    if rival[field] == @levels[field] { whole.closed_field_loses_more(rival, @levels, field) }
+    if rival[field] == @tiers[field] { whole.closed_field_loses_more(rival, @tiers, field) }
   }
 }

@@ -1,4 +1,9 @@
-// One field's values as small numbers, with the detail that each loses at each level.
+// One field's values as small numbers, with the detail that each loses at each tier.
+//
+// A level is always a hierarchy's, as the user counts them. A column keeps only the levels that
+// merge some of this table's values, since the level below any other forms the same groups and says
+// more. Those that it keeps are its tiers, which also count from 0. So if it keeps levels 0 and 2,
+// its tier 1 is level 2. Both calls choose tiers, and `levels_of` turns those into levels.
 
 part proofs/column
 
@@ -10,18 +15,17 @@ import ./proofs/lists { count_at_most }
 // Loss is counted in millionths of one value, so that sums are exact and compare the same anywhere.
 pub const whole_loss = 1_000_000
 
-// `values` has a number for each record, which stands for its value. `levels` goes from finest to
-// coarsest, and leaves out any level that merges none of this table's values, since the one below
-// it forms the same groups and says more.
-pub type Column { values: List<u32>, pub readonly levels: List<Level> }
-  claim @levels.size >= 1
-  claim every high, coarser in @levels {
-    every finer in @levels[..high] { finer.number < coarser.number and finer.is_inside(coarser) }
+// `values` has a number for each record, which stands for its value. `tiers` goes from finest to
+// coarsest.
+pub type Column { values: List<u32>, pub readonly tiers: List<Tier> }
+  claim @tiers.size >= 1
+  claim every high, coarser in @tiers {
+    every finer in @tiers[..high] { finer.level < coarser.level and finer.is_inside(coarser) }
   }
 
 // A label is a number that stands for a coarsened value. `labels` has one for each of the column's
 // distinct values, and `losses` has what a record loses under each label.
-pub type Level { pub readonly number: Size, labels: List<u32>, pub readonly losses: List<Int> }
+pub type Tier { pub readonly level: Size, labels: List<u32>, pub readonly losses: List<Int> }
   claim every loss in @losses { 0 <= loss <= whole_loss }
   claim every label in 0..@losses.size {
     any used in @labels { used == label }
@@ -58,30 +62,30 @@ pub fn Column.new(records: [List<Text>], field: Field) -> Column {
     field.hierarchy.ladder(originals[i]) is some(found) and found == ladder
   }
 
-  var levels = List<Level>()
-  for number in 0..field.hierarchy.level_count {
-    invariant are_levels_below(number, levels, originals, field.hierarchy)
+  var tiers = List<Tier>()
+  for level in 0..field.hierarchy.level_count {
+    invariant are_tiers_below(level, tiers, originals, field.hierarchy)
 
-    level = Level.new(number, ladders.map(ladder => ladder[number][..]))
-    prove level.merges_as(originals, field.hierarchy, number)
-    proof one_more_level(levels, level, originals, field.hierarchy)
-    if levels.last()?.losses.size != level.losses.size { levels.push(level) }
+    tier = Tier.new(level, ladders.map(ladder => ladder[level][..]))
+    prove tier.merges_as(originals, field.hierarchy, level)
+    proof one_more_tier(tiers, tier, originals, field.hierarchy)
+    if tiers.last()?.losses.size != tier.losses.size { tiers.push(tier) }
   }
 
-  prove every high, coarser in levels {
-    every finer in levels[..high] { finer.is_inside(coarser) }
+  prove every high, coarser in tiers {
+    every finer in tiers[..high] { finer.is_inside(coarser) }
   } by {
-    levels_nest(finer, coarser, originals, field.hierarchy)
+    tiers_nest(finer, coarser, originals, field.hierarchy)
   }
 
-  column = Column { values, levels }
+  column = Column { values, tiers }
   proof column.stands_for_values(records, field)
   column
 }
 
 // `names` has what each of the column's distinct values becomes at this level.
-fn Level.new(number: Size, names: [Str]) -> Level {
-  claim result.number == number and result.labels.size == names.size
+fn Tier.new(level: Size, names: [Str]) -> Tier {
+  claim result.level == level and result.labels.size == names.size
   claim every i, a in names {
     every j, b in names { (result.labels[i] == result.labels[j]) == (a == b) }
   }
@@ -103,7 +107,7 @@ fn Level.new(number: Size, names: [Str]) -> Level {
     labels.push(u32(label))
   }
 
-  Level { number, labels, losses: covered.map((_, count) => label_loss(count, names.size)) }
+  Tier { level, labels, losses: covered.map((_, count) => label_loss(count, names.size)) }
 }
 
 // The share of a column's other values that a label can't be told from. It's rounded up so that no
@@ -117,22 +121,26 @@ fn label_loss(covered: Int, distinct: Int) -> Int {
   if covered == 1 { 0 } else { ((covered - 1) * whole_loss).ceil_div(distinct - 1) }
 }
 
-// Here and below, `level` is a position in `levels`.
-pub fn Column.label(self, record: Size, level: Size) -> u32 {
-  claim result == @label_of(record, level)
-
-  @levels[level].labels[@values[record]]
+// Turns a tier for each column into a level for each field.
+pub fn levels_of(tiers: [Size], columns: [Column]) -> List<Size> {
+  List.filled_by(tiers.size, at => columns[at].tiers[tiers[at]].level)
 }
 
-pub fn Column.loss(self, records: [Size], level: Size) -> Int {
-  claim result == records.sum(record => @loss_of(record, level))
+pub fn Column.label(self, record: Size, tier: Size) -> u32 {
+  claim result == @label_of(record, tier)
 
-  records.sum(record => @levels[level].losses[@label(record, level)])
+  @tiers[tier].labels[@values[record]]
+}
+
+pub fn Column.loss(self, records: [Size], tier: Size) -> Int {
+  claim result == records.sum(record => @loss_of(record, tier))
+
+  records.sum(record => @tiers[tier].losses[@label(record, tier)])
 }
 
 // These two are `label` and one record's `loss` for claims, which need a value for any position.
-pub spec fn Column.label_of(self, record: Int, level: Int) -> Int {
-  if @levels.get(level) is some(found)
+pub spec fn Column.label_of(self, record: Int, tier: Int) -> Int {
+  if @tiers.get(tier) is some(found)
       and @values.get(record) is some(value)
       and found.labels.get(value) is some(label) {
     Int(label)
@@ -141,40 +149,37 @@ pub spec fn Column.label_of(self, record: Int, level: Int) -> Int {
   }
 }
 
-pub spec fn Column.loss_of(self, record: Int, level: Int) -> Int {
+pub spec fn Column.loss_of(self, record: Int, tier: Int) -> Int {
   claim 0 <= result <= whole_loss
 
-  found = @levels.get(level) else return 0
-  found.losses.get(@label_of(record, level)) else 0
+  found = @tiers.get(tier) else return 0
+  found.losses.get(@label_of(record, tier)) else 0
 }
 
-// Each level that's kept acts as the hierarchy's level of that number does, and each that's left
-// out acts as a finer one that's kept.
+// Each tier acts as its level does, and each level that's left out acts as a finer one that's kept.
 pub spec fn Column.stands_for(self, records: [List<Text>], field: Field) -> Bool {
-  (every at, level in @levels {
-    level.number < field.hierarchy.level_count and @acts_as(at, records, field, level.number)
+  (every at, tier in @tiers {
+    tier.level < field.hierarchy.level_count and @acts_as(at, records, field, tier.level)
   })
-    and every number in 0..field.hierarchy.level_count {
-      any at, level in @levels {
-        level.number <= number and @acts_as(at, records, field, number)
-      }
+    and every level in 0..field.hierarchy.level_count {
+      any at, tier in @tiers { tier.level <= level and @acts_as(at, records, field, level) }
     }
 }
 
-// It merges the same records as the hierarchy's level `number`, and each loses as much.
+// It merges the same records as the hierarchy does at `level`, and each loses as much.
 pub spec fn Column.acts_as(
   self,
-  level: Int,
+  tier: Int,
   records: [List<Text>],
   field: Field,
-  number: Int,
+  level: Int,
 ) -> Bool {
   opaque
 
   every a, record in records {
-    @loss_of(a, level) == value_loss(record, records, field, number) and every b, other in records {
-      (@label_of(a, level) == @label_of(b, level))
-        == (value_at(record, field, number) == value_at(other, field, number))
+    @loss_of(a, tier) == value_loss(record, records, field, level) and every b, other in records {
+      (@label_of(a, tier) == @label_of(b, tier))
+        == (value_at(record, field, level) == value_at(other, field, level))
     }
   }
 }

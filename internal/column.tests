@@ -11,8 +11,8 @@ fn column_of(towns: [Str]) -> Column {
 
 test "a value loses the share of the others that it's merged with" {
   column = column_of(["Bend", "Sisters", "Salem", "Boise", "Bend"])
-  expect [0, 1, 2, 3].map(level => column.loss([0], level)) == [0, 333_334, 666_667, 1_000_000]
-  expect [0, 1, 2, 3].map(level => column.loss([3], level)) == [0, 0, 0, 1_000_000]
+  expect [0, 1, 2, 3].map(tier => column.loss([0], tier)) == [0, 333_334, 666_667, 1_000_000]
+  expect [0, 1, 2, 3].map(tier => column.loss([3], tier)) == [0, 0, 0, 1_000_000]
   expect column.loss([0, 2, 4], 1) == 666_668
 }
 
@@ -27,7 +27,7 @@ test "ladders that no record uses don't count" {
 }
 
 test "a level that merges nothing is left out" {
-  expect column_of(["Bend", "Salem"]).levels.map(level => level.number) == [0, 2]
-  expect column_of(["Bend", "Bend"]).levels.size == 1
-  expect column_of([]).levels.size == 1
+  expect column_of(["Bend", "Salem"]).tiers.map(tier => tier.level) == [0, 2]
+  expect column_of(["Bend", "Bend"]).tiers.size == 1
+  expect column_of([]).tiers.size == 1
 }

@@ -1,4 +1,4 @@
-// The records that could be released at some combination of levels, arranged by group.
+// The records that could be released at some combination of tiers, arranged by group.
 //
 // Making a field finer can only split groups, so the search gets each combination's groups from the
 // last one's, in a pass over a single column.
@@ -9,7 +9,7 @@ import ./column { Column }
 import ./proofs/lists { each_position_once, positions }
 
 // `records` has the members of one group after another, and `ends` has where each group ends.
-// Outliers are left out, since no finer level can bring one back.
+// Outliers are left out, since no finer tier can bring one back.
 pub type Groups {
   pub readonly records: List<Size>,
   ends: List<Size>,
@@ -40,21 +40,21 @@ pub fn Groups.new(record_count: Size, min_size: Int) -> Groups {
   Groups { records, ends: [record_count], min_size, peers }
 }
 
-// Splits each group by the column's labels at this level, and drops the parts that are too small.
-pub fn Groups.split(self, column: Column, level: Size) -> Groups {
-  spec peers = @peers_after(column, level)
+// Splits each group by the column's labels at this tier, and drops the parts that are too small.
+pub fn Groups.split(self, column: Column, tier: Size) -> Groups {
+  spec peers = @peers_after(column, tier)
 
   claim result.min_size == @min_size and result.peers == peers
 
-  var records = List<Size>(), ends = List<Size>(), tally = Tally.new(column, level)
+  var records = List<Size>(), ends = List<Size>(), tally = Tally.new(column, tier)
   var next_slot = List.filled(tally.counts.size, 0)
   records.reserve(@records.size)
   for group in 0..@ends.size {
     invariant adds_kept(records, [], @records[..start_of(group, @ends)], peers, @min_size)
 
     members = @members(group)
-    tally.count(members, column, level)
-    spec cut = Cut { members, column, level, min_size: @min_size }
+    tally.count(members, column, tier)
+    spec cut = Cut { members, column, tier, min_size: @min_size }
     proof @parts_are_peers(group, cut)
     tally.place(
       members,
@@ -67,31 +67,31 @@ pub fn Groups.split(self, column: Column, level: Size) -> Groups {
     )
   }
 
-  proof @outliers_stay_out(records, column, level)
+  proof @outliers_stay_out(records, column, tier)
   Groups { records, ends, min_size: @min_size, peers: proof_only(peers) }
 }
 
 // Says what `split` would do, without moving any record. Returns none as soon as it has found too
 // many outliers.
-pub fn Groups.preview(self, column: Column, level: Size, max_outliers: Int) -> Preview? {
-  spec dropped = @dropped(@records, column, level)
+pub fn Groups.preview(self, column: Column, tier: Size, max_outliers: Int) -> Preview? {
+  spec dropped = @dropped(@records, column, tier)
 
   claim if max_outliers >= 0 { (result is none) == (dropped.size > max_outliers) }
   claim if result is some(preview) {
-    preview.outliers == dropped and preview.loss == @loss_after(@records, column, level)
+    preview.outliers == dropped and preview.loss == @loss_after(@records, column, tier)
   }
 
-  var outliers = List<Size>(), loss = 0, tally = Tally.new(column, level)
-  losses = column.levels[level].losses
+  var outliers = List<Size>(), loss = 0, tally = Tally.new(column, tier)
+  losses = column.tiers[tier].losses
   for group in 0..@ends.size {
     invariant start_of(group, @ends) <= @records.size
-    invariant outliers == @dropped(@records[..start_of(group, @ends)], column, level)
-    invariant loss == @loss_after(@records[..start_of(group, @ends)], column, level)
+    invariant outliers == @dropped(@records[..start_of(group, @ends)], column, tier)
+    invariant loss == @loss_after(@records[..start_of(group, @ends)], column, tier)
     invariant outliers.size <= max(max_outliers, 0)
 
     members = @members(group)
-    tally.count(members, column, level)
-    spec cut = Cut { members, column, level, min_size: @min_size }
+    tally.count(members, column, tier)
+    spec cut = Cut { members, column, tier, min_size: @min_size }
     spec loss_before = loss
     spec outliers_before = outliers
     proof @preview_by_group(group, cut)
@@ -121,21 +121,20 @@ pub fn Groups.preview(self, column: Column, level: Size, max_outliers: Int) -> P
 }
 
 // Each record's peers after a split.
-pub spec fn Groups.peers_after(self, column: Column, level: Int) -> List<List<Size>> {
+pub spec fn Groups.peers_after(self, column: Column, tier: Int) -> List<List<Size>> {
   opaque
 
   claim result.size == @peers.size
   claim every record, others in @peers {
-    result[record] == labeled(others, column, level, column.label_of(record, level))
+    result[record] == labeled(others, column, tier, column.label_of(record, tier))
   }
 
-  range_list(0, @peers.size).map(
-    record => labeled(@peers.get(record) else [], column, level, column.label_of(record, level))
-  )
+  range_list(0, @peers.size)
+    .map(record => labeled(@peers.get(record) else [], column, tier, column.label_of(record, tier)))
 }
 
-pub spec fn labeled(records: [Size], column: Column, level: Int, label: Int) -> List<Size> {
-  records.filter(record => column.label_of(record, level) == label)
+pub spec fn labeled(records: [Size], column: Column, tier: Int, label: Int) -> List<Size> {
+  records.filter(record => column.label_of(record, tier) == label)
 }
 
 pub spec fn has_enough_peers(record: Int, peers: [List<Size>], min_size: Int) -> Bool {
@@ -143,14 +142,14 @@ pub spec fn has_enough_peers(record: Int, peers: [List<Size>], min_size: Int) ->
 }
 
 // Those of the records that a split makes outliers.
-pub spec fn Groups.dropped(self, records: [Size], column: Column, level: Int) -> List<Size> {
-  records.filter(record => not has_enough_peers(record, @peers_after(column, level), @min_size))
+pub spec fn Groups.dropped(self, records: [Size], column: Column, tier: Int) -> List<Size> {
+  records.filter(record => not has_enough_peers(record, @peers_after(column, tier), @min_size))
 }
 
 // What the others then lose in that column.
-pub spec fn Groups.loss_after(self, records: [Size], column: Column, level: Int) -> Int {
-  records.sum(record => if has_enough_peers(record, @peers_after(column, level), @min_size) {
-    column.loss_of(record, level)
+pub spec fn Groups.loss_after(self, records: [Size], column: Column, tier: Int) -> Int {
+  records.sum(record => if has_enough_peers(record, @peers_after(column, tier), @min_size) {
+    column.loss_of(record, tier)
   } else {
     0
   })
@@ -191,14 +190,14 @@ fn Groups.members(self, group: Size) -> [Size] {
 type Tally { labels: List<u32>, seen: List<u32>, counts: List<Int> }
   claim every label, count in @counts { count == 0 or is_among(label, @seen) }
 
-fn Tally.new(column: Column, level: Size) -> Tally {
-  Tally { labels: [], seen: [], counts: List.filled(column.levels[level].losses.size, 0) }
+fn Tally.new(column: Column, tier: Size) -> Tally {
+  Tally { labels: [], seen: [], counts: List.filled(column.tiers[tier].losses.size, 0) }
 }
 
 // Clears only the counts that the last group used, so that a small group takes little time.
-fn Tally.count(edit self, members: [Size], column: Column, level: Size) {
+fn Tally.count(edit self, members: [Size], column: Column, tier: Size) {
   claim @counts.size == old @counts.size
-  claim @is_of(members, column, level)
+  claim @is_of(members, column, tier)
 
   for at, label in @seen {
     invariant every other, count in @counts { count == 0 or is_among(other, @seen[at..]) }
@@ -210,9 +209,9 @@ fn Tally.count(edit self, members: [Size], column: Column, level: Size) {
   @labels.clear()
   for at, record in members {
     invariant @labels.size == at
-      and every i, label in @labels { label == column.label_of(members[i], level) }
+      and every i, label in @labels { label == column.label_of(members[i], tier) }
 
-    @labels.push(column.label(record, level))
+    @labels.push(column.label(record, tier))
   }
 
   for at, label in @labels {
@@ -241,7 +240,7 @@ fn Tally.place(
   peers: ProofOnly<List<List<Size>>>,
 ) {
   proved require cut.members == members and cut.min_size == min_size and cut.gives(peers)
-  proved require @is_of(members, cut.column, cut.level) and next_slot.size == @counts.size
+  proved require @is_of(members, cut.column, cut.tier) and next_slot.size == @counts.size
   proved require are_groups(records, ends, peers) and are_large(ends, min_size)
   claim next_slot.size == @counts.size
   claim are_groups(records, ends, peers)

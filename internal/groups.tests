@@ -3,7 +3,7 @@ import ./hierarchy { Hierarchy }
 
 type Digit = Int where 0 <= it <= 3
 
-// Level 0 is the digit, and level 1 says whether it's odd.
+// Tier 0 is the digit, and tier 1 says whether it's odd.
 fn column_of(digits: [Int]) -> Column {
   hierarchy = Hierarchy.new([["0", "even"], ["1", "odd"], ["2", "even"], ["3", "odd"]])
   Column.new(digits.map(digit => ["{digit}"]), Field { column: 0, hierarchy })
@@ -30,10 +30,10 @@ test "a preview gives up only beyond its limit" {
 test "a preview agrees with the split" (pairs: List<(Digit, Digit)>, min_size: Digit) {
   second = column_of(pairs.map(pair => pair.1))
   groups = Groups.new(pairs.size, min_size).split(column_of(pairs.map(pair => pair.0)), 0)
-  for level in 0..second.levels.size {
-    preview = groups.preview(second, level, pairs.size) else panic("there's room for everyone")
-    kept = groups.split(second, level).records
+  for tier in 0..second.tiers.size {
+    preview = groups.preview(second, tier, pairs.size) else panic("there's room for everyone")
+    kept = groups.split(second, tier).records
     expect (kept + preview.outliers).sorted() == groups.records.sorted()
-    expect preview.loss == second.loss(kept, level)
+    expect preview.loss == second.loss(kept, tier)
   }
 }

@@ -173,7 +173,7 @@ pub fn find_ambiguity(hierarchy: Hierarchy) -> Ambiguity? {
   var finest = Map<Str, Size>()
   for level in 0..hierarchy.level_count {
     for at, position in hierarchy.positions {
-      invariant are_places(finest, ladders, level)
+      invariant are_label_levels(finest, ladders, level)
       invariant every ladder in ladders {
         every done in 0..level { is_at_finest(ladder, done, finest) }
       }
@@ -286,13 +286,13 @@ spec fn are_positions(positions: [Size], kept: [List<Text>], given: [List<Text>]
     and (every at, position in positions {
       every earlier in 0..at { positions[earlier] < position }
     })
-    and every place, ladder in given {
-      any at, position in positions { position <= place and kept[at] == ladder }
+    and every given_at, ladder in given {
+      any at, position in positions { position <= given_at and kept[at] == ladder }
     }
 }
 
 // Each label stands at the level that's noted for it, which is at most `highest`.
-spec fn are_places(finest: Map<Str, Size>, ladders: [List<Text>], highest: Int) -> Bool {
+spec fn are_label_levels(finest: Map<Str, Size>, ladders: [List<Text>], highest: Int) -> Bool {
   every label, level in finest {
     level <= highest and any ladder in ladders { level < ladder.size and ladder[level] == label }
   }

@@ -1,22 +1,16 @@
 // Writes a release in which each record has levels of its own, or none if it's withheld.
 
+import ./column { levels_of }
 import ./field { Field, coarsened, has_distinct_columns }
 import ./proofs/lists { positions }
-import ./proofs/mixing { are_numbered, follows, is_released }
+import ./proofs/mixing { are_levels_of, follows, is_released }
 import ./splitting { Splitter }
 import ./withhold { Split, is_partition }
 
-// Turns positions in the columns' levels into the numbers that the hierarchies give those levels.
-pub fn numbered(places: [List<Size>?], splitter: Splitter) -> List<List<Size>?> {
-  claim are_numbered(places, result, splitter.whole())
+pub fn levels_of_each(tiers: [List<Size>?], splitter: Splitter) -> List<List<Size>?> {
+  claim are_levels_of(tiers, result, splitter.whole())
 
-  places.map(shown => shown.map(each => level_numbers(each, splitter)))
-}
-
-fn level_numbers(places: [Size], splitter: Splitter) -> List<Size> {
-  claim result == splitter.whole().numbered(places)
-
-  List.filled_by(places.size, at => splitter.columns[at].levels[places[at]].number)
+  tiers.map(shown => shown.map(each => levels_of(each, splitter.columns)))
 }
 
 pub fn coarsen_each(records: [List<Text>], fields: [Field], levels: [List<Size>?]) -> Split {

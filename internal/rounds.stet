@@ -1,70 +1,70 @@
-// Chooses levels for each record, by splitting groups in rounds from each of two starts.
+// Chooses tiers for each record, by splitting groups in rounds from each of two starts.
 
 import ./column { whole_loss }
 import ./groups { Groups }
 import ./proofs/grouping {
-  are_groups_from, are_shown, has_shown_levels, hides_everyone, is_group_from, memberships,
+  are_groups_from, are_shown, has_shown_tiers, hides_everyone, is_group_from, memberships,
   mixed_field_loss, mixed_loss, mixed_value_loss, refines,
 }
 import ./proofs/lists { positions }
-import ./splitting { Division, Splitter, shown_level }
+import ./splitting { Division, Splitter, shown_tier }
 
-// For each record in the table, `levels` has a position in each column's levels, or none if the
-// record is withheld. It's finished if no group could be split further.
-pub data Grouping { levels: List<List<Size>?>, loss: Int, is_finished: Bool }
+// For each record in the table, `tiers` has a tier for each column, or none if the record is
+// withheld. It's finished if no group could be split further.
+pub data Grouping { tiers: List<List<Size>?>, loss: Int, is_finished: Bool }
 
-// Starts from the coarsest levels and from the ordinary release's, and keeps what loses less.
+// Starts from the coarsest tiers and from the ordinary release's, and keeps what loses less.
 pub fn from_both_starts(splitter: Splitter, ordinary: [Size], max_rounds: Int) -> Grouping {
   spec whole = splitter.whole()
 
-  proved require whole.has_levels(ordinary)
-  claim hides_everyone(result.levels, whole)
-  claim result.loss == mixed_loss(result.levels, whole) and result.loss <= whole.loss(ordinary)
-  claim every record, shown in result.levels {
+  proved require whole.has_tiers(ordinary)
+  claim hides_everyone(result.tiers, whole)
+  claim result.loss == mixed_loss(result.tiers, whole) and result.loss <= whole.loss(ordinary)
+  claim every record, shown in result.tiers {
     if shown is none { not whole.keeps(ordinary, record) }
   }
 
-  coarsest = splitter.columns.map(column => Size(column.levels.size - 1))
+  coarsest = splitter.columns.map(column => Size(column.tiers.size - 1))
   proof whole.finer_withholds_more(ordinary, coarsest)
   first = from_start(splitter, coarsest, max_rounds)
   second = from_start(splitter, ordinary, max_rounds)
-  proof grouping.refining_loses_no_more(ordinary, second.levels, whole)
+  proof grouping.refining_loses_no_more(ordinary, second.tiers, whole)
   is_finished = first.is_finished and second.is_finished
   better = if second.loss < first.loss { take second } else { take first }
   Grouping { ..better, is_finished }
 }
 
-// Withholds the groups that are too small at the starting levels, and splits the others.
+// Withholds the groups that are too small at the starting tiers, and splits the others.
 fn from_start(splitter: Splitter, start: [Size], max_rounds: Int) -> Grouping {
   spec whole = splitter.whole()
 
-  proved require whole.has_levels(start)
-  claim hides_everyone(result.levels, whole) and refines(start, result.levels, whole)
-  claim result.loss == mixed_loss(result.levels, whole)
+  proved require whole.has_tiers(start)
+  claim hides_everyone(result.tiers, whole) and refines(start, result.tiers, whole)
+  claim result.loss == mixed_loss(result.tiers, whole)
 
   (groups, is_finished) = run_rounds(splitter, start, max_rounds)
-  levels = levels_by_record(splitter, groups)
-  proof grouping.shown_levels_are_sound(start, groups, levels, whole)
-  loss = total_loss(splitter, levels)
-  Grouping { levels, loss, is_finished }
+  tiers = tiers_by_record(splitter, groups)
+  proof grouping.shown_tiers_are_sound(start, groups, tiers, whole)
+  loss = total_loss(splitter, tiers)
+  Grouping { tiers, loss, is_finished }
 }
 
-fn groups_at(splitter: Splitter, levels: [Size]) -> List<List<Size>> {
+fn groups_at(splitter: Splitter, tiers: [Size]) -> List<List<Size>> {
   spec whole = splitter.whole()
 
-  proved require whole.has_levels(levels)
-  claim are_groups_from(levels, result, whole)
+  proved require whole.has_tiers(tiers)
+  claim are_groups_from(tiers, result, whole)
 
   var groups = Groups.new(splitter.records.size, splitter.min_size)
   for field, column in splitter.columns {
-    invariant whole.has_groups(levels[..field], groups)
+    invariant whole.has_groups(tiers[..field], groups)
 
-    proof whole.step_splits(levels[..field], levels[..field + 1], field, groups)
-    groups = groups.split(column, levels[field])
+    proof whole.step_splits(tiers[..field], tiers[..field + 1], field, groups)
+    groups = groups.split(column, tiers[field])
   }
 
   lists = groups.lists()
-  proof grouping.starting_groups(levels, groups, lists, whole)
+  proof grouping.starting_groups(tiers, groups, lists, whole)
   lists
 }
 
@@ -82,7 +82,7 @@ fn add_pending(edit groups: List<Pending>, take division: Division) {
 
 // Returns the groups after the last round, and whether none of them can be split.
 fn run_rounds(splitter: Splitter, start: [Size], max_rounds: Int) -> (List<List<Size>>, Bool) {
-  proved require splitter.whole().has_levels(start)
+  proved require splitter.whole().has_tiers(start)
   claim are_groups_from(start, result.0, splitter.whole())
 
   var groups = List<Pending>()
@@ -137,53 +137,53 @@ fn run_round(
   next
 }
 
-fn levels_by_record(splitter: Splitter, groups: [List<Size>]) -> List<List<Size>?> {
+fn tiers_by_record(splitter: Splitter, groups: [List<Size>]) -> List<List<Size>?> {
   proved require every record: Size { memberships(record, groups) <= 1 }
   claim result.size == splitter.records.size
-  claim every group in groups { has_shown_levels(group, result, splitter.columns) }
+  claim every group in groups { has_shown_tiers(group, result, splitter.columns) }
   claim every record in positions(result.size) {
     (result[record] is none) == (memberships(record, groups) == 0)
   }
 
-  var levels: List<List<Size>?> = List.filled(splitter.records.size, none)
+  var tiers: List<List<Size>?> = List.filled(splitter.records.size, none)
   for at, group in groups {
-    invariant every done in groups[..at] { has_shown_levels(done, levels, splitter.columns) }
+    invariant every done in groups[..at] { has_shown_tiers(done, tiers, splitter.columns) }
 
-    // No record is in two groups, so no levels are overwritten.
+    // No record is in two groups, so no tiers are overwritten.
     prove every done in groups[..at] {
       every member in done { not group.has(member) }
     }
 
-    spec before = levels
-    shown = splitter.columns.map(column => shown_level(group, column))
+    spec before = tiers
+    shown = splitter.columns.map(column => shown_tier(group, column))
     prove are_shown(group, splitter.columns, shown)
     for i, member in group {
-      invariant levels.size == before.size and every done in group[..i] { done < levels.size }
-      invariant every record in positions(levels.size) {
-        levels[record] == if group[..i].has(record) { some(shown) } else { before[record] }
+      invariant tiers.size == before.size and every done in group[..i] { done < tiers.size }
+      invariant every record in positions(tiers.size) {
+        tiers[record] == if group[..i].has(record) { some(shown) } else { before[record] }
       }
 
-      levels[member] = shown
+      tiers[member] = shown
     }
   }
 
-  levels
+  tiers
 }
 
-fn total_loss(splitter: Splitter, levels: [List<Size>?]) -> Int {
+fn total_loss(splitter: Splitter, tiers: [List<Size>?]) -> Int {
   spec whole = splitter.whole()
 
-  proved require levels.size == whole.record_count
-  claim result == mixed_loss(levels, whole)
+  proved require tiers.size == whole.record_count
+  claim result == mixed_loss(tiers, whole)
 
   var loss = 0
   for field, column in splitter.columns {
-    invariant loss == range_list(0, field).sum(done => mixed_field_loss(done, levels, whole))
+    invariant loss == range_list(0, field).sum(done => mixed_field_loss(done, tiers, whole))
 
     spec before = loss
-    for record, shown in levels {
+    for record, shown in tiers {
       invariant loss
-        == before + positions(record).sum(done => mixed_value_loss(done, field, levels, whole))
+        == before + positions(record).sum(done => mixed_value_loss(done, field, tiers, whole))
 
       loss += if shown is some(each) { column.loss([record], each[field]) } else { whole_loss }
     }

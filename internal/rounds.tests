@@ -1,7 +1,7 @@
 import ./column { Column }
 import /tests/samples { age, age_ladders, field_of }
 
-// Makes groups of two or more, as if the ordinary release had chosen this level.
+// Makes groups of two or more, as if the ordinary release had chosen this tier.
 fn group_ages(ages: [Str], ordinary: Size, max_rounds: Int) -> Grouping {
   records: List<List<Text>> = ages.map(years => [years])
   fields = [age()]
@@ -9,27 +9,27 @@ fn group_ages(ages: [Str], ordinary: Size, max_rounds: Int) -> Grouping {
   from_both_starts(Splitter { records, fields, columns, min_size: 2 }, [ordinary], max_rounds)
 }
 
-fn Grouping.age_levels(self) -> Text {
-  @levels.map(levels => if levels is some(each) { "{each[0]}" } else { "-" }).join(" ")
+fn Grouping.age_tiers(self) -> Text {
+  @tiers.map(tiers => if tiers is some(each) { "{each[0]}" } else { "-" }).join(" ")
 }
 
 test "each round splits once, and the last round may finish the job" {
   ages = ["31", "31", "34", "34", "42", "47"]
   one = group_ages(ages, ordinary: 2, max_rounds: 1)
-  expect one.age_levels() == "1 1 1 1 1 1" and one.loss == 6 * 333_334 and not one.is_finished
+  expect one.age_tiers() == "1 1 1 1 1 1" and one.loss == 6 * 333_334 and not one.is_finished
 
   two = group_ages(ages, ordinary: 2, max_rounds: each(2, Int.max_value()))
-  expect two.age_levels() == "0 0 0 0 1 1" and two.loss == 2 * 333_334 and two.is_finished
+  expect two.age_tiers() == "0 0 0 0 1 1" and two.loss == 2 * 333_334 and two.is_finished
 }
 
 test "it's unfinished if the start that lost could go on" {
   grouping = group_ages(["31", "31", "34", "34", "42", "47"], ordinary: 1, max_rounds: 1)
-  expect grouping.age_levels() == "0 0 0 0 1 1" and not grouping.is_finished
+  expect grouping.age_tiers() == "0 0 0 0 1 1" and not grouping.is_finished
 }
 
 test "a start withholds its outliers, which lose everything" {
   grouping = group_ages(["34", "34", "31", "31", "97"], ordinary: 0, max_rounds: 100)
-  expect grouping.age_levels() == "0 0 0 0 -" and grouping.loss == whole_loss
+  expect grouping.age_tiers() == "0 0 0 0 -" and grouping.loss == whole_loss
 }
 
 // With the 97, the second field saves more, and leaves groups of three. Without it, the first saves

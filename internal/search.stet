@@ -1,10 +1,10 @@
-// Finds the combination of levels that loses least, by branch and bound.
+// Finds the combination of tiers that loses least, by branch and bound.
 //
 // It starts from the coarsest combination, so it has an answer from its first try, and lowers one
 // field at a time. From each combination it tries every open field, and follows the best step
 // first. Once a step has been explored, its field is closed for the steps that remain, so no
 // combination is tried twice. A field is also closed when lowering it withholds too many records,
-// since finer levels elsewhere could only withhold more.
+// since finer tiers elsewhere could only withhold more.
 //
 // Its path mustn't depend on the order of the records or on how their values were numbered, or a
 // search that's cut short would give that order away. So it decides by totals and fields alone.
@@ -12,7 +12,7 @@
 part proofs/search
 
 import ./candidate { Candidate, Score, coarsest, is_below, no_try_lost_less }
-import ./column { Column }
+import ./column { Column, levels_of }
 import ./groups { Groups }
 import ./proofs/table { Table, is_as_fine }
 
@@ -29,17 +29,10 @@ pub data Rules {
   budget: Positive,
 }
 
-// Even the coarsest levels would withhold `outliers` records, which is more than the rules allow.
+// Even the coarsest tiers would withhold `outliers` records, which is more than the rules allow.
 pub data TooManyOutliers { outliers: Int }
 
-// `levels` are numbered as in the fields' hierarchies, and `positions` as in the columns' levels.
-pub data Found {
-  levels: List<Size>,
-  positions: List<Size>,
-  loss: Int,
-  tried: Int,
-  is_finished: Bool,
-}
+pub data Found { tiers: List<Size>, levels: List<Size>, loss: Int, tried: Int, is_finished: Bool }
 
 // A combination to go on from, and the fields that may still be lowered below it.
 data Node { candidate: Candidate, groups: Groups, open_fields: List<Size> }
@@ -56,7 +49,7 @@ pub fn search(columns: [Column], record_count: Size, rules: Rules) -> Found fail
 
   claim if succeeds { result.is_allowed(whole, rules) }
   claim if succeeds and result.is_finished {
-    every rival: List<Size> { not beats(rival, result.positions, whole, rules) }
+    every rival: List<Size> { not beats(rival, result.tiers, whole, rules) }
   }
 
   claim if succeeds { no_try_lost_less(result.loss) }
@@ -81,7 +74,7 @@ pub fn search(columns: [Column], record_count: Size, rules: Rules) -> Found fail
     decreases (rules.budget - tried, Int(node.open_fields.is_empty()))
     invariant is_allowed(best, whole, rules) and node.is_sound(whole, rules)
     invariant every branch in path { branch.is_sound(whole, rules) }
-    invariant has_all_rivals(best.levels, node, path, whole, rules)
+    invariant has_all_rivals(best.tiers, node, path, whole, rules)
     invariant no_try_lost_less(best.loss)
     invariant every branch in path { branch.loses_at_least(best.loss, whole) }
 
@@ -89,7 +82,7 @@ pub fn search(columns: [Column], record_count: Size, rules: Rules) -> Found fail
     invariant Groups.preview.calls.size + waiting(path) <= 2 * (tried - 1)
     invariant Groups.split.calls.size + waiting(path) <= columns.size + tried - 1
 
-    spec best_before = best.levels
+    spec best_before = best.tiers
     spec tried_before = tried
     var steps = List<Step>()
     for at, field in node.open_fields {
@@ -98,14 +91,14 @@ pub fn search(columns: [Column], record_count: Size, rules: Rules) -> Found fail
       invariant Groups.preview.calls.size + waiting(path) + steps.size <= 2 * (tried - 1)
       invariant Groups.split.calls.size + waiting(path) + steps.size <= columns.size + tried - 1
       invariant is_allowed(best, whole, rules)
-      invariant every step in steps { step.is_sound(node.candidate.levels, whole, rules) }
-      invariant is_as_good(best.levels, best_before, whole)
+      invariant every step in steps { step.is_sound(node.candidate.tiers, whole, rules) }
+      invariant is_as_good(best.tiers, best_before, whole)
       invariant every step in steps {
-        is_as_good(best.levels, one_lower(node.candidate.levels, step.field), whole)
+        is_as_good(best.tiers, one_lower(node.candidate.tiers, step.field), whole)
       }
 
       invariant every done in node.open_fields[..at] {
-        has_tried(steps, node.candidate.levels, done, whole, rules)
+        has_tried(steps, node.candidate.tiers, done, whole, rules)
       }
 
       if tried == rules.budget { return found(best, columns, tried, is_finished: false) }
@@ -127,7 +120,7 @@ pub fn search(columns: [Column], record_count: Size, rules: Rules) -> Found fail
     steps.sort_by(step => (step.loss, step.withheld, step.field))
     steps.reverse()
 
-    proof node.steps_have_its_rivals(steps, best.levels, best_before, whole, rules)
+    proof node.steps_have_its_rivals(steps, best.tiers, best_before, whole, rules)
     path.push(Branch { candidate: take node.candidate, groups: take node.groups, steps })
     node = next_node(edit path, columns, best, rules, proof_only(whole))
       else return found(best, columns, tried, is_finished: true)
@@ -143,12 +136,12 @@ fn next_node(
   whole: ProofOnly<Table>,
 ) -> Node? {
   proved require whole.columns == columns and every branch in path { branch.is_sound(whole, rules) }
-  proved require has_all_rivals(best.levels, none, path, whole, rules)
+  proved require has_all_rivals(best.tiers, none, path, whole, rules)
     and is_allowed(best, whole, rules)
   proved require every branch in path { branch.loses_at_least(best.loss, whole) }
   claim every branch in path { branch.loses_at_least(best.loss, whole) }
   claim no_try_lost_less(best.loss)
-  claim has_all_rivals(best.levels, result, path, whole, rules)
+  claim has_all_rivals(best.tiers, result, path, whole, rules)
   claim if result is none { path.is_empty() }
   claim every branch in path { branch.is_sound(whole, rules) }
   claim if result is some(node) { node.is_sound(whole, rules) }
@@ -158,7 +151,7 @@ fn next_node(
 
   while path.size > 0 {
     // Nothing that's skipped could have beaten the best.
-    invariant has_all_rivals(best.levels, none, path, whole, rules)
+    invariant has_all_rivals(best.tiers, none, path, whole, rules)
     invariant no_try_lost_less(best.loss)
     invariant every each in path { each.loses_at_least(best.loss, whole) }
     invariant Groups.preview.calls.size + waiting(path) <= waiting(old path)
@@ -171,17 +164,17 @@ fn next_node(
       invariant Groups.preview.calls.size + waiting(above) + branch.steps.size <= waiting(old path)
       invariant Groups.split.calls.size == 0
       invariant every rival: List<Size> {
-        if beats(rival, best.levels, whole, rules) {
-          path_has(above, rival) or steps_have(branch.steps, branch.candidate.levels, rival)
+        if beats(rival, best.tiers, whole, rules) {
+          path_has(above, rival) or steps_have(branch.steps, branch.candidate.tiers, rival)
         }
       }
 
       // This is a little looser than the step's own bound, but needs no pass over the records.
       fields = [step.field] + branch.steps.reversed().map(other => other.field)
       rough = branch.candidate.bound(fields, step.withheld)
-      proof last_step_has(branch.steps, step, branch.candidate.levels, fields)
-      spec levels = one_lower(branch.candidate.levels, step.field)
-      proof bound_rules_out(branch.candidate, levels, fields, rough, best, whole, rules)
+      proof last_step_has(branch.steps, step, branch.candidate.tiers, fields)
+      spec tiers = one_lower(branch.candidate.tiers, step.field)
+      proof bound_rules_out(branch.candidate, tiers, fields, rough, best, whole, rules)
       if rough >= best { continue }
 
       candidate = branch.candidate.lowered(
@@ -189,13 +182,13 @@ fn next_node(
       ) else panic("the step was allowed when it was tried")
       proof candidate.has_true_loss(whole)
       open_fields = lowerable(candidate, fields)
-      proof last_step_has(branch.steps, step, branch.candidate.levels, open_fields)
+      proof last_step_has(branch.steps, step, branch.candidate.tiers, open_fields)
       if open_fields.is_empty() { continue }
       bound = candidate.bound(open_fields, step.withheld)
-      proof bound_rules_out(candidate, levels, open_fields, bound, best, whole, rules)
+      proof bound_rules_out(candidate, tiers, open_fields, bound, best, whole, rules)
       if bound >= best { continue }
-      proof whole.step_splits(branch.candidate.levels, candidate.levels, step.field, branch.groups)
-      groups = branch.groups.split(columns[step.field], candidate.levels[step.field])
+      proof whole.step_splits(branch.candidate.tiers, candidate.tiers, step.field, branch.groups)
+      groups = branch.groups.split(columns[step.field], candidate.tiers[step.field])
       return Node { candidate, groups, open_fields }
     }
 
@@ -206,12 +199,12 @@ fn next_node(
 }
 
 fn lowerable(candidate: Candidate, fields: [Size]) -> List<Size> {
-  fields.filter(field => candidate.levels[field] > 0)
+  fields.filter(field => candidate.tiers[field] > 0)
 }
 
 fn found(best: Score, columns: [Column], tried: Int, is_finished: Bool) -> Found {
-  claim result.positions == best.levels
+  claim result.tiers == best.tiers
 
-  levels = List.filled_by(columns.size, at => columns[at].levels[best.levels[at]].number)
-  Found { levels, positions: best.levels, loss: best.loss, tried, is_finished }
+  levels = levels_of(best.tiers, columns)
+  Found { tiers: best.tiers, levels, loss: best.loss, tried, is_finished }
 }

@@ -1,6 +1,6 @@
 // What one group shows, and how it's split into groups that show more.
 //
-// A group is a list of positions in the table, and a level is a position in a column's levels.
+// A group is a list of positions in the table.
 //
 // No choice here may depend on the order of the records or on how their values were numbered, or
 // the release would give that order away. So it decides by sizes, losses, fields and text alone.
@@ -17,24 +17,24 @@ pub spec fn Splitter.whole(self) -> Table {
   Table { columns: @columns, record_count: @records.size, min_size: @min_size }
 }
 
-// The finest level at which all the members agree. They must agree at the coarsest.
-pub fn shown_level(members: [Size], column: Column) -> Size {
+// The finest tier at which all the members agree. They must agree at the coarsest.
+pub fn shown_tier(members: [Size], column: Column) -> Size {
   claim is_shown(members, column, result)
 
-  var level: Size = 0
+  var tier: Size = 0
   for at, member in members {
-    invariant level < column.levels.size and agree(members[..at], column, level)
-    invariant every finer in 0..level { not agree(members, column, finer) }
+    invariant tier < column.tiers.size and agree(members[..at], column, tier)
+    invariant every finer in 0..tier { not agree(members, column, finer) }
 
-    while column.label(member, level) != column.label(members[0], level) { level += 1 }
+    while column.label(member, tier) != column.label(members[0], tier) { tier += 1 }
 
-    // The members that agreed at a finer level still do.
+    // The members that agreed at a finer tier still do.
     prove every done in members[..at] {
-      column.label_of(done, level) == column.label_of(members[0], level)
+      column.label_of(done, tier) == column.label_of(members[0], tier)
     }
   }
 
-  level
+  tier
 }
 
 // The groups that a split made, and the fields that might split them further, in rising order.
@@ -42,7 +42,7 @@ pub data Division { groups: List<List<Size>>, open_fields: List<Size> }
 
 // Splits a group by the open field in which that saves the most, or returns none if none can.
 //
-// A field can't split a group if at each level no part is large, or too few members are outside the
+// A field can't split a group if at each tier no part is large, or too few members are outside the
 // one that is. That's then true of any group inside this one, so the field doesn't stay open.
 pub fn Splitter.best_split(self, members: [Size], open_fields: [Size]) -> Division? {
   claim if result is some(division) { share_out(division.groups, members, @min_size) }
@@ -59,11 +59,11 @@ pub fn Splitter.best_split(self, members: [Size], open_fields: [Size]) -> Divisi
     }
 
     column = @columns[field]
-    shown = shown_level(members, column)
+    shown = shown_tier(members, column)
     groups = @split_by(members, field, shown) else continue
     still_open.push(field)
     saved = group_loss(members, column, shown)
-      - groups.sum(group => group_loss(group, column, shown_level(group, column)))
+      - groups.sum(group => group_loss(group, column, shown_tier(group, column)))
     if best is none or saved > most_saved {
       best = groups
       most_saved = saved
@@ -73,17 +73,17 @@ pub fn Splitter.best_split(self, members: [Size], open_fields: [Size]) -> Divisi
   Division { groups: try best, open_fields: still_open }
 }
 
-// The members agree at the level that they show, so each loses the same.
+// The members agree at the tier that they show, so each loses the same.
 fn group_loss(members: [Size], column: Column, shown: Size) -> Int {
   members.size * column.loss(members[..1], shown)
 }
 
-// Splits a group at the first level below the one it shows that leaves more than one group.
+// Splits a group at the first tier below the one it shows that leaves more than one group.
 fn Splitter.split_by(self, members: [Size], field: Size, shown: Size) -> List<List<Size>>? {
   claim if result is some(groups) { share_out(groups, members, @min_size) }
 
-  for level in reverse 0..shown {
-    groups = @divide(members, field, level)
+  for tier in reverse 0..shown {
+    groups = @divide(members, field, tier)
     if groups.size > 1 { return groups }
   }
 
@@ -92,10 +92,10 @@ fn Splitter.split_by(self, members: [Size], field: Size, shown: Size) -> List<Li
 
 // Makes a group of each large part, and one of all the small parts, which the smallest large part
 // joins if they need it.
-fn Splitter.divide(self, members: [Size], field: Size, level: Size) -> List<List<Size>> {
+fn Splitter.divide(self, members: [Size], field: Size, tier: Size) -> List<List<Size>> {
   claim share_out(result, members, @min_size)
 
-  parts = parts_of(members, @columns[field], level)
+  parts = parts_of(members, @columns[field], tier)
   spec all = parts
   var groups = List<List<Size>>(), rest = List<Size>()
   for at, (_, part) in take parts {
@@ -110,7 +110,7 @@ fn Splitter.divide(self, members: [Size], field: Size, level: Size) -> List<List
 
   if rest.is_empty() { return groups }
   if rest.size < @min_size {
-    smallest = groups.find_min_by(group => (group.size, @part_name(group[0], field, level)))
+    smallest = groups.find_min_by(group => (group.size, @part_name(group[0], field, tier)))
       else panic("the whole group was large enough")
     rest.append(groups.remove(smallest))
   }
@@ -119,20 +119,20 @@ fn Splitter.divide(self, members: [Size], field: Size, level: Size) -> List<List
   groups
 }
 
-// Each label that the members have at this level, and who has it.
-fn parts_of(members: [Size], column: Column, level: Size) -> List<(u32, List<Size>)> {
+// Each label that the members have at this tier, and who has it.
+fn parts_of(members: [Size], column: Column, tier: Size) -> List<(u32, List<Size>)> {
   claim every record: Size {
     result.sum(each => each.1.count_of(record)) == members.count_of(record)
   }
 
-  parts = members.group_by(member => column.label(member, level))
+  parts = members.group_by(member => column.label(member, tier))
   prove every record: Size {
     parts.entry_list().sum(entry => entry.value.count_of(record)) == members.count_of(record)
   } by {
     // A count can be added up part by part.
     sum_by_groups(
       members,
-      member => column.label(member, level),
+      member => column.label(member, tier),
       parts,
       member => Int(member == record),
     )
@@ -141,12 +141,12 @@ fn parts_of(members: [Size], column: Column, level: Size) -> List<(u32, List<Siz
   parts.into_list()
 }
 
-// The value by which a record was put in its part. A column's level also stands for those just
+// The value by which a record was put in its part. A tier also stands for the levels just
 // above it that merge nothing more, and a split gets to the coarsest of them first. They make the
 // same parts, but their values may be in another order.
-fn Splitter.part_name(self, record: Size, field: Size, level: Size) -> Str {
+fn Splitter.part_name(self, record: Size, field: Size, tier: Size) -> Str {
   listed = @fields[field]
   ladder =
     listed.hierarchy.ladder(@records[record][listed.column]) else panic("the values were checked")
-  ladder[@columns[field].levels[level + 1].number - 1]
+  ladder[@columns[field].tiers[tier + 1].level - 1]
 }

@@ -115,9 +115,9 @@ pub spec fn is_partition(a: [Size], b: [Size], size: Int) -> Bool {
     and every at in 0..size { a.has(at) != b.has(at) }
 }
 
-pub spec fn is_rising_below(places: [Size], end: Int) -> Bool {
-  every j, place in places {
-    place < end and every i in 0..j { places[i] < place }
+pub spec fn is_rising_below(list: [Size], end: Int) -> Bool {
+  every j, at in list {
+    at < end and every i in 0..j { list[i] < at }
   }
 }
 

@@ -2,19 +2,19 @@
 
 part of column
 
-// Records that share a label share one at every coarser level.
+// Records that share a label share one at every coarser tier.
 pub proof fn Column.stay_merged(self, a: Int, b: Int, low: Int, high: Int) {
-  require 0 <= low <= high < @levels.size
+  require 0 <= low <= high < @tiers.size
   claim if @label_of(a, low) == @label_of(b, low) { @label_of(a, high) == @label_of(b, high) }
 }
 
 // A finer label covers no more values, so it loses no more.
 pub proof fn Column.finer_loses_no_more(self, record: Int, low: Int, high: Int) {
-  require 0 <= low <= high < @levels.size
+  require 0 <= low <= high < @tiers.size
   claim @loss_of(record, low) <= @loss_of(record, high)
 
-  finer = @levels[low].labels
-  coarser = @levels[high].labels
+  finer = @tiers[low].labels
+  coarser = @tiers[high].labels
   if low < high and @values.get(record) is some(value) and value < finer.size {
     (a, b) = (finer[value], coarser[value])
 
@@ -33,8 +33,8 @@ proof fn more_covered_loses_more(few: Int, many: Int, distinct: Int) {
   claim share_of_others(few, distinct) <= share_of_others(many, distinct)
 }
 
-// The coarser level merges all that this one does.
-spec fn Level.is_inside(self, coarser: Level) -> Bool {
+// The coarser tier merges all that this one does.
+spec fn Tier.is_inside(self, coarser: Tier) -> Bool {
   @labels.size == coarser.labels.size and every i, a in @labels {
     every j, b in @labels {
       if a == b { coarser.labels[i] == coarser.labels[j] }
@@ -42,49 +42,49 @@ spec fn Level.is_inside(self, coarser: Level) -> Bool {
   }
 }
 
-// It merges just the values that the hierarchy does at level `number`.
-spec fn Level.merges_as(self, values: [Text], hierarchy: Hierarchy, number: Int) -> Bool {
+// It merges just the values that the hierarchy does at this level.
+spec fn Tier.merges_as(self, values: [Text], hierarchy: Hierarchy, level: Int) -> Bool {
   @labels.size == values.size and every i, a in values {
     every j, b in values {
-      (@labels[i] == @labels[j]) == (hierarchy.name_at(a, number) == hierarchy.name_at(b, number))
+      (@labels[i] == @labels[j]) == (hierarchy.name_at(a, level) == hierarchy.name_at(b, level))
     }
   }
 }
 
-// These are the levels to keep, out of the hierarchy's first `end`.
-spec fn are_levels_below(end: Int, levels: [Level], values: [Text], hierarchy: Hierarchy) -> Bool {
-  (end == 0 or levels.size > 0)
-    and (every at, level in levels {
-      level.number < end
-        and level.merges_as(values, hierarchy, level.number)
-        and every finer in levels[..at] { finer.number < level.number }
+// These are the tiers to keep, out of the hierarchy's first `end` levels.
+spec fn are_tiers_below(end: Int, tiers: [Tier], values: [Text], hierarchy: Hierarchy) -> Bool {
+  (end == 0 or tiers.size > 0)
+    and (every at, tier in tiers {
+      tier.level < end
+        and tier.merges_as(values, hierarchy, tier.level)
+        and every finer in tiers[..at] { finer.level < tier.level }
     })
-    and every number in 0..end {
-      any level in levels {
-        level.number <= number and level.merges_as(values, hierarchy, number)
+    and every level in 0..end {
+      any tier in tiers {
+        tier.level <= level and tier.merges_as(values, hierarchy, level)
       }
     }
 }
 
-proof fn one_more_level(levels: [Level], next: Level, values: [Text], hierarchy: Hierarchy) {
-  require are_levels_below(next.number, levels, values, hierarchy)
-  require next.number < hierarchy.level_count, next.merges_as(values, hierarchy, next.number)
-  claim if levels.last()?.losses.size == next.losses.size {
-    are_levels_below(next.number + 1, levels, values, hierarchy)
+proof fn one_more_tier(tiers: [Tier], next: Tier, values: [Text], hierarchy: Hierarchy) {
+  require are_tiers_below(next.level, tiers, values, hierarchy)
+  require next.level < hierarchy.level_count, next.merges_as(values, hierarchy, next.level)
+  claim if tiers.last()?.losses.size == next.losses.size {
+    are_tiers_below(next.level + 1, tiers, values, hierarchy)
   } else {
-    are_levels_below(next.number + 1, levels + [next], values, hierarchy)
+    are_tiers_below(next.level + 1, tiers + [next], values, hierarchy)
   }
 
-  if levels.last() is some(last) and last.losses.size == next.losses.size {
-    levels_nest(last, next, values, hierarchy)
+  if tiers.last() is some(last) and last.losses.size == next.losses.size {
+    tiers_nest(last, next, values, hierarchy)
     as_many_labels_merge_nothing(last, next)
   }
 }
 
-proof fn levels_nest(finer: Level, coarser: Level, values: [Text], hierarchy: Hierarchy) {
-  require finer.number <= coarser.number < hierarchy.level_count
-  require finer.merges_as(values, hierarchy, finer.number)
-  require coarser.merges_as(values, hierarchy, coarser.number)
+proof fn tiers_nest(finer: Tier, coarser: Tier, values: [Text], hierarchy: Hierarchy) {
+  require finer.level <= coarser.level < hierarchy.level_count
+  require finer.merges_as(values, hierarchy, finer.level)
+  require coarser.merges_as(values, hierarchy, coarser.level)
   claim finer.is_inside(coarser)
 
   prove every i, a in values {
@@ -92,12 +92,12 @@ proof fn levels_nest(finer: Level, coarser: Level, values: [Text], hierarchy: Hi
       if finer.labels[i] == finer.labels[j] { coarser.labels[i] == coarser.labels[j] }
     }
   } by {
-    hierarchy.stay_merged(a, b, finer.number, coarser.number)
+    hierarchy.stay_merged(a, b, finer.level, coarser.level)
   }
 }
 
 // Each coarser label holds a different finer one, so if there are as many, none can hold two.
-proof fn as_many_labels_merge_nothing(finer: Level, coarser: Level) {
+proof fn as_many_labels_merge_nothing(finer: Tier, coarser: Tier) {
   require finer.is_inside(coarser), finer.losses.size == coarser.losses.size
   claim coarser.is_inside(finer)
 
@@ -112,7 +112,7 @@ proof fn as_many_labels_merge_nothing(finer: Level, coarser: Level) {
   }
 }
 
-spec fn first_inside(label: Int, finer: Level, coarser: Level) -> Int {
+spec fn first_inside(label: Int, finer: Tier, coarser: Tier) -> Int {
   value = coarser.labels.find_where(each => each == label) else return 0
   Int(finer.labels.get(value) else 0)
 }
@@ -129,38 +129,36 @@ proof fn Column.stands_for_values(self, records: [List<Text>], field: Field) {
   spec originals = distinct_values(records, field.column)
 
   require @numbers(records, field)
-  require are_levels_below(field.hierarchy.level_count, @levels, originals, field.hierarchy)
+  require are_tiers_below(field.hierarchy.level_count, @tiers, originals, field.hierarchy)
 
   claim @stands_for(records, field)
 
-  prove every at, level in @levels {
-    every number in 0..field.hierarchy.level_count {
-      if level.merges_as(originals, field.hierarchy, number) {
-        @acts_as(at, records, field, number)
-      }
+  prove every at, tier in @tiers {
+    every level in 0..field.hierarchy.level_count {
+      if tier.merges_as(originals, field.hierarchy, level) { @acts_as(at, records, field, level) }
     }
   } by {
-    @merging_decides_loss(at, records, field, number)
+    @merging_decides_loss(at, records, field, level)
   }
 }
 
 proof fn Column.merging_decides_loss(
   self,
-  level: Int,
+  tier: Int,
   records: [List<Text>],
   field: Field,
-  number: Int,
+  level: Int,
 ) {
   spec originals = distinct_values(records, field.column)
 
-  require @numbers(records, field), 0 <= level < @levels.size
-  require @levels[level].merges_as(originals, field.hierarchy, number)
+  require @numbers(records, field), 0 <= tier < @tiers.size
+  require @tiers[tier].merges_as(originals, field.hierarchy, level)
 
-  claim @acts_as(level, records, field, number)
+  claim @acts_as(tier, records, field, level)
 
-  labels = @levels[level].labels
+  labels = @tiers[tier].labels
   prove every a, record in records {
-    @label_of(a, level) == labels[@values[a]]
-      and value_at(record, field, number) == field.hierarchy.name_at(originals[@values[a]], number)
+    @label_of(a, tier) == labels[@values[a]]
+      and value_at(record, field, level) == field.hierarchy.name_at(originals[@values[a]], level)
   }
 }

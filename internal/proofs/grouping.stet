@@ -16,17 +16,17 @@ pub spec fn share_out(groups: [List<Size>], members: [Size], min_size: Int) -> B
     and every group in groups { group.size >= min_size }
 }
 
-pub spec fn agree(members: [Size], column: Column, level: Int) -> Bool {
+pub spec fn agree(members: [Size], column: Column, tier: Int) -> Bool {
   every member in members {
-    column.label_of(member, level) == column.label_of(members[0], level)
+    column.label_of(member, tier) == column.label_of(members[0], tier)
   }
 }
 
-pub spec fn is_shown(members: [Size], column: Column, level: Int) -> Bool {
-  agree(members, column, level) and every finer in 0..level { not agree(members, column, finer) }
+pub spec fn is_shown(members: [Size], column: Column, tier: Int) -> Bool {
+  agree(members, column, tier) and every finer in 0..tier { not agree(members, column, finer) }
 }
 
-// The groups hold just the records that the starting levels keep, once each. Each is large enough,
+// The groups hold just the records that the starting tiers keep, once each. Each is large enough,
 // and is inside one of the starting groups.
 pub spec fn are_groups_from(start: [Size], groups: [List<Size>], whole: Table) -> Bool {
   (every record: Size {
@@ -59,10 +59,10 @@ pub proof fn starting_groups(start: [Size], groups: Groups, lists: [List<Size>],
   prove every group in lists { is_group_from(start, group, whole) }
 }
 
-// Each member has the levels that its group shows.
-pub spec fn has_shown_levels(group: [Size], levels: [List<Size>?], columns: [Column]) -> Bool {
+// Each member has the tiers that its group shows.
+pub spec fn has_shown_tiers(group: [Size], tiers: [List<Size>?], columns: [Column]) -> Bool {
   every member in group {
-    member < levels.size and levels[member] is some(shown) and are_shown(group, columns, shown)
+    member < tiers.size and tiers[member] is some(shown) and are_shown(group, columns, shown)
   }
 }
 
@@ -73,11 +73,11 @@ pub spec fn are_shown(group: [Size], columns: [Column], shown: [Size]) -> Bool {
     and every field, column in columns { is_shown(group, column, shown[field]) }
 }
 
-// Each record that's released has the same levels and labels as enough others.
-pub spec fn hides_everyone(levels: [List<Size>?], whole: Table) -> Bool {
-  levels.size == whole.record_count and every record, each in levels {
+// Each record that's released has the same tiers and labels as enough others.
+pub spec fn hides_everyone(tiers: [List<Size>?], whole: Table) -> Bool {
+  tiers.size == whole.record_count and every record, each in tiers {
     if each is some(shown) {
-      whole.has_levels(shown) and lookalikes(record, shown, levels, whole).size >= whole.min_size
+      whole.has_tiers(shown) and lookalikes(record, shown, tiers, whole).size >= whole.min_size
     }
   }
 }
@@ -85,30 +85,30 @@ pub spec fn hides_everyone(levels: [List<Size>?], whole: Table) -> Bool {
 pub spec fn lookalikes(
   record: Int,
   shown: [Size],
-  levels: [List<Size>?],
+  tiers: [List<Size>?],
   whole: Table,
 ) -> List<Size> {
   opaque
 
-  positions(whole.record_count).filter(other => is_lookalike(record, other, shown, levels, whole))
+  positions(whole.record_count).filter(other => is_lookalike(record, other, shown, tiers, whole))
 }
 
 pub spec fn is_lookalike(
   record: Int,
   other: Size,
   shown: [Size],
-  levels: [List<Size>?],
+  tiers: [List<Size>?],
   whole: Table,
 ) -> Bool {
-  other < levels.size
-    and levels[other] is some(same)
+  other < tiers.size
+    and tiers[other] is some(same)
     and same == shown
     and whole.are_alike(shown, record, other)
 }
 
-// Just the outliers at the starting levels are withheld, and no other record is coarser than there.
-pub spec fn refines(start: [Size], levels: [List<Size>?], whole: Table) -> Bool {
-  levels.size == whole.record_count and every record, each in levels {
+// Just the outliers at the starting tiers are withheld, and no other record is coarser than there.
+pub spec fn refines(start: [Size], tiers: [List<Size>?], whole: Table) -> Bool {
+  tiers.size == whole.record_count and every record, each in tiers {
     if each is some(shown) {
       whole.keeps(start, record) and is_as_fine(shown, start)
     } else {
@@ -117,29 +117,29 @@ pub spec fn refines(start: [Size], levels: [List<Size>?], whole: Table) -> Bool 
   }
 }
 
-pub proof fn shown_levels_are_sound(
+pub proof fn shown_tiers_are_sound(
   start: [Size],
   groups: [List<Size>],
-  levels: [List<Size>?],
+  tiers: [List<Size>?],
   whole: Table,
 ) {
-  require whole.has_levels(start),
+  require whole.has_tiers(start),
     are_groups_from(start, groups, whole),
-    levels.size == whole.record_count
-  require every group in groups { has_shown_levels(group, levels, whole.columns) }
+    tiers.size == whole.record_count
+  require every group in groups { has_shown_tiers(group, tiers, whole.columns) }
   require every record in positions(whole.record_count) {
-    (levels[record] is none) == (memberships(record, groups) == 0)
+    (tiers[record] is none) == (memberships(record, groups) == 0)
   }
 
-  claim hides_everyone(levels, whole) and refines(start, levels, whole)
+  claim hides_everyone(tiers, whole) and refines(start, tiers, whole)
 
-  prove every record, each in levels {
+  prove every record, each in tiers {
     if each is some(shown) {
-      is_as_fine(shown, start) and lookalikes(record, shown, levels, whole).size >= whole.min_size
+      is_as_fine(shown, start) and lookalikes(record, shown, tiers, whole).size >= whole.min_size
     }
   } by {
     if each is some(shown) and groups.first_where(group => group.has(Size(record))) is some(group) {
-      group_hides_member(start, group, Size(record), shown, levels, whole)
+      group_hides_member(start, group, Size(record), shown, tiers, whole)
     }
   }
 }
@@ -149,65 +149,65 @@ proof fn group_hides_member(
   group: [Size],
   record: Size,
   shown: [Size],
-  levels: [List<Size>?],
+  tiers: [List<Size>?],
   whole: Table,
 ) {
-  require whole.has_levels(start), is_group_from(start, group, whole), group.has(record)
+  require whole.has_tiers(start), is_group_from(start, group, whole), group.has(record)
   require every member: Size { group.count_of(member) <= 1 }
-  require levels.size == whole.record_count
-  require has_shown_levels(group, levels, whole.columns), are_shown(group, whole.columns, shown)
-  claim is_as_fine(shown, start) and lookalikes(record, shown, levels, whole).size >= whole.min_size
+  require tiers.size == whole.record_count
+  require has_shown_tiers(group, tiers, whole.columns), are_shown(group, whole.columns, shown)
+  claim is_as_fine(shown, start) and lookalikes(record, shown, tiers, whole).size >= whole.min_size
 
   prove every field, column in whole.columns { agree(group, column, start[field]) }
-  prove every member in group { is_lookalike(record, member, shown, levels, whole) }
+  prove every member in group { is_lookalike(record, member, shown, tiers, whole) }
 
   prove every member in group { positions(whole.record_count)[member] == member }
 
   once_is_distinct(group)
-  pigeonhole(group, member => member, lookalikes(record, shown, levels, whole))
+  pigeonhole(group, member => member, lookalikes(record, shown, tiers, whole))
 }
 
-// What the table loses if each record has levels of its own, or none if it's withheld.
-pub spec fn mixed_loss(levels: [List<Size>?], whole: Table) -> Int {
+// What the table loses if each record has tiers of its own, or none if it's withheld.
+pub spec fn mixed_loss(tiers: [List<Size>?], whole: Table) -> Int {
   opaque
 
   claim result >= 0
 
-  range_list(0, whole.columns.size).sum(field => mixed_field_loss(field, levels, whole))
+  range_list(0, whole.columns.size).sum(field => mixed_field_loss(field, tiers, whole))
 }
 
-pub spec fn mixed_field_loss(field: Int, levels: [List<Size>?], whole: Table) -> Int {
+pub spec fn mixed_field_loss(field: Int, tiers: [List<Size>?], whole: Table) -> Int {
   opaque
 
   claim result >= 0
 
-  positions(whole.record_count).sum(record => mixed_value_loss(record, field, levels, whole))
+  positions(whole.record_count).sum(record => mixed_value_loss(record, field, tiers, whole))
 }
 
-pub spec fn mixed_value_loss(record: Int, field: Int, levels: [List<Size>?], whole: Table) -> Int {
-  if 0 <= record < levels.size and levels[record] is some(shown) {
+pub spec fn mixed_value_loss(record: Int, field: Int, tiers: [List<Size>?], whole: Table) -> Int {
+  if 0 <= record < tiers.size and tiers[record] is some(shown) {
     whole.value_loss(shown, field, record)
   } else {
     whole_loss
   }
 }
 
-pub proof fn refining_loses_no_more(start: [Size], levels: [List<Size>?], whole: Table) {
-  require whole.has_levels(start), refines(start, levels, whole)
-  claim mixed_loss(levels, whole) <= whole.loss(start)
+pub proof fn refining_loses_no_more(start: [Size], tiers: [List<Size>?], whole: Table) {
+  require whole.has_tiers(start), refines(start, tiers, whole)
+  claim mixed_loss(tiers, whole) <= whole.loss(start)
 
   prove every field, column in whole.columns {
-    mixed_field_loss(field, levels, whole) <= whole.field_loss(start, field)
+    mixed_field_loss(field, tiers, whole) <= whole.field_loss(start, field)
   } by {
     prove every record in positions(whole.record_count) {
-      mixed_value_loss(record, field, levels, whole)
+      mixed_value_loss(record, field, tiers, whole)
         <= if whole.keeps(start, record) {
           whole.value_loss(start, field, record)
         } else {
           whole_loss
         }
     } by {
-      if levels[record] is some(shown) {
+      if tiers[record] is some(shown) {
         column.finer_loses_no_more(record, shown[field], start[field])
       }
     }

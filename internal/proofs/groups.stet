@@ -64,8 +64,8 @@ pub proof fn Groups.has_the_kept(self, record_count: Size) {
 }
 
 // A split only takes peers away, so it needn't look at the records that were already dropped.
-proof fn Groups.outliers_stay_out(self, records: [Size], column: Column, level: Int) {
-  spec peers = @peers_after(column, level)
+proof fn Groups.outliers_stay_out(self, records: [Size], column: Column, tier: Int) {
+  spec peers = @peers_after(column, tier)
 
   require adds_kept(records, [], @records, peers, @min_size)
 
@@ -76,22 +76,22 @@ spec fn is_among(label: Int, labels: [u32]) -> Bool {
   any each in labels { each == label }
 }
 
-spec fn Tally.is_of(self, members: [Size], column: Column, level: Int) -> Bool {
+spec fn Tally.is_of(self, members: [Size], column: Column, tier: Int) -> Bool {
   @labels.size == members.size
     and (every at, label in @labels {
-      label == column.label_of(members[at], level) and is_among(label, @seen)
+      label == column.label_of(members[at], tier) and is_among(label, @seen)
     })
     and (every j, label in @seen {
       label < @counts.size and every i in 0..j { @seen[i] != label }
     })
-    and every label, count in @counts { count == labeled(members, column, level, label).size }
+    and every label, count in @counts { count == labeled(members, column, tier, label).size }
 }
 
 // One group that's being split. It has a part for each label.
-spec data Cut { members: List<Size>, column: Column, level: Int, min_size: Int }
+spec data Cut { members: List<Size>, column: Column, tier: Int, min_size: Int }
 
-spec fn Cut.label(self, record: Int) -> Int { @column.label_of(record, @level) }
-spec fn Cut.part(self, label: Int) -> List<Size> { labeled(@members, @column, @level, label) }
+spec fn Cut.label(self, record: Int) -> Int { @column.label_of(record, @tier) }
+spec fn Cut.part(self, label: Int) -> List<Size> { labeled(@members, @column, @tier, label) }
 spec fn Cut.keeps(self, label: Int) -> Bool { @part(label).size >= @min_size }
 
 spec fn Cut.gives(self, peers: [List<Size>]) -> Bool {
@@ -108,7 +108,7 @@ spec fn Groups.has_cut(self, group: Int, cut: Cut) -> Bool {
 
 proof fn Groups.parts_are_peers(self, group: Int, cut: Cut) {
   require @has_cut(group, cut)
-  claim cut.gives(@peers_after(cut.column, cut.level))
+  claim cut.gives(@peers_after(cut.column, cut.tier))
 }
 
 proof fn Cut.one_more_group(
@@ -139,9 +139,7 @@ spec fn Cut.has_parts(self, labels: [u32], before: [Size], plan: [Size]) -> Bool
 }
 
 proof fn Cut.all_parts(self, tally: Tally, before: [Size], plan: [Size], peers: [List<Size>]) {
-  require tally.is_of(@members, @column, @level),
-    @gives(peers),
-    @has_parts(tally.seen, before, plan)
+  require tally.is_of(@members, @column, @tier), @gives(peers), @has_parts(tally.seen, before, plan)
   claim adds_kept(plan, before, @members, peers, @min_size)
 }
 
@@ -188,7 +186,7 @@ spec fn Cut.is_filled(
     and next_slot.size == first_slot.size
     and (every label, first in first_slot {
       if @keeps(label) {
-        next_slot[label] == first + labeled(@members[..done], @column, @level, label).size
+        next_slot[label] == first + labeled(@members[..done], @column, @tier, label).size
       }
     })
     and every slot, record in plan {
@@ -207,7 +205,7 @@ proof fn Cut.one_more_filled(
   records: [Size],
   next_slot: [Int],
 ) {
-  require 0 <= at < @members.size, tally.is_of(@members, @column, @level)
+  require 0 <= at < @members.size, tally.is_of(@members, @column, @tier)
   require @has_slots(tally.seen, before, plan, first_slot)
   require @is_filled(at, before.size, plan, first_slot, records, next_slot)
 
@@ -228,8 +226,8 @@ proof fn Cut.one_more_filled(
   }
 
   prove every other in 0..first_slot.size {
-    labeled(@members[..at + 1], @column, @level, other).size
-      == labeled(@members[..at], @column, @level, other).size + Int(other == label)
+    labeled(@members[..at + 1], @column, @tier, other).size
+      == labeled(@members[..at], @column, @tier, other).size + Int(other == label)
   }
 
   if @keeps(label) {
@@ -258,7 +256,7 @@ spec fn Cut.dropped(self, records: [Size]) -> List<Size> {
 // What's lost by those of the records that are kept, and have one of these labels.
 spec fn Cut.loss_under(self, labels: [u32], records: [Size]) -> Int {
   records.sum(record => if is_among(@label(record), labels) and @keeps(@label(record)) {
-    @column.loss_of(record, @level)
+    @column.loss_of(record, @tier)
   } else {
     0
   })
@@ -268,23 +266,23 @@ spec fn Cut.loss_under(self, labels: [u32], records: [Size]) -> Int {
 proof fn Cut.one_more_loss(self, labels: [u32], at: Int, records: [Size]) {
   require 0 <= at < labels.size,
     not is_among(labels[at], labels[..at]),
-    0 <= @level < @column.levels.size
+    0 <= @tier < @column.tiers.size
 
   spec label = labels[at]
-  spec each_loses = @column.levels[@level].losses.get(label) else 0
+  spec each_loses = @column.tiers[@tier].losses.get(label) else 0
   claim @loss_under(labels[..at + 1], records)
     == @loss_under(labels[..at], records)
-      + if @keeps(label) { labeled(records, @column, @level, label).size * each_loses } else { 0 }
+      + if @keeps(label) { labeled(records, @column, @tier, label).size * each_loses } else { 0 }
 
   if records.size > 0 { @one_more_loss(labels, at, records[..records.size - 1]) }
 }
 
 spec fn Cut.loss(self) -> Int {
-  @members.sum(record => if @keeps(@label(record)) { @column.loss_of(record, @level) } else { 0 })
+  @members.sum(record => if @keeps(@label(record)) { @column.loss_of(record, @tier) } else { 0 })
 }
 
 proof fn Cut.all_labels_seen(self, tally: Tally) {
-  require tally.is_of(@members, @column, @level)
+  require tally.is_of(@members, @column, @tier)
   claim @loss_under(tally.seen, @members) == @loss()
   claim if every label in tally.seen { @keeps(label) } { @dropped(@members).size == 0 }
 }
@@ -295,12 +293,11 @@ proof fn Groups.preview_by_group(self, group: Int, cut: Cut) {
 
   spec before = @records[..start_of(group, @ends)]
   spec after = @records[..start_of(group + 1, @ends)]
-  claim @dropped(after, cut.column, cut.level)
-    == @dropped(before, cut.column, cut.level) + cut.dropped(cut.members)
-  claim @dropped(after, cut.column, cut.level).size
-    <= @dropped(@records, cut.column, cut.level).size
-  claim @loss_after(after, cut.column, cut.level)
-    == @loss_after(before, cut.column, cut.level) + cut.loss()
+  claim @dropped(after, cut.column, cut.tier)
+    == @dropped(before, cut.column, cut.tier) + cut.dropped(cut.members)
+  claim @dropped(after, cut.column, cut.tier).size <= @dropped(@records, cut.column, cut.tier).size
+  claim @loss_after(after, cut.column, cut.tier)
+    == @loss_after(before, cut.column, cut.tier) + cut.loss()
 
   @parts_are_peers(group, cut)
 }

@@ -1,6 +1,4 @@
 // Why what the rounds find in the columns' numbers is true of the released text.
-//
-// For each record, `places` has positions in the columns' levels, and `levels` has their numbers.
 
 import ../field { Field, is_coarsened, ladders_meet }
 import ../outcome { Problem, value_loss }
@@ -12,10 +10,10 @@ import ./lists { count_at_most, filter_twice, positions, sum_in_step }
 import ./numbering { act_alike, same_group, stands_for }
 import ./table { Table }
 
-pub spec fn are_numbered(places: [List<Size>?], levels: [List<Size>?], whole: Table) -> Bool {
-  levels.size == places.size and every record, each in places {
+pub spec fn are_levels_of(tiers: [List<Size>?], levels: [List<Size>?], whole: Table) -> Bool {
+  levels.size == tiers.size and every record, each in tiers {
     if each is some(shown) {
-      levels[record] is some(numbers) and numbers == whole.numbered(shown)
+      levels[record] is some(own) and own == whole.levels_of(shown)
     } else {
       levels[record] is none
     }
@@ -48,20 +46,20 @@ pub spec fn follows(
 
 pub proof fn groups_are_large(
   split: Split,
-  places: [List<Size>?],
+  tiers: [List<Size>?],
   levels: [List<Size>?],
   whole: Table,
   problem: Problem,
 ) {
   require stands_for(whole, problem),
-    hides_everyone(places, whole),
-    are_numbered(places, levels, whole)
+    hides_everyone(tiers, whole),
+    are_levels_of(tiers, levels, whole)
   require follows(split, levels, problem.records, problem.fields)
   claim every at, record in split.released {
     group_size(record, split.released, problem.fields) >= problem.min_group_size
   } by {
-    if places[split.sources[at]] is some(shown) {
-      lookalikes_share_a_group(at, shown, split, places, levels, whole, problem)
+    if tiers[split.sources[at]] is some(shown) {
+      lookalikes_share_a_group(at, shown, split, tiers, levels, whole, problem)
     }
   }
 }
@@ -70,21 +68,21 @@ proof fn lookalikes_share_a_group(
   at: Int,
   shown: List<Size>,
   split: Split,
-  places: [List<Size>?],
+  tiers: [List<Size>?],
   levels: [List<Size>?],
   whole: Table,
   problem: Problem,
 ) {
-  require stands_for(whole, problem), whole.has_levels(shown), are_numbered(places, levels, whole)
+  require stands_for(whole, problem), whole.has_tiers(shown), are_levels_of(tiers, levels, whole)
   require follows(split, levels, problem.records, problem.fields)
-  require 0 <= at < split.sources.size, places[split.sources[at]] == some(shown)
+  require 0 <= at < split.sources.size, tiers[split.sources[at]] == some(shown)
   claim group_size(split.released[at], split.released, problem.fields)
-    >= lookalikes(split.sources[at], shown, places, whole).size
+    >= lookalikes(split.sources[at], shown, tiers, whole).size
 
   source = split.sources[at]
   record = split.released[at]
   prove every i, other in split.sources {
-    if is_lookalike(source, other, shown, places, whole) {
+    if is_lookalike(source, other, shown, tiers, whole) {
       look_alike(record, split.released[i], problem.fields)
     }
   } by {
@@ -93,22 +91,22 @@ proof fn lookalikes_share_a_group(
 
   count_at_most(
     split.sources,
-    other => is_lookalike(source, other, shown, places, whole),
+    other => is_lookalike(source, other, shown, tiers, whole),
     split.released,
     other => look_alike(record, other, problem.fields),
   )
   filter_twice(
     positions(whole.record_count),
     other => is_released(other, levels),
-    other => is_lookalike(source, other, shown, places, whole),
-    other => is_lookalike(source, other, shown, places, whole),
+    other => is_lookalike(source, other, shown, tiers, whole),
+    other => is_lookalike(source, other, shown, tiers, whole),
   )
 }
 
 proof fn labels_give_text(a: Size, b: Size, shown: [Size], whole: Table, problem: Problem) {
-  require stands_for(whole, problem), whole.has_levels(shown), whole.are_alike(shown, a, b)
+  require stands_for(whole, problem), whole.has_tiers(shown), whole.are_alike(shown, a, b)
   require a < problem.records.size, b < problem.records.size
-  claim ladders_meet(problem.records[a], problem.records[b], problem.fields, whole.numbered(shown))
+  claim ladders_meet(problem.records[a], problem.records[b], problem.fields, whole.levels_of(shown))
 }
 
 pub proof fn only_outliers_are_withheld(
@@ -119,7 +117,7 @@ pub proof fn only_outliers_are_withheld(
   problem: Problem,
 ) {
   require stands_for(whole, problem),
-    whole.has_levels(ordinary),
+    whole.has_tiers(ordinary),
     follows(split, levels, problem.records, problem.fields)
   require every record, shown in levels {
     if shown is none { not whole.keeps(ordinary, record) }
@@ -127,42 +125,42 @@ pub proof fn only_outliers_are_withheld(
 
   claim split.withheld.size <= whole.withheld(ordinary)
   claim every at in split.withheld {
-    at < problem.records.size and problem.is_outlier(problem.records[at], whole.numbered(ordinary))
+    at < problem.records.size and problem.is_outlier(problem.records[at], whole.levels_of(ordinary))
   } by {
-    same_group(whole, ordinary, problem, whole.numbered(ordinary), at, problem.records[at])
+    same_group(whole, ordinary, problem, whole.levels_of(ordinary), at, problem.records[at])
   }
 }
 
 pub proof fn same_loss(
-  places: [List<Size>?],
+  tiers: [List<Size>?],
   levels: [List<Size>?],
   whole: Table,
   problem: Problem,
 ) {
   require stands_for(whole, problem),
-    hides_everyone(places, whole),
-    are_numbered(places, levels, whole)
-  claim problem.mixed_loss(levels) == mixed_loss(places, whole)
+    hides_everyone(tiers, whole),
+    are_levels_of(tiers, levels, whole)
+  claim problem.mixed_loss(levels) == mixed_loss(tiers, whole)
 
   prove every field in 0..whole.columns.size {
-    problem.mixed_field_loss(field, levels) == mixed_field_loss(field, places, whole)
+    problem.mixed_field_loss(field, levels) == mixed_field_loss(field, tiers, whole)
   } by {
     prove every record in 0..whole.record_count {
       problem.mixed_value_loss(record, field, levels)
-        == mixed_value_loss(record, field, places, whole)
+        == mixed_value_loss(record, field, tiers, whole)
     } by {
-      if places[record] is some(shown) { same_value_loss(record, field, shown, whole, problem) }
+      if tiers[record] is some(shown) { same_value_loss(record, field, shown, whole, problem) }
     }
   }
 }
 
 proof fn same_value_loss(record: Int, field: Int, shown: [Size], whole: Table, problem: Problem) {
-  require stands_for(whole, problem), whole.has_levels(shown)
+  require stands_for(whole, problem), whole.has_tiers(shown)
   require 0 <= record < problem.records.size, 0 <= field < shown.size
   claim whole.value_loss(shown, field, record) == value_loss(
     problem.records[record],
     problem.records,
     problem.fields[field],
-    whole.numbered(shown)[field],
+    whole.levels_of(shown)[field],
   )
 }

@@ -2,27 +2,27 @@
 
 part of search
 
-// Its levels withhold few enough records, and lose just what it says.
+// Its tiers withhold few enough records, and lose just what it says.
 pub spec fn Found.is_allowed(self, whole: Table, rules: Rules) -> Bool {
-  whole.has_levels(@positions)
-    and whole.withheld(@positions) <= rules.max_withheld
-    and @loss == whole.loss(@positions)
-    and @levels == whole.numbered(@positions)
+  whole.has_tiers(@tiers)
+    and whole.withheld(@tiers) <= rules.max_withheld
+    and @loss == whole.loss(@tiers)
+    and @levels == whole.levels_of(@tiers)
 }
 
 spec fn is_allowed(score: Score, whole: Table, rules: Rules) -> Bool {
-  whole.has_levels(score.levels)
-    and score.loss == whole.loss(score.levels)
-    and score.withheld == whole.withheld(score.levels)
+  whole.has_tiers(score.tiers)
+    and score.loss == whole.loss(score.tiers)
+    and score.withheld == whole.withheld(score.tiers)
     and score.withheld <= rules.max_withheld
 }
 
 spec fn Node.is_sound(self, whole: Table, rules: Rules) -> Bool {
   @candidate.is_true_of(whole)
     and @candidate.withheld <= rules.max_withheld
-    and whole.has_groups(@candidate.levels, @groups)
+    and whole.has_groups(@candidate.tiers, @groups)
     and every field in @open_fields {
-      field < @candidate.levels.size and @candidate.levels[field] > 0
+      field < @candidate.tiers.size and @candidate.tiers[field] > 0
     }
 }
 
@@ -36,12 +36,12 @@ spec fn Step.is_sound(self, from: [Size], whole: Table, rules: Rules) -> Bool {
 spec fn Branch.is_sound(self, whole: Table, rules: Rules) -> Bool {
   @candidate.is_true_of(whole)
     and @candidate.withheld <= rules.max_withheld
-    and whole.has_groups(@candidate.levels, @groups)
-    and every step in @steps { step.is_sound(@candidate.levels, whole, rules) }
+    and whole.has_groups(@candidate.tiers, @groups)
+    and every step in @steps { step.is_sound(@candidate.tiers, whole, rules) }
 }
 
 spec fn Branch.loses_at_least(self, loss: Int, whole: Table) -> Bool {
-  every step in @steps { whole.loss(one_lower(@candidate.levels, step.field)) >= loss }
+  every step in @steps { whole.loss(one_lower(@candidate.tiers, step.field)) >= loss }
 }
 
 // How many steps have been tried, and are still to be explored or ruled out.
@@ -51,11 +51,11 @@ spec fn waiting(path: [Branch]) -> Int {
   path.sum(branch => branch.steps.size)
 }
 
-spec fn one_lower(levels: [Size], field: Int) -> List<Size> {
-  if levels.get(field) is some(level) and level > 0 {
-    levels.with_item_at(field, Size(level - 1))
+spec fn one_lower(tiers: [Size], field: Int) -> List<Size> {
+  if tiers.get(field) is some(tier) and tier > 0 {
+    tiers.with_item_at(field, Size(tier - 1))
   } else {
-    levels
+    tiers
   }
 }
 
@@ -68,7 +68,7 @@ pub spec fn is_as_good(a: List<Size>, b: List<Size>, whole: Table) -> Bool {
 pub spec fn beats(rival: List<Size>, best: List<Size>, whole: Table, rules: Rules) -> Bool {
   opaque
 
-  whole.has_levels(rival)
+  whole.has_tiers(rival)
     and whole.withheld(rival) <= rules.max_withheld
     and not is_as_good(best, rival, whole)
 }
@@ -85,19 +85,19 @@ spec fn has_all_rivals(
   every rival: List<Size> {
     if beats(rival, best, whole, rules) {
       path_has(path, rival)
-        or (node is some(next) and leads_to(next.candidate.levels, next.open_fields, rival))
+        or (node is some(next) and leads_to(next.candidate.tiers, next.open_fields, rival))
     }
   }
 }
 
-spec fn leads_to(levels: [Size], open_fields: [Size], rival: [Size]) -> Bool {
+spec fn leads_to(tiers: [Size], open_fields: [Size], rival: [Size]) -> Bool {
   opaque
 
-  rival != levels and is_below(rival, levels, open_fields)
+  rival != tiers and is_below(rival, tiers, open_fields)
 }
 
 spec fn path_has(path: [Branch], rival: [Size]) -> Bool {
-  any branch in path { steps_have(branch.steps, branch.candidate.levels, rival) }
+  any branch in path { steps_have(branch.steps, branch.candidate.tiers, rival) }
 }
 
 // Below a step, the open fields are its own and those of the steps that are explored after it.
@@ -109,8 +109,8 @@ spec fn steps_have(steps: [Step], from: [Size], rival: [Size]) -> Bool {
     or steps_have(steps[..steps.size - 1], from, rival)
 }
 
-spec fn has_tried(steps: [Step], levels: [Size], field: Int, whole: Table, rules: Rules) -> Bool {
-  whole.withheld(one_lower(levels, field)) > rules.max_withheld
+spec fn has_tried(steps: [Step], tiers: [Size], field: Int, whole: Table, rules: Rules) -> Bool {
+  whole.withheld(one_lower(tiers, field)) > rules.max_withheld
     or any step in steps { step.field == field }
 }
 
@@ -123,75 +123,75 @@ proof fn Node.steps_have_its_rivals(
   whole: Table,
   rules: Rules,
 ) {
-  spec levels = @candidate.levels
+  spec tiers = @candidate.tiers
 
   require @is_sound(whole, rules), is_as_good(best, best_before, whole)
   require every step in steps {
-    step.is_sound(levels, whole, rules) and is_as_good(best, one_lower(levels, step.field), whole)
+    step.is_sound(tiers, whole, rules) and is_as_good(best, one_lower(tiers, step.field), whole)
   }
 
-  require every field in @open_fields { has_tried(steps, levels, field, whole, rules) }
+  require every field in @open_fields { has_tried(steps, tiers, field, whole, rules) }
 
   claim every rival: List<Size> {
     if beats(rival, best, whole, rules) { beats(rival, best_before, whole, rules) }
   }
 
   claim every rival: List<Size> {
-    if beats(rival, best, whole, rules) and leads_to(levels, @open_fields, rival) {
-      steps_have(steps, levels, rival)
+    if beats(rival, best, whole, rules) and leads_to(tiers, @open_fields, rival) {
+      steps_have(steps, tiers, rival)
     }
   } by {
-    prove every field, level in levels {
-      rival[field] == level or any step in steps { step.field == field }
+    prove every field, tier in tiers {
+      rival[field] == tier or any step in steps { step.field == field }
     } by {
-      whole.finer_withholds_more(rival, one_lower(levels, field))
+      whole.finer_withholds_more(rival, one_lower(tiers, field))
     }
 
-    some_step_has(steps, levels, rival)
+    some_step_has(steps, tiers, rival)
   }
 }
 
 // It's below the first step to be explored whose field it lowers.
-proof fn some_step_has(steps: [Step], levels: [Size], rival: [Size]) {
-  require is_as_fine(rival, levels), rival != levels
+proof fn some_step_has(steps: [Step], tiers: [Size], rival: [Size]) {
+  require is_as_fine(rival, tiers), rival != tiers
   require every step in steps {
-    step.field < levels.size and one_lower(levels, step.field) != rival
+    step.field < tiers.size and one_lower(tiers, step.field) != rival
   }
 
-  require every field, level in levels {
-    rival[field] == level or any step in steps { step.field == field }
+  require every field, tier in tiers {
+    rival[field] == tier or any step in steps { step.field == field }
   }
 
-  claim steps_have(steps, levels, rival)
+  claim steps_have(steps, tiers, rival)
 
   if steps.last() is some(last) {
-    if rival[last.field] == levels[last.field] {
-      some_step_has(steps[..steps.size - 1], levels, rival)
+    if rival[last.field] == tiers[last.field] {
+      some_step_has(steps[..steps.size - 1], tiers, rival)
     }
   }
 }
 
 proof fn last_step_has(rest: [Step], last: Step, from: [Size], open_fields: [Size]) {
-  spec levels = one_lower(from, last.field)
+  spec tiers = one_lower(from, last.field)
 
   require every step in rest + [last] {
-    (levels.get(step.field) else 0) == 0 or open_fields.has(step.field)
+    (tiers.get(step.field) else 0) == 0 or open_fields.has(step.field)
   }
 
   claim every rival: List<Size> {
     if steps_have(rest + [last], from, rival) {
       steps_have(rest, from, rival)
-        or (leads_to(levels, open_fields, rival) and open_fields.size > 0)
+        or (leads_to(tiers, open_fields, rival) and open_fields.size > 0)
     }
   } by {
     unfold steps_have(rest + [last], from, rival)
   }
 }
 
-// `levels` are the candidate's own, or those of a step from it.
+// `tiers` are the candidate's own, or those of a step from it.
 proof fn bound_rules_out(
   candidate: Candidate,
-  levels: List<Size>,
+  tiers: List<Size>,
   open_fields: [Size],
   bound: Score,
   best: Score,
@@ -201,13 +201,13 @@ proof fn bound_rules_out(
   require candidate.is_true_of(whole),
     candidate.has_bound(open_fields, bound),
     is_allowed(best, whole, rules)
-  require is_below(levels, candidate.levels, open_fields), bound.withheld == whole.withheld(levels)
+  require is_below(tiers, candidate.tiers, open_fields), bound.withheld == whole.withheld(tiers)
   claim every rival: List<Size> {
-    if bound >= best and leads_to(levels, open_fields, rival) {
-      not beats(rival, best.levels, whole, rules)
+    if bound >= best and leads_to(tiers, open_fields, rival) {
+      not beats(rival, best.tiers, whole, rules)
     }
   } by {
-    whole.finer_withholds_more(rival, levels)
+    whole.finer_withholds_more(rival, tiers)
     candidate.nothing_beats_bound(open_fields, bound, whole, rival)
   }
 }

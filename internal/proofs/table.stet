@@ -1,4 +1,4 @@
-// What a combination of levels withholds and loses, in terms of the columns' numbers.
+// What a combination of tiers withholds and loses, in terms of the columns' numbers.
 //
 // The search is proved against this, and numbering.stet shows that it agrees with outcome.stet.
 
@@ -6,242 +6,240 @@ import ../column { Column, whole_loss }
 import ../groups { Groups, has_enough_peers, labeled }
 import ./lists { filter_twice, positions, sum_of_two }
 
-// Other modules call it `whole`, for the whole table. Throughout, `levels` has a position in each
-// column's levels.
+// Other modules call it `whole`, for the whole table.
 pub spec data Table { columns: List<Column>, record_count: Size, min_size: Int }
 
-pub spec fn Table.has_levels(self, levels: [Size]) -> Bool {
-  levels.size == @columns.size
-    and every field, level in levels { level < @columns[field].levels.size }
+pub spec fn Table.has_tiers(self, tiers: [Size]) -> Bool {
+  tiers.size == @columns.size and every field, tier in tiers { tier < @columns[field].tiers.size }
 }
 
 pub spec fn Table.coarsest(self) -> List<Size> {
-  @columns.map(column => Size(column.levels.size - 1))
+  @columns.map(column => Size(column.tiers.size - 1))
 }
 
-// The same levels, as they're numbered in the hierarchies.
-pub spec fn Table.numbered(self, levels: [Size]) -> List<Size> {
+// This is `levels_of` for claims, which need a value for any tiers.
+pub spec fn Table.levels_of(self, tiers: [Size]) -> List<Size> {
   opaque
 
-  claim result.size == levels.size
-  claim if @has_levels(levels) {
-    every field, level in levels { result[field] == @columns[field].levels[level].number }
+  claim result.size == tiers.size
+  claim if @has_tiers(tiers) {
+    every field, tier in tiers { result[field] == @columns[field].tiers[tier].level }
   }
 
-  range_list(0, levels.size).map(field => {
+  range_list(0, tiers.size).map(field => {
     if @columns.get(field) is some(column)
-        and column.levels.get(levels.get(field) else 0) is some(level) {
-      level.number
+        and column.tiers.get(tiers.get(field) else 0) is some(tier) {
+      tier.level
     } else {
       Size(0)
     }
   })
 }
 
-// Columns beyond the end of `levels` are ignored.
-pub spec fn Table.are_alike(self, levels: [Size], a: Int, b: Int) -> Bool {
+// Columns beyond the end of `tiers` are ignored.
+pub spec fn Table.are_alike(self, tiers: [Size], a: Int, b: Int) -> Bool {
   opaque
 
   every field, column in @columns {
-    field >= levels.size or column.label_of(a, levels[field]) == column.label_of(b, levels[field])
+    field >= tiers.size or column.label_of(a, tiers[field]) == column.label_of(b, tiers[field])
   }
 }
 
-pub spec fn Table.peers(self, levels: [Size], record: Int) -> List<Size> {
+pub spec fn Table.peers(self, tiers: [Size], record: Int) -> List<Size> {
   opaque
 
-  positions(@record_count).filter(other => @are_alike(levels, record, other))
+  positions(@record_count).filter(other => @are_alike(tiers, record, other))
 }
 
-pub spec fn Table.keeps(self, levels: [Size], record: Int) -> Bool {
-  @peers(levels, record).size >= @min_size
+pub spec fn Table.keeps(self, tiers: [Size], record: Int) -> Bool {
+  @peers(tiers, record).size >= @min_size
 }
 
-pub spec fn Table.withheld(self, levels: [Size]) -> Int {
+pub spec fn Table.withheld(self, tiers: [Size]) -> Int {
   opaque
 
-  positions(@record_count).count(record => not @keeps(levels, record))
+  positions(@record_count).count(record => not @keeps(tiers, record))
 }
 
-pub spec fn Table.value_loss(self, levels: [Size], field: Int, record: Int) -> Int {
+pub spec fn Table.value_loss(self, tiers: [Size], field: Int, record: Int) -> Int {
   claim 0 <= result <= whole_loss
 
   column = @columns.get(field) else return 0
-  column.loss_of(record, levels.get(field) else 0)
+  column.loss_of(record, tiers.get(field) else 0)
 }
 
 // What one field loses over the records that are kept.
-pub spec fn Table.kept_loss(self, levels: [Size], field: Int) -> Int {
+pub spec fn Table.kept_loss(self, tiers: [Size], field: Int) -> Int {
   opaque
 
   positions(@record_count)
-    .sum(record => if @keeps(levels, record) { @value_loss(levels, field, record) } else { 0 })
+    .sum(record => if @keeps(tiers, record) { @value_loss(tiers, field, record) } else { 0 })
 }
 
 // What one field loses over all the records.
-pub spec fn Table.field_loss(self, levels: [Size], field: Int) -> Int {
+pub spec fn Table.field_loss(self, tiers: [Size], field: Int) -> Int {
   opaque
 
-  positions(@record_count).sum(record => if @keeps(levels, record) {
-    @value_loss(levels, field, record)
+  positions(@record_count).sum(record => if @keeps(tiers, record) {
+    @value_loss(tiers, field, record)
   } else {
     whole_loss
   })
 }
 
-pub spec fn Table.loss(self, levels: [Size]) -> Int {
+pub spec fn Table.loss(self, tiers: [Size]) -> Int {
   opaque
 
-  range_list(0, @columns.size).sum(field => @field_loss(levels, field))
+  range_list(0, @columns.size).sum(field => @field_loss(tiers, field))
 }
 
-pub spec fn Table.has_groups(self, levels: [Size], groups: Groups) -> Bool {
+pub spec fn Table.has_groups(self, tiers: [Size], groups: Groups) -> Bool {
   opaque
 
   groups.min_size == @min_size
     and groups.peers.size == @record_count
-    and every record, peers in groups.peers { peers == @peers(levels, record) }
+    and every record, peers in groups.peers { peers == @peers(tiers, record) }
 }
 
-pub spec fn is_as_fine(finer: [Size], levels: [Size]) -> Bool {
-  finer.size == levels.size and every field, level in levels { finer[field] <= level }
+pub spec fn is_as_fine(finer: [Size], tiers: [Size]) -> Bool {
+  finer.size == tiers.size and every field, tier in tiers { finer[field] <= tier }
 }
 
-// `next` differs from `levels` in just this field, which it makes finer or adds.
-pub spec fn Table.is_step(self, levels: [Size], next: [Size], field: Int) -> Bool {
+// `next` differs from `tiers` in just this field, which it makes finer or adds.
+pub spec fn Table.is_step(self, tiers: [Size], next: [Size], field: Int) -> Bool {
   0 <= field < next.size <= @columns.size
-    and next.size == max(levels.size, field + 1)
-    and (field >= levels.size or next[field] <= levels[field] < @columns[field].levels.size)
-    and every other, level in next { other == field or levels.get(other) == level }
+    and next.size == max(tiers.size, field + 1)
+    and (field >= tiers.size or next[field] <= tiers[field] < @columns[field].tiers.size)
+    and every other, tier in next { other == field or tiers.get(other) == tier }
 }
 
 // So a step's groups come from splitting the last ones by a single column.
-pub proof fn Table.step_splits(self, levels: [Size], next: [Size], field: Int, groups: Groups) {
-  require @is_step(levels, next, field), @has_groups(levels, groups)
+pub proof fn Table.step_splits(self, tiers: [Size], next: [Size], field: Int, groups: Groups) {
+  require @is_step(tiers, next, field), @has_groups(tiers, groups)
   claim groups.min_size == @min_size and groups.peers.size == @record_count
   claim every record, peers in groups.peers_after(@columns[field], next[field]) {
     peers == @peers(next, record)
   } by {
-    @step_splits_peers(levels, next, field, @columns[field], record)
+    @step_splits_peers(tiers, next, field, @columns[field], record)
   }
 }
 
 proof fn Table.step_splits_peers(
   self,
-  levels: [Size],
+  tiers: [Size],
   next: [Size],
   field: Int,
   column: Column,
   record: Int,
 ) {
-  require @is_step(levels, next, field)
+  require @is_step(tiers, next, field)
 
   require identical(column, @columns[field])
 
   spec label = column.label_of(record, next[field])
-  claim @peers(next, record) == labeled(@peers(levels, record), column, next[field], label)
+  claim @peers(next, record) == labeled(@peers(tiers, record), column, next[field], label)
 
-  level = next[field]
+  tier = next[field]
   filter_twice(
     positions(@record_count),
-    other => @are_alike(levels, record, other),
-    other => column.label_of(other, level) == column.label_of(record, level),
+    other => @are_alike(tiers, record, other),
+    other => column.label_of(other, tier) == column.label_of(record, tier),
     other => @are_alike(next, record, other),
   )
 }
 
-// Finer levels never bring an outlier back.
-pub proof fn Table.finer_withholds_more(self, finer: [Size], levels: [Size]) {
-  require @has_levels(levels), is_as_fine(finer, levels)
+// Finer tiers never bring an outlier back.
+pub proof fn Table.finer_withholds_more(self, finer: [Size], tiers: [Size]) {
+  require @has_tiers(tiers), is_as_fine(finer, tiers)
   claim every record in positions(@record_count) {
-    if @keeps(finer, record) { @keeps(levels, record) }
+    if @keeps(finer, record) { @keeps(tiers, record) }
   }
 
-  claim @withheld(finer) >= @withheld(levels)
+  claim @withheld(finer) >= @withheld(tiers)
 
   prove every record in positions(@record_count) {
-    @peers(finer, record).size <= @peers(levels, record).size
+    @peers(finer, record).size <= @peers(tiers, record).size
   } by {
     prove every other in positions(@record_count) {
-      if @are_alike(finer, record, other) { @are_alike(levels, record, other) }
+      if @are_alike(finer, record, other) { @are_alike(tiers, record, other) }
     } by {
-      @stay_alike(finer, levels, record, other)
+      @stay_alike(finer, tiers, record, other)
     }
 
     unfold @peers(finer, record)
-    unfold @peers(levels, record)
+    unfold @peers(tiers, record)
   }
 
   unfold @withheld(finer)
-  unfold @withheld(levels)
+  unfold @withheld(tiers)
 }
 
-proof fn Table.stay_alike(self, finer: [Size], levels: [Size], a: Int, b: Int) {
-  require @has_levels(levels), is_as_fine(finer, levels), @are_alike(finer, a, b)
-  claim @are_alike(levels, a, b)
+proof fn Table.stay_alike(self, finer: [Size], tiers: [Size], a: Int, b: Int) {
+  require @has_tiers(tiers), is_as_fine(finer, tiers), @are_alike(finer, a, b)
+  claim @are_alike(tiers, a, b)
 }
 
 // A withheld record loses the whole of the field.
-pub proof fn Table.field_loss_adds_up(self, levels: [Size], field: Int) {
-  claim @field_loss(levels, field) == @kept_loss(levels, field) + @withheld(levels) * whole_loss
-  claim @kept_loss(levels, field) >= 0
+pub proof fn Table.field_loss_adds_up(self, tiers: [Size], field: Int) {
+  claim @field_loss(tiers, field) == @kept_loss(tiers, field) + @withheld(tiers) * whole_loss
+  claim @kept_loss(tiers, field) >= 0
 }
 
 // Withholding a record never loses less than releasing it.
-pub proof fn Table.closed_field_loses_more(self, finer: [Size], levels: [Size], field: Int) {
-  require @has_levels(levels), is_as_fine(finer, levels), finer.get(field) == levels.get(field)
-  claim @field_loss(levels, field) <= @field_loss(finer, field)
+pub proof fn Table.closed_field_loses_more(self, finer: [Size], tiers: [Size], field: Int) {
+  require @has_tiers(tiers), is_as_fine(finer, tiers), finer.get(field) == tiers.get(field)
+  claim @field_loss(tiers, field) <= @field_loss(finer, field)
 
-  @finer_withholds_more(finer, levels)
+  @finer_withholds_more(finer, tiers)
 }
 
 // A sum over the groups' records is a sum over the records that are kept.
-proof fn Table.sum_of_kept(self, levels: [Size], groups: Groups, term: fn(Size) -> Int) {
-  require @has_groups(levels, groups)
+proof fn Table.sum_of_kept(self, tiers: [Size], groups: Groups, term: fn(Size) -> Int) {
+  require @has_groups(tiers, groups)
   claim groups.records.sum(term)
-    == positions(@record_count).sum(record => if @keeps(levels, record) { term(record) } else { 0 })
+    == positions(@record_count).sum(record => if @keeps(tiers, record) { term(record) } else { 0 })
 
   all = positions(@record_count)
   groups.has_the_kept(@record_count)
   filter_same(
     all,
     record => has_enough_peers(record, groups.peers, groups.min_size),
-    record => @keeps(levels, record),
+    record => @keeps(tiers, record),
   )
-  filter_sum(all, record => @keeps(levels, record), term)
+  filter_sum(all, record => @keeps(tiers, record), term)
 }
 
-pub proof fn Table.withheld_by_groups(self, levels: [Size], groups: Groups) {
-  require @has_groups(levels, groups)
-  claim @withheld(levels) == @record_count - groups.records.size
+pub proof fn Table.withheld_by_groups(self, tiers: [Size], groups: Groups) {
+  require @has_groups(tiers, groups)
+  claim @withheld(tiers) == @record_count - groups.records.size
 
-  @sum_of_kept(levels, groups, _ => 1)
+  @sum_of_kept(tiers, groups, _ => 1)
 }
 
-pub proof fn Table.loss_by_groups(self, levels: [Size], groups: Groups, field: Int) {
-  require @has_groups(levels, groups), @has_levels(levels), 0 <= field < levels.size
-  claim @kept_loss(levels, field)
-    == groups.records.sum(record => @columns[field].loss_of(record, levels[field]))
+pub proof fn Table.loss_by_groups(self, tiers: [Size], groups: Groups, field: Int) {
+  require @has_groups(tiers, groups), @has_tiers(tiers), 0 <= field < tiers.size
+  claim @kept_loss(tiers, field)
+    == groups.records.sum(record => @columns[field].loss_of(record, tiers[field]))
 
-  @sum_of_kept(levels, groups, record => @value_loss(levels, field, record))
-  unfold @kept_loss(levels, field)
+  @sum_of_kept(tiers, groups, record => @value_loss(tiers, field, record))
+  unfold @kept_loss(tiers, field)
 }
 
 // A step's figures follow from the last ones and a preview.
-pub proof fn Table.step_by_preview(self, levels: [Size], next: [Size], field: Int, groups: Groups) {
-  require @has_levels(levels), @is_step(levels, next, field), @has_groups(levels, groups)
+pub proof fn Table.step_by_preview(self, tiers: [Size], next: [Size], field: Int, groups: Groups) {
+  require @has_tiers(tiers), @is_step(tiers, next, field), @has_groups(tiers, groups)
 
   spec dropped = groups.dropped(groups.records, @columns[field], next[field])
-  claim @withheld(next) == @withheld(levels) + dropped.size
+  claim @withheld(next) == @withheld(tiers) + dropped.size
   claim @kept_loss(next, field) == groups.loss_after(groups.records, @columns[field], next[field])
   claim every other, column in @columns {
     other == field
       or @kept_loss(next, other)
-        == @kept_loss(levels, other) - dropped.sum(record => column.loss_of(record, next[other]))
+        == @kept_loss(tiers, other) - dropped.sum(record => column.loss_of(record, next[other]))
   }
 
-  @step_splits(levels, next, field, groups)
-  @finer_withholds_more(next, levels)
+  @step_splits(tiers, next, field, groups)
+  @finer_withholds_more(next, tiers)
   prove every record in groups.records { record < @record_count } by {
     groups.has_the_kept(@record_count)
   }
@@ -252,15 +250,15 @@ pub proof fn Table.step_by_preview(self, levels: [Size], next: [Size], field: In
   }
 
   prove dropped == groups.records.filter(record => not @keeps(next, record))
-  prove @withheld(next) == @withheld(levels) + dropped.size by {
-    @sum_of_kept(levels, groups, record => Int(not @keeps(next, record)))
+  prove @withheld(next) == @withheld(tiers) + dropped.size by {
+    @sum_of_kept(tiers, groups, record => Int(not @keeps(next, record)))
     unfold @withheld(next)
-    unfold @withheld(levels)
+    unfold @withheld(tiers)
   }
 
   prove @kept_loss(next, field)
       == groups.loss_after(groups.records, @columns[field], next[field]) by {
-    @sum_of_kept(levels, groups, record => if @keeps(next, record) {
+    @sum_of_kept(tiers, groups, record => if @keeps(next, record) {
       @value_loss(next, field, record)
     } else {
       0
@@ -272,9 +270,9 @@ pub proof fn Table.step_by_preview(self, levels: [Size], next: [Size], field: In
   prove every other, column in @columns {
     other == field
       or @kept_loss(next, other)
-        == @kept_loss(levels, other) - dropped.sum(record => column.loss_of(record, next[other]))
+        == @kept_loss(tiers, other) - dropped.sum(record => column.loss_of(record, next[other]))
   } by {
-    if other != field { @loses_the_dropped(levels, next, other, groups) }
+    if other != field { @loses_the_dropped(tiers, next, other, groups) }
     sum_same(
       dropped,
       record => column.loss_of(record, next.get(other) else 0),
@@ -283,19 +281,19 @@ pub proof fn Table.step_by_preview(self, levels: [Size], next: [Size], field: In
   }
 }
 
-// A field whose level is unchanged just stops counting the records that are dropped.
-proof fn Table.loses_the_dropped(self, levels: [Size], next: [Size], field: Int, groups: Groups) {
-  require @has_groups(levels, groups),
-    @has_levels(levels),
-    is_as_fine(next, levels),
-    next.get(field) == levels.get(field)
+// A field whose tier is unchanged just stops counting the records that are dropped.
+proof fn Table.loses_the_dropped(self, tiers: [Size], next: [Size], field: Int, groups: Groups) {
+  require @has_groups(tiers, groups),
+    @has_tiers(tiers),
+    is_as_fine(next, tiers),
+    next.get(field) == tiers.get(field)
 
   spec dropped = groups.records.filter(record => not @keeps(next, record))
-  claim @kept_loss(levels, field)
+  claim @kept_loss(tiers, field)
     == @kept_loss(next, field) + dropped.sum(record => @value_loss(next, field, record))
 
-  @finer_withholds_more(next, levels)
-  @sum_of_kept(levels, groups, record => if not @keeps(next, record) {
+  @finer_withholds_more(next, tiers)
+  @sum_of_kept(tiers, groups, record => if not @keeps(next, record) {
     @value_loss(next, field, record)
   } else {
     0
@@ -304,11 +302,11 @@ proof fn Table.loses_the_dropped(self, levels: [Size], next: [Size], field: Int,
   sum_of_two(
     positions(@record_count),
     record => if @keeps(next, record) { @value_loss(next, field, record) } else { 0 },
-    record => if @keeps(levels, record) {
+    record => if @keeps(tiers, record) {
       if not @keeps(next, record) { @value_loss(next, field, record) } else { 0 }
     } else {
       0
     },
-    record => if @keeps(levels, record) { @value_loss(levels, field, record) } else { 0 },
+    record => if @keeps(tiers, record) { @value_loss(tiers, field, record) } else { 0 },
   )
 }
