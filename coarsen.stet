@@ -5,7 +5,7 @@ pub module
 
 import ./internal/blank { blanked_among, rows_to_publish }
 import ./internal/candidate { no_try_lost_less }
-import ./internal/column { Column, whole_loss }
+import ./internal/column { Column, max_value_loss }
 import ./internal/field {
   accepts_blank, coarsened, find_repeated_column, first_misleads_at, has_distinct_columns,
   has_ladders, is_all_blank, is_blanked, is_coarsened, is_true_of, ladders_meet,
@@ -265,8 +265,8 @@ pub fn release(records: [List<Text>], fields: [Field], rules: Rules, blank: Str?
   check_blank(fields, blank)
   (columns, found) = ordinary_search(records, fields, rules)
   proof blanking.rows_are_true(records, fields, blank)
-  spec whole = Table { columns, record_count: records.size, min_size: rules.min_group_size }
-  proof numbering.best_in_text_too(whole, found.tiers, problem, rules)
+  spec table = Table { columns, record_count: records.size, min_size: rules.min_group_size }
+  proof numbering.best_in_text_too(table, found.tiers, problem, rules)
   coarse = records.map(record => coarsened(record, fields, found.levels))
   prove every at, record in records {
     records.count(other => ladders_meet(record, other, fields, found.levels))
@@ -275,7 +275,7 @@ pub fn release(records: [List<Text>], fields: [Field], rules: Rules, blank: Str?
     count_meeting(record, coarse[at], records, coarse, fields, found.levels)
   }
 
-  proof numbering.same_as_levels(whole, found.tiers, problem)
+  proof numbering.same_as_levels(table, found.tiers, problem)
   prove coarse.count(record => group_size(record, coarse, fields) < rules.min_group_size)
       == problem.outliers(found.levels) by {
     count_in_step(
@@ -415,11 +415,11 @@ pub fn release_by_groups(
   grouping = from_both_starts(splitter, found.tiers, rules.budget)
   levels = levels_of_each(grouping.tiers, splitter)
   unsorted = coarsen_each(records, fields, levels)
-  spec whole = splitter.whole()
-  proof mixing.groups_are_large(unsorted, grouping.tiers, levels, whole, problem)
-  proof mixing.only_outliers_are_withheld(unsorted, levels, found.tiers, whole, problem)
-  proof mixing.same_loss(grouping.tiers, levels, whole, problem)
-  proof numbering.same_as_levels(whole, found.tiers, problem)
+  spec table = splitter.table()
+  proof mixing.groups_are_large(unsorted, grouping.tiers, levels, table, problem)
+  proof mixing.only_outliers_are_withheld(unsorted, levels, found.tiers, table, problem)
+  proof mixing.same_loss(grouping.tiers, levels, table, problem)
+  proof numbering.same_as_levels(table, found.tiers, problem)
 
   split = rows_to_publish(unsorted, records, fields, rules.min_group_size, blank)
   released_levels: List<List<Size>> = split.sources.map(source => levels[source] else [])
@@ -450,18 +450,18 @@ fn ordinary_search(records: [List<Text>], fields: [Field], rules: Rules) -> (Lis
 
   claim if succeeds {
     (columns, found) = result
-    whole = Table { columns, record_count: records.size, min_size: rules.min_group_size }
+    table = Table { columns, record_count: records.size, min_size: rules.min_group_size }
     has_distinct_columns(fields)
-      and numbering.stands_for(whole, problem)
-      and found.is_allowed(whole, rules)
+      and numbering.stands_for(table, problem)
+      and found.is_allowed(table, rules)
   }
 
   if find_repeated_column(fields) is some(at) { fail :repeated_column(fields[at].column) }
   check_values(records, fields)
 
   columns = fields.map(each => Column.new(records, each))
-  spec whole = Table { columns, record_count: records.size, min_size: rules.min_group_size }
-  proof numbering.coarsest_withholds_fewest(whole, problem)
+  spec table = Table { columns, record_count: records.size, min_size: rules.min_group_size }
+  proof numbering.coarsest_withholds_fewest(table, problem)
   found = search.search(columns, records.size, rules) catch e {
     fail :too_many_outliers(e.outliers)
   }
@@ -541,5 +541,5 @@ fn check_values(records: [List<Text>], fields: [Field]) fails ReleaseError {
 }
 
 fn loss_share(loss: Int, value_count: Int) -> F64 {
-  if value_count == 0 { 0.0 } else { F64(loss) / F64(value_count * whole_loss) }
+  if value_count == 0 { 0.0 } else { F64(loss) / F64(value_count * max_value_loss) }
 }

@@ -1,6 +1,6 @@
 // A combination of tiers, and what it costs.
 
-import ./column { Column, whole_loss }
+import ./column { Column, max_value_loss }
 import ./groups { Groups }
 import ./proofs/lists { sum_shifted }
 import ./proofs/table { Table, is_as_fine }
@@ -16,25 +16,25 @@ Score is Ordered
 
 // Returns the combination that has every column at its coarsest tier, and its groups.
 pub fn coarsest(columns: [Column], record_count: Size, min_group_size: Int) -> (Candidate, Groups) {
-  spec whole = Table { columns, record_count, min_size: min_group_size }
+  spec table = Table { columns, record_count, min_size: min_group_size }
 
-  claim result.0.is_true_of(whole) and whole.has_groups(result.0.tiers, result.1)
-  claim result.0.tiers == whole.coarsest()
+  claim result.0.is_true_of(table) and table.has_groups(result.0.tiers, result.1)
+  claim result.0.tiers == table.coarsest()
 
   var groups = Groups.new(record_count, min_group_size), tiers = List<Size>()
   for at, column in columns {
-    invariant tiers.size == at and whole.has_groups(tiers, groups)
+    invariant tiers.size == at and table.has_groups(tiers, groups)
 
     spec before = tiers
     tiers.push(column.tiers.size - 1)
-    proof whole.step_splits(before, tiers, at, groups)
+    proof table.step_splits(before, tiers, at, groups)
     groups = groups.split(column, tiers[at])
   }
 
   losses = List.filled_by(columns.size, at => columns[at].loss(groups.records, tiers[at]))
-  proof whole.withheld_by_groups(tiers, groups)
-  prove every at, loss in losses { loss == whole.kept_loss(tiers, at) } by {
-    whole.loss_by_groups(tiers, groups, at)
+  proof table.withheld_by_groups(tiers, groups)
+  prove every at, loss in losses { loss == table.kept_loss(tiers, at) } by {
+    table.loss_by_groups(tiers, groups, at)
   }
 
   (Candidate { tiers, losses, withheld: record_count - groups.records.size }, groups)
@@ -48,22 +48,22 @@ pub fn Candidate.lowered(
   columns: [Column],
   groups: Groups,
   max_withheld: Int,
-  whole: ProofOnly<Table>,
+  table: ProofOnly<Table>,
 ) -> Candidate? {
-  proved require whole.columns == columns
-    and @is_true_of(whole)
-    and whole.has_groups(@tiers, groups)
+  proved require table.columns == columns
+    and @is_true_of(table)
+    and table.has_groups(@tiers, groups)
   proved require field < @tiers.size and @tiers[field] > 0 and @withheld <= max_withheld
 
   spec next = @tiers.with_item_at(field, Size(@tiers[field] - 1))
 
-  claim (result is none) == (whole.withheld(next) > max_withheld)
-  claim if result is some(candidate) { candidate.tiers == next and candidate.is_true_of(whole) }
+  claim (result is none) == (table.withheld(next) > max_withheld)
+  claim if result is some(candidate) { candidate.tiers == next and candidate.is_true_of(table) }
 
   var tiers = copy @tiers
   tiers[field] -= 1
   prove tiers == next
-  proof whole.step_by_preview(@tiers, tiers, field, groups)
+  proof table.step_by_preview(@tiers, tiers, field, groups)
   preview = try groups.preview(columns[field], tiers[field], max_withheld - @withheld)
   losses = List.filled_by(columns.size, at => {
     if at == field {
@@ -80,7 +80,7 @@ pub fn Candidate.lowered(
 pub fn Candidate.score(self) -> Score {
   claim result.loss == @total_loss() and result.withheld == @withheld and result.tiers == @tiers
 
-  loss = @losses.sum() + @withheld * @tiers.size * whole_loss
+  loss = @losses.sum() + @withheld * @tiers.size * max_value_loss
   Score { loss, withheld: @withheld, tiers: @tiers }
 }
 
@@ -90,7 +90,7 @@ pub fn Candidate.score(self) -> Score {
 pub fn Candidate.bound(self, open_fields: [Size], withheld: Int) -> Score {
   claim result.withheld == withheld and @has_bound(open_fields, result)
 
-  newly_lost = (withheld - @withheld) * whole_loss
+  newly_lost = (withheld - @withheld) * max_value_loss
   losses = @losses.map(loss => max(loss - newly_lost, 0))
   var ideal = Candidate { tiers: @tiers, losses, withheld }
   spec closed = ideal
@@ -103,22 +103,22 @@ pub fn Candidate.bound(self, open_fields: [Size], withheld: Int) -> Score {
 
   proof sum_shifted(
     ideal.losses,
-    withheld * whole_loss,
+    withheld * max_value_loss,
     field => @least_loss(field, open_fields, withheld),
   )
   ideal.score()
 }
 
 // The figures that it carries are the ones that its tiers really give.
-pub spec fn Candidate.is_true_of(self, whole: Table) -> Bool {
-  whole.has_tiers(@tiers)
-    and @withheld == whole.withheld(@tiers)
+pub spec fn Candidate.is_true_of(self, table: Table) -> Bool {
+  table.has_tiers(@tiers)
+    and @withheld == table.withheld(@tiers)
     and @losses.size == @tiers.size
-    and every field, loss in @losses { loss == whole.kept_loss(@tiers, field) }
+    and every field, loss in @losses { loss == table.kept_loss(@tiers, field) }
 }
 
 pub spec fn Candidate.total_loss(self) -> Int {
-  @losses.sum() + @withheld * @tiers.size * whole_loss
+  @losses.sum() + @withheld * @tiers.size * max_value_loss
 }
 
 // This is about each combination that has been tried so far, and that kept to the allowance.
@@ -129,12 +129,12 @@ pub spec fn no_try_lost_less(loss: Int) -> Bool {
     }
 }
 
-pub proof fn Candidate.has_true_loss(self, whole: Table) {
-  require @is_true_of(whole)
-  claim @total_loss() == whole.loss(@tiers)
+pub proof fn Candidate.has_true_loss(self, table: Table) {
+  require @is_true_of(table)
+  claim @total_loss() == table.loss(@tiers)
 
   prove every field, loss in @losses {
-    whole.field_loss(@tiers, field) == loss + @withheld * whole_loss
+    table.field_loss(@tiers, field) == loss + @withheld * max_value_loss
   }
 }
 
@@ -158,8 +158,8 @@ spec fn Candidate.has_ideal(self, open_fields: [Size], ideal: Candidate) -> Bool
 }
 
 spec fn Candidate.least_loss(self, field: Int, open_fields: [Size], withheld: Int) -> Int {
-  if open_fields.any(open => open == field) { return withheld * whole_loss }
-  max(withheld * whole_loss, @withheld * whole_loss + (@losses.get(field) else 0))
+  if open_fields.any(open => open == field) { return withheld * max_value_loss }
+  max(withheld * max_value_loss, @withheld * max_value_loss + (@losses.get(field) else 0))
 }
 
 pub spec fn Candidate.has_bound(self, open_fields: [Size], bound: Score) -> Bool {
@@ -177,20 +177,20 @@ pub proof fn Candidate.nothing_beats_bound(
   self,
   open_fields: [Size],
   bound: Score,
-  whole: Table,
+  table: Table,
   rival: List<Size>,
 ) {
-  require @is_true_of(whole), @has_bound(open_fields, bound), is_below(rival, @tiers, open_fields)
-  require bound.withheld <= whole.withheld(rival)
-  claim bound.loss <= whole.loss(rival)
+  require @is_true_of(table), @has_bound(open_fields, bound), is_below(rival, @tiers, open_fields)
+  require bound.withheld <= table.withheld(rival)
+  claim bound.loss <= table.loss(rival)
   claim is_as_fine(bound.tiers, rival)
 
   prove every field in 0..@tiers.size {
-    @least_loss(field, open_fields, bound.withheld) <= whole.field_loss(rival, field)
+    @least_loss(field, open_fields, bound.withheld) <= table.field_loss(rival, field)
   } by {
-    whole.field_loss_adds_up(@tiers, field)
+    table.field_loss_adds_up(@tiers, field)
 
     // An open field still loses the withheld records, and a closed one all that it loses now.
-    if rival[field] == @tiers[field] { whole.closed_field_loses_more(rival, @tiers, field) }
+    if rival[field] == @tiers[field] { table.closed_field_loses_more(rival, @tiers, field) }
   }
 }

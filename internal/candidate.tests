@@ -13,13 +13,13 @@ fn columns_of(pairs: [(Digit, Digit)]) -> List<Column> {
 
 test "the bound is reached when the open fields can be kept whole" {
   (start, _) = coarsest(columns_of([(0, 0), (3, 3)]), 2, 1)
-  expect start.bound([], 0) == Score { loss: 4 * whole_loss, withheld: 0, tiers: [1, 1] }
-  expect start.bound([1], 0) == Score { loss: 2 * whole_loss, withheld: 0, tiers: [1, 0] }
+  expect start.bound([], 0) == Score { loss: 4 * max_value_loss, withheld: 0, tiers: [1, 1] }
+  expect start.bound([1], 0) == Score { loss: 2 * max_value_loss, withheld: 0, tiers: [1, 0] }
 }
 
 test "the bound counts the records that are going to be withheld" {
   (start, _) = coarsest(columns_of([(0, 0), (3, 3)]), 2, 1)
-  expect start.bound([1], 1) == Score { loss: 3 * whole_loss, withheld: 1, tiers: [1, 0] }
+  expect start.bound([1], 1) == Score { loss: 3 * max_value_loss, withheld: 1, tiers: [1, 0] }
 }
 
 test "no run of steps beats the bound of a combination that it passed" (
@@ -28,7 +28,7 @@ test "no run of steps beats the bound of a combination that it passed" (
   min_size: Digit,
 ) {
   columns = columns_of(pairs)
-  whole: ProofOnly<Table> = proof_only(Table { columns, record_count: pairs.size, min_size })
+  table: ProofOnly<Table> = proof_only(Table { columns, record_count: pairs.size, min_size })
   start = coarsest(columns, pairs.size, min_size)
   var candidate = start.0, groups = start.1, passed = List<Candidate>(), lowered = List<Size>()
   for pick in picks {
@@ -37,7 +37,7 @@ test "no run of steps beats the bound of a combination that it passed" (
     passed.push(candidate)
     lowered.push(field)
     candidate =
-      candidate.lowered(field, columns, groups, pairs.size, whole) else panic("all may be withheld")
+      candidate.lowered(field, columns, groups, pairs.size, table) else panic("all may be withheld")
     groups = groups.split(columns[field], candidate.tiers[field])
     for at, earlier in passed {
       for withheld in [earlier.withheld, candidate.withheld] {

@@ -12,8 +12,9 @@ import ./hierarchy { Hierarchy }
 import ./outcome { distinct_values, share_of_others, value_loss }
 import ./proofs/lists { count_at_most }
 
-// Loss is counted in millionths of one value, so that sums are exact and compare the same anywhere.
-pub const whole_loss = 1_000_000
+// What one value loses if all of its detail is gone. Loss is counted in millionths, so that sums
+// are exact and compare the same anywhere.
+pub const max_value_loss = 1_000_000
 
 // `values` has a number for each record, which stands for its value. `tiers` goes from finest to
 // coarsest.
@@ -26,7 +27,7 @@ pub type Column { values: List<u32>, pub readonly tiers: List<Tier> }
 // A label is a number that stands for a coarsened value. `labels` has one for each of the column's
 // distinct values, and `losses` has what a record loses under each label.
 pub type Tier { pub readonly level: Size, labels: List<u32>, pub readonly losses: List<Int> }
-  claim every loss in @losses { 0 <= loss <= whole_loss }
+  claim every loss in @losses { 0 <= loss <= max_value_loss }
   claim every label in 0..@losses.size {
     any used in @labels { used == label }
   }
@@ -114,11 +115,11 @@ fn Tier.new(level: Size, names: [Str]) -> Tier {
 // merge is free.
 fn label_loss(covered: Int, distinct: Int) -> Int {
   require 1 <= covered <= distinct
-  claim 0 <= result <= whole_loss
+  claim 0 <= result <= max_value_loss
   claim (result == 0) == (covered == 1)
   claim result == share_of_others(covered, distinct)
 
-  if covered == 1 { 0 } else { ((covered - 1) * whole_loss).ceil_div(distinct - 1) }
+  if covered == 1 { 0 } else { ((covered - 1) * max_value_loss).ceil_div(distinct - 1) }
 }
 
 // Turns a tier for each column into a level for each field.
@@ -150,7 +151,7 @@ pub spec fn Column.label_of(self, record: Int, tier: Int) -> Int {
 }
 
 pub spec fn Column.loss_of(self, record: Int, tier: Int) -> Int {
-  claim 0 <= result <= whole_loss
+  claim 0 <= result <= max_value_loss
 
   found = @tiers.get(tier) else return 0
   found.losses.get(@label_of(record, tier)) else 0

@@ -23,7 +23,7 @@ test "records share a label where their ladders have met" {
 }
 
 test "ladders that no record uses don't count" {
-  expect column_of(["Bend", "Sisters"]).loss([0], 1) == whole_loss
+  expect column_of(["Bend", "Sisters"]).loss([0], 1) == max_value_loss
 }
 
 test "a level that merges nothing is left out" {

@@ -8,7 +8,7 @@ import ./splitting { Splitter }
 import ./withhold { Split, is_partition }
 
 pub fn levels_of_each(tiers: [List<Size>?], splitter: Splitter) -> List<List<Size>?> {
-  claim are_levels_of(tiers, result, splitter.whole())
+  claim are_levels_of(tiers, result, splitter.table())
 
   tiers.map(shown => shown.map(each => levels_of(each, splitter.columns)))
 }

@@ -1,6 +1,6 @@
 // Chooses tiers for each record, by splitting groups in rounds from each of two starts.
 
-import ./column { whole_loss }
+import ./column { max_value_loss }
 import ./groups { Groups }
 import ./proofs/grouping {
   are_groups_from, are_shown, has_shown_tiers, hides_everyone, is_group_from, memberships,
@@ -15,20 +15,20 @@ pub data Grouping { tiers: List<List<Size>?>, loss: Int, is_finished: Bool }
 
 // Starts from the coarsest tiers and from the ordinary release's, and keeps what loses less.
 pub fn from_both_starts(splitter: Splitter, ordinary: [Size], max_rounds: Int) -> Grouping {
-  spec whole = splitter.whole()
+  spec table = splitter.table()
 
-  proved require whole.has_tiers(ordinary)
-  claim hides_everyone(result.tiers, whole)
-  claim result.loss == mixed_loss(result.tiers, whole) and result.loss <= whole.loss(ordinary)
+  proved require table.has_tiers(ordinary)
+  claim hides_everyone(result.tiers, table)
+  claim result.loss == mixed_loss(result.tiers, table) and result.loss <= table.loss(ordinary)
   claim every record, shown in result.tiers {
-    if shown is none { not whole.keeps(ordinary, record) }
+    if shown is none { not table.keeps(ordinary, record) }
   }
 
   coarsest = splitter.columns.map(column => Size(column.tiers.size - 1))
-  proof whole.finer_withholds_more(ordinary, coarsest)
+  proof table.finer_withholds_more(ordinary, coarsest)
   first = from_start(splitter, coarsest, max_rounds)
   second = from_start(splitter, ordinary, max_rounds)
-  proof grouping.refining_loses_no_more(ordinary, second.tiers, whole)
+  proof grouping.refining_loses_no_more(ordinary, second.tiers, table)
   is_finished = first.is_finished and second.is_finished
   better = if second.loss < first.loss { take second } else { take first }
   Grouping { ..better, is_finished }
@@ -36,35 +36,35 @@ pub fn from_both_starts(splitter: Splitter, ordinary: [Size], max_rounds: Int) -
 
 // Withholds the groups that are too small at the starting tiers, and splits the others.
 fn from_start(splitter: Splitter, start: [Size], max_rounds: Int) -> Grouping {
-  spec whole = splitter.whole()
+  spec table = splitter.table()
 
-  proved require whole.has_tiers(start)
-  claim hides_everyone(result.tiers, whole) and refines(start, result.tiers, whole)
-  claim result.loss == mixed_loss(result.tiers, whole)
+  proved require table.has_tiers(start)
+  claim hides_everyone(result.tiers, table) and refines(start, result.tiers, table)
+  claim result.loss == mixed_loss(result.tiers, table)
 
   (groups, is_finished) = run_rounds(splitter, start, max_rounds)
   tiers = tiers_by_record(splitter, groups)
-  proof grouping.shown_tiers_are_sound(start, groups, tiers, whole)
+  proof grouping.shown_tiers_are_sound(start, groups, tiers, table)
   loss = total_loss(splitter, tiers)
   Grouping { tiers, loss, is_finished }
 }
 
 fn groups_at(splitter: Splitter, tiers: [Size]) -> List<List<Size>> {
-  spec whole = splitter.whole()
+  spec table = splitter.table()
 
-  proved require whole.has_tiers(tiers)
-  claim are_groups_from(tiers, result, whole)
+  proved require table.has_tiers(tiers)
+  claim are_groups_from(tiers, result, table)
 
   var groups = Groups.new(splitter.records.size, splitter.min_size)
   for field, column in splitter.columns {
-    invariant whole.has_groups(tiers[..field], groups)
+    invariant table.has_groups(tiers[..field], groups)
 
-    proof whole.step_splits(tiers[..field], tiers[..field + 1], field, groups)
+    proof table.step_splits(tiers[..field], tiers[..field + 1], field, groups)
     groups = groups.split(column, tiers[field])
   }
 
   lists = groups.lists()
-  proof grouping.starting_groups(tiers, groups, lists, whole)
+  proof grouping.starting_groups(tiers, groups, lists, table)
   lists
 }
 
@@ -82,8 +82,8 @@ fn add_pending(edit groups: List<Pending>, take division: Division) {
 
 // Returns the groups after the last round, and whether none of them can be split.
 fn run_rounds(splitter: Splitter, start: [Size], max_rounds: Int) -> (List<List<Size>>, Bool) {
-  proved require splitter.whole().has_tiers(start)
-  claim are_groups_from(start, result.0, splitter.whole())
+  proved require splitter.table().has_tiers(start)
+  claim are_groups_from(start, result.0, splitter.table())
 
   var groups = List<Pending>()
   every_field = List.filled_by(splitter.columns.size, field => Size(field))
@@ -96,7 +96,7 @@ fn run_rounds(splitter: Splitter, start: [Size], max_rounds: Int) -> (List<List<
   var settled = List<List<Size>>()
   for _ in 0..max_rounds {
     // This is why the budget may run out after any round.
-    invariant are_groups_from(start, settled + members_of(groups), splitter.whole())
+    invariant are_groups_from(start, settled + members_of(groups), splitter.table())
 
     if groups.is_empty() { break }
     groups = run_round(splitter, groups, edit settled, proof_only(start))
@@ -114,10 +114,10 @@ fn run_round(
   edit settled: List<List<Size>>,
   start: ProofOnly<List<Size>>,
 ) -> List<Pending> {
-  spec whole = splitter.whole()
+  spec table = splitter.table()
 
-  proved require are_groups_from(start, settled + members_of(groups), whole)
-  claim are_groups_from(start, settled + members_of(result), whole)
+  proved require are_groups_from(start, settled + members_of(groups), table)
+  claim are_groups_from(start, settled + members_of(result), table)
 
   var next = List<Pending>()
   for at, group in groups {
@@ -127,7 +127,7 @@ fn run_round(
     }
 
     if splitter.best_split(group.members, group.open_fields) is some(division) {
-      proof grouping.split_stays_inside(start, group.members, division.groups, whole)
+      proof grouping.split_stays_inside(start, group.members, division.groups, table)
       add_pending(edit next, division)
     } else {
       settled.push(group.members)
@@ -171,21 +171,21 @@ fn tiers_by_record(splitter: Splitter, groups: [List<Size>]) -> List<List<Size>?
 }
 
 fn total_loss(splitter: Splitter, tiers: [List<Size>?]) -> Int {
-  spec whole = splitter.whole()
+  spec table = splitter.table()
 
-  proved require tiers.size == whole.record_count
-  claim result == mixed_loss(tiers, whole)
+  proved require tiers.size == table.record_count
+  claim result == mixed_loss(tiers, table)
 
   var loss = 0
   for field, column in splitter.columns {
-    invariant loss == range_list(0, field).sum(done => mixed_field_loss(done, tiers, whole))
+    invariant loss == range_list(0, field).sum(done => mixed_field_loss(done, tiers, table))
 
     spec before = loss
     for record, shown in tiers {
       invariant loss
-        == before + positions(record).sum(done => mixed_value_loss(done, field, tiers, whole))
+        == before + positions(record).sum(done => mixed_value_loss(done, field, tiers, table))
 
-      loss += if shown is some(each) { column.loss([record], each[field]) } else { whole_loss }
+      loss += if shown is some(each) { column.loss([record], each[field]) } else { max_value_loss }
     }
   }
 

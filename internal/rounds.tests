@@ -29,7 +29,7 @@ test "it's unfinished if the start that lost could go on" {
 
 test "a start withholds its outliers, which lose everything" {
   grouping = group_ages(["34", "34", "31", "31", "97"], ordinary: 0, max_rounds: 100)
-  expect grouping.age_tiers() == "0 0 0 0 -" and grouping.loss == whole_loss
+  expect grouping.age_tiers() == "0 0 0 0 -" and grouping.loss == max_value_loss
 }
 
 // With the 97, the second field saves more, and leaves groups of three. Without it, the first saves

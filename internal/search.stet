@@ -45,16 +45,16 @@ data Branch { candidate: Candidate, groups: Groups, steps: List<Step> }
 data Step { field: Size, loss: Int, withheld: Int }
 
 pub fn search(columns: [Column], record_count: Size, rules: Rules) -> Found fails TooManyOutliers {
-  spec whole = Table { columns, record_count, min_size: rules.min_group_size }
+  spec table = Table { columns, record_count, min_size: rules.min_group_size }
 
-  claim if succeeds { result.is_allowed(whole, rules) }
+  claim if succeeds { result.is_allowed(table, rules) }
   claim if succeeds and result.is_finished {
-    every rival: List<Size> { not beats(rival, result.tiers, whole, rules) }
+    every rival: List<Size> { not beats(rival, result.tiers, table, rules) }
   }
 
   claim if succeeds { no_try_lost_less(result.loss) }
   claim if fails error {
-    error.outliers == whole.withheld(whole.coarsest()) and error.outliers > rules.max_withheld
+    error.outliers == table.withheld(table.coarsest()) and error.outliers > rules.max_withheld
   }
 
   claim if succeeds { 1 <= result.tried <= rules.budget }
@@ -65,18 +65,18 @@ pub fn search(columns: [Column], record_count: Size, rules: Rules) -> Found fail
   (start, groups) = coarsest(columns, record_count, rules.min_group_size)
   if start.withheld > rules.max_withheld { fail TooManyOutliers { outliers: start.withheld } }
 
-  proof start.has_true_loss(whole)
+  proof start.has_true_loss(table)
   var best = start.score(), tried = 1, path = List<Branch>()
   open_fields = lowerable(start, List.filled_by(columns.size, field => Size(field)))
   var node = Node { candidate: start, groups, open_fields }
   loop {
     // Only the first node can have no open fields, so every later one uses up some budget.
     decreases (rules.budget - tried, Int(node.open_fields.is_empty()))
-    invariant is_allowed(best, whole, rules) and node.is_sound(whole, rules)
-    invariant every branch in path { branch.is_sound(whole, rules) }
-    invariant has_all_rivals(best.tiers, node, path, whole, rules)
+    invariant is_allowed(best, table, rules) and node.is_sound(table, rules)
+    invariant every branch in path { branch.is_sound(table, rules) }
+    invariant has_all_rivals(best.tiers, node, path, table, rules)
     invariant no_try_lost_less(best.loss)
-    invariant every branch in path { branch.loses_at_least(best.loss, whole) }
+    invariant every branch in path { branch.loses_at_least(best.loss, table) }
 
     // A try pays for its preview, and for one more and a split when its step's turn comes.
     invariant Groups.preview.calls.size + waiting(path) <= 2 * (tried - 1)
@@ -90,15 +90,15 @@ pub fn search(columns: [Column], record_count: Size, rules: Rules) -> Found fail
       invariant no_try_lost_less(best.loss)
       invariant Groups.preview.calls.size + waiting(path) + steps.size <= 2 * (tried - 1)
       invariant Groups.split.calls.size + waiting(path) + steps.size <= columns.size + tried - 1
-      invariant is_allowed(best, whole, rules)
-      invariant every step in steps { step.is_sound(node.candidate.tiers, whole, rules) }
-      invariant is_as_good(best.tiers, best_before, whole)
+      invariant is_allowed(best, table, rules)
+      invariant every step in steps { step.is_sound(node.candidate.tiers, table, rules) }
+      invariant is_as_good(best.tiers, best_before, table)
       invariant every step in steps {
-        is_as_good(best.tiers, one_lower(node.candidate.tiers, step.field), whole)
+        is_as_good(best.tiers, one_lower(node.candidate.tiers, step.field), table)
       }
 
       invariant every done in node.open_fields[..at] {
-        has_tried(steps, node.candidate.tiers, done, whole, rules)
+        has_tried(steps, node.candidate.tiers, done, table, rules)
       }
 
       if tried == rules.budget { return found(best, columns, tried, is_finished: false) }
@@ -108,9 +108,9 @@ pub fn search(columns: [Column], record_count: Size, rules: Rules) -> Found fail
         columns,
         node.groups,
         rules.max_withheld,
-        proof_only(whole),
+        proof_only(table),
       ) else continue
-      proof candidate.has_true_loss(whole)
+      proof candidate.has_true_loss(table)
       score = candidate.score()
       steps.push(Step { field, loss: score.loss, withheld: score.withheld })
       if score < best { best = score }
@@ -120,9 +120,9 @@ pub fn search(columns: [Column], record_count: Size, rules: Rules) -> Found fail
     steps.sort_by(step => (step.loss, step.withheld, step.field))
     steps.reverse()
 
-    proof node.steps_have_its_rivals(steps, best.tiers, best_before, whole, rules)
+    proof node.steps_have_its_rivals(steps, best.tiers, best_before, table, rules)
     path.push(Branch { candidate: take node.candidate, groups: take node.groups, steps })
-    node = next_node(edit path, columns, best, rules, proof_only(whole))
+    node = next_node(edit path, columns, best, rules, proof_only(table))
       else return found(best, columns, tried, is_finished: true)
   }
 }
@@ -133,38 +133,38 @@ fn next_node(
   columns: [Column],
   best: Score,
   rules: Rules,
-  whole: ProofOnly<Table>,
+  table: ProofOnly<Table>,
 ) -> Node? {
-  proved require whole.columns == columns and every branch in path { branch.is_sound(whole, rules) }
-  proved require has_all_rivals(best.tiers, none, path, whole, rules)
-    and is_allowed(best, whole, rules)
-  proved require every branch in path { branch.loses_at_least(best.loss, whole) }
-  claim every branch in path { branch.loses_at_least(best.loss, whole) }
+  proved require table.columns == columns and every branch in path { branch.is_sound(table, rules) }
+  proved require has_all_rivals(best.tiers, none, path, table, rules)
+    and is_allowed(best, table, rules)
+  proved require every branch in path { branch.loses_at_least(best.loss, table) }
+  claim every branch in path { branch.loses_at_least(best.loss, table) }
   claim no_try_lost_less(best.loss)
-  claim has_all_rivals(best.tiers, result, path, whole, rules)
+  claim has_all_rivals(best.tiers, result, path, table, rules)
   claim if result is none { path.is_empty() }
-  claim every branch in path { branch.is_sound(whole, rules) }
-  claim if result is some(node) { node.is_sound(whole, rules) }
+  claim every branch in path { branch.is_sound(table, rules) }
+  claim if result is some(node) { node.is_sound(table, rules) }
   claim if result is some(node) { not node.open_fields.is_empty() }
   claim Groups.preview.calls.size + waiting(path) <= waiting(old path)
   claim Groups.split.calls.size + waiting(path) <= waiting(old path)
 
   while path.size > 0 {
     // Nothing that's skipped could have beaten the best.
-    invariant has_all_rivals(best.tiers, none, path, whole, rules)
+    invariant has_all_rivals(best.tiers, none, path, table, rules)
     invariant no_try_lost_less(best.loss)
-    invariant every each in path { each.loses_at_least(best.loss, whole) }
+    invariant every each in path { each.loses_at_least(best.loss, table) }
     invariant Groups.preview.calls.size + waiting(path) <= waiting(old path)
     invariant Groups.split.calls.size == 0
 
     spec above = path[..path.size - 1]
     edit branch = path[path.size - 1]
     while branch.steps.pop() is some(step) {
-      invariant no_try_lost_less(best.loss) and branch.loses_at_least(best.loss, whole)
+      invariant no_try_lost_less(best.loss) and branch.loses_at_least(best.loss, table)
       invariant Groups.preview.calls.size + waiting(above) + branch.steps.size <= waiting(old path)
       invariant Groups.split.calls.size == 0
       invariant every rival: List<Size> {
-        if beats(rival, best.tiers, whole, rules) {
+        if beats(rival, best.tiers, table, rules) {
           path_has(above, rival) or steps_have(branch.steps, branch.candidate.tiers, rival)
         }
       }
@@ -174,20 +174,20 @@ fn next_node(
       rough = branch.candidate.bound(fields, step.withheld)
       proof last_step_has(branch.steps, step, branch.candidate.tiers, fields)
       spec tiers = one_lower(branch.candidate.tiers, step.field)
-      proof bound_rules_out(branch.candidate, tiers, fields, rough, best, whole, rules)
+      proof bound_rules_out(branch.candidate, tiers, fields, rough, best, table, rules)
       if rough >= best { continue }
 
       candidate = branch.candidate.lowered(
-        step.field, columns, branch.groups, rules.max_withheld, whole,
+        step.field, columns, branch.groups, rules.max_withheld, table,
       ) else panic("the step was allowed when it was tried")
-      proof candidate.has_true_loss(whole)
+      proof candidate.has_true_loss(table)
       open_fields = lowerable(candidate, fields)
       proof last_step_has(branch.steps, step, branch.candidate.tiers, open_fields)
       if open_fields.is_empty() { continue }
       bound = candidate.bound(open_fields, step.withheld)
-      proof bound_rules_out(candidate, tiers, open_fields, bound, best, whole, rules)
+      proof bound_rules_out(candidate, tiers, open_fields, bound, best, table, rules)
       if bound >= best { continue }
-      proof whole.step_splits(branch.candidate.tiers, candidate.tiers, step.field, branch.groups)
+      proof table.step_splits(branch.candidate.tiers, candidate.tiers, step.field, branch.groups)
       groups = branch.groups.split(columns[step.field], candidate.tiers[step.field])
       return Node { candidate, groups, open_fields }
     }

@@ -5,7 +5,7 @@
 // No choice here may depend on the order of the records or on how their values were numbered, or
 // the release would give that order away. So it decides by sizes, losses, fields and text alone.
 
-import ./column { Column, whole_loss }
+import ./column { Column, max_value_loss }
 import ./field { Field }
 import ./proofs/grouping { agree, is_shown, memberships, share_out }
 import ./proofs/table { Table }
@@ -13,7 +13,7 @@ import ./proofs/table { Table }
 // A table, with a column of numbers for each field, and the size below which a group is too small.
 pub data Splitter { records: [List<Text>], fields: [Field], columns: [Column], min_size: Int }
 
-pub spec fn Splitter.whole(self) -> Table {
+pub spec fn Splitter.table(self) -> Table {
   Table { columns: @columns, record_count: @records.size, min_size: @min_size }
 }
 
@@ -53,7 +53,7 @@ pub fn Splitter.best_split(self, members: [Size], open_fields: [Size]) -> Divisi
   var best: List<List<Size>>? = none, most_saved = 0, still_open = List<Size>()
   for at, field in open_fields {
     // No field can save more than everything, and a tie goes to the earlier one.
-    if most_saved == members.size * whole_loss {
+    if most_saved == members.size * max_value_loss {
       still_open.extend(open_fields[at..])
       break
     }

@@ -1,6 +1,6 @@
 // What stays true of groups as they're split, in terms of the columns' numbers.
 
-import ../column { Column, whole_loss }
+import ../column { Column, max_value_loss }
 import ../groups { Groups }
 import ./lists { once_is_distinct, positions }
 import ./table { Table, is_as_fine }
@@ -28,35 +28,35 @@ pub spec fn is_shown(members: [Size], column: Column, tier: Int) -> Bool {
 
 // The groups hold just the records that the starting tiers keep, once each. Each is large enough,
 // and is inside one of the starting groups.
-pub spec fn are_groups_from(start: [Size], groups: [List<Size>], whole: Table) -> Bool {
+pub spec fn are_groups_from(start: [Size], groups: [List<Size>], table: Table) -> Bool {
   (every record: Size {
-    memberships(record, groups) == Int(record < whole.record_count and whole.keeps(start, record))
-  }) and every group in groups { is_group_from(start, group, whole) }
+    memberships(record, groups) == Int(record < table.record_count and table.keeps(start, record))
+  }) and every group in groups { is_group_from(start, group, table) }
 }
 
-pub spec fn is_group_from(start: [Size], group: [Size], whole: Table) -> Bool {
+pub spec fn is_group_from(start: [Size], group: [Size], table: Table) -> Bool {
   opaque
 
-  group.size >= whole.min_size and every a in group {
-    every b in group { whole.are_alike(start, a, b) }
+  group.size >= table.min_size and every a in group {
+    every b in group { table.are_alike(start, a, b) }
   }
 }
 
-pub proof fn split_stays_inside(start: [Size], group: [Size], split: [List<Size>], whole: Table) {
-  require is_group_from(start, group, whole), share_out(split, group, whole.min_size)
-  claim every part in split { is_group_from(start, part, whole) }
+pub proof fn split_stays_inside(start: [Size], group: [Size], split: [List<Size>], table: Table) {
+  require is_group_from(start, group, table), share_out(split, group, table.min_size)
+  claim every part in split { is_group_from(start, part, table) }
 
   prove every part in split {
     every member in part { group.has(member) }
   }
 }
 
-pub proof fn starting_groups(start: [Size], groups: Groups, lists: [List<Size>], whole: Table) {
-  require whole.has_groups(start, groups), groups.are_listed_in(lists)
-  claim are_groups_from(start, lists, whole)
+pub proof fn starting_groups(start: [Size], groups: Groups, lists: [List<Size>], table: Table) {
+  require table.has_groups(start, groups), groups.are_listed_in(lists)
+  claim are_groups_from(start, lists, table)
 
   // Each list is its members' peers, so they're all alike.
-  prove every group in lists { is_group_from(start, group, whole) }
+  prove every group in lists { is_group_from(start, group, table) }
 }
 
 // Each member has the tiers that its group shows.
@@ -74,10 +74,10 @@ pub spec fn are_shown(group: [Size], columns: [Column], shown: [Size]) -> Bool {
 }
 
 // Each record that's released has the same tiers and labels as enough others.
-pub spec fn hides_everyone(tiers: [List<Size>?], whole: Table) -> Bool {
-  tiers.size == whole.record_count and every record, each in tiers {
+pub spec fn hides_everyone(tiers: [List<Size>?], table: Table) -> Bool {
+  tiers.size == table.record_count and every record, each in tiers {
     if each is some(shown) {
-      whole.has_tiers(shown) and lookalikes(record, shown, tiers, whole).size >= whole.min_size
+      table.has_tiers(shown) and lookalikes(record, shown, tiers, table).size >= table.min_size
     }
   }
 }
@@ -86,11 +86,11 @@ pub spec fn lookalikes(
   record: Int,
   shown: [Size],
   tiers: [List<Size>?],
-  whole: Table,
+  table: Table,
 ) -> List<Size> {
   opaque
 
-  positions(whole.record_count).filter(other => is_lookalike(record, other, shown, tiers, whole))
+  positions(table.record_count).filter(other => is_lookalike(record, other, shown, tiers, table))
 }
 
 pub spec fn is_lookalike(
@@ -98,21 +98,21 @@ pub spec fn is_lookalike(
   other: Size,
   shown: [Size],
   tiers: [List<Size>?],
-  whole: Table,
+  table: Table,
 ) -> Bool {
   other < tiers.size
     and tiers[other] is some(same)
     and same == shown
-    and whole.are_alike(shown, record, other)
+    and table.are_alike(shown, record, other)
 }
 
 // Just the outliers at the starting tiers are withheld, and no other record is coarser than there.
-pub spec fn refines(start: [Size], tiers: [List<Size>?], whole: Table) -> Bool {
-  tiers.size == whole.record_count and every record, each in tiers {
+pub spec fn refines(start: [Size], tiers: [List<Size>?], table: Table) -> Bool {
+  tiers.size == table.record_count and every record, each in tiers {
     if each is some(shown) {
-      whole.keeps(start, record) and is_as_fine(shown, start)
+      table.keeps(start, record) and is_as_fine(shown, start)
     } else {
-      not whole.keeps(start, record)
+      not table.keeps(start, record)
     }
   }
 }
@@ -121,25 +121,25 @@ pub proof fn shown_tiers_are_sound(
   start: [Size],
   groups: [List<Size>],
   tiers: [List<Size>?],
-  whole: Table,
+  table: Table,
 ) {
-  require whole.has_tiers(start),
-    are_groups_from(start, groups, whole),
-    tiers.size == whole.record_count
-  require every group in groups { has_shown_tiers(group, tiers, whole.columns) }
-  require every record in positions(whole.record_count) {
+  require table.has_tiers(start),
+    are_groups_from(start, groups, table),
+    tiers.size == table.record_count
+  require every group in groups { has_shown_tiers(group, tiers, table.columns) }
+  require every record in positions(table.record_count) {
     (tiers[record] is none) == (memberships(record, groups) == 0)
   }
 
-  claim hides_everyone(tiers, whole) and refines(start, tiers, whole)
+  claim hides_everyone(tiers, table) and refines(start, tiers, table)
 
   prove every record, each in tiers {
     if each is some(shown) {
-      is_as_fine(shown, start) and lookalikes(record, shown, tiers, whole).size >= whole.min_size
+      is_as_fine(shown, start) and lookalikes(record, shown, tiers, table).size >= table.min_size
     }
   } by {
     if each is some(shown) and groups.first_where(group => group.has(Size(record))) is some(group) {
-      group_hides_member(start, group, Size(record), shown, tiers, whole)
+      group_hides_member(start, group, Size(record), shown, tiers, table)
     }
   }
 }
@@ -150,61 +150,61 @@ proof fn group_hides_member(
   record: Size,
   shown: [Size],
   tiers: [List<Size>?],
-  whole: Table,
+  table: Table,
 ) {
-  require whole.has_tiers(start), is_group_from(start, group, whole), group.has(record)
+  require table.has_tiers(start), is_group_from(start, group, table), group.has(record)
   require every member: Size { group.count_of(member) <= 1 }
-  require tiers.size == whole.record_count
-  require has_shown_tiers(group, tiers, whole.columns), are_shown(group, whole.columns, shown)
-  claim is_as_fine(shown, start) and lookalikes(record, shown, tiers, whole).size >= whole.min_size
+  require tiers.size == table.record_count
+  require has_shown_tiers(group, tiers, table.columns), are_shown(group, table.columns, shown)
+  claim is_as_fine(shown, start) and lookalikes(record, shown, tiers, table).size >= table.min_size
 
-  prove every field, column in whole.columns { agree(group, column, start[field]) }
-  prove every member in group { is_lookalike(record, member, shown, tiers, whole) }
+  prove every field, column in table.columns { agree(group, column, start[field]) }
+  prove every member in group { is_lookalike(record, member, shown, tiers, table) }
 
-  prove every member in group { positions(whole.record_count)[member] == member }
+  prove every member in group { positions(table.record_count)[member] == member }
 
   once_is_distinct(group)
-  pigeonhole(group, member => member, lookalikes(record, shown, tiers, whole))
+  pigeonhole(group, member => member, lookalikes(record, shown, tiers, table))
 }
 
 // What the table loses if each record has tiers of its own, or none if it's withheld.
-pub spec fn mixed_loss(tiers: [List<Size>?], whole: Table) -> Int {
+pub spec fn mixed_loss(tiers: [List<Size>?], table: Table) -> Int {
   opaque
 
   claim result >= 0
 
-  range_list(0, whole.columns.size).sum(field => mixed_field_loss(field, tiers, whole))
+  range_list(0, table.columns.size).sum(field => mixed_field_loss(field, tiers, table))
 }
 
-pub spec fn mixed_field_loss(field: Int, tiers: [List<Size>?], whole: Table) -> Int {
+pub spec fn mixed_field_loss(field: Int, tiers: [List<Size>?], table: Table) -> Int {
   opaque
 
   claim result >= 0
 
-  positions(whole.record_count).sum(record => mixed_value_loss(record, field, tiers, whole))
+  positions(table.record_count).sum(record => mixed_value_loss(record, field, tiers, table))
 }
 
-pub spec fn mixed_value_loss(record: Int, field: Int, tiers: [List<Size>?], whole: Table) -> Int {
+pub spec fn mixed_value_loss(record: Int, field: Int, tiers: [List<Size>?], table: Table) -> Int {
   if 0 <= record < tiers.size and tiers[record] is some(shown) {
-    whole.value_loss(shown, field, record)
+    table.value_loss(shown, field, record)
   } else {
-    whole_loss
+    max_value_loss
   }
 }
 
-pub proof fn refining_loses_no_more(start: [Size], tiers: [List<Size>?], whole: Table) {
-  require whole.has_tiers(start), refines(start, tiers, whole)
-  claim mixed_loss(tiers, whole) <= whole.loss(start)
+pub proof fn refining_loses_no_more(start: [Size], tiers: [List<Size>?], table: Table) {
+  require table.has_tiers(start), refines(start, tiers, table)
+  claim mixed_loss(tiers, table) <= table.loss(start)
 
-  prove every field, column in whole.columns {
-    mixed_field_loss(field, tiers, whole) <= whole.field_loss(start, field)
+  prove every field, column in table.columns {
+    mixed_field_loss(field, tiers, table) <= table.field_loss(start, field)
   } by {
-    prove every record in positions(whole.record_count) {
-      mixed_value_loss(record, field, tiers, whole)
-        <= if whole.keeps(start, record) {
-          whole.value_loss(start, field, record)
+    prove every record in positions(table.record_count) {
+      mixed_value_loss(record, field, tiers, table)
+        <= if table.keeps(start, record) {
+          table.value_loss(start, field, record)
         } else {
-          whole_loss
+          max_value_loss
         }
     } by {
       if tiers[record] is some(shown) {

@@ -10,10 +10,10 @@ import ./lists { count_at_most, filter_twice, positions, sum_in_step }
 import ./numbering { act_alike, same_group, stands_for }
 import ./table { Table }
 
-pub spec fn are_levels_of(tiers: [List<Size>?], levels: [List<Size>?], whole: Table) -> Bool {
+pub spec fn are_levels_of(tiers: [List<Size>?], levels: [List<Size>?], table: Table) -> Bool {
   levels.size == tiers.size and every record, each in tiers {
     if each is some(shown) {
-      levels[record] is some(own) and own == whole.levels_of(shown)
+      levels[record] is some(own) and own == table.levels_of(shown)
     } else {
       levels[record] is none
     }
@@ -48,18 +48,18 @@ pub proof fn groups_are_large(
   split: Split,
   tiers: [List<Size>?],
   levels: [List<Size>?],
-  whole: Table,
+  table: Table,
   problem: Problem,
 ) {
-  require stands_for(whole, problem),
-    hides_everyone(tiers, whole),
-    are_levels_of(tiers, levels, whole)
+  require stands_for(table, problem),
+    hides_everyone(tiers, table),
+    are_levels_of(tiers, levels, table)
   require follows(split, levels, problem.records, problem.fields)
   claim every at, record in split.released {
     group_size(record, split.released, problem.fields) >= problem.min_group_size
   } by {
     if tiers[split.sources[at]] is some(shown) {
-      lookalikes_share_a_group(at, shown, split, tiers, levels, whole, problem)
+      lookalikes_share_a_group(at, shown, split, tiers, levels, table, problem)
     }
   }
 }
@@ -70,97 +70,97 @@ proof fn lookalikes_share_a_group(
   split: Split,
   tiers: [List<Size>?],
   levels: [List<Size>?],
-  whole: Table,
+  table: Table,
   problem: Problem,
 ) {
-  require stands_for(whole, problem), whole.has_tiers(shown), are_levels_of(tiers, levels, whole)
+  require stands_for(table, problem), table.has_tiers(shown), are_levels_of(tiers, levels, table)
   require follows(split, levels, problem.records, problem.fields)
   require 0 <= at < split.sources.size, tiers[split.sources[at]] == some(shown)
   claim group_size(split.released[at], split.released, problem.fields)
-    >= lookalikes(split.sources[at], shown, tiers, whole).size
+    >= lookalikes(split.sources[at], shown, tiers, table).size
 
   source = split.sources[at]
   record = split.released[at]
   prove every i, other in split.sources {
-    if is_lookalike(source, other, shown, tiers, whole) {
+    if is_lookalike(source, other, shown, tiers, table) {
       look_alike(record, split.released[i], problem.fields)
     }
   } by {
-    labels_give_text(source, other, shown, whole, problem)
+    labels_give_text(source, other, shown, table, problem)
   }
 
   count_at_most(
     split.sources,
-    other => is_lookalike(source, other, shown, tiers, whole),
+    other => is_lookalike(source, other, shown, tiers, table),
     split.released,
     other => look_alike(record, other, problem.fields),
   )
   filter_twice(
-    positions(whole.record_count),
+    positions(table.record_count),
     other => is_released(other, levels),
-    other => is_lookalike(source, other, shown, tiers, whole),
-    other => is_lookalike(source, other, shown, tiers, whole),
+    other => is_lookalike(source, other, shown, tiers, table),
+    other => is_lookalike(source, other, shown, tiers, table),
   )
 }
 
-proof fn labels_give_text(a: Size, b: Size, shown: [Size], whole: Table, problem: Problem) {
-  require stands_for(whole, problem), whole.has_tiers(shown), whole.are_alike(shown, a, b)
+proof fn labels_give_text(a: Size, b: Size, shown: [Size], table: Table, problem: Problem) {
+  require stands_for(table, problem), table.has_tiers(shown), table.are_alike(shown, a, b)
   require a < problem.records.size, b < problem.records.size
-  claim ladders_meet(problem.records[a], problem.records[b], problem.fields, whole.levels_of(shown))
+  claim ladders_meet(problem.records[a], problem.records[b], problem.fields, table.levels_of(shown))
 }
 
 pub proof fn only_outliers_are_withheld(
   split: Split,
   levels: [List<Size>?],
   ordinary: [Size],
-  whole: Table,
+  table: Table,
   problem: Problem,
 ) {
-  require stands_for(whole, problem),
-    whole.has_tiers(ordinary),
+  require stands_for(table, problem),
+    table.has_tiers(ordinary),
     follows(split, levels, problem.records, problem.fields)
   require every record, shown in levels {
-    if shown is none { not whole.keeps(ordinary, record) }
+    if shown is none { not table.keeps(ordinary, record) }
   }
 
-  claim split.withheld.size <= whole.withheld(ordinary)
+  claim split.withheld.size <= table.withheld(ordinary)
   claim every at in split.withheld {
-    at < problem.records.size and problem.is_outlier(problem.records[at], whole.levels_of(ordinary))
+    at < problem.records.size and problem.is_outlier(problem.records[at], table.levels_of(ordinary))
   } by {
-    same_group(whole, ordinary, problem, whole.levels_of(ordinary), at, problem.records[at])
+    same_group(table, ordinary, problem, table.levels_of(ordinary), at, problem.records[at])
   }
 }
 
 pub proof fn same_loss(
   tiers: [List<Size>?],
   levels: [List<Size>?],
-  whole: Table,
+  table: Table,
   problem: Problem,
 ) {
-  require stands_for(whole, problem),
-    hides_everyone(tiers, whole),
-    are_levels_of(tiers, levels, whole)
-  claim problem.mixed_loss(levels) == mixed_loss(tiers, whole)
+  require stands_for(table, problem),
+    hides_everyone(tiers, table),
+    are_levels_of(tiers, levels, table)
+  claim problem.mixed_loss(levels) == mixed_loss(tiers, table)
 
-  prove every field in 0..whole.columns.size {
-    problem.mixed_field_loss(field, levels) == mixed_field_loss(field, tiers, whole)
+  prove every field in 0..table.columns.size {
+    problem.mixed_field_loss(field, levels) == mixed_field_loss(field, tiers, table)
   } by {
-    prove every record in 0..whole.record_count {
+    prove every record in 0..table.record_count {
       problem.mixed_value_loss(record, field, levels)
-        == mixed_value_loss(record, field, tiers, whole)
+        == mixed_value_loss(record, field, tiers, table)
     } by {
-      if tiers[record] is some(shown) { same_value_loss(record, field, shown, whole, problem) }
+      if tiers[record] is some(shown) { same_value_loss(record, field, shown, table, problem) }
     }
   }
 }
 
-proof fn same_value_loss(record: Int, field: Int, shown: [Size], whole: Table, problem: Problem) {
-  require stands_for(whole, problem), whole.has_tiers(shown)
+proof fn same_value_loss(record: Int, field: Int, shown: [Size], table: Table, problem: Problem) {
+  require stands_for(table, problem), table.has_tiers(shown)
   require 0 <= record < problem.records.size, 0 <= field < shown.size
-  claim whole.value_loss(shown, field, record) == value_loss(
+  claim table.value_loss(shown, field, record) == value_loss(
     problem.records[record],
     problem.records,
     problem.fields[field],
-    whole.levels_of(shown)[field],
+    table.levels_of(shown)[field],
   )
 }

@@ -7,54 +7,54 @@ import ../search { Rules, beats }
 import ./lists { count_in_step, positions, sort_alike, sum_in_step }
 import ./table { Table, is_as_fine }
 
-pub spec fn stands_for(whole: Table, problem: Problem) -> Bool {
-  whole.record_count == problem.records.size
-    and whole.min_size == problem.min_group_size
-    and whole.columns.size == problem.fields.size
-    and every at, column in whole.columns { column.stands_for(problem.records, problem.fields[at]) }
+pub spec fn stands_for(table: Table, problem: Problem) -> Bool {
+  table.record_count == problem.records.size
+    and table.min_size == problem.min_group_size
+    and table.columns.size == problem.fields.size
+    and every at, column in table.columns { column.stands_for(problem.records, problem.fields[at]) }
 }
 
 // The columns' `tiers` merge and lose what the hierarchies' `levels` do.
-pub spec fn act_alike(whole: Table, tiers: [Size], problem: Problem, levels: [Size]) -> Bool {
-  stands_for(whole, problem)
-    and whole.has_tiers(tiers)
+pub spec fn act_alike(table: Table, tiers: [Size], problem: Problem, levels: [Size]) -> Bool {
+  stands_for(table, problem)
+    and table.has_tiers(tiers)
     and are_levels(levels, problem.fields)
-    and every at, column in whole.columns {
+    and every at, column in table.columns {
       column.acts_as(tiers[at], problem.records, problem.fields[at], levels[at])
     }
 }
 
 // Each combination in the columns is one in the hierarchies.
-pub proof fn same_as_levels(whole: Table, tiers: [Size], problem: Problem) {
-  require stands_for(whole, problem), whole.has_tiers(tiers)
+pub proof fn same_as_levels(table: Table, tiers: [Size], problem: Problem) {
+  require stands_for(table, problem), table.has_tiers(tiers)
 
-  spec levels = whole.levels_of(tiers)
+  spec levels = table.levels_of(tiers)
   claim are_levels(levels, problem.fields)
-  claim problem.outliers(levels) == whole.withheld(tiers)
-    and problem.loss(levels) == whole.loss(tiers)
+  claim problem.outliers(levels) == table.withheld(tiers)
+    and problem.loss(levels) == table.loss(tiers)
 
-  same_outcome(whole, tiers, problem, levels)
+  same_outcome(table, tiers, problem, levels)
 }
 
 // And each in the hierarchies acts as one in the columns, so leaving out levels misses nothing.
-pub proof fn same_as_tiers(whole: Table, problem: Problem, levels: [Size]) {
-  require stands_for(whole, problem), are_levels(levels, problem.fields)
+pub proof fn same_as_tiers(table: Table, problem: Problem, levels: [Size]) {
+  require stands_for(table, problem), are_levels(levels, problem.fields)
 
-  spec tiers = tiers_of(whole, problem, levels)
-  claim whole.has_tiers(tiers) and is_as_fine(whole.levels_of(tiers), levels)
-  claim problem.outliers(levels) == whole.withheld(tiers)
-    and problem.loss(levels) == whole.loss(tiers)
+  spec tiers = tiers_of(table, problem, levels)
+  claim table.has_tiers(tiers) and is_as_fine(table.levels_of(tiers), levels)
+  claim problem.outliers(levels) == table.withheld(tiers)
+    and problem.loss(levels) == table.loss(tiers)
 
-  prove every at, column in whole.columns {
+  prove every at, column in table.columns {
     can_replace(column, tiers[at], problem.records, problem.fields[at], levels[at])
   }
 
-  same_outcome(whole, tiers, problem, levels)
+  same_outcome(table, tiers, problem, levels)
 }
 
-pub spec fn tiers_of(whole: Table, problem: Problem, levels: [Size]) -> List<Size> {
+pub spec fn tiers_of(table: Table, problem: Problem, levels: [Size]) -> List<Size> {
   range_list(0, levels.size).map(at => {
-    if whole.columns.get(at) is some(column) and problem.fields.get(at) is some(field) {
+    if table.columns.get(at) is some(column) and problem.fields.get(at) is some(field) {
       tier_of(column, problem.records, field, levels.get(at) else 0)
     } else {
       Size(0)
@@ -81,47 +81,47 @@ spec fn can_replace(
     and column.acts_as(at, records, field, level)
 }
 
-proof fn same_outcome(whole: Table, tiers: [Size], problem: Problem, levels: [Size]) {
-  require act_alike(whole, tiers, problem, levels)
-  claim problem.outliers(levels) == whole.withheld(tiers)
-    and problem.loss(levels) == whole.loss(tiers)
+proof fn same_outcome(table: Table, tiers: [Size], problem: Problem, levels: [Size]) {
+  require act_alike(table, tiers, problem, levels)
+  claim problem.outliers(levels) == table.withheld(tiers)
+    and problem.loss(levels) == table.loss(tiers)
 
   prove every at, record in problem.records {
-    whole.keeps(tiers, at) != problem.is_outlier(record, levels)
+    table.keeps(tiers, at) != problem.is_outlier(record, levels)
   } by {
-    same_group(whole, tiers, problem, levels, at, record)
+    same_group(table, tiers, problem, levels, at, record)
   }
 
   prove every at, field in problem.fields {
-    whole.field_loss(tiers, at) == problem.field_loss(at, levels)
+    table.field_loss(tiers, at) == problem.field_loss(at, levels)
   } by {
-    same_field_loss(whole, tiers, problem, levels, at, field, levels[at])
+    same_field_loss(table, tiers, problem, levels, at, field, levels[at])
   }
 }
 
 pub proof fn same_group(
-  whole: Table,
+  table: Table,
   tiers: [Size],
   problem: Problem,
   levels: [Size],
   a: Int,
   record: [Text],
 ) {
-  require act_alike(whole, tiers, problem, levels),
+  require act_alike(table, tiers, problem, levels),
     0 <= a < problem.records.size,
     record == problem.records[a]
-  claim whole.keeps(tiers, a) != problem.is_outlier(record, levels)
+  claim table.keeps(tiers, a) != problem.is_outlier(record, levels)
 
   count_in_step(
-    positions(whole.record_count),
-    b => whole.are_alike(tiers, a, b),
+    positions(table.record_count),
+    b => table.are_alike(tiers, a, b),
     problem.records,
     other => ladders_meet(record, other, problem.fields, levels),
   )
 }
 
 proof fn same_field_loss(
-  whole: Table,
+  table: Table,
   tiers: [Size],
   problem: Problem,
   levels: [Size],
@@ -129,17 +129,17 @@ proof fn same_field_loss(
   field: Field,
   level: Size,
 ) {
-  require act_alike(whole, tiers, problem, levels)
+  require act_alike(table, tiers, problem, levels)
   require 0 <= at < levels.size, identical(field, problem.fields[at]), level == levels[at]
   require every a, record in problem.records {
-    whole.keeps(tiers, a) != problem.is_outlier(record, levels)
+    table.keeps(tiers, a) != problem.is_outlier(record, levels)
   }
 
-  claim whole.field_loss(tiers, at) == problem.field_loss(at, levels)
+  claim table.field_loss(tiers, at) == problem.field_loss(at, levels)
 
   sum_in_step(
-    positions(whole.record_count),
-    a => if whole.keeps(tiers, a) { whole.value_loss(tiers, at, a) } else { 1_000_000 },
+    positions(table.record_count),
+    a => if table.keeps(tiers, a) { table.value_loss(tiers, at, a) } else { 1_000_000 },
     problem.records,
     record => if problem.is_outlier(record, levels) {
       1_000_000
@@ -150,40 +150,40 @@ proof fn same_field_loss(
 }
 
 // No levels withhold fewer records than the coarsest do.
-pub proof fn coarsest_withholds_fewest(whole: Table, problem: Problem) {
-  require stands_for(whole, problem), whole.columns.size <= Size.max_items()
-  claim problem.needs_allowance(whole.withheld(whole.coarsest()))
+pub proof fn coarsest_withholds_fewest(table: Table, problem: Problem) {
+  require stands_for(table, problem), table.columns.size <= Size.max_items()
+  claim problem.needs_allowance(table.withheld(table.coarsest()))
 
-  same_as_levels(whole, whole.coarsest(), problem)
+  same_as_levels(table, table.coarsest(), problem)
   prove every levels: List<Size> {
     if are_levels(levels, problem.fields) {
-      problem.outliers(levels) >= whole.withheld(whole.coarsest())
+      problem.outliers(levels) >= table.withheld(table.coarsest())
     }
   } by {
-    same_as_tiers(whole, problem, levels)
-    whole.finer_withholds_more(tiers_of(whole, problem, levels), whole.coarsest())
+    same_as_tiers(table, problem, levels)
+    table.finer_withholds_more(tiers_of(table, problem, levels), table.coarsest())
   }
 }
 
-pub proof fn best_in_text_too(whole: Table, best: List<Size>, problem: Problem, rules: Rules) {
-  require stands_for(whole, problem), whole.has_tiers(best)
-  claim if every rival: List<Size> { not beats(rival, best, whole, rules) } {
+pub proof fn best_in_text_too(table: Table, best: List<Size>, problem: Problem, rules: Rules) {
+  require stands_for(table, problem), table.has_tiers(best)
+  claim if every rival: List<Size> { not beats(rival, best, table, rules) } {
     every levels: List<Size> {
       if are_levels(levels, problem.fields) and problem.outliers(levels) <= rules.max_withheld {
-        problem.is_as_good(whole.levels_of(best), levels)
+        problem.is_as_good(table.levels_of(best), levels)
       }
     }
   }
 
-  same_as_levels(whole, best, problem)
+  same_as_levels(table, best, problem)
   prove every levels: List<Size> {
     if are_levels(levels, problem.fields) and problem.outliers(levels) <= rules.max_withheld {
-      problem.is_as_good(whole.levels_of(best), levels)
-        or beats(tiers_of(whole, problem, levels), best, whole, rules)
+      problem.is_as_good(table.levels_of(best), levels)
+        or beats(tiers_of(table, problem, levels), best, table, rules)
     }
   } by {
-    rival = tiers_of(whole, problem, levels)
-    same_as_tiers(whole, problem, levels)
-    sort_alike(best, rival, whole.levels_of(best), whole.levels_of(rival))
+    rival = tiers_of(table, problem, levels)
+    same_as_tiers(table, problem, levels)
+    sort_alike(best, rival, table.levels_of(best), table.levels_of(rival))
   }
 }

@@ -3,45 +3,45 @@
 part of search
 
 // Its tiers withhold few enough records, and lose just what it says.
-pub spec fn Found.is_allowed(self, whole: Table, rules: Rules) -> Bool {
-  whole.has_tiers(@tiers)
-    and whole.withheld(@tiers) <= rules.max_withheld
-    and @loss == whole.loss(@tiers)
-    and @levels == whole.levels_of(@tiers)
+pub spec fn Found.is_allowed(self, table: Table, rules: Rules) -> Bool {
+  table.has_tiers(@tiers)
+    and table.withheld(@tiers) <= rules.max_withheld
+    and @loss == table.loss(@tiers)
+    and @levels == table.levels_of(@tiers)
 }
 
-spec fn is_allowed(score: Score, whole: Table, rules: Rules) -> Bool {
-  whole.has_tiers(score.tiers)
-    and score.loss == whole.loss(score.tiers)
-    and score.withheld == whole.withheld(score.tiers)
+spec fn is_allowed(score: Score, table: Table, rules: Rules) -> Bool {
+  table.has_tiers(score.tiers)
+    and score.loss == table.loss(score.tiers)
+    and score.withheld == table.withheld(score.tiers)
     and score.withheld <= rules.max_withheld
 }
 
-spec fn Node.is_sound(self, whole: Table, rules: Rules) -> Bool {
-  @candidate.is_true_of(whole)
+spec fn Node.is_sound(self, table: Table, rules: Rules) -> Bool {
+  @candidate.is_true_of(table)
     and @candidate.withheld <= rules.max_withheld
-    and whole.has_groups(@candidate.tiers, @groups)
+    and table.has_groups(@candidate.tiers, @groups)
     and every field in @open_fields {
       field < @candidate.tiers.size and @candidate.tiers[field] > 0
     }
 }
 
-spec fn Step.is_sound(self, from: [Size], whole: Table, rules: Rules) -> Bool {
+spec fn Step.is_sound(self, from: [Size], table: Table, rules: Rules) -> Bool {
   @field < from.size
     and from[@field] > 0
-    and @withheld == whole.withheld(one_lower(from, @field))
+    and @withheld == table.withheld(one_lower(from, @field))
     and @withheld <= rules.max_withheld
 }
 
-spec fn Branch.is_sound(self, whole: Table, rules: Rules) -> Bool {
-  @candidate.is_true_of(whole)
+spec fn Branch.is_sound(self, table: Table, rules: Rules) -> Bool {
+  @candidate.is_true_of(table)
     and @candidate.withheld <= rules.max_withheld
-    and whole.has_groups(@candidate.tiers, @groups)
-    and every step in @steps { step.is_sound(@candidate.tiers, whole, rules) }
+    and table.has_groups(@candidate.tiers, @groups)
+    and every step in @steps { step.is_sound(@candidate.tiers, table, rules) }
 }
 
-spec fn Branch.loses_at_least(self, loss: Int, whole: Table) -> Bool {
-  every step in @steps { whole.loss(one_lower(@candidate.tiers, step.field)) >= loss }
+spec fn Branch.loses_at_least(self, loss: Int, table: Table) -> Bool {
+  every step in @steps { table.loss(one_lower(@candidate.tiers, step.field)) >= loss }
 }
 
 // How many steps have been tried, and are still to be explored or ruled out.
@@ -60,17 +60,17 @@ spec fn one_lower(tiers: [Size], field: Int) -> List<Size> {
 }
 
 // This is the order of their scores.
-pub spec fn is_as_good(a: List<Size>, b: List<Size>, whole: Table) -> Bool {
-  (whole.loss(a), whole.withheld(a), a) <= (whole.loss(b), whole.withheld(b), b)
+pub spec fn is_as_good(a: List<Size>, b: List<Size>, table: Table) -> Bool {
+  (table.loss(a), table.withheld(a), a) <= (table.loss(b), table.withheld(b), b)
 }
 
 // A rival is a combination that the rules allow, and that's better than the best so far.
-pub spec fn beats(rival: List<Size>, best: List<Size>, whole: Table, rules: Rules) -> Bool {
+pub spec fn beats(rival: List<Size>, best: List<Size>, table: Table, rules: Rules) -> Bool {
   opaque
 
-  whole.has_tiers(rival)
-    and whole.withheld(rival) <= rules.max_withheld
-    and not is_as_good(best, rival, whole)
+  table.has_tiers(rival)
+    and table.withheld(rival) <= rules.max_withheld
+    and not is_as_good(best, rival, table)
 }
 
 // Every rival is still ahead: below the node, or below a step on the path. So when there's no node
@@ -79,11 +79,11 @@ spec fn has_all_rivals(
   best: List<Size>,
   node: Node?,
   path: [Branch],
-  whole: Table,
+  table: Table,
   rules: Rules,
 ) -> Bool {
   every rival: List<Size> {
-    if beats(rival, best, whole, rules) {
+    if beats(rival, best, table, rules) {
       path_has(path, rival)
         or (node is some(next) and leads_to(next.candidate.tiers, next.open_fields, rival))
     }
@@ -109,8 +109,8 @@ spec fn steps_have(steps: [Step], from: [Size], rival: [Size]) -> Bool {
     or steps_have(steps[..steps.size - 1], from, rival)
 }
 
-spec fn has_tried(steps: [Step], tiers: [Size], field: Int, whole: Table, rules: Rules) -> Bool {
-  whole.withheld(one_lower(tiers, field)) > rules.max_withheld
+spec fn has_tried(steps: [Step], tiers: [Size], field: Int, table: Table, rules: Rules) -> Bool {
+  table.withheld(one_lower(tiers, field)) > rules.max_withheld
     or any step in steps { step.field == field }
 }
 
@@ -120,31 +120,31 @@ proof fn Node.steps_have_its_rivals(
   steps: [Step],
   best: List<Size>,
   best_before: List<Size>,
-  whole: Table,
+  table: Table,
   rules: Rules,
 ) {
   spec tiers = @candidate.tiers
 
-  require @is_sound(whole, rules), is_as_good(best, best_before, whole)
+  require @is_sound(table, rules), is_as_good(best, best_before, table)
   require every step in steps {
-    step.is_sound(tiers, whole, rules) and is_as_good(best, one_lower(tiers, step.field), whole)
+    step.is_sound(tiers, table, rules) and is_as_good(best, one_lower(tiers, step.field), table)
   }
 
-  require every field in @open_fields { has_tried(steps, tiers, field, whole, rules) }
+  require every field in @open_fields { has_tried(steps, tiers, field, table, rules) }
 
   claim every rival: List<Size> {
-    if beats(rival, best, whole, rules) { beats(rival, best_before, whole, rules) }
+    if beats(rival, best, table, rules) { beats(rival, best_before, table, rules) }
   }
 
   claim every rival: List<Size> {
-    if beats(rival, best, whole, rules) and leads_to(tiers, @open_fields, rival) {
+    if beats(rival, best, table, rules) and leads_to(tiers, @open_fields, rival) {
       steps_have(steps, tiers, rival)
     }
   } by {
     prove every field, tier in tiers {
       rival[field] == tier or any step in steps { step.field == field }
     } by {
-      whole.finer_withholds_more(rival, one_lower(tiers, field))
+      table.finer_withholds_more(rival, one_lower(tiers, field))
     }
 
     some_step_has(steps, tiers, rival)
@@ -195,19 +195,19 @@ proof fn bound_rules_out(
   open_fields: [Size],
   bound: Score,
   best: Score,
-  whole: Table,
+  table: Table,
   rules: Rules,
 ) {
-  require candidate.is_true_of(whole),
+  require candidate.is_true_of(table),
     candidate.has_bound(open_fields, bound),
-    is_allowed(best, whole, rules)
-  require is_below(tiers, candidate.tiers, open_fields), bound.withheld == whole.withheld(tiers)
+    is_allowed(best, table, rules)
+  require is_below(tiers, candidate.tiers, open_fields), bound.withheld == table.withheld(tiers)
   claim every rival: List<Size> {
     if bound >= best and leads_to(tiers, open_fields, rival) {
-      not beats(rival, best.tiers, whole, rules)
+      not beats(rival, best.tiers, table, rules)
     }
   } by {
-    whole.finer_withholds_more(rival, tiers)
-    candidate.nothing_beats_bound(open_fields, bound, whole, rival)
+    table.finer_withholds_more(rival, tiers)
+    candidate.nothing_beats_bound(open_fields, bound, table, rival)
   }
 }

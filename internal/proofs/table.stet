@@ -2,11 +2,10 @@
 //
 // The search is proved against this, and numbering.stet shows that it agrees with outcome.stet.
 
-import ../column { Column, whole_loss }
+import ../column { Column, max_value_loss }
 import ../groups { Groups, has_enough_peers, labeled }
 import ./lists { filter_twice, positions, sum_of_two }
 
-// Other modules call it `whole`, for the whole table.
 pub spec data Table { columns: List<Column>, record_count: Size, min_size: Int }
 
 pub spec fn Table.has_tiers(self, tiers: [Size]) -> Bool {
@@ -62,7 +61,7 @@ pub spec fn Table.withheld(self, tiers: [Size]) -> Int {
 }
 
 pub spec fn Table.value_loss(self, tiers: [Size], field: Int, record: Int) -> Int {
-  claim 0 <= result <= whole_loss
+  claim 0 <= result <= max_value_loss
 
   column = @columns.get(field) else return 0
   column.loss_of(record, tiers.get(field) else 0)
@@ -83,7 +82,7 @@ pub spec fn Table.field_loss(self, tiers: [Size], field: Int) -> Int {
   positions(@record_count).sum(record => if @keeps(tiers, record) {
     @value_loss(tiers, field, record)
   } else {
-    whole_loss
+    max_value_loss
   })
 }
 
@@ -181,7 +180,7 @@ proof fn Table.stay_alike(self, finer: [Size], tiers: [Size], a: Int, b: Int) {
 
 // A withheld record loses the whole of the field.
 pub proof fn Table.field_loss_adds_up(self, tiers: [Size], field: Int) {
-  claim @field_loss(tiers, field) == @kept_loss(tiers, field) + @withheld(tiers) * whole_loss
+  claim @field_loss(tiers, field) == @kept_loss(tiers, field) + @withheld(tiers) * max_value_loss
   claim @kept_loss(tiers, field) >= 0
 }
 
