@@ -3,7 +3,9 @@
 
 pub module
 
-import ./internal/blank { blanked_among, rows_to_publish }
+import ./internal/blank { blanked_among }
+import ./internal/publish { rows_to_publish }
+import ./internal/rows { accounts_for_all, group_size }
 import ./internal/candidate { no_try_lost_less }
 import ./internal/column { Column, max_value_loss }
 import ./internal/field {
@@ -15,7 +17,7 @@ import ./internal/hierarchy { Ambiguity, find_ambiguity, find_partial_label, has
 import ./internal/mixed { coarsen_each, levels_of_each }
 import ./internal/order { is_in_text_order }
 import ./internal/outcome { Problem, are_levels }
-import ./internal/proofs/blanking { accounts_for_all }
+import ./internal/proofs/blanking
 import ./internal/proofs/lists { count_in_step, positions }
 import ./internal/proofs/mixing
 import ./internal/proofs/numbering
@@ -24,7 +26,7 @@ import ./internal/proofs/table { Table }
 import ./internal/rounds { from_both_starts }
 import ./internal/search { Found }
 import ./internal/splitting { Splitter }
-import ./internal/withhold { count_meeting, group_size, withhold_outliers }
+import ./internal/withhold { count_meeting, withhold_outliers }
 
 pub type Hierarchy = hierarchy.Hierarchy
 pub type HierarchyError = hierarchy.HierarchyError
@@ -293,11 +295,11 @@ pub fn release(records: [List<Text>], fields: [Field], rules: Rules, blank: Str?
     blanking.count_in_table(problem, all, found.levels, unsorted, text)
   }
 
-  split = rows_to_publish(unsorted, records, fields, rules.min_group_size, blank)
+  published = rows_to_publish(unsorted, records, fields, rules.min_group_size, blank)
   Release {
-    records: split.released,
-    sources: split.sources,
-    withheld: split.withheld,
+    records: published.released,
+    sources: published.sources,
+    withheld: published.withheld,
     levels: found.levels,
     loss: loss_share(found.loss, records.size * fields.size),
     tried: found.tried,
@@ -421,12 +423,12 @@ pub fn release_by_groups(
   proof mixing.same_loss(grouping.tiers, levels, table, problem)
   proof numbering.same_as_levels(table, found.tiers, problem)
 
-  split = rows_to_publish(unsorted, records, fields, rules.min_group_size, blank)
-  released_levels: List<List<Size>> = split.sources.map(source => levels[source] else [])
+  published = rows_to_publish(unsorted, records, fields, rules.min_group_size, blank)
+  released_levels: List<List<Size>> = published.sources.map(source => levels[source] else [])
   mixed = GroupRelease {
-    records: split.released,
-    sources: split.sources,
-    withheld: split.withheld,
+    records: published.released,
+    sources: published.sources,
+    withheld: published.withheld,
     levels: released_levels,
     loss: loss_share(grouping.loss, records.size * fields.size),
     tried: found.tried,

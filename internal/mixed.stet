@@ -5,7 +5,7 @@ import ./field { Field, coarsened, has_distinct_columns }
 import ./proofs/lists { positions }
 import ./proofs/mixing { are_levels_of, follows, is_released }
 import ./splitting { Splitter }
-import ./withhold { Split, is_partition }
+import ./rows { Rows, is_partition }
 
 pub fn levels_of_each(tiers: [List<Size>?], splitter: Splitter) -> List<List<Size>?> {
   claim are_levels_of(tiers, result, splitter.table())
@@ -13,7 +13,7 @@ pub fn levels_of_each(tiers: [List<Size>?], splitter: Splitter) -> List<List<Siz
   tiers.map(shown => shown.map(each => levels_of(each, splitter.columns)))
 }
 
-pub fn coarsen_each(records: [List<Text>], fields: [Field], levels: [List<Size>?]) -> Split {
+pub fn coarsen_each(records: [List<Text>], fields: [Field], levels: [List<Size>?]) -> Rows {
   proved require has_distinct_columns(fields) and levels.size == records.size
   claim is_partition(result.sources, result.withheld, records.size)
   claim follows(result, levels, records, fields)
@@ -31,5 +31,5 @@ pub fn coarsen_each(records: [List<Text>], fields: [Field], levels: [List<Size>?
     }
   }
 
-  Split { released, sources, withheld }
+  Rows { released, sources, withheld }
 }

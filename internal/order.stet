@@ -1,15 +1,15 @@
 // Puts the released records in an order that comes from their own text, since the table's order
 // could give away what was coarsened.
 
-import ./withhold { Split }
+import ./rows { Rows }
 
 // A released record, and its source.
 type Row = (List<Text>, Size)
 
-pub fn in_text_order(take split: Split) -> Split {
-  spec given = old split
+pub fn in_text_order(take rows: Rows) -> Rows {
+  spec given = old rows
 
-  proved require split.released.size == split.sources.size and split.sources.all_distinct(at => at)
+  proved require rows.released.size == rows.sources.size and rows.sources.all_distinct(at => at)
   claim is_in_text_order(result.released, result.sources)
 
   // Nothing changes but the order, and each record keeps its source.
@@ -21,23 +21,23 @@ pub fn in_text_order(take split: Split) -> Split {
     }
   }
 
-  var rows = List<Row>()
-  for at, record in take split.released {
-    invariant rows.map(row => row.0) == given.released[..at]
-    invariant rows.map(row => row.1) == given.sources[..at]
+  var paired = List<Row>()
+  for at, record in take rows.released {
+    invariant paired.map(row => row.0) == given.released[..at]
+    invariant paired.map(row => row.1) == given.sources[..at]
 
-    rows.push((record, split.sources[at]))
+    paired.push((record, rows.sources[at]))
   }
 
-  spec unsorted = rows
-  proof rows_are_ordered(rows)
-  rows.sort()
-  spec sorted = rows
+  spec unsorted = paired
+  proof rows_are_ordered(paired)
+  paired.sort()
+  spec sorted = paired
   proof permutation_distinct(sorted, unsorted, row => row.1)
   proof sorted_rows_rise(sorted)
 
   var released = List<List<Text>>(), sources = List<Size>()
-  for at, (record, source) in take rows {
+  for at, (record, source) in take paired {
     invariant released == sorted[..at].map(row => row.0)
     invariant sources == sorted[..at].map(row => row.1)
 
@@ -45,7 +45,7 @@ pub fn in_text_order(take split: Split) -> Split {
     sources.push(source)
   }
 
-  Split { released, sources, withheld: take split.withheld }
+  Rows { released, sources, withheld: take rows.withheld }
 }
 
 // `<` compares records column by column and values byte by byte, and puts a prefix first. A source

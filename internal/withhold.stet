@@ -5,16 +5,13 @@
 
 import ./field { Field, is_coarsened, ladders_meet }
 import ./proofs/lists { count_in_step, positions }
-
-// `sources` and `withheld` are positions in the table, and `released[i]` was at `sources[i]`. A
-// position is in both lists only once its record has been blanked.
-pub data Split { released: List<List<Text>>, sources: List<Size>, withheld: List<Size> }
+import ./rows { Rows, group_size, is_partition, look_alike }
 
 pub fn withhold_outliers(
   take records: List<List<Text>>,
   fields: [Field],
   min_group_size: Int,
-) -> Split {
+) -> Rows {
   spec all = old records
 
   // Groups are large enough among the released records alone.
@@ -48,7 +45,7 @@ pub fn withhold_outliers(
     groups_stay_whole(record, all, all, fields, min_group_size)
   }
 
-  Split { released, sources, withheld }
+  Rows { released, sources, withheld }
 }
 
 // Returns the size of each record's group.
@@ -87,11 +84,6 @@ spec fn describes(values: [Str], record: [Text], fields: [Field]) -> Bool {
   }
 }
 
-// How many of the records have the same value as this one in every listed field.
-pub spec fn group_size(record: [Text], records: [List<Text>], fields: [Field]) -> Int {
-  records.count(other => look_alike(record, other, fields))
-}
-
 pub spec fn is_too_rare(
   at: Size,
   records: [List<Text>],
@@ -99,26 +91,6 @@ pub spec fn is_too_rare(
   min_group_size: Int,
 ) -> Bool {
   at < records.size and group_size(records[at], records, fields) < min_group_size
-}
-
-pub spec fn look_alike(a: [Text], b: [Text], fields: [Field]) -> Bool {
-  every field in fields { a.get(field.column) == b.get(field.column) }
-}
-
-// Each position below `size` is in just one of two lists, once, and they hold nothing else. The
-// second list rises.
-pub spec fn is_partition(a: [Size], b: [Size], size: Int) -> Bool {
-  a.size + b.size == size
-    and a.all_distinct(at => at)
-    and (every at in a { at < size })
-    and is_rising_below(b, size)
-    and every at in 0..size { a.has(at) != b.has(at) }
-}
-
-pub spec fn is_rising_below(list: [Size], end: Int) -> Bool {
-  every j, at in list {
-    at < end and every i in 0..j { list[i] < at }
-  }
 }
 
 // Withholding small groups takes nobody out of a large one.

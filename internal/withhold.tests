@@ -7,7 +7,7 @@ fn fields_at(columns: [Size]) -> List<Field> {
 test "a group of just the minimum size is released, and a smaller one is withheld" {
   records: List<List<Text>> = [["a", "flu"], ["b", "flu"], ["a", "gout"]]
   expect withhold_outliers(records, fields_at([0]), 2)
-    == Split { released: [["a", "flu"], ["a", "gout"]], sources: [0, 2], withheld: [1] }
+    == Rows { released: [["a", "flu"], ["a", "gout"]], sources: [0, 2], withheld: [1] }
   expect withhold_outliers(records, fields_at([0]), 3).withheld == [0, 1, 2]
 }
 

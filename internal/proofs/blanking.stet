@@ -6,34 +6,15 @@ import ../field {
 }
 import ../hierarchy { is_on_all_or_none }
 import ../outcome { Problem }
-import ../withhold { Split, group_size, is_partition, is_rising_below, is_too_rare }
+import ../rows { Rows, group_size, is_partition }
+import ../withhold { is_too_rare }
 import ./lists { count_in_step, positions }
 
 // The withheld records, if there's a blank and its group would be large enough.
-pub spec fn to_blank(
-  split: Split,
-  fields: [Field],
-  min_group_size: Int,
-  blank: Str?,
-) -> List<Size> {
+pub spec fn to_blank(rows: Rows, fields: [Field], min_group_size: Int, blank: Str?) -> List<Size> {
   text = blank else return []
-  alike = split.released.count(row => is_all_blank(row, fields, text))
-  if split.withheld.size + alike >= min_group_size { split.withheld } else { [] }
-}
-
-// Each record has one row or is withheld, or else all the withheld are blanked, and each has one
-// row.
-pub spec fn accounts_for_all(
-  sources: [Size],
-  withheld: [Size],
-  blanked: [Size],
-  size: Int,
-) -> Bool {
-  if blanked.is_empty() {
-    is_partition(sources, withheld, size)
-  } else {
-    blanked == withheld and is_rising_below(withheld, size) and is_partition(sources, [], size)
-  }
+  alike = rows.released.count(row => is_all_blank(row, fields, text))
+  if rows.withheld.size + alike >= min_group_size { rows.withheld } else { [] }
 }
 
 // Once the blank is accepted, neither way of making a row can say anything false.
@@ -71,10 +52,6 @@ pub proof fn stay_distinct(a: [Size], b: [Size], size: Int) {
   claim (a + b).all_distinct(at => at)
 
   prove every at in b { not a.has(at) }
-}
-
-pub spec fn has_large_groups(rows: [List<Text>], fields: [Field], min_group_size: Int) -> Bool {
-  every row in rows { group_size(row, rows, fields) >= min_group_size }
 }
 
 // How many of the records at these positions are blanked to this row.
@@ -115,12 +92,12 @@ pub proof fn count_added(
   }
 }
 
-// What's counted in the ordinary release's split can be counted straight from the table.
+// What's counted in the ordinary release's rows can be counted straight from the table.
 pub proof fn count_in_table(
   problem: Problem,
   coarse: [List<Text>],
   levels: [Size],
-  split: Split,
+  rows: Rows,
   blank: Str,
 ) {
   spec fields = problem.fields
@@ -133,12 +110,12 @@ pub proof fn count_in_table(
         == (group_size(coarse[at], coarse, fields) < problem.min_group_size)
   }
 
-  require split.released
+  require rows.released
     == coarse.filter(each => group_size(each, coarse, fields) >= problem.min_group_size)
-  require split.withheld == positions(Size(coarse.size))
+  require rows.withheld == positions(Size(coarse.size))
     .filter(at => is_too_rare(at, coarse, fields, problem.min_group_size))
 
-  claim split.withheld.size + split.released.count(row => is_all_blank(row, fields, blank))
+  claim rows.withheld.size + rows.released.count(row => is_all_blank(row, fields, blank))
       == problem.blank_group_size(levels, blank) by {
     prove every at, source in records {
       problem.is_shown_as_blank(source, levels, blank) == is_all_blank(coarse[at], fields, blank)
@@ -161,7 +138,7 @@ pub proof fn count_in_table(
   }
 
   claim every row: List<Text> {
-    blanked_count(row, split.withheld, records, fields, blank)
+    blanked_count(row, rows.withheld, records, fields, blank)
       == problem.blanked_copies(row, levels, blank)
   } by {
     count_in_step(

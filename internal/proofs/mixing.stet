@@ -2,7 +2,7 @@
 
 import ../field { Field, is_coarsened, ladders_meet }
 import ../outcome { Problem, value_loss }
-import ../withhold { Split, group_size, look_alike }
+import ../rows { Rows, group_size, look_alike }
 import ./grouping {
   hides_everyone, is_lookalike, lookalikes, mixed_field_loss, mixed_loss, mixed_value_loss,
 }
@@ -26,26 +26,26 @@ pub spec fn is_released(record: Size, levels: [List<Size>?]) -> Bool {
 
 // In the table's order, each record is coarsened to its levels, or withheld if it has none.
 pub spec fn follows(
-  split: Split,
+  rows: Rows,
   levels: [List<Size>?],
   records: [List<Text>],
   fields: [Field],
 ) -> Bool {
   levels.size == records.size
     and records.size <= Size.max_items()
-    and split.sources == positions(Size(records.size)).filter(record => is_released(record, levels))
-    and split.withheld
+    and rows.sources == positions(Size(records.size)).filter(record => is_released(record, levels))
+    and rows.withheld
       == positions(Size(records.size)).filter(record => not is_released(record, levels))
-    and split.released.size == split.sources.size
-    and every at, source in split.sources {
+    and rows.released.size == rows.sources.size
+    and every at, source in rows.sources {
       source < records.size
         and levels[source] is some(shown)
-        and is_coarsened(records[source], split.released[at], fields, shown)
+        and is_coarsened(records[source], rows.released[at], fields, shown)
     }
 }
 
 pub proof fn groups_are_large(
-  split: Split,
+  rows: Rows,
   tiers: [List<Size>?],
   levels: [List<Size>?],
   table: Table,
@@ -54,12 +54,12 @@ pub proof fn groups_are_large(
   require stands_for(table, problem),
     hides_everyone(tiers, table),
     are_levels_of(tiers, levels, table)
-  require follows(split, levels, problem.records, problem.fields)
-  claim every at, record in split.released {
-    group_size(record, split.released, problem.fields) >= problem.min_group_size
+  require follows(rows, levels, problem.records, problem.fields)
+  claim every at, record in rows.released {
+    group_size(record, rows.released, problem.fields) >= problem.min_group_size
   } by {
-    if tiers[split.sources[at]] is some(shown) {
-      lookalikes_share_a_group(at, shown, split, tiers, levels, table, problem)
+    if tiers[rows.sources[at]] is some(shown) {
+      lookalikes_share_a_group(at, shown, rows, tiers, levels, table, problem)
     }
   }
 }
@@ -67,32 +67,32 @@ pub proof fn groups_are_large(
 proof fn lookalikes_share_a_group(
   at: Int,
   shown: List<Size>,
-  split: Split,
+  rows: Rows,
   tiers: [List<Size>?],
   levels: [List<Size>?],
   table: Table,
   problem: Problem,
 ) {
   require stands_for(table, problem), table.has_tiers(shown), are_levels_of(tiers, levels, table)
-  require follows(split, levels, problem.records, problem.fields)
-  require 0 <= at < split.sources.size, tiers[split.sources[at]] == some(shown)
-  claim group_size(split.released[at], split.released, problem.fields)
-    >= lookalikes(split.sources[at], shown, tiers, table).size
+  require follows(rows, levels, problem.records, problem.fields)
+  require 0 <= at < rows.sources.size, tiers[rows.sources[at]] == some(shown)
+  claim group_size(rows.released[at], rows.released, problem.fields)
+    >= lookalikes(rows.sources[at], shown, tiers, table).size
 
-  source = split.sources[at]
-  record = split.released[at]
-  prove every i, other in split.sources {
+  source = rows.sources[at]
+  record = rows.released[at]
+  prove every i, other in rows.sources {
     if is_lookalike(source, other, shown, tiers, table) {
-      look_alike(record, split.released[i], problem.fields)
+      look_alike(record, rows.released[i], problem.fields)
     }
   } by {
     labels_give_text(source, other, shown, table, problem)
   }
 
   count_at_most(
-    split.sources,
+    rows.sources,
     other => is_lookalike(source, other, shown, tiers, table),
-    split.released,
+    rows.released,
     other => look_alike(record, other, problem.fields),
   )
   filter_twice(
@@ -110,7 +110,7 @@ proof fn labels_give_text(a: Size, b: Size, shown: [Size], table: Table, problem
 }
 
 pub proof fn only_outliers_are_withheld(
-  split: Split,
+  rows: Rows,
   levels: [List<Size>?],
   ordinary: [Size],
   table: Table,
@@ -118,13 +118,13 @@ pub proof fn only_outliers_are_withheld(
 ) {
   require stands_for(table, problem),
     table.has_tiers(ordinary),
-    follows(split, levels, problem.records, problem.fields)
+    follows(rows, levels, problem.records, problem.fields)
   require every record, shown in levels {
     if shown is none { not table.keeps(ordinary, record) }
   }
 
-  claim split.withheld.size <= table.withheld(ordinary)
-  claim every at in split.withheld {
+  claim rows.withheld.size <= table.withheld(ordinary)
+  claim every at in rows.withheld {
     at < problem.records.size and problem.is_outlier(problem.records[at], table.levels_of(ordinary))
   } by {
     same_group(table, ordinary, problem, table.levels_of(ordinary), at, problem.records[at])

@@ -2,7 +2,7 @@
 
 import ../field { Field, is_coarsened, value_at }
 import ../outcome { Problem, distinct_values, value_loss }
-import ../withhold { group_size }
+import ../rows { group_size }
 
 // The two differ only in the order of their records.
 pub spec fn is_reordering(a: Problem, b: Problem) -> Bool {
