@@ -4,36 +4,37 @@
 pub module
 
 import ./internal/blank { blanked_among }
-import ./internal/publish { rows_to_publish }
-import ./internal/rows { accounts_for_all, group_size }
-import ./internal/candidate { no_try_lost_less }
+import ./internal/by_groups/coarsening { coarsen_each, levels_of_each }
+import ./internal/by_groups/proofs/in_text
+import ./internal/by_groups/rounds { from_both_starts }
+import ./internal/by_groups/splitting { Splitter }
 import ./internal/column { Column, max_value_loss }
 import ./internal/field {
   accepts_blank, coarsened, find_repeated_column, first_misleads_at, has_distinct_columns,
   has_ladders, is_all_blank, is_blanked, is_coarsened, is_true_of, ladders_meet,
 }
-import ./internal/groups { Groups }
 import ./internal/hierarchy { Ambiguity, find_ambiguity, find_partial_label, has_clear_labels }
-import ./internal/mixed { coarsen_each, levels_of_each }
 import ./internal/order { is_in_text_order }
+import ./internal/ordinary/candidate { no_try_lost_less }
+import ./internal/ordinary/groups { Groups }
+import ./internal/ordinary/search { Found }
+import ./internal/ordinary/withhold { count_meeting, withhold_outliers }
 import ./internal/outcome { Problem, are_levels }
 import ./internal/proofs/blanking
 import ./internal/proofs/lists { count_in_step, positions }
-import ./internal/proofs/mixing
 import ./internal/proofs/numbering
 import ./internal/proofs/reordering
 import ./internal/proofs/table { Table }
-import ./internal/rounds { from_both_starts }
-import ./internal/search { Found }
-import ./internal/splitting { Splitter }
-import ./internal/withhold { count_meeting, withhold_outliers }
+import ./internal/publish { rows_to_publish }
+import ./internal/rows { accounts_for_all, group_size }
+import ./internal/rules
 
 pub type Hierarchy = hierarchy.Hierarchy
 pub type HierarchyError = hierarchy.HierarchyError
 pub type Field = field.Field
-pub type Rules = search.Rules
-pub type Count = search.Count
-pub type Positive = search.Positive
+pub type Rules = rules.Rules
+pub type Count = rules.Count
+pub type Positive = rules.Positive
 
 // Only `records` is meant to be published. The rest is for whoever holds the original table.
 pub data Release {
@@ -402,7 +403,7 @@ pub fn release_by_groups(
     levels = levels_of_each(grouping.tiers, splitter)
     result.levels_by_source(records.size) == levels
       and result.withheld
-        == positions(records.size).filter(at => not mixing.is_released(at, levels))
+        == positions(records.size).filter(at => not in_text.is_released(at, levels))
       and result.is_finished == (found.is_finished and grouping.is_finished)
   }
 
@@ -418,9 +419,9 @@ pub fn release_by_groups(
   levels = levels_of_each(grouping.tiers, splitter)
   unsorted = coarsen_each(records, fields, levels)
   spec table = splitter.table()
-  proof mixing.groups_are_large(unsorted, grouping.tiers, levels, table, problem)
-  proof mixing.only_outliers_are_withheld(unsorted, levels, found.tiers, table, problem)
-  proof mixing.same_loss(grouping.tiers, levels, table, problem)
+  proof in_text.groups_are_large(unsorted, grouping.tiers, levels, table, problem)
+  proof in_text.only_outliers_are_withheld(unsorted, levels, found.tiers, table, problem)
+  proof in_text.same_loss(grouping.tiers, levels, table, problem)
   proof numbering.same_as_levels(table, found.tiers, problem)
 
   published = rows_to_publish(unsorted, records, fields, rules.min_group_size, blank)

@@ -5,9 +5,9 @@ import ../field {
   value_at,
 }
 import ../hierarchy { is_on_all_or_none }
+import ../ordinary/withhold { is_too_rare }
 import ../outcome { Problem }
 import ../rows { Rows, group_size, is_partition }
-import ../withhold { is_too_rare }
 import ./lists { count_in_step, positions }
 
 // The withheld records, if there's a blank and its group would be large enough.

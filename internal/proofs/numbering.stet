@@ -1,9 +1,10 @@
 // Why what the search finds in the columns' numbers is true of the table's text.
 
 import ../column { Column }
-import ../field { Field, ladders_meet, value_at }
+import ../field { Field, ladders_meet }
+import ../ordinary/search { beats }
 import ../outcome { Problem, are_levels, value_loss }
-import ../search { Rules, beats }
+import ../rules
 import ./lists { count_in_step, positions, sort_alike, sum_in_step }
 import ./table { Table, is_as_fine }
 
@@ -165,7 +166,12 @@ pub proof fn coarsest_withholds_fewest(table: Table, problem: Problem) {
   }
 }
 
-pub proof fn best_in_text_too(table: Table, best: List<Size>, problem: Problem, rules: Rules) {
+pub proof fn best_in_text_too(
+  table: Table,
+  best: List<Size>,
+  problem: Problem,
+  rules: rules.Rules,
+) {
   require stands_for(table, problem), table.has_tiers(best)
   claim if every rival: List<Size> { not beats(rival, best, table, rules) } {
     every levels: List<Size> {

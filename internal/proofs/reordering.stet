@@ -1,6 +1,6 @@
 // Why what a combination of levels releases and loses doesn't depend on the order of the rows.
 
-import ../field { Field, is_coarsened, value_at }
+import ../field { is_coarsened }
 import ../outcome { Problem, distinct_values, value_loss }
 import ../rows { group_size }
 

@@ -3,7 +3,7 @@
 // The search is proved against this, and numbering.stet shows that it agrees with outcome.stet.
 
 import ../column { Column, max_value_loss }
-import ../groups { Groups, has_enough_peers, labeled }
+import ../ordinary/groups { Groups, has_enough_peers, labeled }
 import ./lists { filter_twice, positions, sum_of_two }
 
 pub spec data Table { columns: List<Column>, record_count: Size, min_size: Int }

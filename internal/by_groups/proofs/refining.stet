@@ -1,9 +1,9 @@
 // What stays true of groups as they're split, in terms of the columns' numbers.
 
-import ../column { Column, max_value_loss }
-import ../groups { Groups }
-import ./lists { once_is_distinct, positions }
-import ./table { Table, is_as_fine }
+import ../../column { Column, max_value_loss }
+import ../../ordinary/groups { Groups }
+import ../../proofs/lists { once_is_distinct, positions }
+import ../../proofs/table { Table, is_as_fine }
 
 // How often a record is in the groups.
 pub spec fn memberships(record: Size, groups: [List<Size>]) -> Int {

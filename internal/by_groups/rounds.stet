@@ -1,12 +1,12 @@
 // Chooses tiers for each record, by splitting groups in rounds from each of two starts.
 
-import ./column { max_value_loss }
-import ./groups { Groups }
-import ./proofs/grouping {
-  are_groups_from, are_shown, has_shown_tiers, hides_everyone, is_group_from, memberships,
-  mixed_field_loss, mixed_loss, mixed_value_loss, refines,
+import ../column { max_value_loss }
+import ../ordinary/groups { Groups }
+import ../proofs/lists { positions }
+import ./proofs/refining {
+  are_groups_from, are_shown, has_shown_tiers, hides_everyone, memberships, mixed_field_loss,
+  mixed_loss, mixed_value_loss, refines,
 }
-import ./proofs/lists { positions }
 import ./splitting { Division, Splitter, shown_tier }
 
 // For each record in the table, `tiers` has a tier for each column, or none if the record is
@@ -28,7 +28,7 @@ pub fn from_both_starts(splitter: Splitter, ordinary: [Size], max_rounds: Int) -
   proof table.finer_withholds_more(ordinary, coarsest)
   first = from_start(splitter, coarsest, max_rounds)
   second = from_start(splitter, ordinary, max_rounds)
-  proof grouping.refining_loses_no_more(ordinary, second.tiers, table)
+  proof refining.refining_loses_no_more(ordinary, second.tiers, table)
   is_finished = first.is_finished and second.is_finished
   better = if second.loss < first.loss { take second } else { take first }
   Grouping { ..better, is_finished }
@@ -44,7 +44,7 @@ fn from_start(splitter: Splitter, start: [Size], max_rounds: Int) -> Grouping {
 
   (groups, is_finished) = run_rounds(splitter, start, max_rounds)
   tiers = tiers_by_record(splitter, groups)
-  proof grouping.shown_tiers_are_sound(start, groups, tiers, table)
+  proof refining.shown_tiers_are_sound(start, groups, tiers, table)
   loss = total_loss(splitter, tiers)
   Grouping { tiers, loss, is_finished }
 }
@@ -64,7 +64,7 @@ fn groups_at(splitter: Splitter, tiers: [Size]) -> List<List<Size>> {
   }
 
   lists = groups.lists()
-  proof grouping.starting_groups(tiers, groups, lists, table)
+  proof refining.starting_groups(tiers, groups, lists, table)
   lists
 }
 
@@ -127,7 +127,7 @@ fn run_round(
     }
 
     if splitter.best_split(group.members, group.open_fields) is some(division) {
-      proof grouping.split_stays_inside(start, group.members, division.groups, table)
+      proof refining.split_stays_inside(start, group.members, division.groups, table)
       add_pending(edit next, division)
     } else {
       settled.push(group.members)

@@ -3,9 +3,9 @@
 // This counts the very text that's released, and shares nothing with the search, so a fault in the
 // search can't expose anyone.
 
-import ./field { Field, is_coarsened, ladders_meet }
-import ./proofs/lists { count_in_step, positions }
-import ./rows { Rows, group_size, is_partition, look_alike }
+import ../field { Field, is_coarsened, ladders_meet }
+import ../proofs/lists { count_in_step, positions }
+import ../rows { Rows, group_size, is_partition, look_alike }
 
 pub fn withhold_outliers(
   take records: List<List<Text>>,

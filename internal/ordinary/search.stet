@@ -11,23 +11,11 @@
 
 part proofs/search
 
+import ../column { Column, levels_of }
+import ../proofs/table { Table, is_as_fine }
+import ../rules
 import ./candidate { Candidate, Score, coarsest, is_below, no_try_lost_less }
-import ./column { Column, levels_of }
 import ./groups { Groups }
-import ./proofs/table { Table, is_as_fine }
-
-pub type Count = Int where it >= 0
-pub type Positive = Int where it >= 1
-
-pub data Rules {
-  // Each released combination of the listed fields occurs at least this many times.
-  min_group_size: Positive,
-  // The most records that may be withheld.
-  max_withheld: Count,
-  // The most combinations of levels to try. Each takes a few passes over one column, and reads
-  // every field of the records that it would newly withhold.
-  budget: Positive,
-}
 
 // Even the coarsest tiers would withhold `outliers` records, which is more than the rules allow.
 pub data TooManyOutliers { outliers: Int }
@@ -44,7 +32,8 @@ data Branch { candidate: Candidate, groups: Groups, steps: List<Step> }
 // only what ranks it, and not its candidate, which grows with the number of fields.
 data Step { field: Size, loss: Int, withheld: Int }
 
-pub fn search(columns: [Column], record_count: Size, rules: Rules) -> Found fails TooManyOutliers {
+pub fn search(columns: [Column], record_count: Size, rules: rules.Rules) -> Found
+    fails TooManyOutliers {
   spec table = Table { columns, record_count, min_size: rules.min_group_size }
 
   claim if succeeds { result.is_allowed(table, rules) }
@@ -132,7 +121,7 @@ fn next_node(
   edit path: List<Branch>,
   columns: [Column],
   best: Score,
-  rules: Rules,
+  rules: rules.Rules,
   table: ProofOnly<Table>,
 ) -> Node? {
   proved require table.columns == columns and every branch in path { branch.is_sound(table, rules) }

@@ -1,9 +1,9 @@
 // A combination of tiers, and what it costs.
 
-import ./column { Column, max_value_loss }
+import ../column { Column, max_value_loss }
+import ../proofs/lists { sum_shifted }
+import ../proofs/table { Table, is_as_fine }
 import ./groups { Groups }
-import ./proofs/lists { sum_shifted }
-import ./proofs/table { Table, is_as_fine }
 
 // `losses` has what each column loses at its tier, over the records that aren't withheld.
 pub data Candidate { tiers: List<Size>, losses: List<Int>, withheld: Int }

@@ -1,14 +1,14 @@
 // Why what the rounds find in the columns' numbers is true of the released text.
 
-import ../field { Field, is_coarsened, ladders_meet }
-import ../outcome { Problem, value_loss }
-import ../rows { Rows, group_size, look_alike }
-import ./grouping {
+import ../../field { Field, is_coarsened, ladders_meet }
+import ../../outcome { Problem, value_loss }
+import ../../proofs/lists { count_at_most, filter_twice, positions }
+import ../../proofs/numbering { same_group, stands_for }
+import ../../proofs/table { Table }
+import ../../rows { Rows, group_size, look_alike }
+import ./refining {
   hides_everyone, is_lookalike, lookalikes, mixed_field_loss, mixed_loss, mixed_value_loss,
 }
-import ./lists { count_at_most, filter_twice, positions, sum_in_step }
-import ./numbering { act_alike, same_group, stands_for }
-import ./table { Table }
 
 pub spec fn are_levels_of(tiers: [List<Size>?], levels: [List<Size>?], table: Table) -> Bool {
   levels.size == tiers.size and every record, each in tiers {

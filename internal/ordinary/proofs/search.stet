@@ -2,22 +2,24 @@
 
 part of search
 
+import ../../rules
+
 // Its tiers withhold few enough records, and lose just what it says.
-pub spec fn Found.is_allowed(self, table: Table, rules: Rules) -> Bool {
+pub spec fn Found.is_allowed(self, table: Table, rules: rules.Rules) -> Bool {
   table.has_tiers(@tiers)
     and table.withheld(@tiers) <= rules.max_withheld
     and @loss == table.loss(@tiers)
     and @levels == table.levels_of(@tiers)
 }
 
-spec fn is_allowed(score: Score, table: Table, rules: Rules) -> Bool {
+spec fn is_allowed(score: Score, table: Table, rules: rules.Rules) -> Bool {
   table.has_tiers(score.tiers)
     and score.loss == table.loss(score.tiers)
     and score.withheld == table.withheld(score.tiers)
     and score.withheld <= rules.max_withheld
 }
 
-spec fn Node.is_sound(self, table: Table, rules: Rules) -> Bool {
+spec fn Node.is_sound(self, table: Table, rules: rules.Rules) -> Bool {
   @candidate.is_true_of(table)
     and @candidate.withheld <= rules.max_withheld
     and table.has_groups(@candidate.tiers, @groups)
@@ -26,14 +28,14 @@ spec fn Node.is_sound(self, table: Table, rules: Rules) -> Bool {
     }
 }
 
-spec fn Step.is_sound(self, from: [Size], table: Table, rules: Rules) -> Bool {
+spec fn Step.is_sound(self, from: [Size], table: Table, rules: rules.Rules) -> Bool {
   @field < from.size
     and from[@field] > 0
     and @withheld == table.withheld(one_lower(from, @field))
     and @withheld <= rules.max_withheld
 }
 
-spec fn Branch.is_sound(self, table: Table, rules: Rules) -> Bool {
+spec fn Branch.is_sound(self, table: Table, rules: rules.Rules) -> Bool {
   @candidate.is_true_of(table)
     and @candidate.withheld <= rules.max_withheld
     and table.has_groups(@candidate.tiers, @groups)
@@ -65,7 +67,7 @@ pub spec fn is_as_good(a: List<Size>, b: List<Size>, table: Table) -> Bool {
 }
 
 // A rival is a combination that the rules allow, and that's better than the best so far.
-pub spec fn beats(rival: List<Size>, best: List<Size>, table: Table, rules: Rules) -> Bool {
+pub spec fn beats(rival: List<Size>, best: List<Size>, table: Table, rules: rules.Rules) -> Bool {
   opaque
 
   table.has_tiers(rival)
@@ -80,7 +82,7 @@ spec fn has_all_rivals(
   node: Node?,
   path: [Branch],
   table: Table,
-  rules: Rules,
+  rules: rules.Rules,
 ) -> Bool {
   every rival: List<Size> {
     if beats(rival, best, table, rules) {
@@ -109,7 +111,13 @@ spec fn steps_have(steps: [Step], from: [Size], rival: [Size]) -> Bool {
     or steps_have(steps[..steps.size - 1], from, rival)
 }
 
-spec fn has_tried(steps: [Step], tiers: [Size], field: Int, table: Table, rules: Rules) -> Bool {
+spec fn has_tried(
+  steps: [Step],
+  tiers: [Size],
+  field: Int,
+  table: Table,
+  rules: rules.Rules,
+) -> Bool {
   table.withheld(one_lower(tiers, field)) > rules.max_withheld
     or any step in steps { step.field == field }
 }
@@ -121,7 +129,7 @@ proof fn Node.steps_have_its_rivals(
   best: List<Size>,
   best_before: List<Size>,
   table: Table,
-  rules: Rules,
+  rules: rules.Rules,
 ) {
   spec tiers = @candidate.tiers
 
@@ -196,7 +204,7 @@ proof fn bound_rules_out(
   bound: Score,
   best: Score,
   table: Table,
-  rules: Rules,
+  rules: rules.Rules,
 ) {
   require candidate.is_true_of(table),
     candidate.has_bound(open_fields, bound),

@@ -1,4 +1,4 @@
-import ./hierarchy { Hierarchy }
+import ../hierarchy { Hierarchy }
 
 fn fields_at(columns: [Size]) -> List<Field> {
   columns.map(column => Field { column, hierarchy: Hierarchy.new([]) })

@@ -1,18 +1,19 @@
-import ./field { Field }
-import ./hierarchy { Hierarchy }
+import ../field { Field }
+import ../hierarchy { Hierarchy }
+import ../rules
 
 // Each character of a row is a field, with the ladder a or b, "ab", "*", or c or d, "cd", "*".
 fn search_rows(
   rows: [Str],
-  min_group_size: Positive,
-  max_withheld: Count,
-  budget: Positive = 999,
+  min_group_size: rules.Positive,
+  max_withheld: rules.Count,
+  budget: rules.Positive = 999,
 ) -> Found {
   hierarchy =
     Hierarchy.new([["a", "ab", "*"], ["b", "ab", "*"], ["c", "cd", "*"], ["d", "cd", "*"]])
   records = rows.map(row => row.char_list().map(letter => "{letter}"))
   columns = List.filled_by(rows[0].size, column => Column.new(records, Field { column, hierarchy }))
-  search(columns, records.size, Rules { min_group_size, max_withheld, budget })
+  search(columns, records.size, rules.Rules { min_group_size, max_withheld, budget })
 }
 
 test "it coarsens only the field that needs it, and only as far as it has to" {

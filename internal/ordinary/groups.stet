@@ -5,8 +5,8 @@
 
 part proofs/groups
 
-import ./column { Column }
-import ./proofs/lists { each_position_once, positions }
+import ../column { Column }
+import ../proofs/lists { each_position_once, positions }
 
 // `records` has the members of one group after another, and `ends` has where each group ends.
 // Outliers are left out, since no finer tier can bring one back.

@@ -5,10 +5,10 @@
 // No choice here may depend on the order of the records or on how their values were numbered, or
 // the release would give that order away. So it decides by sizes, losses, fields and text alone.
 
-import ./column { Column, max_value_loss }
-import ./field { Field }
-import ./proofs/grouping { agree, is_shown, memberships, share_out }
-import ./proofs/table { Table }
+import ../column { Column, max_value_loss }
+import ../field { Field }
+import ../proofs/table { Table }
+import ./proofs/refining { agree, is_shown, memberships, share_out }
 
 // A table, with a column of numbers for each field, and the size below which a group is too small.
 pub data Splitter { records: [List<Text>], fields: [Field], columns: [Column], min_size: Int }

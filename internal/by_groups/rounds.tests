@@ -1,4 +1,4 @@
-import ./column { Column }
+import ../column { Column }
 import /tests/samples { age, age_ladders, field_of }
 
 // Makes groups of two or more, as if the ordinary release had chosen this tier.

@@ -1,5 +1,5 @@
-import ./field { Field }
-import ./hierarchy { Hierarchy }
+import ../field { Field }
+import ../hierarchy { Hierarchy }
 
 type Digit = Int where 0 <= it <= 3
 

@@ -1,11 +1,11 @@
 // Writes a release in which each record has levels of its own, or none if it's withheld.
 
-import ./column { levels_of }
-import ./field { Field, coarsened, has_distinct_columns }
-import ./proofs/lists { positions }
-import ./proofs/mixing { are_levels_of, follows, is_released }
+import ../column { levels_of }
+import ../field { Field, coarsened, has_distinct_columns }
+import ../proofs/lists { positions }
+import ../rows { Rows, is_partition }
+import ./proofs/in_text { are_levels_of, follows, is_released }
 import ./splitting { Splitter }
-import ./rows { Rows, is_partition }
 
 pub fn levels_of_each(tiers: [List<Size>?], splitter: Splitter) -> List<List<Size>?> {
   claim are_levels_of(tiers, result, splitter.table())
