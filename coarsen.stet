@@ -372,13 +372,13 @@ pub fn release_by_groups(
   // The loss that's reported is what the reported levels lose.
   claim if succeeds {
     most = records.size * fields.size * 1_000_000
-    lost = problem.mixed_loss(result.levels_by_source(records.size))
+    lost = problem.loss_by_groups(result.levels_by_source(records.size))
     identical(result.loss, if most == 0 { 0.0 } else { F64(lost) / F64(most) })
   }
 
   // It does no worse than the levels that the ordinary search finds.
   claim if succeeds and ordinary_search(records, fields, rules) returns (_, found) {
-    0 <= problem.mixed_loss(result.levels_by_source(records.size)) <= problem.loss(found.levels)
+    0 <= problem.loss_by_groups(result.levels_by_source(records.size)) <= problem.loss(found.levels)
       and (every at in result.withheld {
         at < records.size and problem.is_outlier(records[at], found.levels)
       })
@@ -399,12 +399,12 @@ pub fn release_by_groups(
   // This lets proved.stet compare it with and without a blank.
   claim if succeeds and ordinary_search(records, fields, rules) returns (columns, found) {
     splitter = Splitter { records, fields, columns, min_size: rules.min_group_size }
-    grouping = from_both_starts(splitter, found.tiers, rules.budget)
-    levels = levels_of_each(grouping.tiers, splitter)
+    ending = from_both_starts(splitter, found.tiers, rules.budget)
+    levels = levels_of_each(ending.tiers, splitter)
     result.levels_by_source(records.size) == levels
       and result.withheld
         == positions(records.size).filter(at => not in_text.is_released(at, levels))
-      and result.is_finished == (found.is_finished and grouping.is_finished)
+      and result.is_finished == (found.is_finished and ending.is_finished)
   }
 
   claim terminates
@@ -415,35 +415,35 @@ pub fn release_by_groups(
   check_labels(fields)
 
   splitter = Splitter { records, fields, columns, min_size: rules.min_group_size }
-  grouping = from_both_starts(splitter, found.tiers, rules.budget)
-  levels = levels_of_each(grouping.tiers, splitter)
+  ending = from_both_starts(splitter, found.tiers, rules.budget)
+  levels = levels_of_each(ending.tiers, splitter)
   unsorted = coarsen_each(records, fields, levels)
   spec table = splitter.table()
-  proof in_text.groups_are_large(unsorted, grouping.tiers, levels, table, problem)
+  proof in_text.groups_are_large(unsorted, ending.tiers, levels, table, problem)
   proof in_text.only_outliers_are_withheld(unsorted, levels, found.tiers, table, problem)
-  proof in_text.same_loss(grouping.tiers, levels, table, problem)
+  proof in_text.same_loss(ending.tiers, levels, table, problem)
   proof numbering.same_as_levels(table, found.tiers, problem)
 
   published = rows_to_publish(unsorted, records, fields, rules.min_group_size, blank)
   released_levels: List<List<Size>> = published.sources.map(source => levels[source] else [])
-  mixed = GroupRelease {
+  by_groups = GroupRelease {
     records: published.released,
     sources: published.sources,
     withheld: published.withheld,
     levels: released_levels,
-    loss: loss_share(grouping.loss, records.size * fields.size),
+    loss: loss_share(ending.loss, records.size * fields.size),
     tried: found.tried,
-    is_finished: found.is_finished and grouping.is_finished,
+    is_finished: found.is_finished and ending.is_finished,
   }
 
-  prove every source, shown in levels { (shown is none) == mixed.withheld.has(source) }
+  prove every source, shown in levels { (shown is none) == by_groups.withheld.has(source) }
   prove every source, shown in levels {
-    if shown is not none { mixed.sources.has(source) }
+    if shown is not none { by_groups.sources.has(source) }
   }
 
-  prove every source, shown in levels { mixed.levels_of(source) == shown }
-  prove mixed.levels_by_source(records.size) == levels
-  mixed
+  prove every source, shown in levels { by_groups.levels_of(source) == shown }
+  prove by_groups.levels_by_source(records.size) == levels
+  by_groups
 }
 
 // Checks and numbers the table, and searches for one level for each field.

@@ -51,22 +51,23 @@ pub proof fn groups_do_no_worse(
   spec problem = Problem { records, fields, min_group_size: rules.min_group_size }
 
   claim if release(records, fields, rules, blank) returns ordinary
-      and release_by_groups(records, fields, rules, blank) returns mixed {
-    problem.mixed_loss(mixed.levels_by_source(records.size)) <= problem.loss(ordinary.levels)
-      and (every at in mixed.withheld { ordinary.withheld.has(at) })
-      and mixed.tried == ordinary.tried
-      and (ordinary.is_finished or not mixed.is_finished)
+      and release_by_groups(records, fields, rules, blank) returns by_groups {
+    problem.loss_by_groups(by_groups.levels_by_source(records.size))
+        <= problem.loss(ordinary.levels)
+      and (every at in by_groups.withheld { ordinary.withheld.has(at) })
+      and by_groups.tried == ordinary.tried
+      and (ordinary.is_finished or not by_groups.is_finished)
   }
 
   claim if release(records, fields, rules, blank) returns ordinary
-      and release_by_groups(records, fields, rules, blank) returns mixed {
-    mixed.loss <= ordinary.loss
+      and release_by_groups(records, fields, rules, blank) returns by_groups {
+    by_groups.loss <= ordinary.loss
   }
 
   if release(records, fields, rules, blank) returns ordinary
-      and release_by_groups(records, fields, rules, blank) returns mixed {
+      and release_by_groups(records, fields, rules, blank) returns by_groups {
     most = records.size * fields.size * 1_000_000
-    lost = problem.mixed_loss(mixed.levels_by_source(records.size))
+    lost = problem.loss_by_groups(by_groups.levels_by_source(records.size))
     if most > 0 {
       rounding_keeps_order(lost, problem.loss(ordinary.levels), most)
     }

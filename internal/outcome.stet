@@ -80,17 +80,17 @@ pub spec fn Problem.field_loss(self, at: Int, levels: [Size]) -> Int {
 }
 
 // The same measure, if each record has levels of its own, or none if it's withheld.
-pub spec fn Problem.mixed_loss(self, levels: [List<Size>?]) -> Int {
+pub spec fn Problem.loss_by_groups(self, levels: [List<Size>?]) -> Int {
   opaque
 
-  range_list(0, @fields.size).sum(at => @mixed_field_loss(at, levels))
+  range_list(0, @fields.size).sum(at => @field_loss_by_groups(at, levels))
 }
 
-pub spec fn Problem.mixed_field_loss(self, at: Int, levels: [List<Size>?]) -> Int {
-  range_list(0, @records.size).sum(source => @mixed_value_loss(source, at, levels))
+pub spec fn Problem.field_loss_by_groups(self, at: Int, levels: [List<Size>?]) -> Int {
+  range_list(0, @records.size).sum(source => @value_loss_by_groups(source, at, levels))
 }
 
-pub spec fn Problem.mixed_value_loss(self, source: Int, at: Int, levels: [List<Size>?]) -> Int {
+pub spec fn Problem.value_loss_by_groups(self, source: Int, at: Int, levels: [List<Size>?]) -> Int {
   record = @records.get(source) else return 0
   field = @fields.get(at) else return 0
   if source < levels.size and levels[source] is some(shown) and shown.get(at) is some(level) {

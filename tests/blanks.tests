@@ -156,8 +156,10 @@ test "a blank that's on no ladder is accepted, even if it looks like a label" {
   expect ordinary.records == rows("31,asthma 31,flu")
   expect ordinary.withheld == [2] and ordinary.blanked().is_empty()
 
-  mixed = coarsen.release_by_groups(records, [age()], allowing(1), blank)
-  expect mixed.records == ordinary.records and mixed.withheld == [2] and mixed.blanked().is_empty()
+  by_groups = coarsen.release_by_groups(records, [age()], allowing(1), blank)
+  expect by_groups.records == ordinary.records
+    and by_groups.withheld == [2]
+    and by_groups.blanked().is_empty()
 }
 
 test "the empty blank is refused where cells can be empty" {

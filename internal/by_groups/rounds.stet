@@ -4,22 +4,22 @@ import ../column { max_value_loss }
 import ../ordinary/groups { Groups }
 import ../proofs/lists { positions }
 import ./proofs/refining {
-  are_groups_from, are_shown, has_shown_tiers, hides_everyone, memberships, mixed_field_loss,
-  mixed_loss, mixed_value_loss, refines,
+  are_groups_from, are_shown, field_loss_by_groups, has_shown_tiers, hides_everyone, loss_by_groups,
+  memberships, refines, value_loss_by_groups,
 }
-import ./splitting { Division, Splitter, shown_tier }
+import ./splitting { Split, Splitter, shown_tier }
 
-// For each record in the table, `tiers` has a tier for each column, or none if the record is
-// withheld. It's finished if no group could be split further.
-pub data Grouping { tiers: List<List<Size>?>, loss: Int, is_finished: Bool }
+// Where the rounds ended. For each record in the table, `tiers` has a tier for each column, or none
+// if the record is withheld. It's finished if no group could be split further.
+pub data Ending { tiers: List<List<Size>?>, loss: Int, is_finished: Bool }
 
 // Starts from the coarsest tiers and from the ordinary release's, and keeps what loses less.
-pub fn from_both_starts(splitter: Splitter, ordinary: [Size], max_rounds: Int) -> Grouping {
+pub fn from_both_starts(splitter: Splitter, ordinary: [Size], max_rounds: Int) -> Ending {
   spec table = splitter.table()
 
   proved require table.has_tiers(ordinary)
   claim hides_everyone(result.tiers, table)
-  claim result.loss == mixed_loss(result.tiers, table) and result.loss <= table.loss(ordinary)
+  claim result.loss == loss_by_groups(result.tiers, table) and result.loss <= table.loss(ordinary)
   claim every record, shown in result.tiers {
     if shown is none { not table.keeps(ordinary, record) }
   }
@@ -31,22 +31,22 @@ pub fn from_both_starts(splitter: Splitter, ordinary: [Size], max_rounds: Int) -
   proof refining.refining_loses_no_more(ordinary, second.tiers, table)
   is_finished = first.is_finished and second.is_finished
   better = if second.loss < first.loss { take second } else { take first }
-  Grouping { ..better, is_finished }
+  Ending { ..better, is_finished }
 }
 
 // Withholds the groups that are too small at the starting tiers, and splits the others.
-fn from_start(splitter: Splitter, start: [Size], max_rounds: Int) -> Grouping {
+fn from_start(splitter: Splitter, start: [Size], max_rounds: Int) -> Ending {
   spec table = splitter.table()
 
   proved require table.has_tiers(start)
   claim hides_everyone(result.tiers, table) and refines(start, result.tiers, table)
-  claim result.loss == mixed_loss(result.tiers, table)
+  claim result.loss == loss_by_groups(result.tiers, table)
 
   (groups, is_finished) = run_rounds(splitter, start, max_rounds)
   tiers = tiers_by_record(splitter, groups)
   proof refining.shown_tiers_are_sound(start, groups, tiers, table)
   loss = total_loss(splitter, tiers)
-  Grouping { tiers, loss, is_finished }
+  Ending { tiers, loss, is_finished }
 }
 
 fn groups_at(splitter: Splitter, tiers: [Size]) -> List<List<Size>> {
@@ -73,11 +73,11 @@ data Pending { members: List<Size>, open_fields: Frozen<List<Size>> }
 
 spec fn members_of(groups: [Pending]) -> List<List<Size>> { groups.map(group => group.members) }
 
-fn add_pending(edit groups: List<Pending>, take division: Division) {
-  claim members_of(groups) == members_of(old groups) + old division.groups
+fn add_pending(edit groups: List<Pending>, take split: Split) {
+  claim members_of(groups) == members_of(old groups) + old split.groups
 
-  open_fields = Frozen.of(take division.open_fields)
-  for members in take division.groups { groups.push(Pending { members, open_fields }) }
+  open_fields = Frozen.of(take split.open_fields)
+  for members in take split.groups { groups.push(Pending { members, open_fields }) }
 }
 
 // Returns the groups after the last round, and whether none of them can be split.
@@ -87,10 +87,7 @@ fn run_rounds(splitter: Splitter, start: [Size], max_rounds: Int) -> (List<List<
 
   var groups = List<Pending>()
   every_field = List.filled_by(splitter.columns.size, field => Size(field))
-  add_pending(edit groups, Division {
-    groups: groups_at(splitter, start),
-    open_fields: every_field,
-  })
+  add_pending(edit groups, Split { groups: groups_at(splitter, start), open_fields: every_field })
 
   // A group that one round can't split is set aside, since no later round could.
   var settled = List<List<Size>>()
@@ -126,9 +123,9 @@ fn run_round(
         == memberships(record, old settled) + memberships(record, members_of(groups[..at]))
     }
 
-    if splitter.best_split(group.members, group.open_fields) is some(division) {
-      proof refining.split_stays_inside(start, group.members, division.groups, table)
-      add_pending(edit next, division)
+    if splitter.best_split(group.members, group.open_fields) is some(split) {
+      proof refining.split_stays_inside(start, group.members, split.groups, table)
+      add_pending(edit next, split)
     } else {
       settled.push(group.members)
     }
@@ -174,16 +171,16 @@ fn total_loss(splitter: Splitter, tiers: [List<Size>?]) -> Int {
   spec table = splitter.table()
 
   proved require tiers.size == table.record_count
-  claim result == mixed_loss(tiers, table)
+  claim result == loss_by_groups(tiers, table)
 
   var loss = 0
   for field, column in splitter.columns {
-    invariant loss == range_list(0, field).sum(done => mixed_field_loss(done, tiers, table))
+    invariant loss == range_list(0, field).sum(done => field_loss_by_groups(done, tiers, table))
 
     spec before = loss
     for record, shown in tiers {
       invariant loss
-        == before + positions(record).sum(done => mixed_value_loss(done, field, tiers, table))
+        == before + positions(record).sum(done => value_loss_by_groups(done, field, tiers, table))
 
       loss += if shown is some(each) { column.loss([record], each[field]) } else { max_value_loss }
     }

@@ -2,14 +2,14 @@ import ../column { Column }
 import /tests/samples { age, age_ladders, field_of }
 
 // Makes groups of two or more, as if the ordinary release had chosen this tier.
-fn group_ages(ages: [Str], ordinary: Size, max_rounds: Int) -> Grouping {
+fn group_ages(ages: [Str], ordinary: Size, max_rounds: Int) -> Ending {
   records: List<List<Text>> = ages.map(years => [years])
   fields = [age()]
   columns = [Column.new(records, fields[0])]
   from_both_starts(Splitter { records, fields, columns, min_size: 2 }, [ordinary], max_rounds)
 }
 
-fn Grouping.age_tiers(self) -> Text {
+fn Ending.age_tiers(self) -> Text {
   @tiers.map(tiers => if tiers is some(each) { "{each[0]}" } else { "-" }).join(" ")
 }
 
@@ -23,13 +23,13 @@ test "each round splits once, and the last round may finish the job" {
 }
 
 test "it's unfinished if the start that lost could go on" {
-  grouping = group_ages(["31", "31", "34", "34", "42", "47"], ordinary: 1, max_rounds: 1)
-  expect grouping.age_tiers() == "0 0 0 0 1 1" and not grouping.is_finished
+  ending = group_ages(["31", "31", "34", "34", "42", "47"], ordinary: 1, max_rounds: 1)
+  expect ending.age_tiers() == "0 0 0 0 1 1" and not ending.is_finished
 }
 
 test "a start withholds its outliers, which lose everything" {
-  grouping = group_ages(["34", "34", "31", "31", "97"], ordinary: 0, max_rounds: 100)
-  expect grouping.age_tiers() == "0 0 0 0 -" and grouping.loss == max_value_loss
+  ending = group_ages(["34", "34", "31", "31", "97"], ordinary: 0, max_rounds: 100)
+  expect ending.age_tiers() == "0 0 0 0 -" and ending.loss == max_value_loss
 }
 
 // With the 97, the second field saves more, and leaves groups of three. Without it, the first saves

@@ -38,14 +38,14 @@ pub fn shown_tier(members: [Size], column: Column) -> Size {
 }
 
 // The groups that a split made, and the fields that might split them further, in rising order.
-pub data Division { groups: List<List<Size>>, open_fields: List<Size> }
+pub data Split { groups: List<List<Size>>, open_fields: List<Size> }
 
 // Splits a group by the open field in which that saves the most, or returns none if none can.
 //
 // A field can't split a group if at each tier no part is large, or too few members are outside the
 // one that is. That's then true of any group inside this one, so the field doesn't stay open.
-pub fn Splitter.best_split(self, members: [Size], open_fields: [Size]) -> Division? {
-  claim if result is some(division) { share_out(division.groups, members, @min_size) }
+pub fn Splitter.best_split(self, members: [Size], open_fields: [Size]) -> Split? {
+  claim if result is some(split) { share_out(split.groups, members, @min_size) }
 
   // A split leaves at least two groups that are large enough.
   if members.size / 2 < @min_size { return none }
@@ -70,7 +70,7 @@ pub fn Splitter.best_split(self, members: [Size], open_fields: [Size]) -> Divisi
     }
   }
 
-  Division { groups: try best, open_fields: still_open }
+  Split { groups: try best, open_fields: still_open }
 }
 
 // The members agree at the tier that they show, so each loses the same.

@@ -6,8 +6,8 @@ fn split_values(values: [Str], ladders: [List<Text>]) -> List<Text>? {
   fields = [field_of(ladders)]
   columns = [Column.new(records, fields[0])]
   splitter = Splitter { records, fields, columns, min_size: 2 }
-  division = try splitter.best_split(List.filled_by(values.size, at => Size(at)), [0])
-  division.groups.map(group => group.map(at => values[at]).sorted().join(" ")).sorted()
+  split = try splitter.best_split(List.filled_by(values.size, at => Size(at)), [0])
+  split.groups.map(group => group.map(at => values[at]).sorted().join(" ")).sorted()
 }
 
 fn split_ages(ages: [Str]) -> List<Text>? { split_values(ages, age_ladders()) }
@@ -51,5 +51,5 @@ test "a field stays open unless it was tried and couldn't split the group" {
 
   // Field 1 saves half, and field 3 saves everything, so field 4 isn't tried.
   expect splitter.best_split([0, 1, 2, 3], [0, 1, 2, 3, 4])
-    == Division { groups: [[0, 2], [1, 3]], open_fields: [1, 3, 4] }
+    == Split { groups: [[0, 2], [1, 3]], open_fields: [1, 3, 4] }
 }

@@ -32,9 +32,9 @@ pub fn coarsest(columns: [Column], record_count: Size, min_group_size: Int) -> (
   }
 
   losses = List.filled_by(columns.size, at => columns[at].loss(groups.records, tiers[at]))
-  proof table.withheld_by_groups(tiers, groups)
+  proof table.groups_give_withheld(tiers, groups)
   prove every at, loss in losses { loss == table.kept_loss(tiers, at) } by {
-    table.loss_by_groups(tiers, groups, at)
+    table.groups_give_loss(tiers, groups, at)
   }
 
   (Candidate { tiers, losses, withheld: record_count - groups.records.size }, groups)

@@ -208,14 +208,14 @@ proof fn Table.sum_of_kept(self, tiers: [Size], groups: Groups, term: fn(Size) -
   filter_sum(all, record => @keeps(tiers, record), term)
 }
 
-pub proof fn Table.withheld_by_groups(self, tiers: [Size], groups: Groups) {
+pub proof fn Table.groups_give_withheld(self, tiers: [Size], groups: Groups) {
   require @has_groups(tiers, groups)
   claim @withheld(tiers) == @record_count - groups.records.size
 
   @sum_of_kept(tiers, groups, _ => 1)
 }
 
-pub proof fn Table.loss_by_groups(self, tiers: [Size], groups: Groups, field: Int) {
+pub proof fn Table.groups_give_loss(self, tiers: [Size], groups: Groups, field: Int) {
   require @has_groups(tiers, groups), @has_tiers(tiers), 0 <= field < tiers.size
   claim @kept_loss(tiers, field)
     == groups.records.sum(record => @columns[field].loss_of(record, tiers[field]))

@@ -7,7 +7,8 @@ import ../../proofs/numbering { same_group, stands_for }
 import ../../proofs/table { Table }
 import ../../rows { Rows, group_size, look_alike }
 import ./refining {
-  hides_everyone, is_lookalike, lookalikes, mixed_field_loss, mixed_loss, mixed_value_loss,
+  field_loss_by_groups, hides_everyone, is_lookalike, lookalikes, loss_by_groups,
+  value_loss_by_groups,
 }
 
 pub spec fn are_levels_of(tiers: [List<Size>?], levels: [List<Size>?], table: Table) -> Bool {
@@ -140,14 +141,14 @@ pub proof fn same_loss(
   require stands_for(table, problem),
     hides_everyone(tiers, table),
     are_levels_of(tiers, levels, table)
-  claim problem.mixed_loss(levels) == mixed_loss(tiers, table)
+  claim problem.loss_by_groups(levels) == loss_by_groups(tiers, table)
 
   prove every field in 0..table.columns.size {
-    problem.mixed_field_loss(field, levels) == mixed_field_loss(field, tiers, table)
+    problem.field_loss_by_groups(field, levels) == field_loss_by_groups(field, tiers, table)
   } by {
     prove every record in 0..table.record_count {
-      problem.mixed_value_loss(record, field, levels)
-        == mixed_value_loss(record, field, tiers, table)
+      problem.value_loss_by_groups(record, field, levels)
+        == value_loss_by_groups(record, field, tiers, table)
     } by {
       if tiers[record] is some(shown) { same_value_loss(record, field, shown, table, problem) }
     }

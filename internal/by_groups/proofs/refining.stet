@@ -168,23 +168,28 @@ proof fn group_hides_member(
 }
 
 // What the table loses if each record has tiers of its own, or none if it's withheld.
-pub spec fn mixed_loss(tiers: [List<Size>?], table: Table) -> Int {
+pub spec fn loss_by_groups(tiers: [List<Size>?], table: Table) -> Int {
   opaque
 
   claim result >= 0
 
-  range_list(0, table.columns.size).sum(field => mixed_field_loss(field, tiers, table))
+  range_list(0, table.columns.size).sum(field => field_loss_by_groups(field, tiers, table))
 }
 
-pub spec fn mixed_field_loss(field: Int, tiers: [List<Size>?], table: Table) -> Int {
+pub spec fn field_loss_by_groups(field: Int, tiers: [List<Size>?], table: Table) -> Int {
   opaque
 
   claim result >= 0
 
-  positions(table.record_count).sum(record => mixed_value_loss(record, field, tiers, table))
+  positions(table.record_count).sum(record => value_loss_by_groups(record, field, tiers, table))
 }
 
-pub spec fn mixed_value_loss(record: Int, field: Int, tiers: [List<Size>?], table: Table) -> Int {
+pub spec fn value_loss_by_groups(
+  record: Int,
+  field: Int,
+  tiers: [List<Size>?],
+  table: Table,
+) -> Int {
   if 0 <= record < tiers.size and tiers[record] is some(shown) {
     table.value_loss(shown, field, record)
   } else {
@@ -194,13 +199,13 @@ pub spec fn mixed_value_loss(record: Int, field: Int, tiers: [List<Size>?], tabl
 
 pub proof fn refining_loses_no_more(start: [Size], tiers: [List<Size>?], table: Table) {
   require table.has_tiers(start), refines(start, tiers, table)
-  claim mixed_loss(tiers, table) <= table.loss(start)
+  claim loss_by_groups(tiers, table) <= table.loss(start)
 
   prove every field, column in table.columns {
-    mixed_field_loss(field, tiers, table) <= table.field_loss(start, field)
+    field_loss_by_groups(field, tiers, table) <= table.field_loss(start, field)
   } by {
     prove every record in positions(table.record_count) {
-      mixed_value_loss(record, field, tiers, table)
+      value_loss_by_groups(record, field, tiers, table)
         <= if table.keeps(start, record) {
           table.value_loss(start, field, record)
         } else {
