@@ -400,7 +400,7 @@ pub fn release_by_groups(
   claim if succeeds and ordinary_search(records, fields, rules) returns (columns, found) {
     splitter = Splitter { records, fields, columns, min_size: rules.min_group_size }
     ending = from_both_starts(splitter, found.tiers, rules.budget)
-    levels = levels_of_each(ending.tiers, splitter)
+    levels = levels_of_each(ending.tiers, columns)
     result.levels_by_source(records.size) == levels
       and result.withheld
         == positions(records.size).filter(at => not in_text.is_released(at, levels))
@@ -416,7 +416,7 @@ pub fn release_by_groups(
 
   splitter = Splitter { records, fields, columns, min_size: rules.min_group_size }
   ending = from_both_starts(splitter, found.tiers, rules.budget)
-  levels = levels_of_each(ending.tiers, splitter)
+  levels = levels_of_each(ending.tiers, columns)
   unsorted = coarsen_each(records, fields, levels)
   spec table = splitter.table()
   proof in_text.groups_are_large(unsorted, ending.tiers, levels, table, problem)

@@ -3,7 +3,7 @@
 // A level is always a hierarchy's, as the user counts them. A column keeps only the levels that
 // merge some of this table's values, since the level below any other forms the same groups and says
 // more. Those that it keeps are its tiers, which also count from 0. So if it keeps levels 0 and 2,
-// its tier 1 is level 2. Both calls choose tiers, and `levels_of` turns those into levels.
+// its tier 1 is level 2. Both calls choose tiers, and only `level_of` turns one into a level.
 
 part proofs/column
 
@@ -122,9 +122,36 @@ fn label_loss(covered: Int, distinct: Int) -> Int {
   if covered == 1 { 0 } else { ((covered - 1) * max_value_loss).ceil_div(distinct - 1) }
 }
 
+pub fn Column.level_of(self, tier: Size) -> Size { @tiers[tier].level }
+
 // Turns a tier for each column into a level for each field.
 pub fn levels_of(tiers: [Size], columns: [Column]) -> List<Size> {
-  List.filled_by(tiers.size, at => columns[at].tiers[tiers[at]].level)
+  claim result == as_levels(tiers, columns)
+
+  List.filled_by(tiers.size, at => columns[at].level_of(tiers[at]))
+}
+
+// This is `levels_of` for claims, which need a value for any tiers.
+pub spec fn as_levels(tiers: [Size], columns: [Column]) -> List<Size> {
+  opaque
+
+  claim result.size == tiers.size
+  claim if are_tiers(tiers, columns) {
+    every field, tier in tiers { result[field] == columns[field].tiers[tier].level }
+  }
+
+  range_list(0, tiers.size).map(field => {
+    if columns.get(field) is some(column)
+        and column.tiers.get(tiers.get(field) else 0) is some(tier) {
+      tier.level
+    } else {
+      Size(0)
+    }
+  })
+}
+
+pub spec fn are_tiers(tiers: [Size], columns: [Column]) -> Bool {
+  tiers.size == columns.size and every field, tier in tiers { tier < columns[field].tiers.size }
 }
 
 pub fn Column.label(self, record: Size, tier: Size) -> u32 {

@@ -1,16 +1,15 @@
 // Writes a release in which each record has levels of its own, or none if it's withheld.
 
-import ../column { levels_of }
+import ../column { Column, levels_of }
 import ../field { Field, coarsened, has_distinct_columns }
 import ../proofs/lists { positions }
 import ../rows { Rows, is_partition }
 import ./proofs/in_text { are_levels_of, follows, is_released }
-import ./splitting { Splitter }
 
-pub fn levels_of_each(tiers: [List<Size>?], splitter: Splitter) -> List<List<Size>?> {
-  claim are_levels_of(tiers, result, splitter.table())
+pub fn levels_of_each(tiers: [List<Size>?], columns: [Column]) -> List<List<Size>?> {
+  claim are_levels_of(tiers, result, columns)
 
-  tiers.map(shown => shown.map(each => levels_of(each, splitter.columns)))
+  tiers.map(shown => shown.map(each => levels_of(each, columns)))
 }
 
 pub fn coarsen_each(records: [List<Text>], fields: [Field], levels: [List<Size>?]) -> Rows {

@@ -3,11 +3,12 @@
 import ../column { max_value_loss }
 import ../ordinary/groups { Groups }
 import ../proofs/lists { positions }
+import ./pending { Pending, add_pending, every_field, members_of }
 import ./proofs/refining {
   are_groups_from, are_shown, field_loss_by_groups, has_shown_tiers, hides_everyone, loss_by_groups,
   memberships, refines, value_loss_by_groups,
 }
-import ./splitting { Split, Splitter, shown_tier }
+import ./splitting { Splitter, shown_tier }
 
 // Where the rounds ended. For each record in the table, `tiers` has a tier for each column, or none
 // if the record is withheld. It's finished if no group could be split further.
@@ -68,26 +69,13 @@ fn groups_at(splitter: Splitter, tiers: [Size]) -> List<List<Size>> {
   lists
 }
 
-// A group that the next round will try to split. Those from one split share their open fields.
-data Pending { members: List<Size>, open_fields: Frozen<List<Size>> }
-
-spec fn members_of(groups: [Pending]) -> List<List<Size>> { groups.map(group => group.members) }
-
-fn add_pending(edit groups: List<Pending>, take split: Split) {
-  claim members_of(groups) == members_of(old groups) + old split.groups
-
-  open_fields = Frozen.of(take split.open_fields)
-  for members in take split.groups { groups.push(Pending { members, open_fields }) }
-}
-
 // Returns the groups after the last round, and whether none of them can be split.
 fn run_rounds(splitter: Splitter, start: [Size], max_rounds: Int) -> (List<List<Size>>, Bool) {
   proved require splitter.table().has_tiers(start)
   claim are_groups_from(start, result.0, splitter.table())
 
   var groups = List<Pending>()
-  every_field = List.filled_by(splitter.columns.size, field => Size(field))
-  add_pending(edit groups, Split { groups: groups_at(splitter, start), open_fields: every_field })
+  add_pending(edit groups, groups_at(splitter, start), every_field(splitter.columns.size))
 
   // A group that one round can't split is set aside, since no later round could.
   var settled = List<List<Size>>()
@@ -99,15 +87,20 @@ fn run_rounds(splitter: Splitter, start: [Size], max_rounds: Int) -> (List<List<
     groups = run_round(splitter, groups, edit settled, proof_only(start))
   }
 
-  is_finished = groups.all(group => splitter.best_split(group.members, group.open_fields) is none)
+  is_finished = not groups.any(group => can_split(splitter, group))
   for group in take groups { settled.push(group.members) }
   (settled, is_finished)
+}
+
+fn can_split(splitter: Splitter, group: Pending) -> Bool {
+  var failed = List<Size>()
+  splitter.best_split(group.members, group.fields_to_try, edit failed) is not none
 }
 
 // Returns the new groups, and adds those that can't be split to `settled`.
 fn run_round(
   splitter: Splitter,
-  groups: [Pending],
+  take groups: List<Pending>,
   edit settled: List<List<Size>>,
   start: ProofOnly<List<Size>>,
 ) -> List<Pending> {
@@ -117,15 +110,16 @@ fn run_round(
   claim are_groups_from(start, settled + members_of(result), table)
 
   var next = List<Pending>()
-  for at, group in groups {
+  for at, group in take groups {
     invariant every record: Size {
       memberships(record, settled) + memberships(record, members_of(next))
-        == memberships(record, old settled) + memberships(record, members_of(groups[..at]))
+        == memberships(record, old settled) + memberships(record, members_of((old groups)[..at]))
     }
 
-    if splitter.best_split(group.members, group.open_fields) is some(split) {
+    var failed = List<Size>()
+    if splitter.best_split(group.members, group.fields_to_try, edit failed) is some(split) {
       proof refining.split_stays_inside(start, group.members, split.groups, table)
-      add_pending(edit next, split)
+      add_pending(edit next, take split.groups, group.fields_left(failed))
     } else {
       settled.push(group.members)
     }

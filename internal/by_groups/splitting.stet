@@ -37,57 +37,58 @@ pub fn shown_tier(members: [Size], column: Column) -> Size {
   tier
 }
 
-// The groups that a split made, and the fields that might split them further, in rising order.
-pub data Split { groups: List<List<Size>>, open_fields: List<Size> }
+// The groups that one field makes, and how much less they lose in that field.
+pub data Split { groups: List<List<Size>>, saved: Int }
 
-// Splits a group by the open field in which that saves the most, or returns none if none can.
-//
-// A field can't split a group if at each tier no part is large, or too few members are outside the
-// one that is. That's then true of any group inside this one, so the field doesn't stay open.
-pub fn Splitter.best_split(self, members: [Size], open_fields: [Size]) -> Split? {
+// Splits a group by whichever of these fields saves the most, or returns none if none can split it.
+// Each field that's tried in vain is added to `failed`.
+pub fn Splitter.best_split(
+  self,
+  members: [Size],
+  fields: [Size],
+  edit failed: List<Size>,
+) -> Split? {
   claim if result is some(split) { share_out(split.groups, members, @min_size) }
 
   // A split leaves at least two groups that are large enough.
   if members.size / 2 < @min_size { return none }
 
-  var best: List<List<Size>>? = none, most_saved = 0, still_open = List<Size>()
-  for at, field in open_fields {
-    // No field can save more than everything, and a tie goes to the earlier one.
-    if most_saved == members.size * max_value_loss {
-      still_open.extend(open_fields[at..])
-      break
+  var best: Split? = none
+  for field in fields {
+    split = @split_by(members, field) else {
+      failed.push(field)
+      continue
     }
 
-    column = @columns[field]
-    shown = shown_tier(members, column)
-    groups = @split_by(members, field, shown) else continue
-    still_open.push(field)
-    saved = group_loss(members, column, shown)
-      - groups.sum(group => group_loss(group, column, shown_tier(group, column)))
-    if best is none or saved > most_saved {
-      best = groups
-      most_saved = saved
+    // No field can save more than everything, and a tie goes to the earlier one.
+    if split.saved == members.size * max_value_loss { return split }
+    if best is some(earlier) and earlier.saved >= split.saved { continue }
+    best = split
+  }
+
+  best
+}
+
+// Splits a group at the first tier below the one it shows that leaves more than one group.
+fn Splitter.split_by(self, members: [Size], field: Size) -> Split? {
+  claim if result is some(split) { share_out(split.groups, members, @min_size) }
+
+  column = @columns[field]
+  shown = shown_tier(members, column)
+  for tier in reverse 0..shown {
+    groups = @divide(members, field, tier)
+    if groups.size > 1 {
+      loss_after = groups.sum(group => group_loss(group, column, shown_tier(group, column)))
+      return Split { groups, saved: group_loss(members, column, shown) - loss_after }
     }
   }
 
-  Split { groups: try best, open_fields: still_open }
+  none
 }
 
 // The members agree at the tier that they show, so each loses the same.
 fn group_loss(members: [Size], column: Column, shown: Size) -> Int {
   members.size * column.loss(members[..1], shown)
-}
-
-// Splits a group at the first tier below the one it shows that leaves more than one group.
-fn Splitter.split_by(self, members: [Size], field: Size, shown: Size) -> List<List<Size>>? {
-  claim if result is some(groups) { share_out(groups, members, @min_size) }
-
-  for tier in reverse 0..shown {
-    groups = @divide(members, field, tier)
-    if groups.size > 1 { return groups }
-  }
-
-  none
 }
 
 // Makes a group of each large part, and one of all the small parts, which the smallest large part
@@ -148,5 +149,5 @@ fn Splitter.part_name(self, record: Size, field: Size, tier: Size) -> Str {
   listed = @fields[field]
   ladder =
     listed.hierarchy.ladder(@records[record][listed.column]) else panic("the values were checked")
-  ladder[@columns[field].tiers[tier + 1].level - 1]
+  ladder[@columns[field].level_of(tier + 1) - 1]
 }

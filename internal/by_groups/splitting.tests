@@ -6,7 +6,8 @@ fn split_values(values: [Str], ladders: [List<Text>]) -> List<Text>? {
   fields = [field_of(ladders)]
   columns = [Column.new(records, fields[0])]
   splitter = Splitter { records, fields, columns, min_size: 2 }
-  split = try splitter.best_split(List.filled_by(values.size, at => Size(at)), [0])
+  var failed = List<Size>()
+  split = try splitter.best_split(List.filled_by(values.size, at => Size(at)), [0], edit failed)
   split.groups.map(group => group.map(at => values[at]).sorted().join(" ")).sorted()
 }
 
@@ -37,7 +38,7 @@ test "a tie goes by the level that's divided by, even if it merges nothing" {
   expect split_values(["a", "a", "b", "b", "c"], ladders) == ["a a", "b b c"]
 }
 
-test "a field stays open unless it was tried and couldn't split the group" {
+test "a field is said to have failed only if it was tried and couldn't split the group" {
   records: List<List<Text>> = [
     ["a", "a", "a", "a", "a"],
     ["a", "a", "a", "b", "a"],
@@ -50,6 +51,8 @@ test "a field stays open unless it was tried and couldn't split the group" {
   splitter = Splitter { records, fields, columns, min_size: 2 }
 
   // Field 1 saves half, and field 3 saves everything, so field 4 isn't tried.
-  expect splitter.best_split([0, 1, 2, 3], [0, 1, 2, 3, 4])
-    == Split { groups: [[0, 2], [1, 3]], open_fields: [1, 3, 4] }
+  var failed = List<Size>()
+  expect splitter.best_split([0, 1, 2, 3], [0, 1, 2, 3, 4], edit failed)
+    == Split { groups: [[0, 2], [1, 3]], saved: 4 * max_value_loss }
+  expect failed == [0, 2]
 }

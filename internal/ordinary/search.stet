@@ -11,7 +11,7 @@
 
 part proofs/search
 
-import ../column { Column, levels_of }
+import ../column { Column, as_levels, levels_of }
 import ../proofs/table { Table, is_as_fine }
 import ../rules
 import ./candidate { Candidate, Score, coarsest, is_below, no_try_lost_less }

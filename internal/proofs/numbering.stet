@@ -1,6 +1,6 @@
 // Why what the search finds in the columns' numbers is true of the table's text.
 
-import ../column { Column }
+import ../column { Column, as_levels }
 import ../field { Field, ladders_meet }
 import ../ordinary/search { beats }
 import ../outcome { Problem, are_levels, value_loss }
@@ -29,7 +29,7 @@ pub spec fn act_alike(table: Table, tiers: [Size], problem: Problem, levels: [Si
 pub proof fn same_as_levels(table: Table, tiers: [Size], problem: Problem) {
   require stands_for(table, problem), table.has_tiers(tiers)
 
-  spec levels = table.levels_of(tiers)
+  spec levels = as_levels(tiers, table.columns)
   claim are_levels(levels, problem.fields)
   claim problem.outliers(levels) == table.withheld(tiers)
     and problem.loss(levels) == table.loss(tiers)
@@ -42,7 +42,7 @@ pub proof fn same_as_tiers(table: Table, problem: Problem, levels: [Size]) {
   require stands_for(table, problem), are_levels(levels, problem.fields)
 
   spec tiers = tiers_of(table, problem, levels)
-  claim table.has_tiers(tiers) and is_as_fine(table.levels_of(tiers), levels)
+  claim table.has_tiers(tiers) and is_as_fine(as_levels(tiers, table.columns), levels)
   claim problem.outliers(levels) == table.withheld(tiers)
     and problem.loss(levels) == table.loss(tiers)
 
@@ -176,7 +176,7 @@ pub proof fn best_in_text_too(
   claim if every rival: List<Size> { not beats(rival, best, table, rules) } {
     every levels: List<Size> {
       if are_levels(levels, problem.fields) and problem.outliers(levels) <= rules.max_withheld {
-        problem.is_as_good(table.levels_of(best), levels)
+        problem.is_as_good(as_levels(best, table.columns), levels)
       }
     }
   }
@@ -184,12 +184,12 @@ pub proof fn best_in_text_too(
   same_as_levels(table, best, problem)
   prove every levels: List<Size> {
     if are_levels(levels, problem.fields) and problem.outliers(levels) <= rules.max_withheld {
-      problem.is_as_good(table.levels_of(best), levels)
+      problem.is_as_good(as_levels(best, table.columns), levels)
         or beats(tiers_of(table, problem, levels), best, table, rules)
     }
   } by {
     rival = tiers_of(table, problem, levels)
     same_as_tiers(table, problem, levels)
-    sort_alike(best, rival, table.levels_of(best), table.levels_of(rival))
+    sort_alike(best, rival, as_levels(best, table.columns), as_levels(rival, table.columns))
   }
 }

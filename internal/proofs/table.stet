@@ -2,37 +2,16 @@
 //
 // The search is proved against this, and numbering.stet shows that it agrees with outcome.stet.
 
-import ../column { Column, max_value_loss }
+import ../column { Column, are_tiers, max_value_loss }
 import ../ordinary/groups { Groups, has_enough_peers, labeled }
 import ./lists { filter_twice, positions, sum_of_two }
 
 pub spec data Table { columns: List<Column>, record_count: Size, min_size: Int }
 
-pub spec fn Table.has_tiers(self, tiers: [Size]) -> Bool {
-  tiers.size == @columns.size and every field, tier in tiers { tier < @columns[field].tiers.size }
-}
+pub spec fn Table.has_tiers(self, tiers: [Size]) -> Bool { are_tiers(tiers, @columns) }
 
 pub spec fn Table.coarsest(self) -> List<Size> {
   @columns.map(column => Size(column.tiers.size - 1))
-}
-
-// This is `levels_of` for claims, which need a value for any tiers.
-pub spec fn Table.levels_of(self, tiers: [Size]) -> List<Size> {
-  opaque
-
-  claim result.size == tiers.size
-  claim if @has_tiers(tiers) {
-    every field, tier in tiers { result[field] == @columns[field].tiers[tier].level }
-  }
-
-  range_list(0, tiers.size).map(field => {
-    if @columns.get(field) is some(column)
-        and column.tiers.get(tiers.get(field) else 0) is some(tier) {
-      tier.level
-    } else {
-      Size(0)
-    }
-  })
 }
 
 // Columns beyond the end of `tiers` are ignored.

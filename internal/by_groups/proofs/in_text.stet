@@ -1,5 +1,6 @@
 // Why what the rounds find in the columns' numbers is true of the released text.
 
+import ../../column { Column, as_levels }
 import ../../field { Field, is_coarsened, ladders_meet }
 import ../../outcome { Problem, value_loss }
 import ../../proofs/lists { count_at_most, filter_twice, positions }
@@ -11,10 +12,10 @@ import ./refining {
   value_loss_by_groups,
 }
 
-pub spec fn are_levels_of(tiers: [List<Size>?], levels: [List<Size>?], table: Table) -> Bool {
+pub spec fn are_levels_of(tiers: [List<Size>?], levels: [List<Size>?], columns: [Column]) -> Bool {
   levels.size == tiers.size and every record, each in tiers {
     if each is some(shown) {
-      levels[record] is some(own) and own == table.levels_of(shown)
+      levels[record] is some(own) and own == as_levels(shown, columns)
     } else {
       levels[record] is none
     }
@@ -54,7 +55,7 @@ pub proof fn groups_are_large(
 ) {
   require stands_for(table, problem),
     hides_everyone(tiers, table),
-    are_levels_of(tiers, levels, table)
+    are_levels_of(tiers, levels, table.columns)
   require follows(rows, levels, problem.records, problem.fields)
   claim every at, record in rows.released {
     group_size(record, rows.released, problem.fields) >= problem.min_group_size
@@ -74,7 +75,9 @@ proof fn lookalikes_share_a_group(
   table: Table,
   problem: Problem,
 ) {
-  require stands_for(table, problem), table.has_tiers(shown), are_levels_of(tiers, levels, table)
+  require stands_for(table, problem),
+    table.has_tiers(shown),
+    are_levels_of(tiers, levels, table.columns)
   require follows(rows, levels, problem.records, problem.fields)
   require 0 <= at < rows.sources.size, tiers[rows.sources[at]] == some(shown)
   claim group_size(rows.released[at], rows.released, problem.fields)
@@ -107,7 +110,12 @@ proof fn lookalikes_share_a_group(
 proof fn labels_give_text(a: Size, b: Size, shown: [Size], table: Table, problem: Problem) {
   require stands_for(table, problem), table.has_tiers(shown), table.are_alike(shown, a, b)
   require a < problem.records.size, b < problem.records.size
-  claim ladders_meet(problem.records[a], problem.records[b], problem.fields, table.levels_of(shown))
+  claim ladders_meet(
+    problem.records[a],
+    problem.records[b],
+    problem.fields,
+    as_levels(shown, table.columns),
+  )
 }
 
 pub proof fn only_outliers_are_withheld(
@@ -126,9 +134,17 @@ pub proof fn only_outliers_are_withheld(
 
   claim rows.withheld.size <= table.withheld(ordinary)
   claim every at in rows.withheld {
-    at < problem.records.size and problem.is_outlier(problem.records[at], table.levels_of(ordinary))
+    at < problem.records.size
+      and problem.is_outlier(problem.records[at], as_levels(ordinary, table.columns))
   } by {
-    same_group(table, ordinary, problem, table.levels_of(ordinary), at, problem.records[at])
+    same_group(
+      table,
+      ordinary,
+      problem,
+      as_levels(ordinary, table.columns),
+      at,
+      problem.records[at],
+    )
   }
 }
 
@@ -140,7 +156,7 @@ pub proof fn same_loss(
 ) {
   require stands_for(table, problem),
     hides_everyone(tiers, table),
-    are_levels_of(tiers, levels, table)
+    are_levels_of(tiers, levels, table.columns)
   claim problem.loss_by_groups(levels) == loss_by_groups(tiers, table)
 
   prove every field in 0..table.columns.size {
@@ -162,6 +178,6 @@ proof fn same_value_loss(record: Int, field: Int, shown: [Size], table: Table, p
     problem.records[record],
     problem.records,
     problem.fields[field],
-    table.levels_of(shown)[field],
+    as_levels(shown, table.columns)[field],
   )
 }

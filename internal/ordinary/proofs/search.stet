@@ -9,7 +9,7 @@ pub spec fn Found.is_allowed(self, table: Table, rules: rules.Rules) -> Bool {
   table.has_tiers(@tiers)
     and table.withheld(@tiers) <= rules.max_withheld
     and @loss == table.loss(@tiers)
-    and @levels == table.levels_of(@tiers)
+    and @levels == as_levels(@tiers, table.columns)
 }
 
 spec fn is_allowed(score: Score, table: Table, rules: rules.Rules) -> Bool {
