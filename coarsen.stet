@@ -3,17 +3,21 @@
 
 pub module
 
-import ./internal/blank { blanked_among }
 import ./internal/by_groups/coarsening { coarsen_each, levels_of_each }
 import ./internal/by_groups/proofs/in_text
 import ./internal/by_groups/rounds { from_both_starts }
 import ./internal/by_groups/splitting { Splitter }
-import ./internal/column { Column, max_value_loss }
-import ./internal/field {
-  accepts_blank, coarsened, find_repeated_column, first_misleads_at, has_distinct_columns,
-  has_ladders, is_all_blank, is_blanked, is_coarsened, is_true_of, ladders_meet,
+import ./internal/checks {
+  check_blank, check_columns, check_labels, check_values, has_two_meanings, is_listed_twice,
+  lacks_column, lacks_ladder,
 }
-import ./internal/hierarchy { Ambiguity, find_ambiguity, find_partial_label, has_clear_labels }
+import ./internal/column { Column }
+import ./internal/errors
+import ./internal/field {
+  accepts_blank, coarsened, first_misleads_at, has_distinct_columns, is_all_blank, is_blanked,
+  is_coarsened, is_true_of, ladders_meet,
+}
+import ./internal/hierarchy { has_clear_labels }
 import ./internal/order { is_in_text_order }
 import ./internal/ordinary/candidate { no_try_lost_less }
 import ./internal/ordinary/groups { Groups }
@@ -26,6 +30,7 @@ import ./internal/proofs/numbering
 import ./internal/proofs/reordering
 import ./internal/proofs/table { Table }
 import ./internal/publish { rows_to_publish }
+import ./internal/results { loss_share }
 import ./internal/rows { accounts_for_all, group_size }
 import ./internal/rules
 
@@ -35,93 +40,10 @@ pub type Field = field.Field
 pub type Rules = rules.Rules
 pub type Count = rules.Count
 pub type Positive = rules.Positive
-
-// Only `records` is meant to be published. The rest is for whoever holds the original table.
-pub data Release {
-  // The coarsened records and any blanked rows, sorted by their own text: column by column, and
-  // byte by byte.
-  records: List<List<Text>>,
-  // Where each of those was in the table, rising among identical records. Keep this private, since
-  // the table's order can give away what was coarsened.
-  sources: List<Size>,
-  // Where each withheld record was in the table, in rising order, whether or not it was blanked.
-  withheld: List<Size>,
-  // The level that was chosen for each field, where 0 is the original value.
-  levels: List<Size>,
-  // The share of the listed fields' detail that was lost, from 0 to 1.
-  loss: F64,
-  // How many combinations of levels were tried.
-  tried: Int,
-  // If this is false, the budget ran out, and other levels might lose less. The release meets the
-  // rules either way.
-  is_finished: Bool,
-}
-
-// Where each blanked record was in the table, in rising order. It isn't a field, since a new field
-// would break callers' patterns that take a Release apart.
-pub fn Release.blanked(self) -> List<Size> { blanked_among(@withheld, @sources) }
-
-// What `release_by_groups` returns. Fields without a comment are as in a `Release`, and here too,
-// only `records` is meant to be published.
-pub data GroupRelease {
-  records: List<List<Text>>,
-  sources: List<Size>,
-  withheld: List<Size>,
-  // For each released record, the level of each field. A blanked row has an empty list.
-  levels: List<List<Size>>,
-  loss: F64,
-  tried: Int,
-  // The ordinary search finished, and no group from either start can be split. Even so, some other
-  // grouping might lose less.
-  is_finished: Bool,
-}
-
-pub fn GroupRelease.blanked(self) -> List<Size> { blanked_among(@withheld, @sources) }
-
-// The levels of each record in the table, or none if it's withheld.
-pub spec fn GroupRelease.levels_by_source(self, record_count: Int) -> List<List<Size>?> {
-  range_list(0, record_count).map(source => @levels_of(source))
-}
-
-spec fn GroupRelease.levels_of(self, source: Int) -> List<Size>? {
-  if @withheld.any(at => at == source) { return none }
-  @levels.get(try @sources.find_where(each => each == source))
-}
-
-// An error gives positions, from 0, and never a value, since errors end up in logs.
-pub type ReleaseError =
-  | repeated_column(column: Size)
-  | missing_column(record: Size, column: Size)
-  | unknown_value(record: Size, column: Size)
-  | too_many_outliers(outliers: Int)
-  // The blank is on this ladder of the column's field, but not on all of them.
-  | misleading_blank(column: Size, ladder: Size)
-
-ReleaseError is Shown {
-  fn text(self) -> LogLine {
-    match self {
-      :repeated_column(column) => "column {column} is listed twice"
-      :missing_column(record, column) => "record {record} has no column {column}"
-      :unknown_value(record, column) =>
-        "record {record} has a value in column {column} that has no ladder"
-      :too_many_outliers(outliers) =>
-        "even at the coarsest levels, max_withheld would have to be {outliers}"
-      :misleading_blank(column, ladder) =>
-        "the blank is on ladder {ladder} of column {column}, but not on all of its ladders"
-    }
-  }
-}
-
-// One label stands at both of these levels of a column's ladders, and the ladder at this position
-// has it at only one. In a column that mixes levels, a reader couldn't tell which was meant.
-pub data AmbiguousLabel { column: Size, finer_level: Size, coarser_level: Size, ladder: Size }
-
-AmbiguousLabel is Shown {
-  fn text(self) -> LogLine {
-    levels: LogLine = "levels {@finer_level} and {@coarser_level}"
-    "column {@column} has one label at {levels}, but ladder {@ladder} has it at only one of them"
-  }
-}
+pub type Release = results.Release
+pub type GroupRelease = results.GroupRelease
+pub type ReleaseError = errors.ReleaseError
+pub type AmbiguousLabel = errors.AmbiguousLabel
 
 // Chooses a level for each field, so as to meet the rules with the least loss of detail that can be
 // found within the budget, and returns the records at those levels.
@@ -246,9 +168,11 @@ pub fn release(records: [List<Text>], fields: [Field], rules: Rules, blank: Str?
   // A table is refused only for the reason that the error gives.
   claim if fails error {
     match error {
-      :too_many_outliers(count) => count > rules.max_withheld and problem.needs_allowance(count)
       :misleading_blank(column, ladder) => first_misleads_at(column, ladder, fields, blank)
-      else => has_misfit(records, fields, error)
+      :repeated_column(column) => is_listed_twice(column, fields)
+      :missing_column(at, column) => lacks_column(at, column, records, fields)
+      :unknown_value(at, column) => lacks_ladder(at, column, records, fields)
+      :too_many_outliers(count) => count > rules.max_withheld and problem.needs_allowance(count)
     }
   }
 
@@ -391,7 +315,7 @@ pub fn release_by_groups(
     every each in fields { has_clear_labels(each.hierarchy.given) }
   }
 
-  claim if fails AmbiguousLabel(error) { error.is_in(fields) }
+  claim if fails AmbiguousLabel(error) { has_two_meanings(error, fields) }
 
   // A blank is refused just when it could be false of a record, whatever else is wrong.
   claim (fails ReleaseError(:misleading_blank(_, _))) == not accepts_blank(fields, blank)
@@ -459,7 +383,7 @@ fn ordinary_search(records: [List<Text>], fields: [Field], rules: Rules) -> (Lis
       and found.is_allowed(table, rules)
   }
 
-  if find_repeated_column(fields) is some(at) { fail :repeated_column(fields[at].column) }
+  check_columns(fields)
   check_values(records, fields)
 
   columns = fields.map(each => Column.new(records, each))
@@ -470,79 +394,4 @@ fn ordinary_search(records: [List<Text>], fields: [Field], rules: Rules) -> (Lis
   }
 
   (columns, found)
-}
-
-fn check_blank(fields: [Field], blank: Str?) fails ReleaseError {
-  claim succeeds == accepts_blank(fields, blank)
-  claim if fails error {
-    error is :misleading_blank(column, ladder) and first_misleads_at(column, ladder, fields, blank)
-  }
-
-  text = blank else return
-  for each in fields {
-    if find_partial_label(each.hierarchy, text) is some(ladder) {
-      fail :misleading_blank(each.column, ladder)
-    }
-  }
-}
-
-spec fn AmbiguousLabel.is_in(self, fields: [Field]) -> Bool {
-  found = Ambiguity { finer_level: @finer_level, coarser_level: @coarser_level, ladder: @ladder }
-  any each in fields { each.column == @column and found.is_in(each.hierarchy.given) }
-}
-
-fn check_labels(fields: [Field]) fails AmbiguousLabel {
-  claim if succeeds {
-    every each in fields { has_clear_labels(each.hierarchy.given) }
-  }
-
-  claim if fails error { error.is_in(fields) }
-
-  for each in fields {
-    if find_ambiguity(each.hierarchy) is some(found) {
-      fail AmbiguousLabel {
-        column: each.column,
-        finer_level: found.finer_level,
-        coarser_level: found.coarser_level,
-        ladder: found.ladder,
-      }
-    }
-  }
-}
-
-// The table doesn't fit its fields, in the way and at the place that the error says.
-spec fn has_misfit(records: [List<Text>], fields: [Field], error: ReleaseError) -> Bool {
-  match error {
-    :repeated_column(column) => fields.count(each => each.column == column) >= 2
-    :missing_column(at, column) => at < records.size
-      and column >= records[at].size
-      and any each in fields { each.column == column }
-    :unknown_value(at, column) => at < records.size
-      and column < records[at].size
-      and any each in fields {
-        each.column == column and each.hierarchy.ladder(records[at][column]) is none
-      }
-    :too_many_outliers(_) | :misleading_blank(_, _) => false
-  }
-}
-
-// A value without a ladder can't be coarsened truthfully. Withholding its record would hide the
-// gap in the hierarchy, and skew the release.
-fn check_values(records: [List<Text>], fields: [Field]) fails ReleaseError {
-  claim if succeeds {
-    every each in fields { has_ladders(records, each) }
-  }
-
-  claim if fails error { has_misfit(records, fields, error) }
-
-  for at, record in records {
-    for each in fields {
-      value = record.get(each.column) else fail :missing_column(at, each.column)
-      if each.hierarchy.ladder(value) is none { fail :unknown_value(at, each.column) }
-    }
-  }
-}
-
-fn loss_share(loss: Int, value_count: Int) -> F64 {
-  if value_count == 0 { 0.0 } else { F64(loss) / F64(value_count * max_value_loss) }
 }
