@@ -1,36 +1,28 @@
 // Coarsens the identifying fields of a table until every released record shares its description
 // with enough others, and withholds a limited number of outliers.
+//
+// Each call claims what it promises, and then takes its steps. proved.stet has the promises that
+// compare two calls.
 
 pub module
 
-import ./internal/by_groups/coarsening { coarsen_each, levels_of_each }
-import ./internal/by_groups/proofs/in_text
-import ./internal/by_groups/rounds { from_both_starts }
-import ./internal/by_groups/splitting { Splitter }
+import ./internal/by_groups/by_groups { Coarsened, coarsen_by_groups }
 import ./internal/checks {
-  check_blank, check_columns, check_labels, check_values, has_two_meanings, is_listed_twice,
-  lacks_column, lacks_ladder,
+  check_input, check_labels, has_two_meanings, is_listed_twice, lacks_column, lacks_ladder,
 }
-import ./internal/column { Column }
 import ./internal/errors
 import ./internal/field {
-  accepts_blank, coarsened, first_misleads_at, has_distinct_columns, is_all_blank, is_blanked,
-  is_coarsened, is_true_of, ladders_meet,
+  accepts_blank, first_misleads_at, is_all_blank, is_blanked, is_coarsened, is_true_of,
+  ladders_meet,
 }
 import ./internal/hierarchy { has_clear_labels }
 import ./internal/order { is_in_text_order }
 import ./internal/ordinary/candidate { no_try_lost_less }
 import ./internal/ordinary/groups { Groups }
-import ./internal/ordinary/search { Found }
-import ./internal/ordinary/withhold { count_meeting, withhold_outliers }
+import ./internal/ordinary/ordinary { choose_levels, coarsen_all }
 import ./internal/outcome { Problem, are_levels }
-import ./internal/proofs/blanking
-import ./internal/proofs/lists { count_in_step, positions }
-import ./internal/proofs/numbering
-import ./internal/proofs/reordering
-import ./internal/proofs/table { Table }
 import ./internal/publish { rows_to_publish }
-import ./internal/results { loss_share }
+import ./internal/results { levels_by_row, loss_share }
 import ./internal/rows { accounts_for_all, group_size }
 import ./internal/rules
 
@@ -176,51 +168,12 @@ pub fn release(records: [List<Text>], fields: [Field], rules: Rules, blank: Str?
     }
   }
 
-  // These let proved.stet compare it with a release by groups.
-  claim if succeeds {
-    max(problem.loss(result.levels), records.size * fields.size * 1_000_000) <= Int.max_value()
-  }
-
-  claim if succeeds and ordinary_search(records, fields, rules) returns (_, found) {
-    result.levels == found.levels
-      and result.tried == found.tried
-      and result.is_finished == found.is_finished
-  }
-
   claim terminates
 
-  check_blank(fields, blank)
-  (columns, found) = ordinary_search(records, fields, rules)
-  proof blanking.rows_are_true(records, fields, blank)
-  spec table = Table { columns, record_count: records.size, min_size: rules.min_group_size }
-  proof numbering.best_in_text_too(table, found.tiers, problem, rules)
-  coarse = records.map(record => coarsened(record, fields, found.levels))
-  prove every at, record in records {
-    records.count(other => ladders_meet(record, other, fields, found.levels))
-      == group_size(coarse[at], coarse, fields)
-  } by {
-    count_meeting(record, coarse[at], records, coarse, fields, found.levels)
-  }
-
-  proof numbering.same_as_levels(table, found.tiers, problem)
-  prove coarse.count(record => group_size(record, coarse, fields) < rules.min_group_size)
-      == problem.outliers(found.levels) by {
-    count_in_step(
-      coarse,
-      record => group_size(record, coarse, fields) < rules.min_group_size,
-      records,
-      record => problem.is_outlier(record, found.levels),
-    )
-  }
-
-  proof reordering.count_copies(problem, coarse, found.levels)
-  spec all = coarse
-  unsorted = withhold_outliers(coarse, fields, rules.min_group_size)
-  proof if blank is some(text) {
-    blanking.count_in_table(problem, all, found.levels, unsorted, text)
-  }
-
-  published = rows_to_publish(unsorted, records, fields, rules.min_group_size, blank)
+  check_input(records, fields, blank)
+  (_, found) = choose_levels(records, fields, rules)
+  rows = coarsen_all(records, fields, found.levels, rules.min_group_size)
+  published = rows_to_publish(rows, records, fields, rules.min_group_size, blank)
   Release {
     records: published.released,
     sources: published.sources,
@@ -300,16 +253,6 @@ pub fn release_by_groups(
     identical(result.loss, if most == 0 { 0.0 } else { F64(lost) / F64(most) })
   }
 
-  // It does no worse than the levels that the ordinary search finds.
-  claim if succeeds and ordinary_search(records, fields, rules) returns (_, found) {
-    0 <= problem.loss_by_groups(result.levels_by_source(records.size)) <= problem.loss(found.levels)
-      and (every at in result.withheld {
-        at < records.size and problem.is_outlier(records[at], found.levels)
-      })
-      and result.tried == found.tried
-      and (found.is_finished or not result.is_finished)
-  }
-
   // No label that's released has two meanings, and ladders are refused only for one that does.
   claim if succeeds {
     every each in fields { has_clear_labels(each.hierarchy.given) }
@@ -320,78 +263,22 @@ pub fn release_by_groups(
   // A blank is refused just when it could be false of a record, whatever else is wrong.
   claim (fails ReleaseError(:misleading_blank(_, _))) == not accepts_blank(fields, blank)
 
-  // This lets proved.stet compare it with and without a blank.
-  claim if succeeds and ordinary_search(records, fields, rules) returns (columns, found) {
-    splitter = Splitter { records, fields, columns, min_size: rules.min_group_size }
-    ending = from_both_starts(splitter, found.tiers, rules.budget)
-    levels = levels_of_each(ending.tiers, columns)
-    result.levels_by_source(records.size) == levels
-      and result.withheld
-        == positions(records.size).filter(at => not in_text.is_released(at, levels))
-      and result.is_finished == (found.is_finished and ending.is_finished)
-  }
-
   claim terminates
 
-  check_blank(fields, blank)
-  (columns, found) = ordinary_search(records, fields, rules)
-  proof blanking.rows_are_true(records, fields, blank)
+  check_input(records, fields, blank)
+  (columns, found) = choose_levels(records, fields, rules)
   check_labels(fields)
-
-  splitter = Splitter { records, fields, columns, min_size: rules.min_group_size }
-  ending = from_both_starts(splitter, found.tiers, rules.budget)
-  levels = levels_of_each(ending.tiers, columns)
-  unsorted = coarsen_each(records, fields, levels)
-  spec table = splitter.table()
-  proof in_text.groups_are_large(unsorted, ending.tiers, levels, table, problem)
-  proof in_text.only_outliers_are_withheld(unsorted, levels, found.tiers, table, problem)
-  proof in_text.same_loss(ending.tiers, levels, table, problem)
-  proof numbering.same_as_levels(table, found.tiers, problem)
-
-  published = rows_to_publish(unsorted, records, fields, rules.min_group_size, blank)
-  released_levels: List<List<Size>> = published.sources.map(source => levels[source] else [])
-  by_groups = GroupRelease {
+  Coarsened { rows, levels, loss, is_finished } =
+    coarsen_by_groups(records, fields, rules, columns, found.tiers)
+  published = rows_to_publish(rows, records, fields, rules.min_group_size, blank)
+  row_levels = levels_by_row(levels, published)
+  GroupRelease {
     records: published.released,
     sources: published.sources,
     withheld: published.withheld,
-    levels: released_levels,
-    loss: loss_share(ending.loss, records.size * fields.size),
+    levels: row_levels,
+    loss: loss_share(loss, records.size * fields.size),
     tried: found.tried,
-    is_finished: found.is_finished and ending.is_finished,
+    is_finished: found.is_finished and is_finished,
   }
-
-  prove every source, shown in levels { (shown is none) == by_groups.withheld.has(source) }
-  prove every source, shown in levels {
-    if shown is not none { by_groups.sources.has(source) }
-  }
-
-  prove every source, shown in levels { by_groups.levels_of(source) == shown }
-  prove by_groups.levels_by_source(records.size) == levels
-  by_groups
-}
-
-// Checks and numbers the table, and searches for one level for each field.
-fn ordinary_search(records: [List<Text>], fields: [Field], rules: Rules) -> (List<Column>, Found)
-    fails ReleaseError {
-  spec problem = Problem { records, fields, min_group_size: rules.min_group_size }
-
-  claim if succeeds {
-    (columns, found) = result
-    table = Table { columns, record_count: records.size, min_size: rules.min_group_size }
-    has_distinct_columns(fields)
-      and numbering.stands_for(table, problem)
-      and found.is_allowed(table, rules)
-  }
-
-  check_columns(fields)
-  check_values(records, fields)
-
-  columns = fields.map(each => Column.new(records, each))
-  spec table = Table { columns, record_count: records.size, min_size: rules.min_group_size }
-  proof numbering.coarsest_withholds_fewest(table, problem)
-  found = search.search(columns, records.size, rules) catch e {
-    fail :too_many_outliers(e.outliers)
-  }
-
-  (columns, found)
 }

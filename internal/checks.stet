@@ -5,8 +5,19 @@ import ./field {
   Field, accepts_blank, find_repeated_column, first_misleads_at, has_distinct_columns, has_ladders,
 }
 import ./hierarchy { Ambiguity, find_ambiguity, find_partial_label, has_clear_labels }
+import ./proofs/blanking { makes_true_rows }
 
-pub fn check_blank(fields: [Field], blank: Str?) fails ReleaseError {
+// Both calls begin with this, so they fail alike.
+pub fn check_input(records: [List<Text>], fields: [Field], blank: Str?) fails ReleaseError {
+  claim if succeeds { makes_true_rows(records, fields, blank) }
+
+  check_blank(fields, blank)
+  check_columns(fields)
+  check_values(records, fields)
+  proof blanking.rows_are_true(records, fields, blank)
+}
+
+fn check_blank(fields: [Field], blank: Str?) fails ReleaseError {
   claim succeeds == accepts_blank(fields, blank)
   claim if fails error {
     error is :misleading_blank(column, ladder) and first_misleads_at(column, ladder, fields, blank)
@@ -20,7 +31,7 @@ pub fn check_blank(fields: [Field], blank: Str?) fails ReleaseError {
   }
 }
 
-pub fn check_columns(fields: [Field]) fails ReleaseError {
+fn check_columns(fields: [Field]) fails ReleaseError {
   claim succeeds == has_distinct_columns(fields)
   claim if fails error {
     error is :repeated_column(column) and is_listed_twice(column, fields)
@@ -31,7 +42,7 @@ pub fn check_columns(fields: [Field]) fails ReleaseError {
 
 // A value without a ladder can't be coarsened truthfully. Withholding its record would hide the
 // gap in the hierarchy, and skew the release.
-pub fn check_values(records: [List<Text>], fields: [Field]) fails ReleaseError {
+fn check_values(records: [List<Text>], fields: [Field]) fails ReleaseError {
   claim if succeeds {
     every each in fields { has_ladders(records, each) }
   }

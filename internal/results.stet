@@ -2,6 +2,7 @@
 
 import ./blank { blanked_among }
 import ./column { max_value_loss }
+import ./rows { Rows }
 
 // Only `records` is meant to be published. The rest is for whoever holds the original table.
 pub data Release {
@@ -47,12 +48,42 @@ pub fn GroupRelease.blanked(self) -> List<Size> { blanked_among(@withheld, @sour
 
 // The levels of each record in the table, or none if it's withheld.
 pub spec fn GroupRelease.levels_by_source(self, record_count: Int) -> List<List<Size>?> {
-  range_list(0, record_count).map(source => @levels_of(source))
+  by_source(@levels, @sources, @withheld, record_count)
 }
 
-pub spec fn GroupRelease.levels_of(self, source: Int) -> List<Size>? {
-  if @withheld.any(at => at == source) { return none }
-  @levels.get(try @sources.find_where(each => each == source))
+// Puts the records' levels in the order of the rows. A blanked row gets an empty list.
+pub fn levels_by_row(levels: [List<Size>?], rows: Rows) -> List<List<Size>> {
+  proved require every source, shown in levels { (shown is none) == rows.withheld.has(source) }
+  proved require every source, shown in levels { shown is none or rows.sources.has(source) }
+  claim result.size == rows.sources.size
+  claim every at, source in rows.sources { result[at] == (levels[source] else []) }
+  claim by_source(result, rows.sources, rows.withheld, levels.size) == levels
+
+  by_row: List<List<Size>> = rows.sources.map(source => levels[source] else [])
+  prove every source, shown in levels {
+    levels_of_source(source, by_row, rows.sources, rows.withheld) == shown
+  }
+
+  by_row
+}
+
+spec fn by_source(
+  by_row: [List<Size>],
+  sources: [Size],
+  withheld: [Size],
+  record_count: Int,
+) -> List<List<Size>?> {
+  range_list(0, record_count).map(source => levels_of_source(source, by_row, sources, withheld))
+}
+
+spec fn levels_of_source(
+  source: Int,
+  by_row: [List<Size>],
+  sources: [Size],
+  withheld: [Size],
+) -> List<Size>? {
+  if withheld.any(at => at == source) { return none }
+  by_row.get(try sources.find_where(each => each == source))
 }
 
 pub fn loss_share(loss: Int, value_count: Int) -> F64 {

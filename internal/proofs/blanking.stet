@@ -17,7 +17,21 @@ pub spec fn to_blank(rows: Rows, fields: [Field], min_group_size: Int, blank: St
   if rows.withheld.size + alike >= min_group_size { rows.withheld } else { [] }
 }
 
-// Once the blank is accepted, neither way of making a row can say anything false.
+// Neither coarsening a record nor blanking it can say anything false.
+pub spec fn makes_true_rows(records: [List<Text>], fields: [Field], blank: Str?) -> Bool {
+  (every original: List<Text>, row: List<Text>, levels: List<Size> {
+    if is_coarsened(original, row, fields, levels) { is_true_of(original, row, fields) }
+  })
+    and every original in records {
+      every row: List<Text> {
+        if blank is some(text) and is_blanked(original, row, fields, text) {
+          is_true_of(original, row, fields)
+        }
+      }
+    }
+}
+
+// Both halves of that hold once the input is accepted.
 pub proof fn rows_are_true(records: [List<Text>], fields: [Field], blank: Str?) {
   require accepts_blank(fields, blank), every each in fields { has_ladders(records, each) }
   claim every original: List<Text>, row: List<Text>, levels: List<Size> {
