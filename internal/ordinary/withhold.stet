@@ -23,7 +23,6 @@ pub fn withhold_outliers(
   claim result.released == all.filter(each => group_size(each, all, fields) >= min_group_size)
   claim result.released.size == result.sources.size
   claim every at, source in result.sources { result.released[at] == all[source] }
-  claim every at in result.withheld { group_size(all[at], all, fields) < min_group_size }
   claim result.withheld
     == positions(all.size).filter(at => is_too_rare(at, all, fields, min_group_size))
   claim result.withheld.size == all.count(each => group_size(each, all, fields) < min_group_size)
