@@ -178,6 +178,15 @@ fn next_node(
       if bound >= best { continue }
       proof table.step_splits(branch.candidate.tiers, candidate.tiers, step.field, branch.groups)
       groups = branch.groups.split(columns[step.field], candidate.tiers[step.field])
+
+      // A rival that was below this step is now below the node, and any other is still on the path.
+      prove every rival: List<Size> {
+        if beats(rival, best.tiers, table, rules)
+            and not leads_to(candidate.tiers, open_fields, rival) {
+          path_has(path, rival)
+        }
+      }
+
       return Node { candidate, groups, open_fields }
     }
 
