@@ -68,9 +68,6 @@ pub fn Hierarchy.new(ladders: [List<Text>]) -> Hierarchy fails HierarchyError {
   for at, ladder in ladders {
     invariant at == 0 or level_count >= 1
     invariant are_positions(positions, by_value.values(), ladders[..at])
-    invariant every done in ladders[..at] {
-      done.size > 0 and by_value.get(done[0]) is some(found) and found == done
-    }
 
     invariant every value, found in by_value {
       found.size == level_count and ladders[..at].has(found) and found[0] == value
@@ -188,7 +185,6 @@ pub fn find_ambiguity(hierarchy: Hierarchy) -> Ambiguity? {
     }
   }
 
-  proof finest_is_enough(ladders, hierarchy.level_count, finest)
   none
 }
 
@@ -303,16 +299,4 @@ spec fn is_at_finest(ladder: [Text], level: Int, finest: Map<Str, Size>) -> Bool
     and finest.get(ladder[level]) is some(finer)
     and finer <= level
     and ladder[finer] == ladder[level]
-}
-
-proof fn finest_is_enough(ladders: [List<Text>], level_count: Int, finest: Map<Str, Size>) {
-  require every a in ladders {
-    a.size == level_count and every b in ladders { stay_together(a, b) }
-  }
-
-  require every ladder in ladders {
-    every level in 0..level_count { is_at_finest(ladder, level, finest) }
-  }
-
-  claim has_clear_labels(ladders)
 }

@@ -59,12 +59,7 @@ pub fn levels_by_row(levels: [List<Size>?], rows: Rows) -> List<List<Size>> {
   claim every at, source in rows.sources { result[at] == (levels[source] else []) }
   claim by_source(result, rows.sources, rows.withheld, levels.size) == levels
 
-  by_row: List<List<Size>> = rows.sources.map(source => levels[source] else [])
-  prove every source, shown in levels {
-    levels_of_source(source, by_row, rows.sources, rows.withheld) == shown
-  }
-
-  by_row
+  rows.sources.map(source => levels[source] else [])
 }
 
 spec fn by_source(

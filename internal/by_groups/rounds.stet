@@ -5,7 +5,7 @@ import ../ordinary/groups { Groups }
 import ../proofs/lists { positions }
 import ./pending { Pending, add_pending, every_field, members_of }
 import ./proofs/refining {
-  are_groups_from, are_shown, field_loss_by_groups, has_shown_tiers, hides_everyone, loss_by_groups,
+  are_groups_from, field_loss_by_groups, has_shown_tiers, hides_everyone, loss_by_groups,
   memberships, refines, value_loss_by_groups,
 }
 import ./splitting { Splitter, shown_tier }
@@ -147,9 +147,7 @@ fn tiers_by_record(splitter: Splitter, groups: [List<Size>]) -> List<List<Size>?
 
     spec before = tiers
     shown = splitter.columns.map(column => shown_tier(group, column))
-    prove are_shown(group, splitter.columns, shown)
     for i, member in group {
-      invariant tiers.size == before.size and every done in group[..i] { done < tiers.size }
       invariant every record in positions(tiers.size) {
         tiers[record] == if group[..i].has(record) { some(shown) } else { before[record] }
       }

@@ -33,10 +33,6 @@ pub fn Groups.new(record_count: Size, min_size: Int) -> Groups {
     proof_only(positions(record_count).map(_ => positions(record_count)))
   if record_count < min_size { return Groups { records: [], ends: [], min_size, peers } }
   records = List.filled_by(record_count, at => Size(at))
-  prove every record: Size { records.count_of(record) == Int(record < record_count) } by {
-    each_position_once(record_count, record)
-  }
-
   Groups { records, ends: [record_count], min_size, peers }
 }
 
@@ -199,11 +195,7 @@ fn Tally.count(edit self, members: [Size], column: Column, tier: Size) {
   claim @counts.size == old @counts.size
   claim @is_of(members, column, tier)
 
-  for at, label in @seen {
-    invariant every other, count in @counts { count == 0 or is_among(other, @seen[at..]) }
-
-    @counts[label] = 0
-  }
+  for label in @seen { @counts[label] = 0 }
 
   @seen.clear()
   @labels.clear()
@@ -216,7 +208,6 @@ fn Tally.count(edit self, members: [Size], column: Column, tier: Size) {
 
   for at, label in @labels {
     invariant every other, count in @counts { count == @labels[..at].count(each => each == other) }
-    invariant every other, count in @counts { count == 0 or is_among(other, @seen) }
     invariant every done in @labels[..at] { is_among(done, @seen) }
     invariant every j, other in @seen {
       other < @counts.size and @counts[other] > 0 and every i in 0..j { @seen[i] != other }
@@ -267,7 +258,6 @@ fn Tally.place(
     // Each member goes to the slot that the plan has it in.
     invariant cut.is_filled(at, (old records).size, plan, first_slot, records, next_slot)
 
-    proof cut.one_more_filled(self, at, old records, plan, first_slot, records, next_slot)
     if @counts[label] < min_size { continue }
     records[next_slot[label]] = members[at]
     next_slot[label] += 1

@@ -155,10 +155,4 @@ proof fn Column.merging_decides_loss(
   require @tiers[tier].merges_as(originals, field.hierarchy, level)
 
   claim @acts_as(tier, records, field, level)
-
-  labels = @tiers[tier].labels
-  prove every a, record in records {
-    @label_of(a, tier) == labels[@values[a]]
-      and value_at(record, field, level) == field.hierarchy.name_at(originals[@values[a]], level)
-  }
 }

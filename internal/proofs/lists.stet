@@ -102,10 +102,3 @@ pub proof fn sort_alike(a: List<Size>, b: List<Size>, c: List<Size>, d: List<Siz
 
   if a.size > 0 { sort_alike(a[1..], b[1..], c[1..], d[1..]) }
 }
-
-pub proof fn once_is_distinct(xs: [Size]) {
-  require every x: Size { xs.count_of(x) <= 1 }
-  claim xs.all_distinct(x => x)
-
-  if xs.size > 0 { once_is_distinct(xs[..xs.size - 1]) }
-}

@@ -184,7 +184,6 @@ proof fn Table.sum_of_kept(self, tiers: [Size], groups: Groups, term: fn(Size) -
     record => has_enough_peers(record, groups.peers, groups.min_size),
     record => @keeps(tiers, record),
   )
-  filter_sum(all, record => @keeps(tiers, record), term)
 }
 
 pub proof fn Table.groups_give_withheld(self, tiers: [Size], groups: Groups) {
@@ -200,7 +199,6 @@ pub proof fn Table.groups_give_loss(self, tiers: [Size], groups: Groups, field: 
     == groups.records.sum(record => @columns[field].loss_of(record, tiers[field]))
 
   @sum_of_kept(tiers, groups, record => @value_loss(tiers, field, record))
-  unfold @kept_loss(tiers, field)
 }
 
 // A step's figures follow from the last ones and a preview.

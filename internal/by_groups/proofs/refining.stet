@@ -2,7 +2,7 @@
 
 import ../../column { Column, max_value_loss }
 import ../../ordinary/groups { Groups }
-import ../../proofs/lists { once_is_distinct, positions }
+import ../../proofs/lists { positions }
 import ../../proofs/table { Table, is_as_fine }
 
 // How often a record is in the groups.
@@ -45,10 +45,6 @@ pub spec fn is_group_from(start: [Size], group: [Size], table: Table) -> Bool {
 pub proof fn split_stays_inside(start: [Size], group: [Size], split: [List<Size>], table: Table) {
   require is_group_from(start, group, table), share_out(split, group, table.min_size)
   claim every part in split { is_group_from(start, part, table) }
-
-  prove every part in split {
-    every member in part { group.has(member) }
-  }
 }
 
 pub proof fn starting_groups(start: [Size], groups: Groups, lists: [List<Size>], table: Table) {
@@ -163,7 +159,6 @@ proof fn group_hides_member(
 
   prove every member in group { positions(table.record_count)[member] == member }
 
-  once_is_distinct(group)
   pigeonhole(group, member => member, lookalikes(record, shown, tiers, table))
 }
 

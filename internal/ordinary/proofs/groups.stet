@@ -195,46 +195,6 @@ spec fn Cut.is_filled(
     }
 }
 
-proof fn Cut.one_more_filled(
-  self,
-  tally: Tally,
-  at: Int,
-  before: [Size],
-  plan: [Size],
-  first_slot: [Int],
-  records: [Size],
-  next_slot: [Int],
-) {
-  require 0 <= at < @members.size, tally.is_of(@members, @column, @tier)
-  require @has_slots(tally.seen, before, plan, first_slot)
-  require @is_filled(at, before.size, plan, first_slot, records, next_slot)
-
-  spec label = @label(@members[at])
-  claim if @keeps(label) {
-    next_slot.get(label) is some(slot)
-      and 0 <= slot < records.size
-      and @is_filled(
-        at + 1,
-        before.size,
-        plan,
-        first_slot,
-        records.with_item_at(slot, @members[at]),
-        next_slot.with_item_at(label, slot + 1),
-      )
-  } else {
-    @is_filled(at + 1, before.size, plan, first_slot, records, next_slot)
-  }
-
-  prove every other in 0..first_slot.size {
-    labeled(@members[..at + 1], @column, @tier, other).size
-      == labeled(@members[..at], @column, @tier, other).size + Int(other == label)
-  }
-
-  if @keeps(label) {
-    prove tally.labels[at] == label and is_among(label, tally.seen)
-  }
-}
-
 proof fn Cut.all_filled(
   self,
   tally: Tally,
