@@ -29,7 +29,6 @@ They're about both calls, the ordinary release and the release by groups, unless
 - Loss counts only the values that are in the table, so a coarser value that covers no other of them is free.
 - A level that merges none of the table's values beyond the level below is never chosen, and uses no budget.
 - The first try is the coarsest levels, so a budget of 1 gives a release whenever there is one.
-- The budget doesn't cover numbering the values, checking the labels, forming the starting groups, seeing whether a group could still be split after the last round, or writing the release.
 - When large parts tie for the smallest, their values are compared at the level that's being divided by, even if that level merges nothing or the parts would show a finer one.
 - Two groups may show the same values. They're still split separately.
 - A row that's coarsened to the blank's own text in every listed column counts toward the blanked rows' group, since a reader can't tell them apart. It isn't listed as blanked.
