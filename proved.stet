@@ -7,7 +7,7 @@ import ./internal/outcome { Problem }
 import ./internal/proofs/reordering
 
 // However a table's rows are ordered, the same records are published, in the same order. If the
-// budget runs out, it's only tested that the levels are the same (tests/model.tests).
+// budget runs out, it's only tested that the levels are the same (tests/against_model.tests).
 pub proof fn row_order_is_hidden(
   a: List<List<Text>>,
   b: List<List<Text>>,
